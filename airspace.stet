@@ -1,0 +1,1 @@
+// Reads, checks and drafts the temporary airspace notices that keep traffic away from a fire.
