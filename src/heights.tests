@@ -1,0 +1,90 @@
+fn height(text: Str) -> Height { read_height(text) else panic("not a height: {text}") }
+
+const estrela = Ground { lowest: 600, highest: 1993, unit: :metres }
+
+fn band(lower: Str, upper: Str, ground: Ground? = none) -> (Int, Int)? {
+  found = try band_for(height(lower), height(upper), ground)
+  (found.lower, found.upper)
+}
+
+fn problems(
+  levels: (Level, Level),
+  lower: Str,
+  upper: Str,
+  ground: Ground? = none,
+) -> List<Problem> {
+  check(Band { lower: levels.0, upper: levels.1 }, height(lower), height(upper), ground)
+}
+
+test "heights are read in their usual spellings" {
+  expect read_height(each("SFC", "GND", "gnd")) == :surface
+  expect read_height(each("FL095", "FL 95")) == :flight_level(95)
+  expect read_height(each("500FT AGL", "500 FT  ASFC"))
+    == :above_ground(Measure { amount: 500, unit: :feet })
+  expect read_height(each("900M AMSL", "900M MSL", "900MAMSL"))
+    == :above_sea(Measure { amount: 900, unit: :metres })
+}
+
+test "a height with no reference or no unit is refused" {
+  expect read_height(each("", "5000FT", "5000 AMSL", "FL1000", "-5FT AGL", "1 500FT AGL")) is none
+}
+
+test "a height reads back as it was written" (written: Height) {
+  expect read_height("{written}") == written
+}
+
+test "the band is rounded outward" {
+  expect band("SFC", "5000FT AMSL") == (0, 50)
+  expect band("1099FT AMSL", "5001FT AMSL") == (10, 51)
+  expect band("762M AMSL", "1524M AMSL") == (25, 50)
+  expect band("761M AMSL", "1525M AMSL") == (24, 51)
+  expect band("FL065", "UNL") == (65, 999)
+}
+
+test "a floor stands on the lowest ground, and a ceiling on the highest" {
+  expect band("500FT AGL", "3000FT AGL", estrela) == (24, 96)
+  expect band("SFC", "3000FT AGL", estrela) == (0, 96)
+  expect band("10FT AGL", "500FT AGL", Ground { lowest: -50, highest: 0, unit: :feet }) == (0, 5)
+}
+
+test "a band that's too narrow is reported" {
+  expect problems((10, 50), "1000FT AMSL", "5000FT AMSL") == []
+  expect problems((11, 49), "1000FT AMSL", "FL050") == [:floor_not_covered, :ceiling_not_covered]
+  expect problems((0, 998), "SFC", "UNL") == [:ceiling_not_covered]
+  expect problems((0, 30), "SFC", "3000FT AGL", estrela) == [:ceiling_not_covered]
+  expect problems((20, 96), "SFC", "3000FT AGL", estrela) == [:floor_not_covered]
+}
+
+test "the ground is asked for, and never guessed" {
+  expect band("SFC", "3000FT AGL") is none
+  expect problems((0, each(1, 30, 998)), "SFC", "3000FT AGL") == [:needs_ground]
+  expect problems((10, 50), "SFC", "FL050") == [:needs_ground]
+  expect problems((0, 999), "9000FT AGL", "1000FT AMSL") == [:needs_ground]
+  expect problems((0, 999), "SFC", "3000FT AGL") == []
+  expect problems((0, 50), "SFC", "5000FT AMSL") == []
+}
+
+test "limits that meet or cross are reported" {
+  expect problems((0, 999), "FL050", "5000FT AMSL") == [:limits_cross]
+  expect problems((0, 999), "400M AGL", "1000FT AGL") == [:limits_cross]
+  expect problems((0, 999), "UNL", "UNL") == [:limits_cross]
+  expect problems((0, 50), "SFC", "5000FT AMSL", estrela) == [:limits_cross]
+  expect problems((0, 999), "4000FT AMSL", "1000FT AGL", estrela) == [:limits_cross]
+}
+
+test "a calculated band passes the check, and a narrower one doesn't" (
+  lower: Height,
+  upper: Height,
+  ground: Ground?,
+) {
+  found = band_for(lower, upper, ground) else return
+  expect floor_problem(found.lower, lower, ground) is none
+  expect ceiling_problem(found.upper, upper, ground) is none
+  if found.upper > 0 {
+    expect ceiling_problem(found.upper - 1, upper, ground) is not none
+  }
+
+  if found.lower < 999 and lower is not :surface {
+    expect floor_problem(found.lower + 1, lower, ground) is not none
+  }
+}

@@ -1,0 +1,22 @@
+// Everything that can be wrong with a notice, in words for its coordinator.
+
+pub type Problem =
+  // The summary's lower limit is above F).
+  | floor_not_covered
+  // The summary's upper limit is below G).
+  | ceiling_not_covered
+  // F) isn't below G), on at least part of the ground.
+  | limits_cross
+  // A height above ground would have to be compared with one above sea level.
+  | needs_ground
+
+pub Problem is Shown {
+  fn text(self) -> Text {
+    match self {
+      :floor_not_covered => "the lower limit in Q) is above the one in F)"
+      :ceiling_not_covered => "the upper limit in Q) is below the one in G)"
+      :limits_cross => "F) isn't below G) over all of the ground"
+      :needs_ground => "heights above ground and sea level can't be compared without an elevation"
+    }
+  }
+}
