@@ -1,5 +1,7 @@
 // Everything that can be wrong with a notice, in words for its coordinator.
 
+import ./hours { Slot }
+
 pub type Problem =
   // The summary's lower limit is above F).
   | floor_not_covered
@@ -9,6 +11,10 @@ pub type Problem =
   | limits_cross
   // A height above ground would have to be compared with one above sea level.
   | needs_ground
+  // C) isn't after B).
+  | empty_validity
+  // D) names hours that B) and C) leave out.
+  | hours_not_covered(Slot)
 
 pub Problem is Shown {
   fn text(self) -> Text {
@@ -17,6 +23,8 @@ pub Problem is Shown {
       :ceiling_not_covered => "the upper limit in Q) is below the one in G)"
       :limits_cross => "F) isn't below G) over all of the ground"
       :needs_ground => "heights above ground and sea level can't be compared without an elevation"
+      :empty_validity => "C) isn't after B)"
+      :hours_not_covered(slot) => "B) and C) don't cover {slot} in D)"
     }
   }
 }

@@ -1,0 +1,101 @@
+fn at(text: Str) -> Minute { read_time(text) else panic("not a time: {text}") }
+
+fn valid(start: Str, end: Str) -> Validity { Validity { start: at(start), end: at(end) } }
+
+fn period(start: Str, end: Str) -> Period { Period { start: at(start), end: at(end) } }
+
+fn night(days: Days) -> Slot { Slot { days, start: 22 * 60, end: 26 * 60 } }
+
+// 13 August 2027 is a Friday.
+const friday = 21_043
+
+test "times are read strictly" {
+  expect read_time("2708130630") == friday * 1440 + 390
+  expect read_time("2712312400") == read_time("2801010000")
+  expect read_time(each("2702290000", "2713010000", "2708132401", "2708131260", "270813063"))
+    is none
+  expect read_time(each("9912312400", "+708130630", "27081306é")) is none
+}
+
+test "a time reads back as it was written" (minute: Minute) {
+  expect read_time(time_text(minute)) == minute
+}
+
+test "a night that began before the validity keeps its valid part" {
+  expect active_periods([night(:daily)], valid("2708130100", "2708142300")) == [
+    period("2708130100", "2708130200"),
+    period("2708132200", "2708140200"),
+    period("2708142200", "2708142300"),
+  ]
+}
+
+test "a night belongs to the day on which it begins" {
+  expect active_periods([night(:weekdays(4, 4))], valid("2708130000", "2708160000"))
+    == [period("2708132200", "2708140200")]
+  expect active_periods([night(:weekdays(4, 4))], valid("2712310000", "2801020000"))
+    == [period("2712312200", "2801010200")]
+}
+
+test "a validity that ends at 2359 includes that minute" {
+  expect active_periods([night(:daily)], valid("2708131200", "2708132359"))
+    == [period("2708132200", "2708140000")]
+}
+
+test "slots in any order are joined where they touch" {
+  slots = [
+    night(:daily),
+    Slot { days: :daily, start: 120, end: 180 },
+    night(:dates(friday, friday)),
+  ]
+  expect active_periods(slots, valid("2708131200", "2708141200"))
+    == [period("2708132200", "2708140300")]
+}
+
+test "the longest validity has every one of its nights" {
+  expect active_periods([night(:daily)], valid("0001010000", "9912312359")).size == 36_526
+}
+
+test "hours outside the validity are reported" {
+  dated = night(:dates(friday, friday + 1))
+  expect check([dated], valid("2708132200", "2708150200")) == []
+  expect check([dated], valid("2708132201", "2708150200")) == [:hours_not_covered(dated)]
+  expect check([dated], valid("2708132200", "2708142359")) == [:hours_not_covered(dated)]
+  expect "{dated}" == "2027-08-13 to 2027-08-14 2200-0200"
+
+  monday = night(:weekdays(0, 0))
+  expect check([night(:daily), monday], valid("2708132300", "2708150000"))
+    == [:hours_not_covered(monday)]
+  expect check([dated], valid("2708132200", each("2708132200", "2708122200"))) == [:empty_validity]
+}
+
+type Length = Int where 1 <= it <= 1440
+type Offset = Int where 0 <= it <= 14_400
+
+test "periods match a walk through the calendar, a minute at a time" (
+  rules: [(Weekday, Weekday, MinuteOfDay, Length); 3],
+  from: Offset,
+  to: Offset,
+) {
+  base = (friday - 4) * 1440
+  slots = rules.map(((first, last, start, length)) => {
+    Slot { days: :weekdays(first, last), start, end: start + length }
+  })
+
+  // The calendar runs from the Monday of the week before.
+  var is_on = List.filled(28 * 1440, false)
+  for (first, last, start, length) in rules {
+    for week in 0..3 {
+      for day in first..=if last < first { last + 7 } else { last } {
+        for minute in start..start + length { is_on[(week * 7 + day % 7) * 1440 + minute] = true }
+      }
+    }
+  }
+
+  periods = active_periods(slots, Validity { start: base + from, end: base + to })
+  for minute in -1440..16_000 {
+    is_valid =
+      from <= minute and (minute < to or (minute == to and clock_text(base + to) == "2359"))
+    expect periods.any(each => each.start <= base + minute < each.end)
+      == (is_valid and is_on[7 * 1440 + minute])
+  }
+}
