@@ -15,6 +15,8 @@ pub type Problem =
   | empty_validity
   // D) names hours that B) and C) leave out.
   | hours_not_covered(Slot)
+  // D) couldn't be read in full, for this reason.
+  | unreadable_schedule(Text)
 
 pub Problem is Shown {
   fn text(self) -> Text {
@@ -25,6 +27,7 @@ pub Problem is Shown {
       :needs_ground => "heights above ground and sea level can't be compared without an elevation"
       :empty_validity => "C) isn't after B)"
       :hours_not_covered(slot) => "B) and C) don't cover {slot} in D)"
+      :unreadable_schedule(reason) => "the schedule in D) can't be read: {reason}"
     }
   }
 }

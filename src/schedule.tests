@@ -1,0 +1,83 @@
+fn valid(start: Str, end: Str) -> Validity {
+  Validity {
+    start: hours.read_time(start) else panic("not a time"),
+    end: hours.read_time(end) else panic("not a time"),
+  }
+}
+
+const august = valid("2708100000", "2709010000")
+const new_year = valid("2712200000", "2801100000")
+
+fn shown(text: Str, validity: Validity = august) -> List<Text> {
+  read(text, validity).map(slot => "{slot}")
+}
+
+test "daily hours" {
+  expect shown(each("0600-2100", "DAILY 0600-2100", "daily 0600 – 2100 UTC."))
+    == ["DAILY 0600-2100"]
+  expect shown("0600-1200,1400-2000") == ["DAILY 0600-1200", "DAILY 1400-2000"]
+  expect read(each("", "H24", "0000-2359", "0000-2400", "0000-0000"), august)
+    == [Slot { days: :daily, start: 0, end: 1440 }]
+}
+
+test "hours that cross midnight end on the next day" {
+  expect read("2200-0200", august) == [Slot { days: :daily, start: 1320, end: 1560 }]
+  expect read("0800-0800", august) == [Slot { days: :daily, start: 480, end: 1920 }]
+}
+
+test "a night that's split at 2359 loses no minute" {
+  expect hours.active_periods(read("2200-2359 0000-0200", august), august)
+    == hours.active_periods(read("2200-0200", august), august)
+}
+
+test "weekdays" {
+  expect shown("MON WED 0800-1200, FRI-SUN 2200-0200; DAILY 1300-1400")
+    == ["MON 0800-1200", "WED 0800-1200", "FRI to SUN 2200-0200", "DAILY 1300-1400"]
+}
+
+test "dates" {
+  expect shown(each("AUG 10-12 15 0800-1200", "10-12,15 DAILY 0800-1200"))
+    == ["2027-08-10 to 2027-08-12 0800-1200", "2027-08-15 0800-1200"]
+  expect shown("DEC 30-JAN 02 2200-0200, 05 0800-1200", new_year)
+    == ["2027-12-30 to 2028-01-02 2200-0200", "2028-01-05 0800-1200"]
+}
+
+test "a date outside the validity takes the nearest year" {
+  expect shown("DEC 01 FEB 29 0800-1200", new_year)
+    == ["2027-12-01 0800-1200", "2028-02-29 0800-1200"]
+}
+
+test "a date that could be either of two is refused" {
+  expect read("05 0800-1200", new_year) fails :unreadable_schedule(_)
+  expect read("AUG 12 0800-1200", valid("2708100000", "2808200000")) fails :unreadable_schedule(_)
+}
+
+test "what isn't understood in full is refused" {
+  text = each(
+    "SR-SS",
+    "0800-SS",
+    "DAILY 0800-1200 EXC SUN",
+    "0800-1200 LOCAL",
+    "0800-1200 MON",
+    "MON",
+    ",",
+    "MON AUG 16 0800-1200",
+    "FRI 1800-MON 0600",
+    "AUG 10 2200-11 0200",
+    "AUG 12-10 0800-1200",
+    "AUG 32 0800-1200",
+    "AUG 0800-1200",
+    "0800-1260",
+    "2400-0200",
+    "0800",
+    "H12",
+    "MON-12 H24",
+  )
+
+  expect read(text, august) fails :unreadable_schedule(_)
+}
+
+test "any hours are read as they were written" (start: MinuteOfDay, end: MinuteOfDay) {
+  text = "DAILY {hours.clock_text(start)}-{hours.clock_text(end)}"
+  expect shown(text) == [text.replace("-2359", "-0000")]
+}
