@@ -1,0 +1,92 @@
+// Positions as notices write them: 4015N00735W, 401530N 0073500W or 401530.25N 0073500.5W.
+
+import ./earth { Latitude, Longitude, Position, arc_minute, arc_second, degree }
+import ./tokens { Token, is_number_at, text_at }
+
+// Reads the position that begins at a token. Also returns where the next token is.
+pub fn position_at(tokens: [Token], at: Size) -> (Position, Size)? {
+  north = try read_angle(text_at(tokens, at), 2)
+  latitude = try Latitude.of(north * try sign(text_at(tokens, at + 1), "N", "S"))
+  second = if text_at(tokens, at + 2) is "/" | "," { at + 3 } else { at + 2 }
+  east = try read_angle(text_at(tokens, second), 3)
+  longitude = try Longitude.of(east * try sign(text_at(tokens, second + 1), "E", "W"))
+  (Position { latitude, longitude }, second + 2)
+}
+
+fn sign(letter: Str, positive: Str, negative: Str) -> Int? {
+  if letter == positive { 1 } else if letter == negative { -1 } else { none }
+}
+
+// Reads degrees and minutes, and then any seconds. Only seconds may have a fraction.
+fn read_angle(number: Str, degree_digits: Int) -> Int? {
+  if number.size == degree_digits + 2 and not number.has('.') {
+    return read_angle("{number}00", degree_digits)
+  }
+
+  if number.cut('.').0.size != degree_digits + 4 { return none }
+  digits = try thousandths(number)
+  (degrees, minutes, seconds) = (digits / 10_000_000, digits / 100_000 % 100, digits % 100_000)
+  if minutes >= 60 or seconds >= 60 * arc_second { return none }
+  degrees * degree + minutes * arc_minute + seconds
+}
+
+// Reads a number with up to three decimal places, as a count of thousandths.
+pub fn thousandths(number: Str) -> Int? {
+  (whole, fraction) = number.cut('.')
+  places = fraction else ""
+  if places.size > 3 { return none }
+  Int.of(try "{whole}{places.pad_end(3, '0')}".parse_digits(10))
+}
+
+// Whether a token seems to be part of a position, even a mistyped one or one in another notation.
+pub fn is_position_like(tokens: [Token], at: Size) -> Bool {
+  token = tokens[at]
+  if token.text is "°" | "º" { return true }
+  next = tokens.get(at + 1) else return false
+
+  // Fewer digits after a letter are a road, such as N339, or another notice's number.
+  if is_hemisphere(token.text) {
+    return is_number_at(tokens, at + 1) and next.is_attached and next.text.size >= 5
+  }
+
+  token.kind == :number
+    and is_hemisphere(next.text)
+    and (next.is_attached or 4 <= token.text.cut('.').0.size <= 7)
+}
+
+// O is for oeste, which is west.
+fn is_hemisphere(text: Str) -> Bool { text is "N" | "S" | "E" | "W" | "O" }
+
+// Writes a position in full, so that nothing is rounded.
+pub fn full_text(place: Position) -> Text {
+  north = minutes_text(place.latitude, 2) + seconds_text(place.latitude)
+  east = minutes_text(place.longitude, 3) + seconds_text(place.longitude)
+  "{north}{north_or_south(place)} {east}{east_or_west(place)}"
+}
+
+// Writes a summary's center.
+pub fn short_text(place: Position) -> Text {
+  require place.latitude % arc_minute == 0 and place.longitude % arc_minute == 0
+
+  north = minutes_text(place.latitude, 2)
+  east = minutes_text(place.longitude, 3)
+  "{north}{north_or_south(place)}{east}{east_or_west(place)}"
+}
+
+fn north_or_south(place: Position) -> Str {
+  if place.latitude < 0 { "S" } else { "N" }
+}
+
+fn east_or_west(place: Position) -> Str {
+  if place.longitude < 0 { "W" } else { "E" }
+}
+
+fn minutes_text(angle: Longitude, degree_digits: Size) -> Text {
+  (angle.abs() / degree).zero_pad(degree_digits) + (angle.abs() / arc_minute % 60).zero_pad(2)
+}
+
+fn seconds_text(angle: Longitude) -> Text {
+  whole = (angle.abs() / arc_second % 60).zero_pad(2)
+  fraction = angle.abs() % arc_second
+  if fraction == 0 { whole } else { "{whole}.{fraction.zero_pad(3)}" }
+}

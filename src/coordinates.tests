@@ -1,0 +1,40 @@
+fn position(text: Str) -> Position? { (try position_at(tokens.split(text), 0)).0 }
+
+fn seems_like_one(text: Str) -> Bool {
+  all = tokens.split(text)
+  List.filled_by(all.size, at => is_position_like(all, at)).has(true)
+}
+
+test "positions are read in minutes, seconds or fractions of a second" {
+  expect position(each("4015N00735W", "401500N 0073500W", "401500 N, 0073500 W", "4015n/00735w"))
+    == Position { latitude: 144_900_000, longitude: -27_300_000 }
+  expect position(each("401530.25S 0073500.5E", "401530,25S 0073500,500E"))
+    == Position { latitude: -144_930_250, longitude: 27_300_500 }
+}
+
+test "a mistyped position isn't read, but is noticed" {
+  text = each("40150N 0073500W", "406000N 0073500W", "401560N 0073500W", "910000N 0073500W")
+  other = each("401500N 073500W", "401500N 1803500W", "401500N 0073500O", "401500 N 0073500")
+  expect position(text) is none and seems_like_one(text)
+  expect position(other) is none and seems_like_one(other)
+}
+
+test "so is another notation" {
+  text = each("40.25N 7.5W", "4015.5N 00735.5W", "N401500 W0073500", "40º15' 7º35'", "40 15 00N")
+  expect position(text) is none and seems_like_one(text)
+}
+
+test "roads, distances and phone numbers aren't positions" {
+  expect not seems_like_one("5NM N OF N339, FREQ 123.45, TEL 214165100 E 112, SEE E1234/27")
+}
+
+test "a position reads back as it was written" (place: Position) {
+  expect position(full_text(place)) == place
+
+  center = Position {
+    latitude: place.latitude / arc_minute * arc_minute,
+    longitude: place.longitude / arc_minute * arc_minute,
+  }
+
+  expect position(short_text(center)) == center
+}
