@@ -3,6 +3,8 @@
 import ./hours { Slot }
 
 pub type Problem =
+  // The boundary in E) couldn't be read in full, for this reason.
+  | unreadable_boundary(Text)
   // The summary's lower limit is above F).
   | floor_not_covered
   // The summary's upper limit is below G).
@@ -21,6 +23,7 @@ pub type Problem =
 pub Problem is Shown {
   fn text(self) -> Text {
     match self {
+      :unreadable_boundary(reason) => "the boundary in E) can't be read: {reason}"
       :floor_not_covered => "the lower limit in Q) is above the one in F)"
       :ceiling_not_covered => "the upper limit in Q) is below the one in G)"
       :limits_cross => "F) isn't below G) over all of the ground"
