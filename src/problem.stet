@@ -1,8 +1,11 @@
 // Everything that can be wrong with a notice, in words for its coordinator.
 
+import ./fields { Field }
 import ./hours { Slot }
 
 pub type Problem =
+  | missing_field(Field)
+  | bad_field(Field)
   // The boundary in E) couldn't be read in full, for this reason.
   | unreadable_boundary(Text)
   // The summary's lower limit is above F).
@@ -23,6 +26,8 @@ pub type Problem =
 pub Problem is Shown {
   fn text(self) -> Text {
     match self {
+      :missing_field(field) => "{field.label} is missing, empty or out of order"
+      :bad_field(field) => "{field.label} should be {field.form}"
       :unreadable_boundary(reason) => "the boundary in E) can't be read: {reason}"
       :floor_not_covered => "the lower limit in Q) is above the one in F)"
       :ceiling_not_covered => "the upper limit in Q) is below the one in G)"

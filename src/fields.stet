@@ -1,0 +1,81 @@
+// Cuts a notice into its heading and its lettered fields.
+
+import ./problem { Problem }
+
+pub table Field | label: Str    | form: Str {
+  heading       | "the heading" | "like D1234/27 NOTAMN, or D1235/27 NOTAMR D1234/27"
+  summary       | "Q)"          | "like LPPC/QRTCA/IV/BO/W/000/050/4015N00735W005"
+  locations     | "A)"          | "one or more locations such as LPPC"
+  start         | "B)"          | "a time, as YYMMDDHHMM"
+  end           | "C)"          | "a time, as YYMMDDHHMM, with EST if it's estimated"
+  schedule      | "D)"          | "a schedule such as DAILY 0600-2100"
+  description   | "E)"          | "a description of the area"
+  lower         | "F)"          | "a height such as SFC, 500FT AGL, 900M AMSL or FL050"
+  upper         | "G)"          | "a height such as 3000FT AGL, 1500M AMSL, FL050 or UNL"
+}
+
+pub type Fields { texts: Map<Field, Text> }
+
+// Returns "" for a heading or a schedule that was left out. No other field is empty.
+pub fn Fields.get(self, field: Field) -> Str {
+  if @texts.get(field) is some(text) { text } else { "" }
+}
+
+pub fn split(notice: Str) -> Fields fails Problem {
+  var rest = without_brackets(notice.trim()), current = Field.heading
+  var texts = Map<Field, Text>()
+  for field in Field.all[1..] {
+    if field == :schedule and not has_schedule(rest) { continue }
+    at = find_field(rest, field) else fail :missing_field(field)
+    texts[current] = tidy(rest[..at])
+    (rest, current) = (rest[at + field.label.size..], field)
+  }
+
+  texts[current] = tidy(rest)
+  for field, text in texts {
+    if text.is_empty() and field is not :heading | :schedule { fail :missing_field(field) }
+  }
+
+  Fields { texts }
+}
+
+// Trims a field, and ends each of its lines with a plain line feed.
+pub fn tidy(text: Str) -> Text { text.replace("\r", "").trim() }
+
+// A transmitted notice is in one pair of brackets.
+fn without_brackets(notice: Str) -> Str {
+  inside = notice.strip_prefix("(") else return notice
+  inside.trim_suffix(")")
+}
+
+// A D) after E) is a part of the free text.
+fn has_schedule(rest: Str) -> Bool {
+  at = find_label(rest, :schedule) else return false
+  find_label(rest[..at], :description) is none
+}
+
+fn find_field(rest: Str, field: Field) -> Size? {
+  if field != :lower { return find_label(rest, field) }
+
+  // The free text before F) may have one of its own, as in "(SECTOR F)".
+  var found = try find_label(rest, :lower)
+  while has_open_bracket(rest[..found]) and find_label(rest[found + 2..], :lower) is some(next) {
+    found += 2 + next
+  }
+
+  found
+}
+
+fn has_open_bracket(before: Str) -> Bool {
+  before.bytes.last_where(byte => byte is '(' | ')') is some('(')
+}
+
+// A label is at the start, or after a space.
+fn find_label(text: Str, field: Field) -> Size? {
+  for at in 0..text.size {
+    is_word_start = at == 0 or text[at - 1].is_space()
+    if is_word_start and text.bytes[at..].starts_with(field.label) { return at }
+  }
+
+  none
+}

@@ -1,0 +1,30 @@
+fn texts(notice: Str) -> List<Text> {
+  found = split(notice)
+  Field.all.map(field => Text(found.get(field)))
+}
+
+test "fields may share a line, and the notice may be in brackets" {
+  expect texts("(h\r\nQ) q\r\nA) a B)b C) c\r\nD) d\r\nE) e\r\r\n(e)\r\nF) f G) g)\r\n")
+    == ["h", "q", "a", "b", "c", "d", "e\n(e)", "f", "g"]
+}
+
+test "the heading and the schedule may be left out" {
+  expect texts("Q) q A) a B) b C) c E) e F) f G) g") == ["", "q", "a", "b", "c", "", "e", "f", "g"]
+}
+
+test "the free text may have letters in brackets" {
+  text = "(SECTOR G) (SECTOR F) A) ONE D) TWO (GOLF)"
+  expect split("Q) q A) a B) b C) c E) {text} F) f G) g").get(:description) == text
+}
+
+test "a second F) isn't hidden in the free text" {
+  expect split("Q) q A) a B) b C) c E) e F) one F) two G) g").get(:lower) == "one F) two"
+}
+
+test "a missing field is named" {
+  expect split("") fails :missing_field(:summary)
+  expect split("Q) q A) a C) c B) b E) e F) f G) g") fails :missing_field(:end)
+  expect split("Q) q A) a B) b C) c E) F) f G) g") fails :missing_field(:description)
+  expect split("Q) q A) a B) b C) c E) e G) g") fails :missing_field(:lower)
+  expect split("Q) q A) a B) b C) c E) e F) f") fails :missing_field(:upper)
+}
