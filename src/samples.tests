@@ -1,0 +1,18 @@
+// A notice that has every field, and no contradiction.
+pub const estrela = """
+  (D1234/27 NOTAMN
+  Q) LPPC/QRTCA/IV/BO/W/000/095/4015N00727W007
+  A) LPPC B) 2708130100 C) 2708152300 EST
+  D) DAILY 0600-2100 2200-0200
+  E) FIRE FIGHTING IN SERRA DA ESTRELA WI AREA
+  401500N 0073500W - 402000N 0072500W - 401000N 0072000W - 401500N 0073500W.
+  F) SFC G) 9500FT AMSL)
+
+  """
+
+// Returns the sample with one change.
+pub fn estrela_with(before: Str, after: Str) -> Text {
+  require estrela.count(before) == 1
+
+  estrela.replace(before, after)
+}
