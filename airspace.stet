@@ -1,14 +1,47 @@
 // Reads, checks and drafts the temporary airspace notices that keep traffic away from a fire.
 
-import ./src/area { Area }
+import ./src/area { Area, Circle }
 import ./src/boundary
-import ./src/hours { Period }
+import ./src/heights { Ground }
+import ./src/hours { Period, Validity }
 import ./src/notice { Notice, Request }
 import ./src/problem { Problem }
 import ./src/schedule
 
 // Reads one notice. It may still contradict itself, and its D) and E) are kept as they're written.
 export fn parse(text: Str) -> Notice fails Problem { notice.read(text) }
+
+// Returns each contradiction in a notice, and each part that couldn't be checked. The ground is
+// only needed to compare a height above it with one above sea level.
+export fn check(notice: Notice, ground: Ground?) -> List<Problem> {
+  claim if result.is_empty() { is_covered(notice, ground) }
+
+  request = notice.request
+  check_area(request.description, notice.circle)
+    + heights.check(notice.band, request.lower, request.upper, ground)
+    + check_hours(request.schedule, request.validity)
+}
+
+// The summary holds all of the area, and all of the heights wherever the ground may be.
+spec fn is_covered(notice: Notice, ground: Ground?) -> Bool {
+  (request, circle) = (notice.request, notice.circle)
+  described = boundary.read(request.description) catch _ { return false }
+  area.is_within(described, circle.center, circle.radius_miles) and every terrain: Int {
+    if heights.is_possible(terrain, ground) {
+      heights.covers(notice.band, request.lower, request.upper, terrain)
+    }
+  }
+}
+
+fn check_area(description: Str, circle: Circle) -> List<Problem> {
+  described = boundary.read(description) catch problem { return [problem] }
+  area.check(described, circle)
+}
+
+fn check_hours(text: Str, validity: Validity) -> List<Problem> {
+  slots = schedule.read(text, validity) catch problem { return [problem] }
+  hours.check(slots, validity)
+}
 
 // Returns the area that's described in the text of an E) field.
 export fn read_area(description: Str) -> Area fails Problem { boundary.read(description) }

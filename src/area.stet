@@ -1,6 +1,7 @@
 // The area that a notice describes, and the circle that its summary draws around it.
 
 import ./earth { Position, Metres, arc_minute, degree, distance, metres_per_mile }
+import ./problem { Problem }
 
 pub data Disc { center: Position, radius_metres: Metres }
 pub type Area = polygon(List<Position>) | disc(Disc)
@@ -18,8 +19,25 @@ pub spec fn is_within(area: Area, center: Position, miles: Int) -> Bool {
   }
 }
 
+// Reports each part of the area that's outside the circle.
+pub fn check(area: Area, circle: Circle) -> List<Problem> {
+  claim result.is_empty() == is_within(area, circle.center, circle.radius_miles)
+
+  radius = circle.radius_miles * metres_per_mile
+  match area {
+    :polygon(corners) => corners.filter_map(corner => {
+      excess = distance(circle.center, corner) - radius
+      if excess > 0 { Problem.corner_outside(corner, excess) } else { none }
+    })
+    :disc(_) => {
+      excess = reach(area, circle.center) - radius
+      if excess > 0 { [:disc_outside(excess)] } else { [] }
+    }
+  }
+}
+
 // Returns the smallest whole radius, in nautical miles, that holds the area around this center.
-pub fn miles_to_enclose(area: Area, center: Position) -> Int {
+fn miles_to_enclose(area: Area, center: Position) -> Int {
   claim result >= 0 and is_within(area, center, result)
   claim result == 0 or not is_within(area, center, result - 1)
 

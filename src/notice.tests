@@ -5,7 +5,7 @@ test "every field is read" {
   notice = read(estrela)
   expect notice.band == Band { lower: 0, upper: 95 }
   expect notice.circle == Circle {
-    center: Position { latitude: 144_900_000, longitude: -26_820_000 },
+    center: Position { latitude: 144_840_000, longitude: -26_820_000 },
     radius_miles: 7,
   }
 
@@ -51,8 +51,8 @@ test "a bad summary is refused" {
     ("W007", "W"),
     ("W007", "W07"),
     ("W007", "W7.5"),
-    ("4015N00727W", "401530N0072700W"),
-    ("4015N00727W", "4060N00727W"),
+    ("4014N00727W", "401430N0072700W"),
+    ("4014N00727W", "4060N00727W"),
     ("/095/", "/95/"),
     ("/IV/", "//"),
     ("QRTCA", "RTCA"),

@@ -1,5 +1,7 @@
 // Everything that can be wrong with a notice, in words for its coordinator.
 
+import ./coordinates
+import ./earth { Position }
 import ./fields { Field }
 import ./hours { Slot }
 
@@ -8,6 +10,10 @@ pub type Problem =
   | bad_field(Field)
   // The boundary in E) couldn't be read in full, for this reason.
   | unreadable_boundary(Text)
+  // A corner is this many metres outside the summary's circle.
+  | corner_outside(corner: Position, metres: Int)
+  // A circular area reaches this many metres outside the summary's circle.
+  | disc_outside(Int)
   // The summary's lower limit is above F).
   | floor_not_covered
   // The summary's upper limit is below G).
@@ -29,6 +35,9 @@ pub Problem is Shown {
       :missing_field(field) => "{field.label} is missing, empty or out of order"
       :bad_field(field) => "{field.label} should be {field.form}"
       :unreadable_boundary(reason) => "the boundary in E) can't be read: {reason}"
+      :corner_outside(corner, metres) =>
+        "the corner {coordinates.full_text(corner)} is {metres} m outside the circle in Q)"
+      :disc_outside(metres) => "the area in E) reaches {metres} m outside the circle in Q)"
       :floor_not_covered => "the lower limit in Q) is above the one in F)"
       :ceiling_not_covered => "the upper limit in Q) is below the one in G)"
       :limits_cross => "F) isn't below G) over all of the ground"

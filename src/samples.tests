@@ -1,7 +1,7 @@
 // A notice that has every field, and no contradiction.
 pub const estrela = """
   (D1234/27 NOTAMN
-  Q) LPPC/QRTCA/IV/BO/W/000/095/4015N00727W007
+  Q) LPPC/QRTCA/IV/BO/W/000/095/4014N00727W007
   A) LPPC B) 2708130100 C) 2708152300 EST
   D) DAILY 0600-2100 2200-0200
   E) FIRE FIGHTING IN SERRA DA ESTRELA WI AREA
