@@ -22,6 +22,28 @@ export fn check(notice: Notice, ground: Ground?) -> List<Problem> {
     + check_hours(request.schedule, request.validity)
 }
 
+// Writes a notice with a freshly calculated summary. To mend a parsed notice, pass its request.
+// Fails with the first problem that a new summary can't mend.
+export fn draft(request: Request, ground: Ground?) -> Text fails Problem {
+  claim if succeeds {
+    is_covered(parse(result), ground) and check(parse(result), ground).is_empty()
+  }
+
+  claim if succeeds { parse(result).request == notice.tidy(request) }
+
+  drafted = summarize(notice.tidy(request), ground)
+  if check(drafted, ground).first() is some(problem) { fail problem }
+  notice.write_exactly(drafted)
+}
+
+fn summarize(request: Request, ground: Ground?) -> Notice fails Problem {
+  claim if succeeds { result.request == request and is_covered(result, ground) }
+
+  circle = area.enclosing_circle(boundary.read(request.description)) else fail :area_too_large
+  band = heights.band_for(request.lower, request.upper, ground) else fail :needs_ground
+  Notice { request, band, circle }
+}
+
 // The summary holds all of the area, and all of the heights wherever the ground may be.
 spec fn is_covered(notice: Notice, ground: Ground?) -> Bool {
   (request, circle) = (notice.request, notice.circle)

@@ -1,3 +1,4 @@
+import ./src/earth { Position }
 import ./src/samples { estrela, estrela_with }
 
 test "a parsed notice gives its area and its periods" {
@@ -53,4 +54,70 @@ test "an unreadable field is reported, and the others are still checked" {
     "the upper limit in Q) is below the one in G)",
     "the schedule in D) can't be read: expected hours such as 0800-1800, and found SR",
   ]
+}
+
+fn redraft(text: Str, ground: Ground? = none) -> Text { draft(parse(text).request, ground) }
+
+test "a draft replaces the summary, and keeps the rest" {
+  summary = each("020/030/3900N00900W001", "000/999/4014N00727W999")
+  expect redraft(estrela_with("000/095/4014N00727W007", summary)) == estrela
+}
+
+test "a draft above ground needs the ground" {
+  text = estrela_with("9500FT AMSL", "3000FT AGL")
+  expect redraft(text) fails :needs_ground
+  expect redraft(text, mountain) == text.replace("/095/", "/096/")
+}
+
+test "what a summary can't mend isn't drafted" {
+  expect redraft(estrela_with("SFC", "FL100")) fails :limits_cross
+  expect redraft(estrela_with("2708152300", "2708122300")) fails :empty_validity
+  expect redraft(estrela_with("DAILY", "AUG 20")) fails :hours_not_covered(_)
+  expect redraft(estrela_with("DAILY", "WEEKENDS")) fails :unreadable_schedule(_)
+  expect redraft(estrela_with("402000N", "402000")) fails :unreadable_boundary(_)
+  expect redraft(estrela_with("402000N", "402000S")) fails :area_too_large
+}
+
+test "text can't pass for another field" {
+  request = parse(estrela).request
+  description = "{request.description}\nF) SFC G) 100FT AMSL"
+  expect draft(Request { ..request, description }, none) fails :misleading_text
+  expect draft(Request { ..request, locations: "LPPC B) 2701010000" }, none) fails :misleading_text
+  expect draft(Request { ..request, locations: " " }, none) fails :missing_field(:locations)
+
+  coding = notice.Coding { ..request.coding, scope: "W/000/010" }
+  expect draft(Request { ..request, coding }, none) fails :bad_field(:summary)
+}
+
+test "a draft tidies the spacing of its request" {
+  request = parse(estrela).request
+  description = " {request.description.replace("\n", "\r\n")}\n"
+  expect draft(Request { ..request, description }, none) == estrela
+}
+
+type Nudge = Int where 0 <= it <= 3_600_000
+
+test "any fire on the mainland can be drafted" (
+  north: Nudge,
+  nudges: [(Nudge, Nudge); 4],
+  top: Nudge,
+) {
+  corners = List.filled_by(4, i => Position {
+    latitude: 133_200_000 + north * 4 + nudges[i].0 / 4 * 4 + i,
+    longitude: -30_600_000 + nudges[i].1,
+  })
+
+  upper = heights.Height.above_ground(heights.Measure { amount: 1 + top / 1000, unit: :metres })
+  request = Request {
+    ..parse(estrela).request,
+    description: describe_area(:polygon(corners)),
+    upper,
+  }
+
+  drafted = parse(draft(request, mountain))
+  expect drafted.request == request
+  expect F64(drafted.band.upper) * 30.48 >= F64(1993 + 1 + top / 1000) - 1e-9
+  expect corners.all(corner => {
+    earth.distance(drafted.circle.center, corner) <= drafted.circle.radius_miles * 1852
+  })
 }

@@ -117,7 +117,33 @@ fn three_digits(text: Str) -> Int? {
   if text.size == 3 { Int.of(try text.parse_digits(10)) } else { none }
 }
 
-pub fn write(notice: Notice) -> Text {
+// Removes the spacing that reading a notice would remove.
+pub fn tidy(request: Request) -> Request {
+  Request {
+    ..request,
+    locations: fields.tidy(request.locations),
+    schedule: fields.tidy(request.schedule),
+    description: fields.tidy(request.description),
+  }
+}
+
+// Returns the text of a notice, once it has been seen to read back the same. Free text could
+// otherwise pass for a field, and give pilots other heights than those that were checked.
+pub fn write_exactly(notice: Notice) -> Text fails Problem {
+  text = write(notice)
+  read_back = read(text) catch problem {
+    // The times and the heights are always well written, so only other text can have upset them.
+    fail match problem {
+      :bad_field(:heading | :summary | :locations) | :missing_field(_) => problem
+      else => Problem.misleading_text
+    }
+  }
+
+  if read_back != notice { fail :misleading_text }
+  text
+}
+
+fn write(notice: Notice) -> Text {
   request = notice.request
   validity = request.validity
   estimate = if validity.is_estimated { " EST" } else { "" }

@@ -28,6 +28,10 @@ pub type Problem =
   | hours_not_covered(Slot)
   // D) couldn't be read in full, for this reason.
   | unreadable_schedule(Text)
+  // No summary can hold the area.
+  | area_too_large
+  // The draft wouldn't read back as the request.
+  | misleading_text
 
 pub Problem is Shown {
   fn text(self) -> Text {
@@ -38,6 +42,7 @@ pub Problem is Shown {
       :corner_outside(corner, metres) =>
         "the corner {coordinates.full_text(corner)} is {metres} m outside the circle in Q)"
       :disc_outside(metres) => "the area in E) reaches {metres} m outside the circle in Q)"
+      :area_too_large => "the area needs a radius of more than 999 NM"
       :floor_not_covered => "the lower limit in Q) is above the one in F)"
       :ceiling_not_covered => "the upper limit in Q) is below the one in G)"
       :limits_cross => "F) isn't below G) over all of the ground"
@@ -45,6 +50,7 @@ pub Problem is Shown {
       :empty_validity => "C) isn't after B)"
       :hours_not_covered(slot) => "B) and C) don't cover {slot} in D)"
       :unreadable_schedule(reason) => "the schedule in D) can't be read: {reason}"
+      :misleading_text => "some text would be misread, such as a field's label inside another field"
     }
   }
 }
