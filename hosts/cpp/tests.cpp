@@ -1,0 +1,139 @@
+// Calls the built library as a planning program would.
+#include <atomic>
+#include <cstdlib>
+#include <iostream>
+#include <numbers>
+#include <thread>
+
+#include "airspace.hpp"
+
+using namespace airspace;
+using namespace std::chrono;
+
+#define EXPECT(condition) \
+  ((condition) ? void() : (std::cerr << "tests.cpp:" << __LINE__ << ": " #condition "\n", std::exit(1)))
+
+template <class Error, class Action>
+static std::optional<Error> thrown(Action action) {
+  try {
+    action();
+  } catch (const Error &error) {
+    return error;
+  }
+  return {};
+}
+
+static const Time friday = sys_days(2027y / August / 13);
+static const Ground mountain{.lowest = 600, .highest = 1993, .unit = airspace_Unit_metres};
+
+static Request fire() {
+  Request request;
+  request.number = "D1235/27";
+  request.replaces = "D1234/27";
+  request.start = friday + 1h;
+  request.end = friday + 23h;
+  request.is_end_estimated = true;
+  request.schedule = "DAILY 2200-0200";
+  request.description = "SERTÃ " + describe_area(Disc{from_degrees(39.8, -8.1025), 5 * 1852});
+  request.lower = above_ground(500, airspace_Unit_feet);
+  request.upper = above_sea(3000, airspace_Unit_metres);
+  return request;
+}
+
+static const std::string drafted =
+    "(D1235/27 NOTAMR D1234/27\n"
+    "Q) LPPC/QRTCA/IV/BO/W/024/099/3948N00806W006\n"
+    "A) LPPC B) 2708130100 C) 2708132300 EST\n"
+    "D) DAILY 2200-0200\n"
+    "E) SERTÃ AREA OF 5NM RADIUS CENTRED ON 394800N 0080609W\n"
+    "F) 500FT AGL G) 3000M AMSL)\n";
+
+static void a_draft_reads_back() {
+  EXPECT(draft(fire(), mountain) == drafted);
+  Notice notice = parse(drafted);
+  EXPECT(check(notice, mountain).empty());
+  EXPECT(draft(notice.request, mountain) == drafted);
+  EXPECT(std::get<Disc>(read_area(notice.request.description)).radius_metres == 9260);
+
+  std::vector<Period> nights{{friday + 1h, friday + 2h}, {friday + 22h, friday + 23h}};
+  EXPECT(active_periods(notice.request) == nights);
+}
+
+static void findings_say_what_and_where() {
+  Notice notice = parse(drafted);
+  Polygon corners{from_degrees(39.8, -8.1), from_degrees(39.81, -8.11), from_degrees(40, -8.1)};
+  notice.request.description = describe_area(corners);
+  notice.request.upper = unlimited();
+
+  auto problems = check(notice);
+  EXPECT(problems.size() == 3);
+  EXPECT(problems[0].corner && problems[0].corner->latitude == corners[2].latitude);
+  EXPECT(problems[1].kind == airspace_Problem_needs_ground && !problems[1].corner);
+  EXPECT(problems[2].message == "the upper limit in Q) is below the one in G)");
+}
+
+static void refusals_are_exceptions() {
+  EXPECT(thrown<Refused>([] { draft(fire()); }).value().problem.kind == airspace_Problem_needs_ground);
+  EXPECT(thrown<Refused>([] { parse({}); }).value().problem.kind == airspace_Problem_missing_field);
+  EXPECT(thrown<Refused>([] { read_area(describe_area(Polygon{})); }));
+
+  Request request = fire();
+  request.schedule = "SR-SS";
+  EXPECT(thrown<Refused>([&] { active_periods(request); }));
+}
+
+static void bad_arguments_leave_the_library_usable() {
+  Request request = fire();
+  request.upper = flight_level(1000);
+  EXPECT(thrown<Stopped>([&] { draft(request, mountain); }));
+  EXPECT(thrown<Stopped>([] { draft(Request{}); }));
+  EXPECT(thrown<Stopped>([] { draft(fire(), Ground{9, 1, airspace_Unit_feet}); }));
+  EXPECT(thrown<Stopped>([] { parse("\xff"); }));
+  EXPECT(thrown<Stopped>([] { from_degrees(NAN, 0); }));
+  EXPECT(draft(fire(), mountain) == drafted);
+}
+
+static void threads_do_not_disturb_each_other() {
+  std::atomic<int> right = 0;
+  std::vector<std::thread> threads;
+  for (int t = 0; t < 4; t++) {
+    threads.emplace_back([&] {
+      for (int i = 0; i < 100; i++) {
+        right += thrown<Stopped>([] { parse("\xff"); }) && draft(fire(), mountain) == drafted;
+      }
+    });
+  }
+  for (auto &thread : threads) thread.join();
+  EXPECT(right == 400);
+}
+
+// A fire's perimeter as a map traces it, with every night of a century.
+static void a_very_large_notice() {
+  Polygon corners;
+  for (int i = 0; i < 20'000; i++) {
+    double angle = 2 * std::numbers::pi * i / 20'000;
+    corners.push_back(from_degrees(40 + 0.175 * std::sin(angle), -8 + 0.1 * std::cos(angle)));
+  }
+
+  Request request = fire();
+  request.description = describe_area(corners);
+  request.start = sys_days(2000y / January / 1);
+  request.end = sys_days(2099y / December / 31) + 23h + 59min;
+
+  Notice notice = parse(draft(request, mountain));
+  EXPECT(notice.circle.radius_miles == 11);  // 0.175 degrees of latitude is 10.5 NM.
+  EXPECT(std::get<Polygon>(read_area(notice.request.description)).size() == corners.size());
+  EXPECT(active_periods(notice.request).size() == 36'526);
+
+  notice.circle.radius_miles = 1;
+  EXPECT(check(notice, mountain).size() == corners.size());
+}
+
+int main() {
+  a_draft_reads_back();
+  findings_say_what_and_where();
+  refusals_are_exceptions();
+  bad_arguments_leave_the_library_usable();
+  threads_do_not_disturb_each_other();
+  a_very_large_notice();
+}
