@@ -15,3 +15,40 @@ compile() {
 
 compile tests
 "$work/tests"
+
+compile planner
+
+# Runs the planner, and compares its exit code and all that it prints with what's expected.
+expect() {
+  wanted=$1
+  shift
+  code=0
+  "$work/planner" "$@" >"$work/printed" 2>&1 </dev/null || code=$?
+  diff -u - "$work/printed"
+  [ "$code" = "$wanted" ] || { echo "planner $*: exited with $code, not $wanted"; exit 1; }
+}
+
+expect 1 check examples/estrela.txt 600 1993 <<'END'
+the corner 401000N 0072000W is 611 m outside the circle in Q)
+the upper limit in Q) is below the one in G)
+END
+
+expect 1 redraft examples/estrela.txt <<'END'
+heights above ground and sea level can't be compared without an elevation
+END
+
+sed 's|030/4015N|096/4014N|' examples/estrela.txt >"$work/mended.txt"
+expect 0 redraft examples/estrela.txt 600 1993 <"$work/mended.txt"
+echo "no contradictions" | expect 0 check "$work/mended.txt" 600 1993
+
+expect 0 hours examples/estrela.txt <<'END'
+2027-08-13 01:00 to 2027-08-13 02:00 UTC
+2027-08-13 22:00 to 2027-08-14 02:00 UTC
+2027-08-14 22:00 to 2027-08-14 23:00 UTC
+END
+
+"$work/planner" new >"$work/new.txt"
+echo "no contradictions" | expect 0 check "$work/new.txt" 120 902
+
+echo "can't open nowhere.txt" | expect 2 check nowhere.txt
+echo "1km isn't a whole number of metres" | expect 2 check examples/estrela.txt 0 1km
