@@ -19,12 +19,9 @@ fn sign(letter: Str, positive: Str, negative: Str) -> Int? {
 
 // Reads degrees and minutes, and then any seconds. Only seconds may have a fraction.
 fn read_angle(number: Str, degree_digits: Int) -> Int? {
-  if number.size == degree_digits + 2 and not number.has('.') {
-    return read_angle("{number}00", degree_digits)
-  }
-
-  if number.cut('.').0.size != degree_digits + 4 { return none }
-  digits = try thousandths(number)
+  has_seconds = number.cut('.').0.size == degree_digits + 4
+  if not has_seconds and (number.size != degree_digits + 2 or number.has('.')) { return none }
+  digits = (try thousandths(number)) * if has_seconds { 1 } else { 100 }
   (degrees, minutes, seconds) = (digits / 10_000_000, digits / 100_000 % 100, digits % 100_000)
   if minutes >= 60 or seconds >= 60 * arc_second { return none }
   degrees * degree + minutes * arc_minute + seconds
