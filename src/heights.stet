@@ -89,6 +89,20 @@ pub fn check(band: Band, lower: Height, upper: Height, ground: Ground?) -> List<
     every terrain: Int { not covers(band, lower, upper, terrain) }
   }
 
+  claim if ground is none and result.has(:limits_cross) and lower is not :unlimited {
+    every terrain: Int { true_height(lower, terrain) >= true_height(upper, terrain) }
+  }
+
+  // Limits that pass are in order. Only a floor at the surface is let off when the ground is
+  // unknown.
+  claim if result.is_empty()
+      and upper is not :unlimited
+      and (ground is not none or lower is not :surface) {
+    every terrain: Int {
+      if is_possible(terrain, ground) { true_height(lower, terrain) < true_height(upper, terrain) }
+    }
+  }
+
   var problems = List<Problem>()
   if order_problem(lower, upper, ground) is some(problem) { problems.push(problem) }
   if floor_problem(band.lower, lower, ground) is some(problem) { problems.push_unique(problem) }
@@ -109,19 +123,6 @@ fn ceiling_problem(level: Level, upper: Height, ground: Ground?) -> Problem? {
 }
 
 fn order_problem(lower: Height, upper: Height, ground: Ground?) -> Problem? {
-  // Without the ground, two heights from different references are never put in order.
-  claim if ground is none and result is some(:limits_cross) and lower is not :unlimited {
-    every terrain: Int { true_height(lower, terrain) >= true_height(upper, terrain) }
-  }
-
-  claim if result is none and (ground is not none or lower is not :surface) {
-    every terrain: Int {
-      if is_possible(terrain, ground) {
-        upper is :unlimited or true_height(lower, terrain) < true_height(upper, terrain)
-      }
-    }
-  }
-
   if lower is :unlimited { return :limits_cross }
   if upper is :unlimited { return none }
   if lower.follows_ground() == upper.follows_ground() {

@@ -185,6 +185,16 @@ fn join(edit periods: List<Period>, next: Period) {
 }
 
 pub fn check(slots: [Slot], validity: Validity) -> List<Problem> {
+  claim if result.is_empty() {
+    every slot in slots {
+      every minute: Int {
+        if slot.days is :dates(_, _) and is_scheduled(slot, minute) {
+          is_valid_at(validity, minute)
+        }
+      }
+    }
+  }
+
   if through_midnight(validity.end) <= validity.start { return [:empty_validity] }
   slots.filter(slot => not is_covered(slot, validity)).map(slot => Problem.hours_not_covered(slot))
 }
@@ -192,12 +202,6 @@ pub fn check(slots: [Slot], validity: Validity) -> List<Problem> {
 // Hours on a named date have to be valid in full. Hours that recur are meant to be cut off by the
 // validity, and only have to happen at some time.
 fn is_covered(slot: Slot, validity: Validity) -> Bool {
-  claim if result and slot.days is :dates(_, _) {
-    every minute: Int {
-      if is_scheduled(slot, minute) { is_valid_at(validity, minute) }
-    }
-  }
-
   match slot.days {
     :dates(first, last) => validity.start <= first * minutes_per_day + slot.start
       and last * minutes_per_day + slot.end <= through_midnight(validity.end)
