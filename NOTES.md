@@ -16,3 +16,28 @@
 6. **A draft says what was asked for.** It reads back as the same request, with no contradiction.
 
 ## Other rules
+**Notices**
+- Only NOTAMN and NOTAMR are read, one at a time. The heading, its number and D) may be left out. A cancellation, an end of PERM, or anything after G) is refused.
+- Times are UTC, and years run from 2000 to 2099. An estimated end is treated as the end.
+- A draft keeps the request's wording and coding, apart from line ends and outer spaces. It doesn't wrap lines or remove accents, which is left to transmission.
+
+**The area**
+- Of E), only positions and distances are read. Heights and hours in its prose aren't compared with anything.
+- Every position in E) has to belong to the area. A distance has to be the radius, unless it's from a landmark, as in "5NM NE OF GUARDA".
+- A list of corners needs three different ones. It needn't repeat the first, unless the words around it suggest that it goes on. Whether its sides cross isn't checked.
+- A circular area has to fit with its whole radius. A summary's radius of 999 means 999 NM, and a larger area isn't drafted.
+- A summary that's larger than it needs to be, in radius or in height, isn't a contradiction.
+
+**Heights**
+- A flight level is taken as that many hundred feet above sea level, with no correction for the day's pressure.
+- A lower limit of 000 covers any floor, and an upper limit of 999 any ceiling, with no need for the ground.
+- A height above ground is never drafted without the ground. SFC as a floor is always drafted as 000.
+- A floor above ground is counted from the lowest ground, and a ceiling from the highest.
+- F) has to be below G) over all of the ground, so a ceiling below the highest ground is a contradiction. With no ground given, a floor of SFC isn't compared with a ceiling above sea level, and nothing is reported.
+
+**Hours**
+- A period includes its start and not its end. But an end of 2359, in C) or in D), means midnight.
+- Hours whose end isn't after their start run into the next day, and belong to the day on which they begin.
+- Hours on named dates have to lie wholly within the validity. Daily and weekly hours are cut off by it, and are only a contradiction if they never happen.
+- A date takes the year that puts it in the validity, or else nearest to it. It's refused if it comes twice, or if it has no month and the validity spans more than one.
+- EXC, and a period that names its last day, as in "FRI 1800-MON 0600", are reported as unreadable.
