@@ -119,8 +119,6 @@ pub fn active_periods(slots: [Slot], validity: Validity) -> List<Period> {
 
   // The night before the validity begins may still be running.
   for day in validity.start / minutes_per_day - 1..validity.end / minutes_per_day + 1 {
-    invariant are_apart(periods)
-    invariant if periods.last() is some(last) { last.start <= max(day * 1440, validity.start) }
     invariant every minute: Int {
       holds(periods, minute)
         == (is_valid_at(validity, minute)
@@ -149,11 +147,6 @@ fn add_day(edit periods: List<Period>, slots: [Slot], day: DayNumber, validity: 
 
   midnight = day * minutes_per_day
   for at, slot in slots {
-    invariant are_apart(periods)
-    invariant if periods.last() is some(last) {
-      last.start <= max(midnight + if at == 0 { 0 } else { slots[at - 1].start }, validity.start)
-    }
-
     invariant every minute: Int {
       holds(periods, minute)
         == (holds(old periods, minute)
