@@ -6,14 +6,13 @@
 import ./area { Area, Disc }
 import ./coordinates
 import ./earth { Metres, Position, metres_per_mile }
+import ./landmark
 import ./problem { Problem }
-import ./tokens { Token, is_number_at, text_at }
-
-type Piece = place(Position) | length(Metres) | number | word(Text)
+import ./tokens
+import ./wording { Piece, radius_words, skip_words, word_at }
 
 const joiners: [Str] = ["-", ",", ";", "TO"]
 const path_words: [Str] = ["ALONG", "ARC", "BORDER", "CLOCKWISE", "COASTLINE", "THEN", "THENCE"]
-const radius_words: [Str] = ["RADIUS", "RDO", "WI", "WITHIN", "AROUND"]
 
 // The words that may come between a center and its radius.
 const circle_words: [Str] = [
@@ -21,17 +20,17 @@ const circle_words: [Str] = [
   "CENTRE", "CENTERED", "CENTRED", "PSN", "POSITION", "POINT", "COORD", ":", ",", "-", "(", ")",
 ]
 
-const compass_words: [Str] = [
-  "N", "NNE", "NE", "ENE", "E", "ESE", "SE", "SSE", "S", "SSW", "SW", "WSW", "W", "WNW", "NW",
-  "NNW", "NORTH", "NORTHEAST", "EAST", "SOUTHEAST", "SOUTH", "SOUTHWEST", "WEST", "NORTHWEST",
-]
-
 pub fn read(description: Str) -> Area fails Problem {
-  pieces = split(tokens.split(description))
+  pieces = wording.split(tokens.split(description))
   var places = List<Size>(), lengths = List<Size>()
   for at, piece in pieces {
     if piece is :place(_) { places.push(at) }
-    if piece is :length(_) and not is_from_landmark(pieces, at) { lengths.push(at) }
+    if piece is not :length(_) { continue }
+    if not landmark.has_direction(pieces, at) {
+      lengths.push(at)
+    } else if not landmark.only_locates(pieces, at, is_after_area: not places.is_empty()) {
+      fail :unreadable_boundary("a distance may enlarge it, unless it's like (5NM NE OF GUARDA)")
+    }
   }
 
   match (places.size, lengths.size) {
@@ -40,76 +39,6 @@ pub fn read(description: Str) -> Area fails Problem {
     (1, _) => fail :unreadable_boundary("a center needs exactly one radius")
     (_, 0) => :polygon(read_corners(pieces, places[0], places[places.size - 1]))
     else => fail :unreadable_boundary("it has several positions and also a distance")
-  }
-}
-
-fn split(all: [Token]) -> List<Piece> fails Problem {
-  var pieces = List<Piece>(), at = 0
-  while at < all.size {
-    if coordinates.position_at(all, at) is some((place, next)) {
-      pieces.push(:place(place))
-      at = next
-    } else if coordinates.is_position_like(all, at) {
-      fail :unreadable_boundary("{all[at].text}{text_at(all, at + 1)} isn't in a valid position")
-    } else if is_number_at(all, at) and metres_in_unit(all, at + 1) is some(unit) {
-      length = read_length(all, at, unit)
-        else fail :unreadable_boundary("{all[at].text}{all[at + 1].text} isn't a clear distance")
-
-      pieces.push(:length(length))
-      at += 2
-    } else {
-      pieces.push(if is_number_at(all, at) { :number } else { :word(all[at].text) })
-      at += 1
-    }
-  }
-
-  pieces
-}
-
-// Returns none unless there's a unit of distance at this token. "300M AGL" is a height.
-fn metres_in_unit(all: [Token], at: Int) -> Int? {
-  match text_at(all, at) {
-    "NM" | "NAUTICAL" => metres_per_mile
-    "KM" | "KILOMETRES" | "KILOMETERS" => 1000
-    "M" | "METRES" | "METERS" if text_at(all, at + 1) is not "AGL" | "ASFC" | "AMSL" | "MSL" => 1
-    else => none
-  }
-}
-
-// Rounds up to the metre. Refuses "1 500M", "1.500M" and "1/2NM", which would be misread.
-fn read_length(all: [Token], at: Size, unit: Int) -> Metres? {
-  number = all[at]
-  if unit == 1 and number.text.has('.') { return none }
-  if is_number_at(all, at - 1) and number.text.size == 3 { return none }
-  if number.is_attached and text_at(all, at - 1) is "." | "/" { return none }
-  Metres.of((try (try coordinates.thousandths(number.text)).checked_mul(unit)).ceil_div(1000))
-}
-
-fn word_at(pieces: [Piece], at: Int) -> Str {
-  if pieces.get(at) is some(:word(word)) { word } else { "" }
-}
-
-fn skip_words(pieces: [Piece], from: Int, words: [Str], step: Int = 1) -> Int {
-  var at = from
-  while words.has(word_at(pieces, at)) { at += step }
-  at
-}
-
-// "5NM NE OF GUARDA" only says where the fire is. But if its phrase runs on into a position, as in
-// "5NM NE OF THE FIRE AT", it may move the area.
-fn is_from_landmark(pieces: [Piece], length: Size) -> Bool {
-  of = skip_words(pieces, length + 1, compass_words)
-  if of == length + 1 or word_at(pieces, of) != "OF" { return false }
-
-  name = skip_words(pieces, of, circle_words)
-  pieces[name..].first_where(ends_phrase) is not some(:place(_))
-}
-
-fn ends_phrase(piece: Piece) -> Bool {
-  match piece {
-    :place(_) | :length(_) => true
-    :word(word) => word is "." | "," | ":" | "AREA" or radius_words.has(word)
-    :number => false
   }
 }
 
