@@ -43,7 +43,7 @@ pub fn read(description: Str) -> Area fails Problem {
 }
 
 fn read_disc(pieces: [Piece], place: Size, length: Size) -> Disc fails Problem {
-  (:place(center), :length(radius_metres)) = (pieces[place], pieces[length]) else {
+  (:place(center), :length(radius)) = (pieces[place], pieces[length]) else {
     panic("the caller found these pieces")
   }
 
@@ -54,6 +54,7 @@ fn read_disc(pieces: [Piece], place: Size, length: Size) -> Disc fails Problem {
     fail :unreadable_boundary("a circle is written as 5NM RADIUS CENTRED ON its position")
   }
 
+  radius_metres = radius else fail :unreadable_boundary("its radius isn't in NM, KM or M")
   if radius_metres == 0 { fail :unreadable_boundary("its radius is zero") }
   Disc { center, radius_metres }
 }

@@ -134,6 +134,60 @@ test "a landmark may come before or after the area" {
   expect read(text) == read(given)
 }
 
+test "a distance is noticed in any unit, and in words" {
+  expect read("{closed} PLUS A BUFFER OF 2 MILES") fails :unreadable_boundary(_)
+
+  distance = each(
+    "2 MILES",
+    "2MI",
+    "2 SM",
+    "2KMS",
+    "1 KILOMETRE",
+    "500 METROS",
+    "2 quilómetros",
+    "2 MN",
+    "500 YDS",
+    "TWO NM",
+    "HALF A MILE",
+    "2-NM",
+    "2 (TWO) KM",
+    "2½NM",
+    "3000FT",
+  )
+
+  wording = each("PLUS {distance}", "AND {distance} AROUND", "AND UP TO {distance} EAST OF IT")
+  expect read("{each(closed, circle)} {wording}") fails :unreadable_boundary(_)
+}
+
+test "so is one with no unit" {
+  wording = each("WITH A BUFFER OF 2", "WITH A 2 LEAGUE MARGIN", "EXTENDING 10 NE OF THE CENTRE")
+  expect read("{each(closed, circle)} {wording}") fails :unreadable_boundary(_)
+}
+
+test "a radius is only read in a unit that has one meaning" {
+  expect read("5 NAUTICAL MILES RADIUS OF {a}") == disc_at_a(9260)
+  expect read("{each("5 MILES", "5MN", "3000FT")} RADIUS OF {a}") fails :unreadable_boundary(_)
+}
+
+test "the end of a broken number isn't taken for the radius" {
+  radius = each("1'500M", "1, 500M", "10-5NM", "2·5NM", "1\u{200b}5NM", "2.5001NM")
+  expect read("{radius} RADIUS OF {a}") fails :unreadable_boundary(_)
+}
+
+test "heights, other numbers and a landmark in any unit leave the area as it is" {
+  prose = each(
+    "ACFT OPERATING UP TO 3000FT",
+    "DROPS AT 500 FT AGL AROUND THE FIRE, OR 200 METRES AMSL",
+    "2 HELICOPTERS, TEL +351 214165100",
+    "ROAD N339 EAST OF THE FIRE IS CLOSED",
+    "FIRE 5 MILES NE OF GUARDA",
+    "FIRE 5 NAUTICAL MILES NE OF GUARDA",
+  )
+
+  given = each(closed, circle)
+  expect read(each("{prose}. {given}", "{given}. {prose}")) == read(given)
+}
+
 test "too few corners are refused" {
   expect read(
     each("", "NEAR GUARDA", a, "{a} - {b}", "{a} - {b} - {a} - {b}")

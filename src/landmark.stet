@@ -2,19 +2,7 @@
 // area larger. There's no list of places to go by, so a phrase that's in doubt isn't a landmark.
 
 import unicode
-import ./wording { Piece, radius_words, skip_words, word_at }
-
-const compass_words: [Str] = [
-  "N", "NNE", "NE", "ENE", "E", "ESE", "SE", "SSE", "S", "SSW", "SW", "WSW", "W", "WNW", "NW",
-  "NNW", "NORTH", "NORTHEAST", "EAST", "SOUTHEAST", "SOUTH", "SOUTHWEST", "WEST", "NORTHWEST",
-]
-
-const widening_words: [Str] = [
-  "+", "ADDED", "ADDITION", "ADDITIONAL", "ALSO", "BEYOND", "BUFFER", "COVERING", "COVERS",
-  "ENLARGED", "EXPANDED", "EXPANDING", "EXTEND", "EXTENDED", "EXTENDING", "EXTENDS", "EXTENSION",
-  "FURTHER", "INCL", "INCLUDED", "INCLUDES", "INCLUDING", "MARGIN", "PLUS", "REACHES", "REACHING",
-  "STRETCHES", "STRETCHING", "WIDENED",
-]
+import ./wording { Piece, compass_words, radius_words, skip_words, widening_words, word_at }
 
 // These make a distance a limit of the area, or another part of it.
 const limit_words: [Str] = ["AND", "AS", "BY", "FROM", "OR", "TO", "UNTIL", "WI", "WITHIN", "&"]

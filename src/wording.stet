@@ -5,9 +5,35 @@ import ./earth { Metres, Position, metres_per_mile }
 import ./problem { Problem }
 import ./tokens { Token, is_number_at, text_at }
 
-pub type Piece = place(Position) | length(Metres) | number | word(Text)
+// A length has no size if its unit is in doubt, as miles are.
+pub type Piece = place(Position) | length(Metres?) | number | word(Text)
 
 pub const radius_words: [Str] = ["RADIUS", "RDO", "WI", "WITHIN", "AROUND"]
+
+pub const compass_words: [Str] = [
+  "N", "NNE", "NE", "ENE", "E", "ESE", "SE", "SSE", "S", "SSW", "SW", "WSW", "W", "WNW", "NW",
+  "NNW", "NORTH", "NORTHEAST", "EAST", "SOUTHEAST", "SOUTH", "SOUTHWEST", "WEST", "NORTHWEST",
+]
+
+pub const widening_words: [Str] = [
+  "+", "ADDED", "ADDITION", "ADDITIONAL", "ALSO", "BEYOND", "BUFFER", "COVERING", "COVERS",
+  "ENLARGED", "EXPANDED", "EXPANDING", "EXTEND", "EXTENDED", "EXTENDING", "EXTENDS", "EXTENSION",
+  "FURTHER", "INCL", "INCLUDED", "INCLUDES", "INCLUDING", "MARGIN", "PLUS", "REACHES", "REACHING",
+  "STRETCHES", "STRETCHING", "WIDENED",
+]
+
+// These are known to be units of distance, but aren't read, so they can't give a radius.
+const other_units: [Str] = [
+  "KILOMETER", "KILOMETRE", "KMS", "METER", "METRE", "METRO", "METROS", "MI", "MILE", "MILES",
+  "MILHA", "MILHAS", "MN", "MTR", "MTRS", "MTS", "NMI", "NMS", "QUILOMETRO", "QUILOMETROS",
+  "QUILÓMETRO", "QUILÓMETROS", "QUILóMETRO", "QUILóMETROS", "SM", "YARD", "YARDS", "YD", "YDS",
+]
+
+// After a number of feet, these show that it isn't a height.
+const sideways_words: [Str] = [
+  "AROUND", "BEYOND", "EACH", "EITHER", "FROM", "HORIZONTALLY", "LATERALLY", "OF", "OUTSIDE",
+  "RADIUS", "WIDE",
+]
 
 pub fn split(all: [Token]) -> List<Piece> fails Problem {
   var pieces = List<Piece>(), at = 0
@@ -17,12 +43,11 @@ pub fn split(all: [Token]) -> List<Piece> fails Problem {
       at = next
     } else if coordinates.is_position_like(all, at) {
       fail :unreadable_boundary("{all[at].text}{text_at(all, at + 1)} isn't in a valid position")
-    } else if is_number_at(all, at) and metres_in_unit(all, at + 1) is some(unit) {
-      length = read_length(all, at, unit)
-        else fail :unreadable_boundary("{all[at].text}{all[at + 1].text} isn't a clear distance")
-
+    } else if is_number_at(all, at) and length_at(all, at) is some((length, next)) {
       pieces.push(:length(length))
-      at += 2
+      at = next
+    } else if implies_length(all, at) {
+      fail :unreadable_boundary("{all[at].text} isn't part of a clear distance")
     } else {
       pieces.push(if is_number_at(all, at) { :number } else { :word(all[at].text) })
       at += 1
@@ -32,22 +57,74 @@ pub fn split(all: [Token]) -> List<Piece> fails Problem {
   pieces
 }
 
-// Returns none unless there's a unit of distance at this token. "300M AGL" is a height.
-fn metres_in_unit(all: [Token], at: Int) -> Int? {
-  match text_at(all, at) {
+// Reads the distance that begins with this number, if any. Also returns where the next token is.
+fn length_at(all: [Token], at: Size) -> (Metres?, Size)? fails Problem {
+  unit = text_at(all, at + 1)
+  if is_height_unit(all, at + 1) { return none }
+  if metres_in(unit) is some(metres) {
+    length = read_length(all, at, metres)
+      else fail :unreadable_boundary("{all[at].text}{unit} isn't a clear distance")
+
+    has_miles = unit == "NAUTICAL" and text_at(all, at + 2) is "MILE" | "MILES"
+    return (length, at + if has_miles { 3 } else { 2 })
+  }
+
+  if other_units.has(unit) or (unit is "FT" | "FEET" and is_sideways(all, at)) {
+    return (none, at + 2)
+  }
+
+  // "10 NE OF IT" has lost its unit, while "N339 NE OF GUARDA" is a road.
+  is_road = all[at].is_attached and all.get(at - 1) is some(before) and before.kind == :word
+  if not is_road and compass_words.has(unit) and text_at(all, at + 2) == "OF" {
+    return (none, at + 1)
+  }
+
+  none
+}
+
+fn metres_in(unit: Str) -> Int? {
+  match unit {
     "NM" | "NAUTICAL" => metres_per_mile
     "KM" | "KILOMETRES" | "KILOMETERS" => 1000
-    "M" | "METRES" | "METERS" if text_at(all, at + 1) is not "AGL" | "ASFC" | "AMSL" | "MSL" => 1
+    "M" | "METRES" | "METERS" => 1
     else => none
   }
 }
 
-// Rounds up to the metre. Refuses "1 500M", "1.500M" and "1/2NM", which would be misread.
+// "300M AGL" is a height.
+fn is_height_unit(all: [Token], at: Int) -> Bool {
+  text_at(all, at) is "M" | "METRES" | "METERS" | "METROS" | "FT" | "FEET"
+    and text_at(all, at + 1) is "AGL" | "ASFC" | "AMSL" | "MSL"
+}
+
+// Feet are nearly always a height, so they're only a distance where the words around them say so.
+fn is_sideways(all: [Token], number: Size) -> Bool {
+  lead = if text_at(all, number - 1) is "BY" | "OF" { number - 2 } else { number - 1 }
+  after = text_at(all, number + 2)
+  widening_words.has(text_at(all, lead)) or compass_words.has(after) or sideways_words.has(after)
+}
+
+// Whether a word shows that there's a distance, though none was read, as in "TWO NM" or "2-NM". A
+// buffer is one whatever its unit. An M by itself may be any letter.
+fn implies_length(all: [Token], at: Size) -> Bool {
+  word = all[at].text
+  is_unit = (metres_in(word) is not none and word != "M") or other_units.has(word)
+  word is "BUFFER" | "MARGIN" or (is_unit and not is_height_unit(all, at))
+}
+
+// Rounds up to the metre. Refuses "1 500M", "1.500M", "1'500M" and "1/2NM", which would be misread.
 fn read_length(all: [Token], at: Size, unit: Int) -> Metres? {
   number = all[at]
   if unit == 1 and number.text.has('.') { return none }
   if is_number_at(all, at - 1) and number.text.size == 3 { return none }
   if number.is_attached and text_at(all, at - 1) is "." | "/" { return none }
+
+  // One mark between two numbers may be a part of this one.
+  is_after_mark = all.get(at - 1) is some(before) and before.kind == :mark and before.is_attached
+  if is_after_mark and is_number_at(all, at - 2) {
+    if number.is_attached or (number.text.size == 3 and unit == 1) { return none }
+  }
+
   Metres.of((try (try coordinates.thousandths(number.text)).checked_mul(unit)).ceil_div(1000))
 }
 
