@@ -23,7 +23,7 @@
 
 **The area**
 - Of E), only positions and distances are read. Heights and hours in its prose aren't compared with anything.
-- Every position in E) has to belong to the area. A distance has to be the radius, unless it's from a landmark, as in "5NM NE OF GUARDA".
+- Every position in E) has to belong to the area, and one in another notation, such as "40.25, -7.58", is refused. A distance has to be the radius, unless it's from a landmark, as in "5NM NE OF GUARDA".
 - A distance isn't from a landmark if it's from the area or a part of it ("OF IT", "OF THE CENTRE"), if it's a limit ("UP TO", "AND"), or if its sentence has a word such as EXTENDING or PLUS. After the area, it also has to follow the area itself, punctuation, FIRE, LOCATED or SITUATED.
 - A distance counts in any unit that's known, such as MILES or METROS, but a radius has to be in NM, KM or M. A unit with no number before it is refused, and so are BUFFER and MARGIN. Feet are a height, unless the words beside them make them a distance.
 - A list of corners needs three different ones. It needn't repeat the first, unless the words around it suggest that it goes on. Whether its sides cross isn't checked.

@@ -188,6 +188,11 @@ test "heights, other numbers and a landmark in any unit leave the area as it is"
   expect read(each("{prose}. {given}", "{given}. {prose}")) == read(given)
 }
 
+test "a second place isn't passed over for being in another notation" {
+  place = each("39 40 00 N 008 10 00 W", "394000 0081000", "39.66, -8.16")
+  expect read("{each(closed, circle)}. SCOOPING AT {place}") fails :unreadable_boundary(_)
+}
+
 test "too few corners are refused" {
   expect read(
     each("", "NEAR GUARDA", a, "{a} - {b}", "{a} - {b} - {a} - {b}")

@@ -39,6 +39,7 @@ pub fn thousandths(number: Str) -> Int? {
 pub fn is_position_like(tokens: [Token], at: Size) -> Bool {
   token = tokens[at]
   if token.text is "°" | "º" { return true }
+  if is_spaced_pair(tokens, at) or is_bare_pair(tokens, at) { return true }
   next = tokens.get(at + 1) else return false
 
   // Fewer digits after a letter are a road, such as N339, or another notice's number.
@@ -49,6 +50,35 @@ pub fn is_position_like(tokens: [Token], at: Size) -> Bool {
   token.kind == :number
     and is_hemisphere(next.text)
     and (next.is_attached or 4 <= token.text.cut('.').0.size <= 7)
+}
+
+// Whether this is the N of "40 15 N 007 35 W" or of "N 40:15 W 7:35".
+fn is_spaced_pair(tokens: [Token], at: Size) -> Bool {
+  if tokens[at].text is not "N" | "S" { return false }
+  gap = tokens[at + 1..].find_where(token => token.kind == :word) else return false
+  east = at + 1 + gap
+  has_angle = tokens[at + 1..east].any(token => token.kind == :number)
+
+  // An angle comes before the first letter or after the second, and may end with a mark.
+  has_other_angle = is_number_at(tokens, at - 1)
+    or (is_number_at(tokens, at - 2)
+      and tokens[at - 1].kind == :mark
+      and tokens[at - 1].is_attached)
+    or is_number_at(tokens, east + 1)
+  has_angle and has_other_angle and tokens[east].text is "E" | "W" | "O"
+}
+
+// Whether two numbers with no letters begin here, as in "401500 0073500" or "40.25, -7.58".
+fn is_bare_pair(tokens: [Token], at: Size) -> Bool {
+  var second = at + 1
+  if text_at(tokens, second) is "," | "/" | ";" { second += 1 }
+  if text_at(tokens, second) is "-" | "−" { second += 1 }
+  if not is_number_at(tokens, at) or not is_number_at(tokens, second) { return false }
+
+  (north, north_fraction) = tokens[at].text.cut('.')
+  (east, east_fraction) = tokens[second].text.cut('.')
+  is_decimal = north_fraction is not none and east_fraction is not none and north.size <= 2
+  is_decimal or (north.size, east.size) is (4, 5) | (6, 7)
 }
 
 // O is for oeste, which is west.

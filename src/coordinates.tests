@@ -24,8 +24,24 @@ test "so is another notation" {
   expect position(text) is none and seems_like_one(text)
 }
 
+test "so is one with spaces around its letters, or with no letters" {
+  text = each(
+    "40 15 00 N 007 35 00 W",
+    "40:15 N, 7:35 W",
+    "40 15' N 7 35' O",
+    "N 40 15 W 007 35",
+    "40.25 N 7.5 W",
+    "401500 0073500",
+    "4015/00735",
+    "40.25, -7.58",
+  )
+
+  expect position(text) is none and seems_like_one(text)
+}
+
 test "roads, distances and phone numbers aren't positions" {
   expect not seems_like_one("5NM N OF N339, FREQ 123.45, TEL 214165100 E 112, SEE E1234/27")
+  expect not seems_like_one("N339 E N232, FREQ 123.45, 121.5, DAILY 0800-1800, TEL 214 165 100")
 }
 
 test "a position reads back as it was written" (place: Position) {
