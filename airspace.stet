@@ -2,11 +2,14 @@
 
 import ./src/area { Area, Circle }
 import ./src/boundary
+import ./src/earth { Position }
 import ./src/heights { Ground }
 import ./src/hours { Period, Validity }
 import ./src/notice { Notice, Request }
 import ./src/problem { Problem }
 import ./src/schedule
+import ./src/tokens
+import ./src/wording
 
 // Reads one notice. It may still contradict itself, and its D) and E) are kept as they're written.
 export fn parse(text: Str) -> Notice fails Problem { notice.read(text) }
@@ -15,6 +18,9 @@ export fn parse(text: Str) -> Notice fails Problem { notice.read(text) }
 // only needed to compare a height above it with one above sea level.
 export fn check(notice: Notice, ground: Ground?) -> List<Problem> {
   claim if result.is_empty() { is_covered(notice, ground) }
+
+  // No position that E) gives is outside the circle, whatever area was made of them.
+  claim if result.is_empty() { holds_positions(notice.circle, notice.request.description) }
 
   request = notice.request
   check_area(request.description, notice.circle)
@@ -55,6 +61,14 @@ spec fn is_covered(notice: Notice, ground: Ground?) -> Bool {
   }
 }
 
+spec fn holds_positions(circle: Circle, description: Str) -> Bool {
+  every place: Position {
+    if wording.is_written(tokens.split(description), place) {
+      earth.distance(circle.center, place) <= circle.radius_miles * 1852
+    }
+  }
+}
+
 fn check_area(description: Str, circle: Circle) -> List<Problem> {
   described = boundary.read(description) catch problem { return [problem] }
   area.check(described, circle)
@@ -66,7 +80,17 @@ fn check_hours(text: Str, validity: Validity) -> List<Problem> {
 }
 
 // Returns the area that's described in the text of an E) field.
-export fn read_area(description: Str) -> Area fails Problem { boundary.read(description) }
+export fn read_area(description: Str) -> Area fails Problem {
+  claim if succeeds {
+    boundary.has_every_position(result, tokens.split(description))
+  }
+
+  claim if succeeds {
+    boundary.has_every_distance(result, wording.split(tokens.split(description)))
+  }
+
+  boundary.read(description)
+}
 
 // Returns the words for an area, to put in a request's description.
 export fn describe_area(area: Area) -> Text { boundary.write(area) }

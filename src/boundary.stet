@@ -8,7 +8,7 @@ import ./coordinates
 import ./earth { Metres, Position, metres_per_mile }
 import ./landmark
 import ./problem { Problem }
-import ./tokens
+import ./tokens { Token }
 import ./wording { Piece, radius_words, skip_words, word_at }
 
 const joiners: [Str] = ["-", ",", ";", "TO"]
@@ -20,10 +20,71 @@ const circle_words: [Str] = [
   "CENTRE", "CENTERED", "CENTRED", "PSN", "POSITION", "POINT", "COORD", ":", ",", "-", "(", ")",
 ]
 
+// Each position in the text is a corner of the area or its center, and the area has no others.
+pub spec fn has_every_position(area: Area, all: [Token]) -> Bool {
+  every place: Position { is_part(area, place) == wording.is_written(all, place) }
+}
+
+spec fn is_part(area: Area, place: Position) -> Bool {
+  match area {
+    :polygon(corners) => corners.has(place)
+    :disc(disc) => disc.center == place
+  }
+}
+
+// Each distance is the area's radius, or else it's from a landmark.
+pub spec fn has_every_distance(area: Area, pieces: [Piece]) -> Bool {
+  every at in 0..pieces.size { is_accounted_for(area, pieces, at) }
+}
+
+spec fn is_accounted_for(area: Area, pieces: [Piece], at: Size) -> Bool {
+  :length(length) = pieces[at] else return true
+  if not landmark.has_direction(pieces, at) {
+    return area is :disc(disc) and length == disc.radius_metres
+  }
+
+  landmark.only_locates(pieces, at, pieces[..at].any(piece => piece is :place(_)))
+}
+
 pub fn read(description: Str) -> Area fails Problem {
-  pieces = wording.split(tokens.split(description))
+  claim if succeeds { has_every_position(result, tokens.split(description)) }
+  claim if succeeds {
+    has_every_distance(result, wording.split(tokens.split(description)))
+  }
+
+  read_pieces(wording.split(tokens.split(description)))
+}
+
+fn read_pieces(pieces: [Piece]) -> Area fails Problem {
+  claim if succeeds {
+    every place: Position { is_part(result, place) == pieces.has(:place(place)) }
+  }
+
+  claim if succeeds {
+    every at in 0..pieces.size { is_accounted_for(result, pieces, at) }
+  }
+
   var places = List<Size>(), lengths = List<Size>()
   for at, piece in pieces {
+    invariant every i in places { i < at and pieces[i] is :place(_) }
+    invariant every i in 0..at {
+      if pieces[i] is :place(_) {
+        places.size > 0 and places[0] <= i <= places[places.size - 1]
+      }
+    }
+
+    invariant every i in lengths { i < at and pieces[i] is :length(_) }
+    invariant places.is_empty() == not pieces[..at].any(each => each is :place(_))
+    invariant every i in 0..at {
+      if pieces[i] is :length(_) {
+        if landmark.has_direction(pieces, i) {
+          landmark.only_locates(pieces, i, pieces[..i].any(each => each is :place(_)))
+        } else {
+          lengths.has(i)
+        }
+      }
+    }
+
     if piece is :place(_) { places.push(at) }
     if piece is not :length(_) { continue }
     if not landmark.has_direction(pieces, at) {
@@ -60,9 +121,19 @@ fn read_disc(pieces: [Piece], place: Size, length: Size) -> Disc fails Problem {
 }
 
 fn read_corners(pieces: [Piece], first: Size, last: Size) -> List<Position> fails Problem {
+  claim if succeeds {
+    every place: Position {
+      result.has(place) == any i in first..last + 1 { pieces[i] == :place(place) }
+    }
+  }
+
   var corners = List<Position>()
-  for piece in pieces[first..last + 1] {
-    match piece {
+  for at in first..last + 1 {
+    invariant every place: Position {
+      corners.has(place) == any i in first..at { pieces[i] == :place(place) }
+    }
+
+    match pieces[at] {
       :place(corner) => corners.push(corner)
       :word(word) if joiners.has(word) => {}
       else => fail :unreadable_boundary("its positions aren't one unbroken list of corners")

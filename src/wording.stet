@@ -35,9 +35,36 @@ const sideways_words: [Str] = [
   "RADIUS", "WIDE",
 ]
 
+pub spec fn is_written(all: [Token], place: Position) -> Bool {
+  any at in 0..all.size { begins_at(all, at, place) }
+}
+
+spec fn begins_at(all: [Token], at: Size, place: Position) -> Bool {
+  coordinates.position_at(all, at) is some((found, _)) and found == place
+}
+
+spec fn is_usual_unit(token: Token) -> Bool {
+  token.kind == :word and token.text is "NM" | "KM" | "MILES"
+}
+
 pub fn split(all: [Token]) -> List<Piece> fails Problem {
+  claim if succeeds {
+    every place: Position { result.has(:place(place)) == is_written(all, place) }
+  }
+
+  // No distance in the usual units is taken for prose.
+  claim if succeeds {
+    result.count(piece => piece is :length(_)) >= all.count(is_usual_unit)
+  }
+
   var pieces = List<Piece>(), at = 0
   while at < all.size {
+    invariant 0 <= at <= all.size
+    invariant pieces.count(piece => piece is :length(_)) >= all[..at].count(is_usual_unit)
+    invariant every place: Position {
+      pieces.has(:place(place)) == any i in 0..at { begins_at(all, i, place) }
+    }
+
     if coordinates.position_at(all, at) is some((place, next)) {
       pieces.push(:place(place))
       at = next
