@@ -60,15 +60,47 @@ pub spec fn covers(band: Band, lower: Height, upper: Height, terrain: Int) -> Bo
     and (band.upper == 999 or true_height(upper, terrain) <= exact(band.upper * 100, :feet))
 }
 
-// Returns the tightest band that covers the limits, or none if that depends on unknown ground.
-pub fn band_for(lower: Height, upper: Height, ground: Ground?) -> Band? {
-  claim (result is none)
-    == (ground is none and (lower is :above_ground(_) or upper is :surface | :above_ground(_)))
-  claim if result is some(band) {
-    every terrain: Int {
-      if is_possible(terrain, ground) { covers(band, lower, upper, terrain) }
+pub spec fn covers_everywhere(band: Band, lower: Height, upper: Height, ground: Ground?) -> Bool {
+  every terrain: Int {
+    if is_possible(terrain, ground) { covers(band, lower, upper, terrain) }
+  }
+}
+
+// No band that covers the limits is narrower at either end, except that the surface is always 000.
+pub spec fn is_tightest(band: Band, lower: Height, upper: Height, ground: Ground?) -> Bool {
+  every other: Band {
+    if covers_everywhere(other, lower, upper, ground) {
+      band.upper <= other.upper
+        and if lower is :surface { band.lower == 0 } else { other.lower <= band.lower }
     }
   }
+}
+
+// F) is below G) wherever the ground may be. Only a floor at the surface is let off, under a
+// ceiling above sea level, when the ground is unknown.
+pub spec fn are_in_order(lower: Height, upper: Height, ground: Ground?) -> Bool {
+  if lower is :unlimited { return false }
+  if upper is :unlimited { return true }
+  if ground is none and lower is :surface and upper is :above_sea(_) | :flight_level(_) {
+    return true
+  }
+
+  every terrain: Int {
+    if is_possible(terrain, ground) { true_height(lower, terrain) < true_height(upper, terrain) }
+  }
+}
+
+pub spec fn needs_ground(lower: Height, upper: Height) -> Bool {
+  lower is :above_ground(_) or upper is :surface | :above_ground(_)
+}
+
+// Returns the tightest band that covers the limits, or none if that depends on unknown ground.
+pub fn band_for(lower: Height, upper: Height, ground: Ground?) -> Band? {
+  claim (result is none) == (ground is none and needs_ground(lower, upper))
+  claim if result is some(band) { covers_everywhere(band, lower, upper, ground) }
+  claim if result is some(band) { is_tightest(band, lower, upper, ground) }
+
+  proof tried_terrains(lower, upper, ground)
 
   floor = if lower is :surface { 0 } else { (try extent(lower, ground)).least.floor_div(one_level) }
   ceiling = (try extent(upper, ground)).most.ceil_div(one_level)
@@ -78,11 +110,8 @@ pub fn band_for(lower: Height, upper: Height, ground: Ground?) -> Band? {
 }
 
 pub fn check(band: Band, lower: Height, upper: Height, ground: Ground?) -> List<Problem> {
-  claim if result.is_empty() {
-    every terrain: Int {
-      if is_possible(terrain, ground) { covers(band, lower, upper, terrain) }
-    }
-  }
+  claim result.is_empty()
+    == (covers_everywhere(band, lower, upper, ground) and are_in_order(lower, upper, ground))
 
   // Without the ground, it only reports what's wrong wherever the ground may be.
   claim if ground is none and (result.has(:floor_not_covered) or result.has(:ceiling_not_covered)) {
@@ -103,11 +132,30 @@ pub fn check(band: Band, lower: Height, upper: Height, ground: Ground?) -> List<
     }
   }
 
+  proof tried_terrains(lower, upper, ground)
   var problems = List<Problem>()
   if order_problem(lower, upper, ground) is some(problem) { problems.push(problem) }
   if floor_problem(band.lower, lower, ground) is some(problem) { problems.push_unique(problem) }
   if ceiling_problem(band.upper, upper, ground) is some(problem) { problems.push_unique(problem) }
   problems
+}
+
+// If the limits fail anywhere, they fail on the lowest or the highest ground.
+proof fn tried_terrains(lower: Height, upper: Height, ground: Ground?) {
+  claim is_possible(lowest(ground), ground) and is_possible(highest(ground), ground)
+  claim every band: Band {
+    if covers_everywhere(band, lower, upper, ground) {
+      covers(band, lower, upper, lowest(ground)) and covers(band, lower, upper, highest(ground))
+    }
+  }
+}
+
+spec fn lowest(ground: Ground?) -> Int {
+  if ground is some(known) { exact(known.lowest, known.unit) } else { -2 * space }
+}
+
+spec fn highest(ground: Ground?) -> Int {
+  if ground is some(known) { exact(known.highest, known.unit) } else { 2 * space }
 }
 
 fn floor_problem(level: Level, lower: Height, ground: Ground?) -> Problem? {
