@@ -29,7 +29,10 @@ pub type MinuteOfDay = Int where 0 <= it < minutes_per_day
 
 // Hours that begin on each of some days. They count minutes from that day's midnight, so an end
 // past 1440 is on the next day.
-pub data Slot { days: Days, start: MinuteOfDay, end: Int } where start < end <= 2 * minutes_per_day
+pub data Slot { days: Days, start: MinuteOfDay, end: Int }
+  where start < end <= 2 * minutes_per_day and not days.run_backward()
+
+pub fn Days.run_backward(self) -> Bool { self is :dates(first, last) and last < first }
 
 pub Slot is Shown {
   fn text(self) -> Text {
@@ -177,14 +180,28 @@ fn join(edit periods: List<Period>, next: Period) {
   }
 }
 
+// The validity isn't empty, all hours on named dates are valid, and hours that recur do happen.
+pub spec fn are_covered(slots: [Slot], validity: Validity) -> Bool {
+  is_valid_at(validity, validity.start) and every slot in slots { fits(slot, validity) }
+}
+
+spec fn fits(slot: Slot, validity: Validity) -> Bool {
+  if slot.days is :dates(_, _) {
+    every minute: Int {
+      if is_scheduled(slot, minute) { is_valid_at(validity, minute) }
+    }
+  } else {
+    any minute: Int { is_scheduled(slot, minute) and is_valid_at(validity, minute) }
+  }
+}
+
 pub fn check(slots: [Slot], validity: Validity) -> List<Problem> {
-  claim if result.is_empty() {
-    every slot in slots {
-      every minute: Int {
-        if slot.days is :dates(_, _) and is_scheduled(slot, minute) {
-          is_valid_at(validity, minute)
-        }
-      }
+  claim result.is_empty() == are_covered(slots, validity)
+
+  // A notice that passes is active at some time.
+  claim if result.is_empty() and not slots.is_empty() {
+    any minute: Int {
+      is_scheduled(slots[0], minute) and is_valid_at(validity, minute)
     }
   }
 
@@ -195,10 +212,24 @@ pub fn check(slots: [Slot], validity: Validity) -> List<Problem> {
 // Hours on a named date have to be valid in full. Hours that recur are meant to be cut off by the
 // validity, and only have to happen at some time.
 fn is_covered(slot: Slot, validity: Validity) -> Bool {
+  claim result == fits(slot, validity)
+  claim if result {
+    any minute: Int { is_scheduled(slot, minute) and is_valid_at(validity, minute) }
+  }
+
+  prove if slot.days is :dates(first, last) {
+    is_scheduled(slot, first * 1440 + slot.start)
+      and (last < 0 or is_scheduled(slot, last * 1440 + slot.end - 1))
+  }
+
   match slot.days {
     :dates(first, last) => validity.start <= first * minutes_per_day + slot.start
       and last * minutes_per_day + slot.end <= through_midnight(validity.end)
-    :daily | :weekdays(_, _) => not active_periods([slot], validity).is_empty()
+    :daily | :weekdays(_, _) => {
+      periods = active_periods([slot], validity)
+      prove if periods.first() is some(first) { holds(periods, first.start) }
+      not periods.is_empty()
+    }
   }
 }
 
