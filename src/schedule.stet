@@ -21,7 +21,11 @@ pub fn read(text: Str, validity: Validity) -> List<Slot> fails Problem {
 
   // Punctuation between groups, dates and hours means nothing.
   words = tokens.split(text.replace(",", " ")).filter(token => token.text is not ";" | "." | "UTC")
-  var reader = Reader { tokens: words, validity, month: only_month(validity) }
+
+  // "10 AUG 27" may be one date with its year, so if any date has a month, the first needs one.
+  has_month = words.any(word => month_names.has(word.text))
+  month = if has_month { none } else { only_month(validity) }
+  var reader = Reader { tokens: words, validity, month }
   var slots = List<Slot>()
   loop {
     all_days = reader.read_days()
@@ -65,7 +69,7 @@ fn Reader.read_days(edit self) -> List<Days> fails Problem {
       days.push(:weekdays(first, if @accept("-") { @read_weekday() } else { first }))
     }
   } else {
-    while month_names.has(@next()) or (is_number_at(@tokens, @at) and @next().size <= 2) {
+    while month_names.has(@next()) or @is_at_day() {
       first = @read_date()
       last = if @accept("-") { @read_date() } else { first }
       if last < first { fail :unreadable_schedule("a range of dates runs backward") }
@@ -83,13 +87,16 @@ fn Reader.read_weekday(edit self) -> Weekday fails Problem {
   weekday
 }
 
+fn Reader.is_at_day(self) -> Bool { is_number_at(@tokens, @at) and @next().size <= 2 }
+
 fn Reader.read_date(edit self) -> DayNumber fails Problem {
   if month_names.find(@next()) is some(index) {
     @month = index + 1
     @at += 1
   }
 
-  month = @month else fail @expected("a month, since the validity spans more than one")
+  month = @month else fail @expected("a month before the date")
+  if not @is_at_day() { fail @expected("a day of the month") }
   day = @next().to_int() else fail @expected("a day of the month")
   @at += 1
   nearest_date(month, day, @validity)

@@ -52,6 +52,12 @@ test "a date that could be either of two is refused" {
   expect read("AUG 12 0800-1200", valid("2708100000", "2808200000")) fails :unreadable_schedule(_)
 }
 
+test "a year or a time of day isn't taken for a date" {
+  text =
+    each("10 AUG 27 0800-1200", "AUG 0010-0012 0800-1200", "AUG 10-0012 0800-1200", "AUG X H24")
+  expect read(text, august) fails :unreadable_schedule(_)
+}
+
 test "what isn't understood in full is refused" {
   text = each(
     "SR-SS",
