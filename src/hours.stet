@@ -243,6 +243,10 @@ pub fn read_time(text: Str) -> Minute? {
 
 // Reads HHMM as minutes since midnight, up to 2400.
 pub fn read_clock(text: Str) -> Int? {
+  claim if result is some(minute) {
+    0 <= minute <= 1440 and minute / 60 * 100 + minute % 60 == value_of_digits(text, 10)
+  }
+
   if text.size != 4 { return none }
   digits = Int(try u16.of(try text.parse_digits(10)))
   if digits <= 2400 and digits % 100 < 60 { digits / 100 * 60 + digits % 100 } else { none }

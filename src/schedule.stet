@@ -2,6 +2,7 @@
 
 import time { Date, DayNumber }
 import ./hours { Days, MinuteOfDay, Slot, Validity, Weekday, minutes_per_day, weekday_names }
+import ./meaning
 import ./problem { Problem }
 import ./tokens { Token, is_number_at, text_at }
 
@@ -125,6 +126,18 @@ fn Reader.is_at_hours(self) -> Bool {
 
 // An end that isn't after its start is on the next day.
 fn Reader.read_hours(edit self) -> (MinuteOfDay, Int) fails Problem {
+  claim if succeeds {
+    @at == meaning.span_end(@tokens, old @at) and result.0 < result.1 <= 2880
+  }
+
+  // The hours hold each minute that a wall clock would put in them, on either side of midnight.
+  claim if succeeds {
+    every time: MinuteOfDay {
+      (result.0 <= time < result.1) == meaning.span_holds(@tokens, old @at, true, false, time)
+        and (time + 1440 < result.1) == meaning.span_holds(@tokens, old @at, false, true, time)
+    }
+  }
+
   if @accept("H") {
     if not @accept("24") { fail @expected("H24") }
     return (0, minutes_per_day)
