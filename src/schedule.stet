@@ -10,8 +10,10 @@ const month_names: [Str; 12] = [
   "JAN", "FEB", "MAR", "APR", "MAY", "JUN", "JUL", "AUG", "SEP", "OCT", "NOV", "DEC",
 ]
 
+pub type Month = Int where 1 <= it <= 12
+
 // A month applies to all the dates that follow it, until another is named.
-type Reader { tokens: List<Token>, validity: Validity, at: Size = 0, month: Int? }
+type Reader { tokens: List<Token>, validity: Validity, at: Size = 0, month: Month? }
 
 // A schedule is a series of groups, each with some days and then some hours. An empty one is active
 // all the time.
@@ -41,7 +43,15 @@ pub fn read(text: Str, validity: Validity) -> List<Slot> fails Problem {
 }
 
 // Dates may leave out their month if the validity lies within one.
-fn only_month(validity: Validity) -> Int? {
+fn only_month(validity: Validity) -> Month? {
+  claim if result is some(month) {
+    every date: Date {
+      if validity.start / 1440 <= date.day_number() <= (validity.end - 1) / 1440 {
+        date.month == month
+      }
+    }
+  }
+
   first = hours.date_of(validity.start)
   last = hours.date_of(max(validity.start, validity.end - 1))
   if first.year_month() == last.year_month() { first.month } else { none }
@@ -104,10 +114,30 @@ fn Reader.read_date(edit self) -> DayNumber fails Problem {
 }
 
 // Dates have no year, so each takes the one that puts it in the validity, or else nearest to it.
-fn nearest_date(month: Int, day: Int, validity: Validity) -> DayNumber fails Problem {
+fn nearest_date(month: Month, day: Int, validity: Validity) -> DayNumber fails Problem {
+  claim if succeeds {
+    Date.from_day_number(result).month == month and Date.from_day_number(result).day == day
+  }
+
+  // A date that's in the validity is never put in another year.
+  claim if succeeds {
+    every date: Date {
+      if date.month == month
+          and date.day == day
+          and validity.start / 1440 <= date.day_number() <= validity.end / 1440 {
+        result == date.day_number()
+      }
+    }
+  }
+
   (first, last) = (hours.date_of(validity.start), hours.date_of(validity.end))
   var dates = List<Date>()
-  for year in first.year - 1..=max(first.year, last.year) + 1 {
+  for year in first.year - 1..max(first.year, last.year) + 2 {
+    invariant every date: Date {
+      dates.has(date)
+        == (date.month == month and date.day == day and first.year - 1 <= date.year < year)
+    }
+
     if Date.of(year, month, day) is some(date) { dates.push(date) }
   }
 
