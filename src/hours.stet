@@ -66,7 +66,7 @@ pub spec fn is_valid_at(validity: Validity, minute: Int) -> Bool {
 }
 
 // 1 January 1970 was a Thursday.
-spec fn is_named(days: Days, day: Int) -> Bool {
+pub spec fn is_named(days: Days, day: Int) -> Bool {
   weekday = (day + 3).floor_mod(7)
   match days {
     :daily => true
@@ -82,6 +82,10 @@ spec fn runs_from(slot: Slot, day: Int, minute: Int) -> Bool {
 // A minute is in a slot that began on its own day, or on the day before.
 pub spec fn is_scheduled(slot: Slot, minute: Int) -> Bool {
   runs_from(slot, minute / 1440, minute) or runs_from(slot, minute / 1440 - 1, minute)
+}
+
+pub spec fn is_in(slots: [Slot], minute: Int) -> Bool {
+  any slot in slots { is_scheduled(slot, minute) }
 }
 
 spec fn began_before(slot: Slot, day: Int, minute: Int) -> Bool {
@@ -111,8 +115,7 @@ fn Days.includes(self, day: Int) -> Bool {
 // Returns the active periods in order, joined wherever they touch or overlap.
 pub fn active_periods(slots: [Slot], validity: Validity) -> List<Period> {
   claim every minute: Int {
-    holds(result, minute)
-      == (is_valid_at(validity, minute) and any slot in slots { is_scheduled(slot, minute) })
+    holds(result, minute) == (is_valid_at(validity, minute) and is_in(slots, minute))
   }
 
   claim are_apart(result)

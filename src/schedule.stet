@@ -1,7 +1,9 @@
 // Reads the schedule in D), such as "MON-FRI 0800-1200 1400-1800, AUG 14 15 2200-0200".
 
 import time { Date, DayNumber }
-import ./hours { Days, MinuteOfDay, Slot, Validity, Weekday, minutes_per_day, weekday_names }
+import ./hours {
+  Days, Minute, MinuteOfDay, Slot, Validity, Weekday, minutes_per_day, weekday_names,
+}
 import ./meaning
 import ./problem { Problem }
 import ./tokens { Token, is_number_at, text_at }
@@ -18,28 +20,43 @@ type Reader { tokens: List<Token>, validity: Validity, at: Size = 0, month: Mont
 // A schedule is a series of groups, each with some days and then some hours. An empty one is active
 // all the time.
 pub fn read(text: Str, validity: Validity) -> List<Slot> fails Problem {
+  claim if succeeds { not result.is_empty() and meaning.is_understood(text) }
+  claim if succeeds {
+    every minute: Minute {
+      hours.is_in(result, minute) == meaning.includes(text, validity, minute)
+    }
+  }
+
   if text.is_blank() {
     return [Slot { days: :daily, start: 0, end: minutes_per_day }]
   }
 
-  // Punctuation between groups, dates and hours means nothing.
-  words = tokens.split(text.replace(",", " ")).filter(token => token.text is not ";" | "." | "UTC")
-
-  // "10 AUG 27" may be one date with its year, so if any date has a month, the first needs one.
-  has_month = words.any(word => month_names.has(word.text))
-  month = if has_month { none } else { only_month(validity) }
-  var reader = Reader { tokens: words, validity, month }
+  words = words_of(text)
+  var reader = Reader { tokens: words, validity, month: implied_month(words, validity) }
   var slots = List<Slot>()
   loop {
-    all_days = reader.read_days()
-    if not reader.is_at_hours() { fail reader.expected("hours such as 0800-1800") }
-    while reader.is_at_hours() {
-      (start, end) = reader.read_hours()
-      for days in all_days { slots.push(Slot { days, start, end }) }
+    invariant reader.tokens == words_of(text)
+      and reader.validity == validity
+      and reader.is_in_step()
+    invariant every minute: Minute {
+      meaning.groups_hold(reader.tokens, 0, validity, minute)
+        == (hours.is_in(slots, minute)
+          or meaning.groups_hold(reader.tokens, reader.at, validity, minute))
     }
 
+    slots.append(reader.read_group())
     if reader.at == reader.tokens.size { return slots }
   }
+}
+
+// Punctuation between groups, dates and hours means nothing.
+pub fn words_of(text: Str) -> List<Token> {
+  tokens.split(text.replace(",", " ")).filter(token => token.text is not ";" | "." | "UTC")
+}
+
+// "10 AUG 27" may be one date with its year, so if any date has a month, the first needs one.
+pub fn implied_month(words: [Token], validity: Validity) -> Month? {
+  if words.any(word => month_names.has(word.text)) { none } else { only_month(validity) }
 }
 
 // Dates may leave out their month if the validity lies within one.
@@ -70,37 +87,148 @@ fn Reader.expected(self, what: Str) -> Problem {
   :unreadable_schedule("expected {what}, and found {found}")
 }
 
+// Each word so far was understood, and the month is the one that they leave in force.
+spec fn Reader.is_in_step(self) -> Bool {
+  @at <= @tokens.size
+    and @month == meaning.month_before(@tokens, @at, @validity)
+    and every i in 0..@at { meaning.is_known(@tokens, i) }
+}
+
+fn Reader.read_group(edit self) -> List<Slot> fails Problem {
+  proved require @is_in_step()
+  claim if succeeds { @is_in_step() and not result.is_empty() }
+  claim if succeeds { old @at < @at and @at == meaning.group_end(@tokens, old @at) }
+  claim if succeeds {
+    every minute: Minute {
+      hours.is_in(result, minute) == meaning.group_holds(@tokens, old @at, @validity, minute)
+    }
+  }
+
+  all_days = @read_days()
+  spec first = @at
+  var slots = List<Slot>()
+  while @is_at_hours() {
+    invariant @is_in_step() and @at >= first and (@at == first or not slots.is_empty())
+    invariant meaning.hours_end(@tokens, first) == meaning.hours_end(@tokens, @at)
+    invariant every minute: Minute {
+      (today, yesterday) = (names(all_days, minute / 1440), names(all_days, minute / 1440 - 1))
+      meaning.hours_hold(@tokens, first, today, yesterday, minute % 1440)
+        == (hours.is_in(slots, minute)
+          or meaning.hours_hold(@tokens, @at, today, yesterday, minute % 1440))
+    }
+
+    (start, end) = @read_hours()
+    slots.append(on_each(all_days, start, end))
+  }
+
+  slots
+}
+
+spec fn names(all_days: [Days], day: Int) -> Bool {
+  any days in all_days { hours.is_named(days, day) }
+}
+
+fn on_each(all_days: [Days], start: MinuteOfDay, end: Int) -> List<Slot> {
+  claim result.size == all_days.size
+  claim every minute: Minute {
+    hours.is_in(result, minute)
+      == ((names(all_days, minute / 1440) and start <= minute % 1440 < end)
+        or (names(all_days, minute / 1440 - 1) and minute % 1440 + 1440 < end))
+  }
+
+  all_days.map(days => Slot { days, start, end })
+}
+
 // One group can't have both weekdays and dates, since "MON AUG 16" may mean one day or many.
 fn Reader.read_days(edit self) -> List<Days> fails Problem {
-  var days = List<Days>()
-  _ = @accept("DAILY")
-  if weekday_names.has(@next()) {
-    while weekday_names.has(@next()) {
-      first = @read_weekday()
-      days.push(:weekdays(first, if @accept("-") { @read_weekday() } else { first }))
-    }
-  } else {
-    while month_names.has(@next()) or @is_at_day() {
-      first = @read_date()
-      last = if @accept("-") { @read_date() } else { first }
-      if last < first { fail :unreadable_schedule("a range of dates runs backward") }
-      days.push(:dates(first, last))
+  proved require @is_in_step()
+  claim if succeeds { @is_in_step() and @is_at_hours() and not result.is_empty() }
+  claim if succeeds { old @at <= @at and @at == meaning.days_end(@tokens, old @at) }
+  claim if succeeds {
+    every day: DayNumber {
+      names(result, day) == meaning.days_name(@tokens, old @at, @validity, day)
     }
   }
 
   _ = @accept("DAILY")
+  spec first = @at
+  are_weekdays = @is_at_weekday()
+  var days = List<Days>()
+  while if are_weekdays { @is_at_weekday() } else { @is_at_date() } {
+    invariant @is_in_step() and @at >= first and days.is_empty() == (@at == first)
+    invariant days.is_empty() or meaning.begins_day(@tokens, first)
+    invariant meaning.ranges_end(@tokens, first) == meaning.ranges_end(@tokens, @at)
+    invariant every day: DayNumber {
+      meaning.ranges_name(@tokens, first, @validity, day)
+        == (names(days, day) or meaning.ranges_name(@tokens, @at, @validity, day))
+    }
+
+    days.push(if are_weekdays { @read_weekdays() } else { @read_dates() })
+  }
+
+  spec last = @at
+  _ = @accept("DAILY")
+  if not @is_at_hours() { fail @expected("hours such as 0800-1800") }
+  prove first == meaning.past_daily(@tokens, old @at) and @at == meaning.past_daily(@tokens, last)
+  prove meaning.begins_hours(@tokens, @at)
+  proof meaning.ends_days(@tokens, last)
+  prove meaning.ranges_end(@tokens, last) == last
   if days.is_empty() { [:daily] } else { days }
 }
 
+fn Reader.is_at_weekday(self) -> Bool { weekday_names.has(@next()) }
+
+fn Reader.read_weekdays(edit self) -> Days fails Problem {
+  proved require @is_in_step()
+  claim if succeeds { @has_read(result, old @at) }
+
+  first = @read_weekday()
+  :weekdays(first, if @accept("-") { @read_weekday() } else { first })
+}
+
+fn Reader.read_dates(edit self) -> Days fails Problem {
+  proved require @is_in_step()
+  claim if succeeds { @has_read(result, old @at) }
+
+  first = @read_date()
+  last = if @accept("-") { @read_date() } else { first }
+  if last < first { fail :unreadable_schedule("a range of dates runs backward") }
+  :dates(first, last)
+}
+
+spec fn Reader.has_read(self, days: Days, from: Int) -> Bool {
+  @is_in_step()
+    and from < @at
+    and meaning.begins_day(@tokens, from)
+    and @at == meaning.range_end(@tokens, from)
+    and every day: DayNumber {
+      hours.is_named(days, day) == meaning.range_names(@tokens, from, @validity, day)
+    }
+}
+
 fn Reader.read_weekday(edit self) -> Weekday fails Problem {
+  proved require @is_in_step()
+  claim if succeeds {
+    @is_in_step() and @at == old @at + 1 and meaning.weekday_at(@tokens, old @at) == result
+  }
+
   weekday = weekday_names.find(@next()) else fail @expected("a weekday")
   @at += 1
   weekday
 }
 
+fn Reader.is_at_date(self) -> Bool { month_names.has(@next()) or @is_at_day() }
+
 fn Reader.is_at_day(self) -> Bool { is_number_at(@tokens, @at) and @next().size <= 2 }
 
 fn Reader.read_date(edit self) -> DayNumber fails Problem {
+  proved require @is_in_step()
+  claim if succeeds { @is_in_step() and @at == meaning.day_end(@tokens, old @at) }
+  claim if succeeds { meaning.date_at(@tokens, old @at, @validity) == result }
+  claim if succeeds {
+    meaning.begins_day(@tokens, old @at) and meaning.weekday_at(@tokens, old @at) is none
+  }
+
   if month_names.find(@next()) is some(index) {
     @month = index + 1
     @at += 1
@@ -108,13 +236,13 @@ fn Reader.read_date(edit self) -> DayNumber fails Problem {
 
   month = @month else fail @expected("a month before the date")
   if not @is_at_day() { fail @expected("a day of the month") }
-  day = @next().to_int() else fail @expected("a day of the month")
+  day = @next().parse_digits(10) else fail @expected("a day of the month")
   @at += 1
   nearest_date(month, day, @validity)
 }
 
 // Dates have no year, so each takes the one that puts it in the validity, or else nearest to it.
-fn nearest_date(month: Month, day: Int, validity: Validity) -> DayNumber fails Problem {
+pub fn nearest_date(month: Month, day: Int, validity: Validity) -> DayNumber fails Problem {
   claim if succeeds {
     Date.from_day_number(result).month == month and Date.from_day_number(result).day == day
   }
@@ -156,6 +284,8 @@ fn Reader.is_at_hours(self) -> Bool {
 
 // An end that isn't after its start is on the next day.
 fn Reader.read_hours(edit self) -> (MinuteOfDay, Int) fails Problem {
+  proved require @is_in_step()
+  claim if succeeds { @is_in_step() }
   claim if succeeds {
     @at == meaning.span_end(@tokens, old @at) and result.0 < result.1 <= 2880
   }
