@@ -4,7 +4,8 @@ import ./src/area { Area, Circle }
 import ./src/boundary
 import ./src/earth { Position }
 import ./src/heights { Ground }
-import ./src/hours { Period, Validity }
+import ./src/hours { Minute, Period, Validity }
+import ./src/meaning
 import ./src/notice { Notice, Request }
 import ./src/problem { Problem }
 import ./src/schedule
@@ -17,10 +18,16 @@ export fn parse(text: Str) -> Notice fails Problem { notice.read(text) }
 // Returns each contradiction in a notice, and each part that couldn't be checked. The ground is
 // only needed to compare a height above it with one above sea level.
 export fn check(notice: Notice, ground: Ground?) -> List<Problem> {
-  claim if result.is_empty() { is_covered(notice, ground) }
+  claim result.is_empty() == (is_covered(notice, ground) and is_consistent(notice.request, ground))
 
   // No position that E) gives is outside the circle, whatever area was made of them.
   claim if result.is_empty() { holds_positions(notice.circle, notice.request.description) }
+
+  // A notice that passes has a schedule that was understood, and is active at some time.
+  claim if result.is_empty() {
+    meaning.is_understood(notice.request.schedule)
+      and any minute: Minute { is_active(notice.request, minute) }
+  }
 
   request = notice.request
   check_area(request.description, notice.circle)
@@ -36,6 +43,7 @@ export fn draft(request: Request, ground: Ground?) -> Text fails Problem {
   }
 
   claim if succeeds { parse(result).request == notice.tidy(request) }
+  claim if succeeds { is_consistent(parse(result).request, ground) }
 
   drafted = summarize(notice.tidy(request), ground)
   if check(drafted, ground).first() is some(problem) { fail problem }
@@ -54,11 +62,20 @@ fn summarize(request: Request, ground: Ground?) -> Notice fails Problem {
 spec fn is_covered(notice: Notice, ground: Ground?) -> Bool {
   (request, circle) = (notice.request, notice.circle)
   described = boundary.read(request.description) catch _ { return false }
-  area.is_within(described, circle.center, circle.radius_miles) and every terrain: Int {
-    if heights.is_possible(terrain, ground) {
-      heights.covers(notice.band, request.lower, request.upper, terrain)
-    }
-  }
+  area.is_within(described, circle.center, circle.radius_miles)
+    and heights.covers_everywhere(notice.band, request.lower, request.upper, ground)
+}
+
+// F) is below G), and the validity covers the hours in D). No summary can mend either.
+spec fn is_consistent(request: Request, ground: Ground?) -> Bool {
+  slots = schedule.read(request.schedule, request.validity) catch _ { return false }
+  hours.are_covered(slots, request.validity)
+    and heights.are_in_order(request.lower, request.upper, ground)
+}
+
+spec fn is_active(request: Request, minute: Minute) -> Bool {
+  hours.is_valid_at(request.validity, minute)
+    and meaning.includes(request.schedule, request.validity, minute)
 }
 
 spec fn holds_positions(circle: Circle, description: Str) -> Bool {
@@ -97,6 +114,18 @@ export fn describe_area(area: Area) -> Text { boundary.write(area) }
 
 // Returns the periods in which a request is active, in order.
 export fn active_periods(request: Request) -> List<Period> fails Problem {
+  claim succeeds == (schedule.read(request.schedule, request.validity) succeeds)
+  claim if succeeds {
+    meaning.is_understood(request.schedule) and hours.are_apart(result)
+  }
+
+  claim if succeeds {
+    every minute: Int {
+      hours.holds(result, minute)
+        == (Minute.of(minute) is some(known) and is_active(request, known))
+    }
+  }
+
   hours.active_periods(schedule.read(request.schedule, request.validity), request.validity)
 }
 
