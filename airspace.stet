@@ -43,7 +43,14 @@ export fn draft(request: Request, ground: Ground?) -> Text fails Problem {
   }
 
   claim if succeeds { parse(result).request == notice.tidy(request) }
-  claim if succeeds { is_consistent(parse(result).request, ground) }
+  claim if succeeds {
+    is_sound(parse(result).request, ground) and is_tight(parse(result), ground)
+  }
+
+  // A sound request can only be refused because its text wouldn't read back.
+  claim if is_sound(notice.tidy(request), ground) and fails problem {
+    notice.is_about_text(problem)
+  }
 
   drafted = summarize(notice.tidy(request), ground)
   if check(drafted, ground).first() is some(problem) { fail problem }
@@ -51,7 +58,11 @@ export fn draft(request: Request, ground: Ground?) -> Text fails Problem {
 }
 
 fn summarize(request: Request, ground: Ground?) -> Notice fails Problem {
-  claim if succeeds { result.request == request and is_covered(result, ground) }
+  claim if succeeds {
+    result.request == request and is_covered(result, ground) and is_tight(result, ground)
+  }
+
+  claim succeeds == has_summary(request, ground)
 
   circle = area.enclosing_circle(boundary.read(request.description)) else fail :area_too_large
   band = heights.band_for(request.lower, request.upper, ground) else fail :needs_ground
@@ -64,6 +75,24 @@ spec fn is_covered(notice: Notice, ground: Ground?) -> Bool {
   described = boundary.read(request.description) catch _ { return false }
   area.is_within(described, circle.center, circle.radius_miles)
     and heights.covers_everywhere(notice.band, request.lower, request.upper, ground)
+}
+
+// A radius or a band that's one step smaller wouldn't do.
+spec fn is_tight(notice: Notice, ground: Ground?) -> Bool {
+  described = boundary.read(notice.request.description) catch _ { return false }
+  area.is_tightest(described, notice.circle)
+    and heights.is_tightest(notice.band, notice.request.lower, notice.request.upper, ground)
+}
+
+spec fn is_sound(request: Request, ground: Ground?) -> Bool {
+  has_summary(request, ground) and is_consistent(request, ground)
+}
+
+// The area can be read and isn't too large, and the ground is given if a height stands on it.
+spec fn has_summary(request: Request, ground: Ground?) -> Bool {
+  described = boundary.read(request.description) catch _ { return false }
+  area.fits_a_summary(described)
+    and (ground is not none or not heights.needs_ground(request.lower, request.upper))
 }
 
 // F) is below G), and the validity covers the hours in D). No summary can mend either.

@@ -19,6 +19,12 @@ pub spec fn is_within(area: Area, center: Position, miles: Int) -> Bool {
   }
 }
 
+pub spec fn is_tightest(area: Area, circle: Circle) -> Bool {
+  circle.radius_miles == 0 or not is_within(area, circle.center, circle.radius_miles - 1)
+}
+
+pub spec fn fits_a_summary(area: Area) -> Bool { is_within(area, best_written_center(area), 999) }
+
 // Reports each part of the area that's outside the circle.
 pub fn check(area: Area, circle: Circle) -> List<Problem> {
   claim result.is_empty() == is_within(area, circle.center, circle.radius_miles)
@@ -55,9 +61,10 @@ fn reach(area: Area, from: Position) -> Int {
 // Returns none if the radius wouldn't fit in a summary.
 pub fn enclosing_circle(area: Area) -> Circle? {
   claim if result is some(circle) {
-    is_within(area, circle.center, circle.radius_miles)
-      and (circle.radius_miles == 0 or not is_within(area, circle.center, circle.radius_miles - 1))
+    is_within(area, circle.center, circle.radius_miles) and is_tightest(area, circle)
   }
+
+  claim (result is not none) == fits_a_summary(area)
 
   // The center is rounded first, since rounding can move it by most of a mile.
   center = best_written_center(area)

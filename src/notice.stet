@@ -127,9 +127,16 @@ pub fn tidy(request: Request) -> Request {
   }
 }
 
+pub spec fn is_about_text(problem: Problem) -> Bool {
+  problem is :misleading_text | :missing_field(_) | :bad_field(:heading | :summary | :locations)
+}
+
 // Returns the text of a notice, once it has been seen to read back the same. Free text could
 // otherwise pass for a field, and give pilots other heights than those that were checked.
 pub fn write_exactly(notice: Notice) -> Text fails Problem {
+  claim if succeeds { read(result) == notice }
+  claim if fails problem { is_about_text(problem) }
+
   text = write(notice)
   read_back = read(text) catch problem {
     // The times and the heights are always well written, so only other text can have upset them.
