@@ -121,3 +121,55 @@ test "any fire on the mainland can be drafted" (
     earth.distance(drafted.circle.center, corner) <= drafted.circle.radius_miles * 1852
   })
 }
+
+test "text that would read back as something else isn't drafted" {
+  request = parse(estrela).request
+  coding = notice.Coding { ..request.coding, region: "LPPC " }
+  expect draft(Request { ..request, coding }, none) fails :misleading_text
+}
+
+type Serial = Int where 0 <= it <= 9999
+type Start = Int where 15_778_080 <= it < 68_000_000
+type Span = Int where 8 * 1440 <= it <= 200_000
+type Choice = Int where 0 <= it <= 3
+
+const schedules: [Str] = ["", "H24", "MON-FRI 0800-1200\nSAT 2200-0200", "daily 0600 – 2100 UTC."]
+const remarks: [Str] = ["", " (SERTÃ)", " (SECTOR F) AND (G)", ".\nA) CREWS D) DRONES (SEE MAP"]
+
+// The proof that a sound request is drafted stops at its text, which has to read back.
+test "the text of a sound request always reads back" (
+  serials: (Serial?, Serial?),
+  start: Start,
+  span: Span,
+  is_estimated: Bool,
+  choices: (Choice, Choice),
+  center: Position,
+  lower: heights.Height,
+  upper: heights.Height,
+) {
+  number = if serials.0 is some(serial) { "D{serial.zero_pad(4)}/27" } else { "" }
+  replaces = if serials.1 is some(serial) { "A{serial.zero_pad(4)}/26" } else { "" }
+  request = Request {
+    ..parse(estrela).request,
+    heading: notice.Heading { number, replaces },
+    locations: if is_estimated { "LPPC" } else { "LPPC LPPO" },
+    validity: Validity { start, end: start + span, is_estimated },
+    schedule: schedules[choices.0],
+    description: describe_area(:disc(area.Disc { center, radius_metres: 1 + span }))
+      + remarks[choices.1],
+  }
+
+  // Each height is tried against a limit that it can't cross.
+  floor = if lower is :unlimited { heights.Height.surface } else { lower }
+  ground = Ground { lowest: -2, highest: -1, unit: :feet }
+  ceiling = if upper is :surface | :above_ground(heights.Measure { amount: 0, .. }) {
+    heights.Height.unlimited
+  } else {
+    upper
+  }
+
+  for (bottom, top) in [(floor, heights.Height.unlimited), (heights.Height.surface, ceiling)] {
+    sound = Request { ..request, lower: bottom, upper: top }
+    expect parse(draft(sound, ground)).request == sound
+  }
+}

@@ -87,3 +87,47 @@ test "any hours are read as they were written" (start: MinuteOfDay, end: MinuteO
   text = "DAILY {hours.clock_text(start)}-{hours.clock_text(end)}"
   expect shown(text) == [text.replace("-2359", "-0000")]
 }
+
+type Half = Int where 0 <= it < 48
+type DayOfAugust = Int where 1 <= it <= 31
+type Range = every_day | weekdays(Weekday, Weekday) | dates(DayOfAugust, DayOfAugust)
+
+// The claims begin from the words, and only cover a schedule that's accepted.
+test "any schedule in the usual form is accepted, and loses no half hour" (
+  groups: [(Range, Half, Half); 3],
+) {
+  separator = each(" ", ",", "; ", ".\n")
+  names = ["Mon", "Tue", "Wed", "Thu", "Fri", "Sat", "Sun"]
+
+  // A calendar in half hours, from Saturday 31 July.
+  var is_on = List.filled(34 * 48, false), parts = List<Text>()
+  for (range, from, to) in groups {
+    clocks = [from, to].map(half => (half / 2 * 100 + half % 2 * 30).zero_pad(4)).join("-")
+    parts.push(match range {
+      :every_day => "DAILY {clocks}"
+      :weekdays(first, last) => "{names[first]}-{names[last]} {clocks}"
+      :dates(one, other) => "AUG {min(one, other).zero_pad(2)}-{max(one, other)} {clocks}"
+    })
+
+    for day in 0..=31 {
+      weekday = (day + 5) % 7
+      is_named = match range {
+        :every_day => true
+        :weekdays(first, last) if first <= last => first <= weekday <= last
+        :weekdays(first, last) => not (last < weekday < first)
+        :dates(one, other) => min(one, other) <= day <= max(one, other)
+      }
+
+      if not is_named { continue }
+      for half in from..if to > from { to } else { to + 48 } { is_on[day * 48 + half] = true }
+    }
+  }
+
+  month = valid("2708010000", "2708312359")
+  periods = hours.active_periods(read(parts.join(separator), month), month)
+  for half in 48..32 * 48 {
+    minute = month.start + (half - 48) * 30
+    expect periods.any(period => period.start <= minute and minute + 30 <= period.end)
+      == is_on[half]
+  }
+}
