@@ -105,6 +105,8 @@ test "an area that reaches toward a landmark is refused" {
     "{given} AND THE FIRE 5NM EAST OF GUARDA",
     "{given}. EXTENSION: 10NM NE OF GUARDA",
     "{given}. 10NM NE OF GUARDA IS ALSO CLOSED",
+    "{given}. 10NM NE OF GUARDA INCLUDED",
+    "{given} EXTENDED BY 3000FT",
     "{given}. SCOOPING AT 10NM NE OF GUARDA",
     "UP TO APRX 10NM NE OF GUARDA, {given}",
     "AIRSPACE REACHING 10NM NE OF GUARDA, {given}",
@@ -180,6 +182,8 @@ test "heights, other numbers and a landmark in any unit leave the area as it is"
     "DROPS AT 500 FT AGL AROUND THE FIRE, OR 200 METRES AMSL",
     "2 HELICOPTERS, TEL +351 214165100",
     "ROAD N339 EAST OF THE FIRE IS CLOSED",
+    "N339 EAST OF THE FIRE IS CLOSED",
+    "FIRE 5 NE OF GUARDA",
     "FIRE 5 MILES NE OF GUARDA",
     "FIRE 5 NAUTICAL MILES NE OF GUARDA",
   )
@@ -191,6 +195,20 @@ test "heights, other numbers and a landmark in any unit leave the area as it is"
 test "a second place isn't passed over for being in another notation" {
   place = each("39 40 00 N 008 10 00 W", "394000 0081000", "39.66, -8.16")
   expect read("{each(closed, circle)}. SCOOPING AT {place}") fails :unreadable_boundary(_)
+}
+
+test "a radius may follow a comma" {
+  expect read("{each("FIRE", "SECTOR 2")}, 50M RADIUS OF {a}") == disc_at_a(50)
+  expect read("FIRE, 500M RADIUS OF {a}") == disc_at_a(500)
+}
+
+test "no unknown word may come between a radius and its center" {
+  expect read("RADIUS 5NM BEYOND {a}") fails :unreadable_boundary(_)
+}
+
+test "a list that isn't closed can't have a loose end" {
+  text = each("403000 {a} {b} {c}", "{a} {b} {c} 403000", "{a} - {b} - {c} -")
+  expect read(text) fails :unreadable_boundary(_)
 }
 
 test "too few corners are refused" {

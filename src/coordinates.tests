@@ -39,6 +39,11 @@ test "so is one with spaces around its letters, or with no letters" {
   expect position(text) is none and seems_like_one(text)
 }
 
+test "so is half of one, or one in minutes with a digit too few or too many" {
+  text = each("W00735", "4015 N", "0073500 W", "415N00735W", "4015N000735W")
+  expect position(text) is none and seems_like_one(text)
+}
+
 test "roads, distances and phone numbers aren't positions" {
   expect not seems_like_one("5NM N OF N339, FREQ 123.45, TEL 214165100 E 112, SEE E1234/27")
   expect not seems_like_one("N339 E N232, FREQ 123.45, 121.5, DAILY 0800-1800, TEL 214 165 100")

@@ -14,7 +14,7 @@ test "times are read strictly" {
   expect read_time("2712312400") == read_time("2801010000")
   expect read_time(each("2702290000", "2713010000", "2708132401", "2708131260", "270813063"))
     is none
-  expect read_time(each("9912312400", "+708130630", "27081306é")) is none
+  expect read_time(each("9912312400", "+708130630", "27081300630", "27081306é")) is none
 }
 
 test "a time reads back as it was written" (minute: Minute) {

@@ -39,6 +39,7 @@ test "spacing doesn't matter" {
 
 test "a bad field is named" {
   expect read(estrela_with("NOTAMN", each("NOTAMR", "NOTAMC D1200/27"))) fails :bad_field(:heading)
+  expect read(estrela_with("D1234", each("D12X4", "11234"))) fails :bad_field(:heading)
   expect read(estrela_with("A) LPPC", "A) LISBOA")) fails :bad_field(:locations)
   expect read(estrela_with("2708130100", "2708320100")) fails :bad_field(:start)
   expect read(estrela_with("2708152300 EST", "PERM")) fails :bad_field(:end)
@@ -52,6 +53,7 @@ test "a bad summary is refused" {
     ("W007", "W07"),
     ("W007", "W7.5"),
     ("4014N00727W", "401430N0072700W"),
+    ("4014N00727W", "401430N00727W"),
     ("4014N00727W", "4060N00727W"),
     ("/095/", "/95/"),
     ("/IV/", "//"),

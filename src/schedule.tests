@@ -74,6 +74,7 @@ test "what isn't understood in full is refused" {
     "AUG 32 0800-1200",
     "AUG 0800-1200",
     "0800-1260",
+    "0800-900",
     "2400-0200",
     "0800",
     "H12",
