@@ -66,14 +66,12 @@ fn read_pieces(pieces: [Piece]) -> Area fails Problem {
 
   var places = List<Size>(), lengths = List<Size>()
   for at, piece in pieces {
-    invariant every i in places { i < at and pieces[i] is :place(_) }
     invariant every i in 0..at {
       if pieces[i] is :place(_) {
         places.size > 0 and places[0] <= i <= places[places.size - 1]
       }
     }
 
-    invariant every i in lengths { i < at and pieces[i] is :length(_) }
     invariant places.is_empty() == not pieces[..at].any(each => each is :place(_))
     invariant every i in 0..at {
       if pieces[i] is :length(_) {

@@ -153,6 +153,7 @@ fn add_day(edit periods: List<Period>, slots: [Slot], day: DayNumber, validity: 
 
   midnight = day * minutes_per_day
   for at, slot in slots {
+    // The periods have gained just the valid minutes of the slots so far.
     invariant every minute: Int {
       holds(periods, minute)
         == (holds(old periods, minute)

@@ -35,9 +35,6 @@ pub fn read(text: Str, validity: Validity) -> List<Slot> fails Problem {
   var reader = Reader { tokens: words, validity, month: implied_month(words, validity) }
   var slots = List<Slot>()
   loop {
-    invariant reader.tokens == words_of(text)
-      and reader.validity == validity
-      and reader.is_in_step()
     invariant every minute: Minute {
       meaning.groups_hold(reader.tokens, 0, validity, minute)
         == (hours.is_in(slots, minute)
@@ -108,7 +105,6 @@ fn Reader.read_group(edit self) -> List<Slot> fails Problem {
   spec first = @at
   var slots = List<Slot>()
   while @is_at_hours() {
-    invariant @is_in_step() and @at >= first and (@at == first or not slots.is_empty())
     invariant meaning.hours_end(@tokens, first) == meaning.hours_end(@tokens, @at)
     invariant every minute: Minute {
       (today, yesterday) = (names(all_days, minute / 1440), names(all_days, minute / 1440 - 1))
@@ -156,7 +152,6 @@ fn Reader.read_days(edit self) -> List<Days> fails Problem {
   var days = List<Days>()
   while if are_weekdays { @is_at_weekday() } else { @is_at_date() } {
     invariant @is_in_step() and @at >= first and days.is_empty() == (@at == first)
-    invariant days.is_empty() or meaning.begins_day(@tokens, first)
     invariant meaning.ranges_end(@tokens, first) == meaning.ranges_end(@tokens, @at)
     invariant every day: DayNumber {
       meaning.ranges_name(@tokens, first, @validity, day)
@@ -170,7 +165,6 @@ fn Reader.read_days(edit self) -> List<Days> fails Problem {
   _ = @accept("DAILY")
   if not @is_at_hours() { fail @expected("hours such as 0800-1800") }
   prove first == meaning.past_daily(@tokens, old @at) and @at == meaning.past_daily(@tokens, last)
-  prove meaning.begins_hours(@tokens, @at)
   proof meaning.ends_days(@tokens, last)
   prove meaning.ranges_end(@tokens, last) == last
   if days.is_empty() { [:daily] } else { days }

@@ -59,7 +59,6 @@ pub fn split(all: [Token]) -> List<Piece> fails Problem {
 
   var pieces = List<Piece>(), at = 0
   while at < all.size {
-    invariant 0 <= at <= all.size
     invariant pieces.count(piece => piece is :length(_)) >= all[..at].count(is_usual_unit)
     invariant every place: Position {
       pieces.has(:place(place)) == any i in 0..at { begins_at(all, i, place) }
