@@ -148,6 +148,7 @@ test "a distance is noticed in any unit, and in words" {
     "500 METROS",
     "2 quilómetros",
     "2 MN",
+    "2 N.M.",
     "500 YDS",
     "TWO NM",
     "HALF A MILE",
@@ -168,7 +169,9 @@ test "so is one with no unit" {
 
 test "a radius is only read in a unit that has one meaning" {
   expect read("5 NAUTICAL MILES RADIUS OF {a}") == disc_at_a(9260)
-  expect read("{each("5 MILES", "5MN", "3000FT")} RADIUS OF {a}") fails :unreadable_boundary(_)
+  expect read(
+    "{each("5 MILES", "5MN", "5M.N.", "3000FT")} RADIUS OF {a}"
+  ) fails :unreadable_boundary(_)
 }
 
 test "the end of a broken number isn't taken for the radius" {

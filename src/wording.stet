@@ -86,7 +86,7 @@ pub fn split(all: [Token]) -> List<Piece> fails Problem {
 // Reads the distance that begins with this number, if any. Also returns where the next token is.
 fn length_at(all: [Token], at: Size) -> (Metres?, Size)? fails Problem {
   unit = text_at(all, at + 1)
-  if is_height_unit(all, at + 1) { return none }
+  if is_height_unit(all, at + 1) or is_dotted_unit(all, at + 1) { return none }
   if metres_in(unit) is some(metres) {
     length = read_length(all, at, metres)
       else fail :unreadable_boundary("{all[at].text}{unit} isn't a clear distance")
@@ -123,6 +123,12 @@ fn is_height_unit(all: [Token], at: Int) -> Bool {
     and text_at(all, at + 1) is "AGL" | "ASFC" | "AMSL" | "MSL"
 }
 
+// Nautical miles may be written as N.M., or in Portuguese as M.N.
+fn is_dotted_unit(all: [Token], at: Int) -> Bool {
+  text_at(all, at + 1) == "."
+    and (text_at(all, at), text_at(all, at + 2)) is ("N", "M") | ("M", "N")
+}
+
 // Feet are nearly always a height, so they're only a distance where the words around them say so.
 fn is_sideways(all: [Token], number: Size) -> Bool {
   lead = if text_at(all, number - 1) is "BY" | "OF" { number - 2 } else { number - 1 }
@@ -135,7 +141,9 @@ fn is_sideways(all: [Token], number: Size) -> Bool {
 fn implies_length(all: [Token], at: Size) -> Bool {
   word = all[at].text
   is_unit = (metres_in(word) is not none and word != "M") or other_units.has(word)
-  word is "BUFFER" | "MARGIN" or (is_unit and not is_height_unit(all, at))
+  word is "BUFFER" | "MARGIN"
+    or is_dotted_unit(all, at)
+    or (is_unit and not is_height_unit(all, at))
 }
 
 // Rounds up to the metre. Refuses "1 500M", "1.500M", "1'500M" and "1/2NM", which would be misread.
