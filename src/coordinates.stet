@@ -78,7 +78,11 @@ fn is_bare_pair(tokens: [Token], at: Size) -> Bool {
   (north, north_fraction) = tokens[at].text.cut('.')
   (east, east_fraction) = tokens[second].text.cut('.')
   is_decimal = north_fraction is not none and east_fraction is not none and north.size <= 2
-  is_decimal or (north.size, east.size) is (4, 5) | (6, 7)
+
+  // In "08.00-18.00" or "12.08 - 13.08", the dash is a range's and not a minus sign.
+  is_range =
+    text_at(tokens, at + 1) == "-" and tokens[at + 1].is_attached == tokens[second].is_attached
+  (is_decimal and not is_range) or (north.size, east.size) is (4, 5) | (6, 7)
 }
 
 // O is for oeste, which is west.

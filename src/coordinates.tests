@@ -34,6 +34,7 @@ test "so is one with spaces around its letters, or with no letters" {
     "401500 0073500",
     "4015/00735",
     "40.25, -7.58",
+    "40.25 -7.58",
   )
 
   expect position(text) is none and seems_like_one(text)
@@ -47,6 +48,7 @@ test "so is half of one, or one in minutes with a digit too few or too many" {
 test "roads, distances and phone numbers aren't positions" {
   expect not seems_like_one("5NM N OF N339, FREQ 123.45, TEL 214165100 E 112, SEE E1234/27")
   expect not seems_like_one("N339 E N232, FREQ 123.45, 121.5, DAILY 0800-1800, TEL 214 165 100")
+  expect not seems_like_one("FROM 08.00-18.00 ON 12.08 - 13.08")
 }
 
 test "a position reads back as it was written" (place: Position) {
