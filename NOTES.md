@@ -6,6 +6,8 @@
 - **Is one ground elevation enough?** A fire's ground is seldom flat, so the caller gives its lowest and highest elevation. They may be equal.
 - **Are sunrise and sunset needed?** Their official times come from tables that the library doesn't have. A schedule with SR or SS is reported as unreadable, and can't be drafted.
 - **Can a notice have several areas?** SPEC.md speaks of one boundary. A second area, or an arc or a border between corners, is reported as unreadable.
+- **What's a landmark?** The library has no list of places, so it goes by the words around a distance, and refuses a phrase that's in doubt. That refuses some harmless ones, such as "5NM NE OF THE DAM".
+- **Can M mean miles?** It's always read as metres, so "5M RADIUS" is a circle of five metres.
 
 ## Rules that must always hold
 1. **No corner is left outside the circle.** The radius is measured from the center as it's written, and rounded outward to a whole nautical mile.
