@@ -14,12 +14,11 @@ const locating_words: [Str] = ["(", ",", ".", ":", ";", "-", "FIRE", "LOCATED", 
 
 // These point at the area or at a part of it, and so don't name a place.
 const own_words: [Str] = [
-  "ABOVE", "AIRSPACE", "ALL", "ANY", "BOUNDARY", "CENTER", "CENTERED", "CENTRE",
-  "CENTRED", "CIRCLE", "COORD", "CORNER", "CORNERS", "EACH", "EDGE", "EVERY", "FIRE", "FLW",
-  "FOLLOWING", "HERE", "IT", "ITS", "LIMIT", "LIMITS", "LINE",
-  "PERIMETER", "POINT", "POINTS", "POLYGON", "POSITION", "PSN", "RESTRICTED", "SAID", "SAME",
-  "SECTOR", "SIDE", "THAT", "THE", "THEIR", "THEM", "THERE", "THESE", "THIS", "THOSE", "TRA",
-  "WHICH", "ZONE",
+  "ABOVE", "AIRSPACE", "ALL", "ANY", "BOUNDARY", "CENTER", "CENTERED", "CENTRE", "CENTRED",
+  "CIRCLE", "COORD", "CORNER", "CORNERS", "EACH", "EDGE", "EVERY", "FIRE", "FLW", "FOLLOWING",
+  "HERE", "IT", "ITS", "LIMIT", "LIMITS", "LINE", "PERIMETER", "POINT", "POINTS", "POLYGON",
+  "POSITION", "PSN", "RESTRICTED", "SAID", "SAME", "SECTOR", "SIDE", "THAT", "THE", "THEIR", "THEM",
+  "THERE", "THESE", "THIS", "THOSE", "TRA", "WHICH", "ZONE",
 ]
 
 // Whether a distance goes on as "NE OF" does. Such a distance is never a radius.
