@@ -228,3 +228,9 @@ test "corners read back as they were written" (more: List<Position>) {
 test "a disc reads back as it was written" (disc: Disc) {
   if disc.radius_metres > 0 { expect read(write(:disc(disc))) == :disc(disc) }
 }
+
+test "a boundary that goes on to a named place isn't cut short" {
+  expect read("{a} - {b} - {c} TO GUARDA") fails :unreadable_boundary(_)
+  expect read("CORRIDOR WI 2NM FROM {a} TO GUARDA") fails :unreadable_boundary(_)
+  expect read("{closed} EXTENDED BY 2 LEAGUES") fails :unreadable_boundary(_)
+}
