@@ -234,3 +234,42 @@ test "a boundary that goes on to a named place isn't cut short" {
   expect read("CORRIDOR WI 2NM FROM {a} TO GUARDA") fails :unreadable_boundary(_)
   expect read("{closed} EXTENDED BY 2 LEAGUES") fails :unreadable_boundary(_)
 }
+
+type Letter = Int where 'A' <= it <= 'Z'
+
+// Any word at all could be a corner's name, or say how the last side runs.
+test "a list that isn't closed is only read if its sentence ends there" (letters: [Letter; 5]) {
+  word = letters.map(letter => "{Char(u8(letter))}").join("")
+  list = [a, b, c].join(each(" ", " - ", ", ", " TO ")) + each("", " (SEIA)")
+  expect read("{list}{each(" ", " - ", ", ", "; ")}{word}") fails :unreadable_boundary(_)
+  expect read("FROM {word} {each("TO", "AND", "VIA")} {list}") fails :unreadable_boundary(_)
+  expect read("{list}{each("", ".", ". FIRE FIGHTING")}") == :polygon(triangle)
+}
+
+const areas: [Str] = [
+  closed,
+  circle,
+  "{a} RADIUS 5NM",
+  "{a}, 5NM RADIUS",
+  "{a} TO {b} TO {c} TO POINT OF ORIGIN",
+]
+
+test "no kind of area is read without the words that add to it" {
+  link = each("AND", "OR", "&", "TO", "VIA", "THEN", "ALONG", "FOLLOWING", "PLUS", "EXTENDING TO")
+  more = "{link} {each("GUARDA", "THE RIVER", "2 LEAGUES", "3000FT TO THE NORTH")}"
+  rest = each(" {more}", ", {more}", " - {more}", " ({more})", " (SEIA) {more}")
+  expect read("{each(areas)}{rest}") fails :unreadable_boundary(_)
+}
+
+test "heights and remarks may follow any kind of area" {
+  given = each(areas)
+  rest = each(
+    " AND UP TO 3000FT AGL",
+    " EXTENDING FROM THE SURFACE TO FL050",
+    " (SEIA) IS CLOSED TO ALL TFC INCLUDING DRONES",
+    ", DUE TO FIRE AND SMOKE",
+    ". TO ENTER, CALL LISBOA",
+  )
+
+  expect read("{given}{rest}") == read(given)
+}
