@@ -4,15 +4,13 @@
 // distance in the text has to be accounted for, or else the text is refused.
 
 import ./area { Area, Disc }
+import ./continuation { joiners }
 import ./coordinates
 import ./earth { Metres, Position, metres_per_mile }
 import ./landmark
 import ./problem { Problem }
 import ./tokens { Token }
-import ./wording { Piece, radius_words, skip_words, word_at }
-
-const joiners: [Str] = ["-", ",", ";", "TO"]
-const path_words: [Str] = ["ALONG", "ARC", "BORDER", "CLOCKWISE", "COASTLINE", "THEN", "THENCE"]
+import ./wording { Piece, radius_words, skip_words }
 
 // The words that may come between a center and its radius.
 const circle_words: [Str] = [
@@ -113,6 +111,7 @@ fn read_disc(pieces: [Piece], place: Size, length: Size) -> Disc fails Problem {
     fail :unreadable_boundary("a circle is written as 5NM RADIUS CENTRED ON its position")
   }
 
+  refuse_more(pieces, skip_words(pieces, last + 1, radius_words) - 1)
   radius_metres = radius else fail :unreadable_boundary("its radius isn't in NM, KM or M")
   if radius_metres == 0 { fail :unreadable_boundary("its radius is zero") }
   Disc { center, radius_metres }
@@ -140,29 +139,19 @@ fn read_corners(pieces: [Piece], first: Size, last: Size) -> List<Position> fail
 
   if corners.first() == corners.last() {
     _ = corners.pop()
-  } else if may_go_on(pieces, first, last) {
+  } else if continuation.has_loose_end(pieces, first, last) {
     fail :unreadable_boundary("it may go on past its corners, so end it with the first one")
   }
 
+  refuse_more(pieces, last)
   if Set.of(corners).size < 3 { fail :unreadable_boundary("it has fewer than three corners") }
   corners
 }
 
-// Whether a list that isn't closed may have more to it, such as a border to follow, or a corner
-// that's given as a name or as bare numbers.
-fn may_go_on(pieces: [Piece], first: Size, last: Size) -> Bool {
-  after = skip_words(pieces, last + 1, joiners)
-  before = skip_words(pieces, first - 1, joiners, step: -1)
-  is_closed_in_words = [0, 1, 2].map(i => word_at(pieces, after + i)) == ["POINT", "OF", "ORIGIN"]
-  has_loose_joiner = (first > 0 and pieces[first..last].has(pieces[first - 1]))
-    or (last + 1 < pieces.size
-      and pieces[first..last].has(pieces[last + 1])
-      and not is_closed_in_words)
-
-  has_loose_joiner
-    or pieces.get(before) is some(:number)
-    or pieces.get(after) is some(:number)
-    or pieces.any(piece => piece is :word(word) and path_words.has(word))
+fn refuse_more(pieces: [Piece], last: Size) fails Problem {
+  if continuation.adds_more(pieces, last) {
+    fail :unreadable_boundary("the words after it may add to it, so end it with a full stop")
+  }
 }
 
 // Writes an area in words that `read` turns back into the same area.

@@ -233,6 +233,7 @@ test "a boundary that goes on to a named place isn't cut short" {
   expect read("{a} - {b} - {c} TO GUARDA") fails :unreadable_boundary(_)
   expect read("CORRIDOR WI 2NM FROM {a} TO GUARDA") fails :unreadable_boundary(_)
   expect read("{closed} EXTENDED BY 2 LEAGUES") fails :unreadable_boundary(_)
+  expect read("{circle} (SECTOR F) AND (G)") fails :unreadable_boundary(_)
 }
 
 type Letter = Int where 'A' <= it <= 'Z'
