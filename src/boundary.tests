@@ -274,3 +274,15 @@ test "heights and remarks may follow any kind of area" {
 
   expect read("{given}{rest}") == read(given)
 }
+
+test "a height isn't taken for the radius" {
+  expect read("FIRE FIGHTING AROUND {a} AT 900M ALTITUDE") fails :unreadable_boundary(_)
+}
+
+test "a radius around another place isn't put around the position" {
+  expect read("FIRE AT {a}, 5NM RADIUS CENTRED ON GUARDA") fails :unreadable_boundary(_)
+}
+
+test "the start of a number isn't taken for the radius" {
+  expect read("{a} RADIUS {each("2KM500", "2NM 1/2")}") fails :unreadable_boundary(_)
+}
