@@ -238,9 +238,11 @@ test "a boundary that goes on to a named place isn't cut short" {
 
 type Letter = Int where 'A' <= it <= 'Z'
 
+fn word_of(letters: [Letter]) -> Text { letters.map(letter => "{Char(u8(letter))}").join("") }
+
 // Any word at all could be a corner's name, or say how the last side runs.
 test "a list that isn't closed is only read if its sentence ends there" (letters: [Letter; 5]) {
-  word = letters.map(letter => "{Char(u8(letter))}").join("")
+  word = word_of(letters)
   list = [a, b, c].join(each(" ", " - ", ", ", " TO ")) + each("", " (SEIA)")
   expect read("{list}{each(" ", " - ", ", ", "; ")}{word}") fails :unreadable_boundary(_)
   expect read("FROM {word} {each("TO", "AND", "VIA")} {list}") fails :unreadable_boundary(_)
@@ -285,4 +287,37 @@ test "a radius around another place isn't put around the position" {
 
 test "the start of a number isn't taken for the radius" {
   expect read("{a} RADIUS {each("2KM500", "2NM 1/2")}") fails :unreadable_boundary(_)
+}
+
+// Only RADIUS, "WI 5NM" or "5NM AROUND" says that a distance is the radius.
+test "a distance is the radius exactly when the words call it that" {
+  before = each("", "FIRE", "AROUND", "FIRE AROUND", "WI", "WITHIN", "RADIUS")
+  between = each("", ",", "AT", "OF", "FROM", "AROUND", "RADIUS", "RADIUS OF")
+  is_named = between.starts_with("RADIUS")
+  (text, is_radius) = each(
+    ("{before} {a} {between} 900M", is_named),
+    (
+      "{before} 900M {between} {a}",
+      is_named or before is "WI" | "WITHIN" | "RADIUS" or between == "AROUND",
+    ),
+  )
+
+  if is_radius {
+    expect read(text) == disc_at_a(900)
+  } else {
+    expect read(text) fails :unreadable_boundary(_)
+  }
+}
+
+test "a radius that follows its position is measured from that position" (letters: [Letter; 9]) {
+  given = "{a}{each(" RADIUS 5NM", ", 5NM RADIUS")}"
+  from = each("OF", "FROM", "AROUND", "CENTRED ON", "CENTERED AT")
+  expect read("{given} {from} {each("", "THE ")}{word_of(letters)}") fails :unreadable_boundary(_)
+  expect read("{given} {from} {each("IT", "THIS POINT", "THE FIRE")}") == disc_at_a(9260)
+  expect read("{given} FROM SFC TO FL050") == disc_at_a(9260)
+}
+
+test "digits that run on from a unit are never dropped" (digits: u16) {
+  unit = each("M", "KM", "NM", " KM")
+  expect read("{a} RADIUS 2{unit}{digits}") fails :unreadable_boundary(_)
 }
