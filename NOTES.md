@@ -30,6 +30,7 @@
 - A distance counts in any unit that's known, such as MILES or METROS, but a radius has to be in NM, KM or M. A unit with no number before it is refused, and so are BUFFER and MARGIN. Feet are a height, unless the words beside them make them a distance.
 - A list of corners needs three different ones. It needn't repeat the first if its sentence ends there, apart from words in brackets, and nothing leads into it as "FROM GUARDA TO" does. Whether its sides cross isn't checked.
 - An area is refused if the next word may add to it, as AND, TO, ALONG or EXTENDING may, unless a height follows, as in "AND UP TO 3000FT AGL". A full stop ends the area.
+- A radius has to be called one, by RADIUS, "WI 5NM" or "5NM AROUND". One that follows its position can't name another center, as "RADIUS 5NM AROUND GUARDA" does.
 - A circular area has to fit with its whole radius. A summary's radius of 999 means 999 NM, and a larger area isn't drafted.
 - A summary that's larger than it needs to be, in radius or in height, isn't a contradiction.
 

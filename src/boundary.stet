@@ -10,7 +10,7 @@ import ./earth { Metres, Position, metres_per_mile }
 import ./landmark
 import ./problem { Problem }
 import ./tokens { Token }
-import ./wording { Piece, radius_words, skip_words }
+import ./wording { Piece, has_any, radius_words, skip_words, word_at }
 
 // The words that may come between a center and its radius.
 const circle_words: [Str] = [
@@ -105,9 +105,9 @@ fn read_disc(pieces: [Piece], place: Size, length: Size) -> Disc fails Problem {
   }
 
   (first, last) = (min(place, length), max(place, length))
-  phrase = pieces[max(first - 3, 0)..min(last + 2, pieces.size)]
-  is_radius = phrase.any(piece => piece is :word(word) and radius_words.has(word))
-  if not is_radius or skip_words(pieces, first + 1, circle_words) != last {
+  if not is_called_radius(pieces, place, length)
+      or skip_words(pieces, first + 1, circle_words) != last
+      or (place < length and continuation.names_a_center(pieces, length)) {
     fail :unreadable_boundary("a circle is written as 5NM RADIUS CENTRED ON its position")
   }
 
@@ -115,6 +115,16 @@ fn read_disc(pieces: [Piece], place: Size, length: Size) -> Disc fails Problem {
   radius_metres = radius else fail :unreadable_boundary("its radius isn't in NM, KM or M")
   if radius_metres == 0 { fail :unreadable_boundary("its radius is zero") }
   Disc { center, radius_metres }
+}
+
+// WI and AROUND have other uses, as in "AROUND a position AT 900M" and "AROUND 2KM FROM" one. So WI
+// only counts before the distance, and AROUND just after it.
+fn is_called_radius(pieces: [Piece], place: Size, length: Size) -> Bool {
+  start = if place < length { place } else { max(length - 3, 0) }
+  phrase = pieces[start..min(max(place, length) + 2, pieces.size)]
+  has_any(phrase, ["RADIUS", "RDO"])
+    or has_any(pieces[start..length], ["WI", "WITHIN"])
+    or word_at(pieces, length + 1) == "AROUND"
 }
 
 fn read_corners(pieces: [Piece], first: Size, last: Size) -> List<Position> fails Problem {

@@ -2,7 +2,9 @@
 // area larger. There's no list of places to go by, so a phrase that's in doubt isn't a landmark.
 
 import unicode
-import ./wording { Piece, compass_words, radius_words, skip_words, widening_words, word_at }
+import ./wording {
+  Piece, compass_words, has_any, radius_words, skip_words, widening_words, word_at,
+}
 
 // These make a distance a limit of the area, or another part of it.
 const limit_words: [Str] = ["AND", "AS", "BY", "FROM", "OR", "TO", "UNTIL", "WI", "WITHIN", "&"]
@@ -46,10 +48,6 @@ pub fn only_locates(pieces: [Piece], length: Size, is_after_area: Bool) -> Bool 
 }
 
 fn ends_sentence(piece: Piece) -> Bool { piece is :place(_) | :length(_) | :word(".") }
-
-fn has_any(pieces: [Piece], words: [Str]) -> Bool {
-  pieces.any(piece => piece is :word(word) and words.has(word))
-}
 
 fn is_name(pieces: [Piece], at: Int) -> Bool {
   (first, second) = (word_at(pieces, at), word_at(pieces, at + 1))

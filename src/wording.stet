@@ -146,7 +146,7 @@ fn implies_length(all: [Token], at: Size) -> Bool {
     or (is_unit and not is_height_unit(all, at))
 }
 
-// Rounds up to the metre. Refuses "1 500M", "1.500M", "1'500M" and "1/2NM", which would be misread.
+// Rounds up to the metre. Refuses what would be misread, such as "1 500M", "1.500M" or "1/2NM".
 fn read_length(all: [Token], at: Size, unit: Int) -> Metres? {
   number = all[at]
   if unit == 1 and number.text.has('.') { return none }
@@ -159,11 +159,20 @@ fn read_length(all: [Token], at: Size, unit: Int) -> Metres? {
     if number.is_attached or (number.text.size == 3 and unit == 1) { return none }
   }
 
+  // A number may also go on after its unit, as in "2KM500" or "2NM 1/2".
+  if all.get(at + 2) is some(after) and after.kind == :number {
+    if after.is_attached or (after.text.size == 1 and text_at(all, at + 3) == "/") { return none }
+  }
+
   Metres.of((try (try coordinates.thousandths(number.text)).checked_mul(unit)).ceil_div(1000))
 }
 
 pub fn word_at(pieces: [Piece], at: Int) -> Str {
   if pieces.get(at) is some(:word(word)) { word } else { "" }
+}
+
+pub fn has_any(pieces: [Piece], words: [Str]) -> Bool {
+  pieces.any(piece => piece is :word(word) and words.has(word))
 }
 
 pub fn skip_words(pieces: [Piece], from: Int, words: [Str], step: Int = 1) -> Int {
