@@ -173,3 +173,12 @@ test "the text of a sound request always reads back" (
     expect parse(draft(sound, ground)).request == sound
   }
 }
+
+test "an open bracket in E) doesn't hide a pair of limits" {
+  hidden = "(SEE MAP\nF) SFC G) FL200"
+  expect parse(estrela_with("F) SFC", "{hidden}\nF) SFC")) fails :bad_field(:upper)
+
+  request = parse(estrela).request
+  description = "{request.description} {hidden}"
+  expect draft(Request { ..request, description }, none) fails :misleading_text
+}
