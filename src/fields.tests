@@ -28,3 +28,15 @@ test "a missing field is named" {
   expect split("Q) q A) a B) b C) c E) e G) g") fails :missing_field(:lower)
   expect split("Q) q A) a B) b C) c E) e F) f") fails :missing_field(:upper)
 }
+
+type Scrap = Int where 0 <= it < 9
+
+const scraps: [Str] = ["(", ")", " ", "\n", "SEE", " F)", " G)", " (SECTOR F)", " (SECTOR G)"]
+
+fn prose(picks: [Scrap]) -> Text { picks.map(pick => scraps[pick]).join("") }
+
+test "no prose can hide a pair of limits in E)" (before: [Scrap], between: [Scrap]) {
+  text = "Q) q A) a B) b C) c E) e{prose(before)} F) SFC G) FL200{prose(between)} F) f G) g"
+  found = split(text) catch _ { return }
+  expect not found.get(:description).contains("FL200")
+}
