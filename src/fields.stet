@@ -60,10 +60,16 @@ fn find_field(rest: Str, field: Field) -> Size? {
   // The free text before F) may have one of its own, as in "(SECTOR F)".
   var found = try find_label(rest, :lower)
   while has_open_bracket(rest[..found]) and find_label(rest[found + 2..], :lower) is some(next) {
+    if has_upper_limit(rest[found..found + 2 + next]) { break }
     found += 2 + next
   }
 
   found
+}
+
+// An F) that goes on to a G) is a limit, even if a bracket before it was left open.
+fn has_upper_limit(from_lower: Str) -> Bool {
+  find_label(from_lower, :upper) is some(at) and not has_open_bracket(from_lower[..at])
 }
 
 fn has_open_bracket(before: Str) -> Bool {
