@@ -182,3 +182,11 @@ test "an open bracket in E) doesn't hide a pair of limits" {
   description = "{request.description} {hidden}"
   expect draft(Request { ..request, description }, none) fails :misleading_text
 }
+
+test "a line that ends in a lone carriage return isn't joined to the next" {
+  request = Request { ..parse(estrela).request, schedule: "AUG 14\r15 0800-1200" }
+  expect parse(draft(request, none)).request.schedule == "AUG 14\n15 0800-1200"
+
+  early = estrela_with("2708130100", "2708010100").replace("DAILY", "AUG 1\r3")
+  expect parse(early).request.schedule.starts_with("AUG 1\n3")
+}
