@@ -40,3 +40,13 @@ test "no prose can hide a pair of limits in E)" (before: [Scrap], between: [Scra
   found = split(text) catch _ { return }
   expect not found.get(:description).contains("FL200")
 }
+
+type Keystroke = Int where 0 <= it < 6
+
+// A draft's claims compare it with the tidied request, so they'd allow any change that's made here.
+test "tidying changes no word" (keys: [Keystroke]) {
+  text = keys.map(key => ["1", "Ã", " ", "\t", "\r", "\n"][key]).join("")
+  tidied = tidy(text)
+  expect tidied.words().list() == text.words().list()
+  expect not tidied.has('\r') and tidy(tidied) == tidied
+}
