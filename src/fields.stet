@@ -39,8 +39,11 @@ pub fn split(notice: Str) -> Fields fails Problem {
   Fields { texts }
 }
 
-// Trims a field, and ends each of its lines with a plain line feed.
-pub fn tidy(text: Str) -> Text { text.replace("\r", "").trim() }
+// Trims a field, and ends each of its lines with a plain line feed. A teleprinter ends one with
+// CR CR LF, and a CR by itself ends one too.
+pub fn tidy(text: Str) -> Text {
+  text.trim().split('\n').map(line => line.trim_chars("\r").replace("\r", "\n")).join("\n")
+}
 
 // A transmitted notice is in one pair of brackets.
 fn without_brackets(notice: Str) -> Str {
