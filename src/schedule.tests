@@ -132,3 +132,7 @@ test "any schedule in the usual form is accepted, and loses no half hour" (
       == is_on[half]
   }
 }
+
+test "a range that's written with dots isn't read as its two ends" {
+  expect read(each("AUG 10..15 0800-1200", "MON...FRI H24"), august) fails :unreadable_schedule(_)
+}
