@@ -136,3 +136,18 @@ test "any schedule in the usual form is accepted, and loses no half hour" (
 test "a range that's written with dots isn't read as its two ends" {
   expect read(each("AUG 10..15 0800-1200", "MON...FRI H24"), august) fails :unreadable_schedule(_)
 }
+
+type Mark = Int where 0 <= it < 9
+
+// The claims begin from `words_of`, so they can't see a mark that it drops.
+test "only a list's punctuation leaves out the days between two others" (picks: [Mark; 3]) {
+  marks = picks.map(pick => [" ", ",", ";", ".", "-", "…", "/", "~", ">"][pick]).join("")
+  (first, last) = each(("MON", "FRI"), ("AUG 16", "20"))
+  is_list = marks.count(".") <= 1 and marks.chars.all(char => char is ' ' | ',' | ';' | '.')
+  slots = read("{first}{marks}{last} H24", august) catch _ {
+    expect not is_list
+    return
+  }
+
+  expect slots == read("{first}{if is_list { " " } else { "-" }}{last} H24", august)
+}
