@@ -47,4 +47,4 @@
 - Hours on named dates have to lie wholly within the validity. Daily and weekly hours are cut off by it, and are only a contradiction if they never happen.
 - A date takes the year that puts it in the validity, or else nearest to it. It's refused if it comes twice, or if it has no month and the validity spans more than one.
 - A month comes before its dates, so "10 AUG 27" is refused.
-- EXC, and a period that names its last day, as in "FRI 1800-MON 0600", are reported as unreadable.
+- EXC, a range with dots such as "MON...FRI", and a period that names its last day, as in "FRI 1800-MON 0600", are reported as unreadable.

@@ -46,9 +46,16 @@ pub fn read(text: Str, validity: Validity) -> List<Slot> fails Problem {
   }
 }
 
-// Punctuation between groups, dates and hours means nothing.
+// Punctuation between groups, dates and hours means nothing. But a run of dots may be a range, as
+// in "MON...FRI", so it's left for the reader to refuse.
 pub fn words_of(text: Str) -> List<Token> {
-  tokens.split(text.replace(",", " ")).filter(token => token.text is not ";" | "." | "UTC")
+  all = tokens.split(text.replace(",", " ")).filter(token => token.text is not ";" | "UTC")
+  var words = List<Token>()
+  for at, token in all {
+    if token.text != "." or text_at(all, at + 1) == "." { words.push(token) }
+  }
+
+  words
 }
 
 // "10 AUG 27" may be one date with its year, so if any date has a month, the first needs one.
