@@ -321,3 +321,8 @@ test "digits that run on from a unit are never dropped" (digits: u16) {
   unit = each("M", "KM", "NM", " KM")
   expect read("{a} RADIUS 2{unit}{digits}") fails :unreadable_boundary(_)
 }
+
+test "two lists of corners aren't read as one area" {
+  second = "394000N 0081000W - 394500N 0081000W - 394500N 0081500W - 394000N 0081000W"
+  expect read("{closed}, {second}") fails :unreadable_boundary(_)
+}
