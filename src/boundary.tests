@@ -326,3 +326,21 @@ test "two lists of corners aren't read as one area" {
   second = "394000N 0081000W - 394500N 0081000W - 394500N 0081500W - 394000N 0081000W"
   expect read("{closed}, {second}") fails :unreadable_boundary(_)
 }
+
+type Sides = Int where 3 <= it <= 6
+
+test "a closed list is never joined to another list" (sides: (Sides, Sides), start: Position) {
+  corners = List.filled_by(sides.0 + sides.1, i => {
+    coordinates.full_text(Position { ..start, latitude: start.latitude / 2 + i })
+  })
+
+  (is_first_closed, is_second_closed) = each((true, true), (true, false), (false, true))
+  lists = [(corners[..sides.0], is_first_closed), (corners[sides.0..], is_second_closed)].map(
+    ((list, is_closed)) => list.join(" - ") + if is_closed { " - {list[0]}" } else { "" }
+  )
+  expect read(lists.join(each(", ", "; ", " - ", "\n"))) fails :unreadable_boundary(_)
+}
+
+test "a corner that's given twice in a row is no second list" {
+  expect read("{a} - {b} - {b} - {c}") == :polygon([triangle[0], triangle[1]] + triangle[1..])
+}
