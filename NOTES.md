@@ -28,7 +28,7 @@
 - Every position in E) has to belong to the area, and one in another notation, such as "40.25, -7.58", is refused. A distance has to be the radius, unless it's from a landmark, as in "5NM NE OF GUARDA".
 - A distance isn't from a landmark if it's from the area or a part of it ("OF IT", "OF THE CENTRE"), if it's a limit ("UP TO", "AND"), or if its sentence has a word such as EXTENDING or PLUS. After the area, it also has to follow the area itself, punctuation, FIRE, LOCATED or SITUATED.
 - A distance counts in any unit that's known, such as MILES or METROS, but a radius has to be in NM, KM or M. A unit with no number before it is refused, and so are BUFFER and MARGIN. Feet are a height, unless the words beside them make them a distance.
-- A list of corners needs three different ones. It needn't repeat the first if its sentence ends there, apart from words in brackets, and nothing leads into it as "FROM GUARDA TO" does. Whether its sides cross isn't checked.
+- A list of corners needs three different ones. It needn't repeat the first if its sentence ends there, apart from words in brackets, and nothing leads into it as "FROM GUARDA TO" does. One that doesn't end at its first corner can't come back to any. Whether its sides cross isn't checked.
 - An area is refused if the next word may add to it, as AND, TO, ALONG or EXTENDING may, unless a height follows, as in "AND UP TO 3000FT AGL". A full stop ends the area.
 - A radius has to be called one, by RADIUS, "WI 5NM" or "5NM AROUND". One that follows its position can't name another center, as "RADIUS 5NM AROUND GUARDA" does.
 - A circular area has to fit with its whole radius. A summary's radius of 999 means 999 NM, and a larger area isn't drafted.

@@ -149,6 +149,8 @@ fn read_corners(pieces: [Piece], first: Size, last: Size) -> List<Position> fail
 
   if corners.first() == corners.last() {
     _ = corners.pop()
+  } else if has_a_loop(corners) {
+    fail :unreadable_boundary("it seems to have more than one list of corners")
   } else if continuation.has_loose_end(pieces, first, last) {
     fail :unreadable_boundary("it may go on past its corners, so end it with the first one")
   }
@@ -156,6 +158,12 @@ fn read_corners(pieces: [Piece], first: Size, last: Size) -> List<Position> fail
   refuse_more(pieces, last)
   if Set.of(corners).size < 3 { fail :unreadable_boundary("it has fewer than three corners") }
   corners
+}
+
+// Whether a list comes back to a corner that it had left.
+fn has_a_loop(take corners: List<Position>) -> Bool {
+  corners.dedup()
+  Set.of(corners).size < corners.size
 }
 
 fn refuse_more(pieces: [Piece], last: Size) fails Problem {
