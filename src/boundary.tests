@@ -344,3 +344,8 @@ test "a closed list is never joined to another list" (sides: (Sides, Sides), sta
 test "a corner that's given twice in a row is no second list" {
   expect read("{a} - {b} - {b} - {c}") == :polygon([triangle[0], triangle[1]] + triangle[1..])
 }
+
+test "a second place isn't passed over for being spelled out" {
+  place = each("394000 NORTH 0081000 WEST", "39 DEG 40 MIN N 8 DEG 10 MIN W", "LAT 39.66 LON -8.16")
+  expect read("{circle}. SCOOPING AT {place}") fails :unreadable_boundary(_)
+}
