@@ -61,3 +61,36 @@ test "a position reads back as it was written" (place: Position) {
 
   expect position(short_text(center)) == center
 }
+
+type Degrees = Int where 0 <= it < 90
+type Minutes = Int where 0 <= it < 60
+
+test "a position is noticed however its parts are spelled" (
+  degrees: (Degrees, Degrees),
+  minutes: Minutes,
+) {
+  rest = each(
+    "{minutes.zero_pad(2)}00",
+    ".{minutes}",
+    " {minutes}'",
+    " DEG {minutes} MIN",
+    " DEGREES {minutes} MINUTES 30 SECONDS",
+    " graus {minutes} minutos",
+  )
+
+  (north, east) = ("{degrees.0}{rest}", "{degrees.1}{rest}")
+  (up, side) = each(("N", "W"), ("NORTH", "WEST"), ("South", "East"), ("NORTE", "OESTE"))
+  expect seems_like_one(
+    each(
+      "{north} {up}, {east} {side}",
+      "{up} {north} {side} {east}",
+      "LAT {north} LON -{east}",
+      "LATITUDE: {north}, LONGITUDE: {east}",
+    )
+  )
+}
+
+test "directions and labels aren't positions" {
+  expect not seems_like_one("2 ACFT NORTH, 3 ACFT WEST. 5NM NORTH EAST, 3KM WEST. WIND 20 DEG")
+  expect not seems_like_one("CENTRE (LAT/LONG) IS ON THE MAP")
+}
