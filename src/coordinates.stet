@@ -3,6 +3,14 @@
 import ./earth { Latitude, Longitude, Position, arc_minute, arc_second, degree }
 import ./tokens { Token, is_number_at, text_at }
 
+// These spell out a position in a notation that isn't read, in English or Portuguese.
+const latitude_words: [Str] = ["N", "S", "NORTH", "SOUTH", "NORTE", "SUL"]
+const longitude_words: [Str] = ["E", "W", "O", "EAST", "WEST", "ESTE", "LESTE", "OESTE"]
+
+const angle_units: [Str] = [
+  "DEG", "DEGREES", "GRAUS", "MIN", "MINUTES", "MINUTOS", "SEC", "SECONDS", "SEG", "SEGUNDOS",
+]
+
 // Reads the position that begins at a token. Also returns where the next token is.
 pub fn position_at(tokens: [Token], at: Size) -> (Position, Size)? {
   north = try read_angle(text_at(tokens, at), 2)
@@ -39,7 +47,10 @@ pub fn thousandths(number: Str) -> Int? {
 pub fn is_position_like(tokens: [Token], at: Size) -> Bool {
   token = tokens[at]
   if token.text is "°" | "º" { return true }
-  if is_spaced_pair(tokens, at) or is_bare_pair(tokens, at) { return true }
+  if is_spaced_pair(tokens, at) or is_bare_pair(tokens, at) or is_labelled(tokens, at) {
+    return true
+  }
+
   next = tokens.get(at + 1) else return false
 
   // Fewer digits after a letter are a road, such as N339, or another notice's number.
@@ -52,20 +63,30 @@ pub fn is_position_like(tokens: [Token], at: Size) -> Bool {
     and (next.is_attached or 4 <= token.text.cut('.').0.size <= 7)
 }
 
-// Whether this is the N of "40 15 N 007 35 W" or of "N 40:15 W 7:35".
+// Whether this is the N of "40 15 N 007 35 W", of "N 40:15 W 7:35" or of "40 DEG NORTH 7 DEG WEST".
 fn is_spaced_pair(tokens: [Token], at: Size) -> Bool {
-  if tokens[at].text is not "N" | "S" { return false }
-  gap = tokens[at + 1..].find_where(token => token.kind == :word) else return false
+  if not latitude_words.has(tokens[at].text) { return false }
+  gap = tokens[at + 1..].find_where(token => token.kind == :word and not is_angle_unit(token))
+    else return false
   east = at + 1 + gap
   has_angle = tokens[at + 1..east].any(token => token.kind == :number)
 
-  // An angle comes before the first letter or after the second, and may end with a mark.
+  // An angle comes before the first letter or after the second, and may end with its unit.
   has_other_angle = is_number_at(tokens, at - 1)
-    or (is_number_at(tokens, at - 2)
-      and tokens[at - 1].kind == :mark
-      and tokens[at - 1].is_attached)
+    or (is_number_at(tokens, at - 2) and is_angle_unit(tokens[at - 1]))
     or is_number_at(tokens, east + 1)
-  has_angle and has_other_angle and tokens[east].text is "E" | "W" | "O"
+  has_angle and has_other_angle and longitude_words.has(tokens[east].text)
+}
+
+fn is_angle_unit(token: Token) -> Bool {
+  (token.kind == :mark and token.is_attached) or angle_units.has(token.text)
+}
+
+// Whether this is the LAT of "LAT 40.25 LON -7.58".
+fn is_labelled(tokens: [Token], at: Size) -> Bool {
+  if tokens[at].text is not "LAT" | "LATITUDE" { return false }
+  gap = tokens[at + 1..].find_where(token => token.kind != :mark) else return false
+  is_number_at(tokens, at + 1 + gap) and position_at(tokens, at + 1 + gap) is none
 }
 
 // Whether two numbers with no letters begin here, as in "401500 0073500" or "40.25, -7.58".
