@@ -151,3 +151,8 @@ test "only a list's punctuation leaves out the days between two others" (picks: 
 
   expect slots == read("{first}{if is_list { " " } else { "-" }}{last} H24", august)
 }
+
+test "a validity that ends at midnight doesn't hold the day that then begins" {
+  expect shown("JAN 01-DEC 31 0800-1200", valid("2701010000", "2801010000"))
+    == ["2027-01-01 to 2027-12-31 0800-1200"]
+}
