@@ -156,3 +156,15 @@ test "a validity that ends at midnight doesn't hold the day that then begins" {
   expect shown("JAN 01-DEC 31 0800-1200", valid("2701010000", "2801010000"))
     == ["2027-01-01 to 2027-12-31 0800-1200"]
 }
+
+type FirstDay = Int where 11_000 <= it <= 47_000
+type DayCount = Int where 1 <= it <= 365
+
+// The claims would let any date be refused.
+test "each day of a validity of up to a year is read as itself" (first: FirstDay, days: DayCount) {
+  count = each(days, 365)
+  validity = Validity { start: first * 1440, end: (first + count) * 1440 - each(0, 1) }
+  day = first + each(0, count / 2, count - 1)
+  date = Date.from_day_number(day)
+  expect nearest_date(date.month, date.day, validity) == day
+}
