@@ -73,9 +73,13 @@ fn only_month(validity: Validity) -> Month? {
     }
   }
 
-  first = hours.date_of(validity.start)
-  last = hours.date_of(max(validity.start, validity.end - 1))
+  (first, last) = valid_dates(validity)
   if first.year_month() == last.year_month() { first.month } else { none }
+}
+
+// Returns the first and the last date with a valid minute. An end at midnight adds no date.
+fn valid_dates(validity: Validity) -> (Date, Date) {
+  (hours.date_of(validity.start), hours.date_of(max(validity.start, validity.end - 1)))
 }
 
 fn Reader.next(self) -> Str { text_at(@tokens, @at) }
@@ -253,13 +257,13 @@ pub fn nearest_date(month: Month, day: Int, validity: Validity) -> DayNumber fai
     every date: Date {
       if date.month == month
           and date.day == day
-          and validity.start / 1440 <= date.day_number() <= validity.end / 1440 {
+          and validity.start / 1440 <= date.day_number() <= (validity.end - 1) / 1440 {
         result == date.day_number()
       }
     }
   }
 
-  (first, last) = (hours.date_of(validity.start), hours.date_of(validity.end))
+  (first, last) = valid_dates(validity)
   var dates = List<Date>()
   for year in first.year - 1..max(first.year, last.year) + 2 {
     invariant every date: Date {
