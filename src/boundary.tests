@@ -349,3 +349,7 @@ test "a second place isn't passed over for being spelled out" {
   place = each("394000 NORTH 0081000 WEST", "39 DEG 40 MIN N 8 DEG 10 MIN W", "LAT 39.66 LON -8.16")
   expect read("{circle}. SCOOPING AT {place}") fails :unreadable_boundary(_)
 }
+
+test "a space in a center's latitude doesn't move the circle" {
+  expect read("40 1500N 0073500W RADIUS 5NM") fails :unreadable_boundary(_)
+}
