@@ -353,3 +353,17 @@ test "a second place isn't passed over for being spelled out" {
 test "a space in a center's latitude doesn't move the circle" {
   expect read("40 1500N 0073500W RADIUS 5NM") fails :unreadable_boundary(_)
 }
+
+test "a stray space never moves a center" (place: Position) {
+  center = Position { ..place, latitude: place.latitude / 1000 * 1000 }
+  written = coordinates.full_text(center)
+  for at in 0..written.size {
+    found = read("{written[..at]} {written[at..]} RADIUS 5NM") catch _ { continue }
+    expect found == :disc(Disc { center, radius_metres: 9260 })
+  }
+}
+
+test "a position may follow a number, or have seconds in just one angle" {
+  expect read("{each("SECTOR 12 {a}", "SECTOR 12 4015N00735W", "4015N 0073500W")} RADIUS 5NM")
+    == disc_at_a(9260)
+}
