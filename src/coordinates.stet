@@ -18,6 +18,10 @@ pub fn position_at(tokens: [Token], at: Size) -> (Position, Size)? {
   second = if text_at(tokens, at + 2) is "/" | "," { at + 3 } else { at + 2 }
   east = try read_angle(text_at(tokens, second), 3)
   longitude = try Longitude.of(east * try sign(text_at(tokens, second + 1), "E", "W"))
+
+  // In "40 1500N 0073500W", what's left of the latitude would pass for 15 degrees.
+  is_shorter = text_at(tokens, at).size == 4 and text_at(tokens, second).size > 5
+  if is_shorter and is_number_at(tokens, at - 1) { return none }
   (Position { latitude, longitude }, second + 2)
 }
 
