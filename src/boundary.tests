@@ -244,7 +244,7 @@ fn word_of(letters: [Letter]) -> Text { letters.map(letter => "{Char(u8(letter))
 test "a list that isn't closed is only read if its sentence ends there" (letters: [Letter; 5]) {
   word = word_of(letters)
   list = [a, b, c].join(each(" ", " - ", ", ", " TO ")) + each("", " (SEIA)")
-  expect read("{list}{each(" ", " - ", ", ", "; ")}{word}") fails :unreadable_boundary(_)
+  expect read("{list}{each(" ", " - ", ", ", "; ", "... ")}{word}") fails :unreadable_boundary(_)
   expect read("FROM {word} {each("TO", "AND", "VIA")} {list}") fails :unreadable_boundary(_)
   expect read("{list}{each("", ".", ". FIRE FIGHTING")}") == :polygon(triangle)
 }

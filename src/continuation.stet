@@ -28,7 +28,8 @@ pub fn adds_more(pieces: [Piece], last: Size) -> Bool {
 pub fn has_loose_end(pieces: [Piece], first: Size, last: Size) -> Bool {
   is_closed_in_words = past_origin(pieces, last + 1) > last + 1
   after = skip_words(pieces, past_aside(pieces, last + 1), [")"])
-  is_ended = is_closed_in_words or after == pieces.size or word_at(pieces, after) == "."
+  has_full_stop = word_at(pieces, after) == "." and word_at(pieces, after + 1) != "."
+  is_ended = is_closed_in_words or after == pieces.size or has_full_stop
 
   is_led_in = links.has(word_at(pieces, first - 1))
     or (first > 0 and pieces[first..last].has(pieces[first - 1]))
