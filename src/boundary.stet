@@ -117,8 +117,8 @@ fn read_disc(pieces: [Piece], place: Size, length: Size) -> Disc fails Problem {
   Disc { center, radius_metres }
 }
 
-// WI and AROUND have other uses, as in "AROUND a position AT 900M" and "AROUND 2KM FROM" one. So WI
-// only counts before the distance, and AROUND just after it.
+// WI only counts before the distance, and AROUND just after it. Elsewhere they may mean something
+// else, as in "FIRE AROUND 2KM FROM 4015N00735W".
 fn is_called_radius(pieces: [Piece], place: Size, length: Size) -> Bool {
   start = if place < length { place } else { max(length - 3, 0) }
   phrase = pieces[start..min(max(place, length) + 2, pieces.size)]
@@ -168,7 +168,7 @@ fn has_a_loop(take corners: List<Position>) -> Bool {
 
 fn refuse_more(pieces: [Piece], last: Size) fails Problem {
   if continuation.adds_more(pieces, last) {
-    fail :unreadable_boundary("the words after it may add to it, so end it with a full stop")
+    fail :unreadable_boundary("the next words may add to it. If not, put a full stop before them")
   }
 }
 
