@@ -1,12 +1,16 @@
 # Notes
 
 ## Open questions
+- **May E) have free prose?** It may, so some additions pass unnoticed and are left outside the circle. Examples are a later sentence ("SECOND AREA: 10NM NE OF GUARDA"), a place named before the area, a grid reference ("29TNE7100090000") and bare numbers ("39 40 00, -8 10 00"). Accepting only the words of `describe_area` would stop that, but would refuse most notices that are written by hand.
+- **Should heights and hours in E) be checked?** They aren't, so "UP TO FL200" there passes under a band of 095. A D) that comes after E) is prose too, and leaves the notice active all the time. Reporting them would also flag remarks such as "DROPS AT 300M AGL".
+- **Should a flight level have a margin for pressure?** It has none, as is usual in a Q) line. On a day of high pressure, FL050 is some hundreds of feet above 5000 ft.
+- **Should C++ insist on the ground's unit?** A `Ground` that leaves out `.unit` is in feet, so metres would give too low a band. Only `-Wextra` warns of it. Requiring the unit would change the type that callers use.
 - **Which format?** SPEC.md names none. Its summary and lettered fields are those of an ICAO NOTAM, so that's what is read and written: Q), then A) to G).
 - **What covers the hours?** A Q) line holds no times. So the hours in D) are checked against the validity in B) and C).
 - **Is one ground elevation enough?** A fire's ground is seldom flat, so the caller gives its lowest and highest elevation. They may be equal.
 - **Are sunrise and sunset needed?** Their official times come from tables that the library doesn't have. A schedule with SR or SS is reported as unreadable, and can't be drafted.
-- **Can a notice have several areas?** SPEC.md speaks of one boundary. A second area, or an arc or a border between corners, is reported as unreadable.
-- **What's a landmark?** The library has no list of places, so it goes by the words around a distance, and refuses a phrase that's in doubt. That refuses some harmless ones, such as "5NM NE OF THE DAM".
+- **Can a notice have several areas?** SPEC.md speaks of one boundary. A second area, or an arc or a border between corners, is reported as unreadable. But two lists with only punctuation between them, and neither closed, are read as one, and the circle holds both.
+- **Which words add to an area?** The library has no list of places, so it goes by the words around an area or a distance, and refuses a phrase that's in doubt. That refuses some harmless ones, such as "5NM NE OF THE DAM", or an area that's followed by "TO PROTECT CREWS".
 - **Can M mean miles?** It's always read as metres, so "5M RADIUS" is a circle of five metres.
 
 ## Rules that must always hold
@@ -25,7 +29,7 @@
 
 **The area**
 - Of E), only positions and distances are read. Heights and hours in its prose aren't compared with anything.
-- Every position in E) has to belong to the area, and one in another notation, such as "40.25, -7.58", is refused. A distance has to be the radius, unless it's from a landmark, as in "5NM NE OF GUARDA".
+- Every position in E) has to belong to the area, and one in another notation, such as "40.25, -7.58", is refused if it's noticed. A distance has to be the radius, unless it's from a landmark, as in "5NM NE OF GUARDA".
 - A distance isn't from a landmark if it's from the area or a part of it ("OF IT", "OF THE CENTRE"), if it's a limit ("UP TO", "AND"), or if its sentence has a word such as EXTENDING or PLUS. After the area, it also has to follow the area itself, punctuation, FIRE, LOCATED or SITUATED.
 - A distance counts in any unit that's known, such as MILES or METROS, but a radius has to be in NM, KM or M. A unit with no number before it is refused, and so are BUFFER and MARGIN. Feet are a height, unless the words beside them make them a distance.
 - A list of corners needs three different ones. It needn't repeat the first if its sentence ends there, apart from words in brackets, and nothing leads into it as "FROM GUARDA TO" does. One that doesn't end at its first corner can't come back to any. Whether its sides cross isn't checked.
