@@ -93,6 +93,35 @@ static void bad_arguments_leave_the_library_usable() {
   EXPECT(draft(fire(), mountain) == drafted);
 }
 
+// This is examples/estrela.txt.
+static Notice estrela() {
+  return parse(
+      "(D1234/27 NOTAMN\n"
+      "Q) LPPC/QRTCA/IV/BO/W/000/030/4015N00727W007\n"
+      "A) LPPC B) 2708130100 C) 2708142300\n"
+      "D) DAILY 2200-0200\n"
+      "E) FIRE FIGHTING IN SERRA DA ESTRELA WI AREA\n"
+      "401500N 0073500W - 402000N 0072500W - 401000N 0072000W - 401500N 0073500W.\n"
+      "F) SFC G) 3000FT AGL)\n");
+}
+
+static bool redrafts_with(const char *band, const Ground &ground) {
+  return draft(estrela().request, ground).find(band) != std::string::npos;
+}
+
+// A caller may not have this warning on.
+#pragma GCC diagnostic push
+#pragma GCC diagnostic ignored "-Wmissing-field-initializers"
+
+static void a_ground_in_metres_is_not_taken_for_feet() {
+  EXPECT(redrafts_with("/000/096/", Ground{.lowest = 600, .highest = 1993, .unit = airspace_Unit_metres}));
+  EXPECT(redrafts_with("/000/050/", Ground{600, 1993, airspace_Unit_feet}));
+  EXPECT(thrown<Stopped>([] { draft(estrela().request, Ground{.lowest = 600, .highest = 1993}); }));
+  EXPECT(thrown<Stopped>([] { draft(estrela().request, Ground{}); }));
+}
+
+#pragma GCC diagnostic pop
+
 static void threads_do_not_disturb_each_other() {
   std::atomic<int> right = 0;
   std::vector<std::thread> threads;
@@ -134,6 +163,7 @@ int main() {
   findings_say_what_and_where();
   refusals_are_exceptions();
   bad_arguments_leave_the_library_usable();
+  a_ground_in_metres_is_not_taken_for_feet();
   threads_do_not_disturb_each_other();
   a_very_large_notice();
 }
