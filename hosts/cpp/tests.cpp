@@ -120,6 +120,33 @@ static void a_ground_in_metres_is_not_taken_for_feet() {
   EXPECT(thrown<Stopped>([] { draft(estrela().request, Ground{}); }));
 }
 
+static void no_call_takes_a_ground_until_its_unit_is_named() {
+  Ground assigned;
+  assigned.lowest = 600;
+  assigned.highest = 1993;
+  std::vector<Ground> grounds{
+      assigned,    {.lowest = 600, .highest = 1993}, {.lowest = 600, .highest = 1993, .unit = {}},
+      {600, 1993}, {600, 1993, {}},                  {.highest = 1993},
+      {},          std::vector<Ground>(1)[0],
+  };
+
+  for (Ground ground : grounds) {
+    for (Height upper : {above_ground(3000, airspace_Unit_feet), flight_level(100), unlimited()}) {
+      Notice notice = estrela();
+      notice.request.upper = upper;
+      EXPECT(thrown<Stopped>([&] { draft(notice.request, ground); }));
+      EXPECT(thrown<Stopped>([&] { return check(notice, ground); }));
+    }
+
+    ground.highest = 1993;
+    for (airspace_Unit unit : {airspace_Unit_feet, airspace_Unit_metres}) {
+      ground.unit = unit;
+      EXPECT(ground.unit == unit && above_sea(1, ground.unit).above_sea.unit == unit);
+      EXPECT(redrafts_with(unit == airspace_Unit_feet ? "/000/050/" : "/000/096/", ground));
+    }
+  }
+}
+
 #pragma GCC diagnostic pop
 
 static void threads_do_not_disturb_each_other() {
@@ -163,6 +190,7 @@ int main() {
   findings_say_what_and_where();
   refusals_are_exceptions();
   bad_arguments_leave_the_library_usable();
+  no_call_takes_a_ground_until_its_unit_is_named();
   a_ground_in_metres_is_not_taken_for_feet();
   threads_do_not_disturb_each_other();
   a_very_large_notice();
