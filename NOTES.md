@@ -4,7 +4,6 @@
 - **May E) have free prose?** It may, so some additions pass unnoticed and are left outside the circle. Examples are a later sentence ("SECOND AREA: 10NM NE OF GUARDA"), a place named before the area, a grid reference ("29TNE7100090000") and bare numbers ("39 40 00, -8 10 00"). Accepting only the words of `describe_area` would stop that, but would refuse most notices that are written by hand.
 - **Should heights and hours in E) be checked?** They aren't, so "UP TO FL200" there passes under a band of 095. A D) that comes after E) is prose too, and leaves the notice active all the time. Reporting them would also flag remarks such as "DROPS AT 300M AGL".
 - **Should a flight level have a margin for pressure?** It has none, as is usual in a Q) line. On a day of high pressure, FL050 is some hundreds of feet above 5000 ft.
-- **Should C++ insist on the ground's unit?** A `Ground` that leaves out `.unit` is in feet, so metres would give too low a band. Only `-Wextra` warns of it. Requiring the unit would change the type that callers use.
 - **Which format?** SPEC.md names none. Its summary and lettered fields are those of an ICAO NOTAM, so that's what is read and written: Q), then A) to G).
 - **What covers the hours?** A Q) line holds no times. So the hours in D) are checked against the validity in B) and C).
 - **Is one ground elevation enough?** A fire's ground is seldom flat, so the caller gives its lowest and highest elevation. They may be equal.
@@ -16,7 +15,7 @@
 ## Rules that must always hold
 1. **No corner is left outside the circle.** The radius is measured from the center as it's written, and rounded outward to a whole nautical mile.
 2. **No protected height is left outside the band.** The band is rounded outward too, over all of the ground.
-3. **The ground is never guessed.** A height above ground is never compared with one above sea level unless the caller gave the ground's elevation.
+3. **The ground is never guessed, and nor is its unit.** A height above ground is never compared with one above sea level unless the caller gave the ground's elevation.
 4. **No active minute is lost,** at midnight or at either end of the validity, and none is added.
 5. **What wasn't understood never passes.** A boundary or a schedule that can't be read in full is reported, and no summary is drafted from a part of it.
 6. **A draft says what was asked for.** It reads back as the same request, with no contradiction.

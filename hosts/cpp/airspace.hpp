@@ -23,7 +23,6 @@ namespace airspace {
 using Band = airspace_Band;
 using Circle = airspace_Circle;
 using Disc = airspace_Disc;
-using Ground = airspace_Ground;
 using Height = airspace_Height;
 using Position = airspace_Position;
 
@@ -66,9 +65,31 @@ struct Refused : std::runtime_error {
   explicit Refused(const Problem &why) : std::runtime_error(why.message), problem(why) {}
 };
 
-// The call didn't finish: a number was out of range, text wasn't UTF-8, or memory ran out.
+// The call didn't finish: a number was out of range, a ground had no unit, text wasn't UTF-8, or
+// memory ran out.
 struct Stopped : std::runtime_error {
   using std::runtime_error::runtime_error;
+};
+
+// Stands in for an airspace_Unit, which would be feet if it were left out. This throws instead.
+class NamedUnit {
+ public:
+  constexpr NamedUnit() = default;
+  constexpr NamedUnit(airspace_Unit unit) : unit_(unit) {}
+
+  constexpr operator airspace_Unit() const {
+    if (!unit_) throw Stopped("the ground has no unit: name airspace_Unit_metres or airspace_Unit_feet");
+    return *unit_;
+  }
+
+ private:
+  std::optional<airspace_Unit> unit_;
+};
+
+// The lowest and the highest ground under the area, above sea level.
+struct Ground {
+  int64_t lowest, highest;
+  NamedUnit unit;
 };
 
 inline Height surface() { return {.kind = airspace_Height_surface, .flight_level = 0}; }
@@ -114,7 +135,9 @@ inline airspace_Request lend(const Request &r) {
 }
 
 inline airspace_GroundOrNone lend(const std::optional<Ground> &ground) {
-  return {.is_some = ground.has_value(), .value = ground.value_or(Ground{})};
+  if (!ground) return {};
+  return {.is_some = true,
+          .value = {.lowest = ground->lowest, .highest = ground->highest, .unit = ground->unit}};
 }
 
 inline std::string own(const airspace_Text &text) { return {text.data, text.data + text.size}; }
