@@ -1,5 +1,5 @@
 import ./src/earth { Position }
-import ./src/samples { estrela, estrela_with }
+import ./src/samples { circle_and, estrela, estrela_with }
 
 test "a parsed notice gives its area and its periods" {
   request = parse(estrela).request
@@ -189,4 +189,60 @@ test "a line that ends in a lone carriage return isn't joined to the next" {
 
   early = estrela_with("2708130100", "2708010100").replace("DAILY", "AUG 1\r3")
   expect parse(early).request.schedule.starts_with("AUG 1\n3")
+}
+
+// Expects one finding, and a draft to be refused for the same reason.
+fn expect_only(finding: Str, text: Str, ground: Ground? = none) {
+  expect findings(text, ground) == [finding]
+  expect (redraft(text, ground) catch problem { explain(problem) }) == finding
+}
+
+fn expect_clean(summary: Str, text: Str, ground: Ground? = none) {
+  expect findings(text, ground) == []
+  expect redraft(text, ground).contains("/W/{summary}\n")
+}
+
+const too_high = "the ceiling in E) is above G)"
+const too_low = "the floor in E) is below F)"
+const no_elevation = "heights above ground and sea level can't be compared without an elevation"
+
+const hills = Ground { lowest: 600, highest: 1200, unit: :metres }
+
+test "a ceiling in E) can't be above G)" {
+  expect_only(too_high, circle_and(each(" UP TO FL200", ". SFC-5100FT AMSL", ". GND/UNL")))
+}
+
+test "feet in a stated limit need AGL or AMSL" {
+  expect_only(
+    "a height in E) can't be read: 9000 FT should be like 3000FT AGL, 1500M AMSL or FL050",
+    circle_and(". UP TO 9000FT"),
+  )
+}
+
+test "limits that agree, and other heights in E), change nothing" {
+  more = each(
+    "FROM SFC TO 5000FT AMSL",
+    "UP TO FL050",
+    "DROPS AT 300M AGL",
+    "OVERFLIGHT ABOVE FL100",
+    "UP TO 4 ACFT",
+  )
+
+  expect_clean("000/050/4015N00735W003", circle_and(". {more}"))
+}
+
+test "a ceiling above ground in E) is judged on the highest ground" {
+  (low, high) = (circle_and(". UP TO 1000FT AGL"), circle_and(". UP TO 1100FT AGL"))
+  expect_clean("000/050/4015N00735W003", low, hills)
+  expect_only(too_high, high, hills)
+  expect_only(no_elevation, each(low, high))
+}
+
+fn raised(more: Str) -> Text {
+  circle_and(more).replace("F) SFC", "F) 2000FT AMSL").replace("/000/", "/020/")
+}
+
+test "a floor in E) can't be below F)" {
+  expect_clean("020/050/4015N00735W003", raised(". FL020/FL050"))
+  expect_only(too_low, raised(". 1900FT AMSL TO 4000FT AMSL"))
 }

@@ -16,3 +16,14 @@ pub fn estrela_with(before: Str, after: Str) -> Text {
 
   estrela.replace(before, after)
 }
+
+// A circle with no schedule, whose E) goes on with more text.
+pub fn circle_and(more: Str) -> Text {
+  """
+    (D1234/27 NOTAMN
+    Q) LPPC/QRTCA/IV/BO/W/000/050/4015N00735W005
+    A) LPPC B) 2708131400 C) 2708152100
+    E) 3NM RADIUS CENTRED ON 401500N 0073500W{more}
+    F) SFC G) 5000FT AMSL)
+    """
+}
