@@ -1,4 +1,6 @@
+import arrays
 import ./src/earth { Position }
+import ./src/heights { Height, Measure, Unit }
 import ./src/samples { circle_and, estrela, estrela_with }
 
 test "a parsed notice gives its area and its periods" {
@@ -107,7 +109,7 @@ test "any fire on the mainland can be drafted" (
     longitude: -30_600_000 + nudges[i].1,
   })
 
-  upper = heights.Height.above_ground(heights.Measure { amount: 1 + top / 1000, unit: :metres })
+  upper = Height.above_ground(Measure { amount: 1 + top / 1000, unit: :metres })
   request = Request {
     ..parse(estrela).request,
     description: describe_area(:polygon(corners)),
@@ -144,8 +146,8 @@ test "the text of a sound request always reads back" (
   is_estimated: Bool,
   choices: (Choice, Choice),
   center: Position,
-  lower: heights.Height,
-  upper: heights.Height,
+  lower: Height,
+  upper: Height,
 ) {
   number = if serials.0 is some(serial) { "D{serial.zero_pad(4)}/27" } else { "" }
   replaces = if serials.1 is some(serial) { "A{serial.zero_pad(4)}/26" } else { "" }
@@ -160,15 +162,15 @@ test "the text of a sound request always reads back" (
   }
 
   // Each height is tried against a limit that it can't cross.
-  floor = if lower is :unlimited { heights.Height.surface } else { lower }
+  floor = if lower is :unlimited { Height.surface } else { lower }
   ground = Ground { lowest: -2, highest: -1, unit: :feet }
-  ceiling = if upper is :surface | :above_ground(heights.Measure { amount: 0, .. }) {
-    heights.Height.unlimited
+  ceiling = if upper is :surface | :above_ground(Measure { amount: 0, .. }) {
+    Height.unlimited
   } else {
     upper
   }
 
-  for (bottom, top) in [(floor, heights.Height.unlimited), (heights.Height.surface, ceiling)] {
+  for (bottom, top) in [(floor, Height.unlimited), (Height.surface, ceiling)] {
     sound = Request { ..request, lower: bottom, upper: top }
     expect parse(draft(sound, ground)).request == sound
   }
@@ -245,4 +247,67 @@ fn raised(more: Str) -> Text {
 test "a floor in E) can't be below F)" {
   expect_clean("020/050/4015N00735W003", raised(". FL020/FL050"))
   expect_only(too_low, raised(". 1900FT AMSL TO 4000FT AMSL"))
+}
+
+type Step = Int where 0 <= it <= 12
+
+// These are few enough that two of them are often close, or equal.
+fn height_of(kind: Choice, step: Step, unit: Unit) -> Height {
+  measure = Measure { amount: step * if unit is :feet { 500 } else { 127 }, unit }
+  match kind {
+    0 => if step < 9 { :surface } else { :unlimited }
+    1 => :above_ground(measure)
+    2 => :above_sea(measure)
+    else => :flight_level(step * 5)
+  }
+}
+
+// In tenths of a millimetre above sea level.
+fn altitude(height: Height, terrain_metres: Int) -> Int {
+  size = match height {
+    :above_ground(measure) | :above_sea(measure) => measure.amount
+      * if measure.unit is :feet { 3048 } else { 10_000 }
+    :flight_level(level) => level * 304_800
+    :surface => 0
+    :unlimited => Int.max_value()
+  }
+
+  if height is :surface | :above_ground(_) { size + terrain_metres * 10_000 } else { size }
+}
+
+test "a limit in E) passes exactly when it's from F) to G) over all of the ground" (
+  picks: [(Choice, Step, Unit); 2],
+  elevations: (Step, Step),
+) {
+  [floor, ceiling] = arrays.map(picks, ((kind, step, unit)) => height_of(kind, step, unit))
+  (statement, stated) = each(
+    ("UP TO {ceiling}", List.filled(1, ceiling)),
+    ("{floor}{each(" TO ", "-", "/")}{ceiling}", List.filled(1, floor) + [ceiling]),
+  )
+
+  limits = each(
+    "F) SFC G) 5000FT AMSL",
+    "F) SFC G) 3000FT AGL",
+    "F) 500FT AGL G) FL055",
+    "F) FL020 G) UNL",
+  )
+
+  text =
+    circle_and(". {statement}").replace("F) SFC G) 5000FT AMSL", limits).replace("/050/", "/999/")
+  request = parse(text).request
+  lowest = elevations.0 * 20
+  ground = Ground { lowest, highest: lowest + elevations.1 * 40, unit: :metres }
+  is_inside = [ground.lowest, ground.highest].all(terrain => stated.all(height => {
+    at = altitude(height, terrain)
+    (request.lower is :surface or altitude(request.lower, terrain) <= at)
+      and at <= altitude(request.upper, terrain)
+  }))
+
+  expect findings(text, ground).is_empty() == is_inside
+  expect (draft(request, ground) catch _ { "" }).is_empty() == not is_inside
+
+  // What's a contradiction with no ground is one on any ground.
+  for finding in findings(text) {
+    expect finding == no_elevation or findings(text, ground).has(finding)
+  }
 }
