@@ -118,7 +118,7 @@ fn metres_in(unit: Str) -> Int? {
 }
 
 // "300M AGL" is a height.
-fn is_height_unit(all: [Token], at: Int) -> Bool {
+pub fn is_height_unit(all: [Token], at: Int) -> Bool {
   text_at(all, at) is "M" | "METRES" | "METERS" | "METROS" | "FT" | "FEET"
     and text_at(all, at + 1) is "AGL" | "ASFC" | "AMSL" | "MSL"
 }
