@@ -2,7 +2,6 @@
 
 ## Open questions
 - **May E) have free prose?** It may, so some additions pass unnoticed and are left outside the circle. Examples are a later sentence ("SECOND AREA: 10NM NE OF GUARDA"), a place named before the area, a grid reference ("29TNE7100090000") and bare numbers ("39 40 00, -8 10 00"). Accepting only the words of `describe_area` would stop that, but would refuse most notices that are written by hand.
-- **Should heights and hours in E) be checked?** They aren't, so "UP TO FL200" there passes under a band of 095. A D) that comes after E) is prose too, and leaves the notice active all the time. Reporting them would also flag remarks such as "DROPS AT 300M AGL".
 - **Should a flight level have a margin for pressure?** It has none, as is usual in a Q) line. On a day of high pressure, FL050 is some hundreds of feet above 5000 ft.
 - **Which format?** SPEC.md names none. Its summary and lettered fields are those of an ICAO NOTAM, so that's what is read and written: Q), then A) to G).
 - **What covers the hours?** A Q) line holds no times. So the hours in D) are checked against the validity in B) and C).
@@ -19,6 +18,7 @@
 4. **No active minute is lost,** at midnight or at either end of the validity, and none is added.
 5. **What wasn't understood never passes.** A boundary or a schedule that can't be read in full is reported, and no summary is drafted from a part of it.
 6. **A draft says what was asked for.** It reads back as the same request, with no contradiction.
+7. **No limit that E) states lies outside F) to G)** in a notice that passes or is drafted. The rules for heights, below, say what a statement is.
 
 ## Other rules
 **Notices**
@@ -27,7 +27,7 @@
 - A draft keeps the request's wording and coding, apart from line ends and outer spaces. It doesn't wrap lines or remove accents, which is left to transmission.
 
 **The area**
-- Of E), only positions and distances are read. Heights and hours in its prose aren't compared with anything.
+- Of E), only positions, distances and stated limits are read. Other heights and hours in its prose aren't compared with anything.
 - Every position in E) has to belong to the area, and one in another notation, such as "40.25, -7.58", is refused if it's noticed. A distance has to be the radius, unless it's from a landmark, as in "5NM NE OF GUARDA".
 - A distance isn't from a landmark if it's from the area or a part of it ("OF IT", "OF THE CENTRE"), if it's a limit ("UP TO", "AND"), or if its sentence has a word such as EXTENDING or PLUS. After the area, it also has to follow the area itself, punctuation, FIRE, LOCATED or SITUATED.
 - A distance counts in any unit that's known, such as MILES or METROS, but a radius has to be in NM, KM or M. A unit with no number before it is refused, and so are BUFFER and MARGIN. Feet are a height, unless the words beside them make them a distance.
@@ -43,6 +43,10 @@
 - A height above ground is never drafted without the ground. SFC as a floor is always drafted as 000.
 - A floor above ground is counted from the lowest ground, and a ceiling from the highest.
 - F) has to be below G) over all of the ground, so a ceiling below the highest ground is a contradiction. With no ground given, a floor of SFC isn't compared with a ceiling above sea level, and nothing is reported.
+- E) states a ceiling by UP TO and a height, and a floor and a ceiling by two heights joined by TO, a dash or a slash. They're written as in F) and G), though FEET and METRES may be spelled out. Every statement counts, and the band still comes from F) and G).
+- A stated ceiling above G), or a stated floor below F), anywhere over the ground, is a contradiction. An F) of SFC covers any floor, and a G) of UNL any ceiling. Otherwise the ground is needed to compare a height above it with one above sea level.
+- A stated floor above G), as in "FL200-FL030", is reported as a ceiling that's too high, and a stated ceiling below F) as a floor that's too low. The ground isn't asked for just to look for these two.
+- A stated height is unreadable if it's in feet with no AGL or AMSL, or if F) would refuse its number, as in "FL1000" or "10 000FT AMSL". Only the first is reported. Bare metres are taken for a distance.
 
 **Hours**
 - A period includes its start and not its end. But an end of 2359, in C) or in D), means midnight.

@@ -3,12 +3,13 @@
 import ./src/area { Area, Circle }
 import ./src/boundary
 import ./src/earth { Position }
-import ./src/heights { Ground }
+import ./src/heights { Band, Ground }
 import ./src/hours { Minute, Period, Validity }
 import ./src/meaning
 import ./src/notice { Notice, Request }
 import ./src/problem { Problem }
 import ./src/schedule
+import ./src/stated
 import ./src/tokens
 import ./src/wording
 
@@ -23,6 +24,9 @@ export fn check(notice: Notice, ground: Ground?) -> List<Problem> {
   // No position that E) gives is outside the circle, whatever area was made of them.
   claim if result.is_empty() { holds_positions(notice.circle, notice.request.description) }
 
+  // No ceiling that E) states is above the summary's band, wherever the ground may be.
+  claim if result.is_empty() { holds_ceilings(notice, ground) }
+
   // A notice that passes has a schedule that was understood, and is active at some time.
   claim if result.is_empty() {
     meaning.is_understood(notice.request.schedule)
@@ -31,7 +35,7 @@ export fn check(notice: Notice, ground: Ground?) -> List<Problem> {
 
   request = notice.request
   check_area(request.description, notice.circle)
-    + heights.check(notice.band, request.lower, request.upper, ground)
+    + check_heights(request, notice.band, ground)
     + check_hours(request.schedule, request.validity)
 }
 
@@ -95,11 +99,13 @@ spec fn has_summary(request: Request, ground: Ground?) -> Bool {
     and (ground is not none or not heights.needs_ground(request.lower, request.upper))
 }
 
-// F) is below G), and the validity covers the hours in D). No summary can mend either.
+// F) is below G), they cover the limits in E), and the validity covers the hours in D). No summary
+// can mend these.
 spec fn is_consistent(request: Request, ground: Ground?) -> Bool {
   slots = schedule.read(request.schedule, request.validity) catch _ { return false }
   hours.are_covered(slots, request.validity)
     and heights.are_in_order(request.lower, request.upper, ground)
+    and stated.are_inside(request.description, request.lower, request.upper, ground)
 }
 
 spec fn is_active(request: Request, minute: Minute) -> Bool {
@@ -115,9 +121,34 @@ spec fn holds_positions(circle: Circle, description: Str) -> Bool {
   }
 }
 
+spec fn holds_ceilings(notice: Notice, ground: Ground?) -> Bool {
+  every limit in stated.limits(notice.request.description) {
+    if limit.side is :ceiling {
+      heights.read_height(limit.words) is some(ceiling)
+        and heights.covers_everywhere(notice.band, notice.request.lower, ceiling, ground)
+    }
+  }
+}
+
 fn check_area(description: Str, circle: Circle) -> List<Problem> {
   described = boundary.read(description) catch problem { return [problem] }
   area.check(described, circle)
+}
+
+fn check_heights(request: Request, band: Band, ground: Ground?) -> List<Problem> {
+  claim result.is_empty()
+    == (heights.covers_everywhere(band, request.lower, request.upper, ground)
+      and heights.are_in_order(request.lower, request.upper, ground)
+      and stated.are_inside(request.description, request.lower, request.upper, ground))
+
+  var problems = heights.check(band, request.lower, request.upper, ground)
+
+  // Both may ask for the ground.
+  for problem in stated.check(request.description, request.lower, request.upper, ground) {
+    problems.push_unique(problem)
+  }
+
+  problems
 }
 
 fn check_hours(text: Str, validity: Validity) -> List<Problem> {

@@ -216,7 +216,7 @@ test "a ceiling in E) can't be above G)" {
 
 test "feet in a stated limit need AGL or AMSL" {
   expect_only(
-    "a height in E) can't be read: 9000 FT should be like 3000FT AGL, 1500M AMSL or FL050",
+    "a height in E) can't be read: 9000FT should be like 3000FT AGL, 1500M AMSL or FL050",
     circle_and(". UP TO 9000FT"),
   )
 }
@@ -247,6 +247,39 @@ fn raised(more: Str) -> Text {
 test "a floor in E) can't be below F)" {
   expect_clean("020/050/4015N00735W003", raised(". FL020/FL050"))
   expect_only(too_low, raised(". 1900FT AMSL TO 4000FT AMSL"))
+}
+
+test "a limit on the wrong side of the other field doesn't pass" {
+  expect_only(too_high, circle_and(each(". FL200-FL030", ". FL100-FL200")))
+  expect_only(too_low, raised(". UP TO 1000FT AMSL"))
+}
+
+test "SFC, UNL and heights of one kind need no ground" {
+  expect_clean("000/050/4015N00735W003", circle_and(". 500FT AGL TO 4000FT AMSL"))
+
+  topless = raised(". UP TO {each("UNL", "FL999", "900M AGL")}").replace("5000FT AMSL", "UNL")
+  expect_clean("020/999/4015N00735W003", topless.replace("/050/", "/999/"))
+
+  above_ground = circle_and(". MORE")
+    .replace("/050/", "/999/")
+    .replace("F) SFC G) 5000FT AMSL", "F) 500FT AGL G) 3000FT AGL")
+  expect findings(above_ground.replace("MORE", "153M AGL/914M AGL")) == []
+  expect findings(above_ground.replace("MORE", each("152M AGL/915M AGL", "SFC-UNL")))
+    == [too_low, too_high]
+
+  expect_only(no_elevation, raised(". SFC-FL050"))
+}
+
+test "every statement counts, and each kind of finding is given once" {
+  text = circle_and(". UP TO FL040. 1FT-2FT. UP TO FL060. UP TO 1FT AGL. UP TO FL070")
+  expect check(parse(text), none)
+    == [:unreadable_height("1FT"), :stated_ceiling_too_high, :needs_ground]
+  expect_only(no_elevation, circle_and(". UP TO FL040").replace("5000FT AMSL", "3000FT AGL"))
+}
+
+test "bare metres in a stated limit don't pass" {
+  text = circle_and(each(". UP TO 3000M", ". SFC-3000 METRES"))
+  expect check(parse(text), none) is [:unreadable_boundary(_)]
 }
 
 type Step = Int where 0 <= it <= 12

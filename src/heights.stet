@@ -90,6 +90,23 @@ pub spec fn are_in_order(lower: Height, upper: Height, ground: Ground?) -> Bool 
   }
 }
 
+spec fn exceeds(height: Height, other: Height, terrain: Int) -> Bool {
+  other is not :unlimited
+    and (height is :unlimited or true_height(height, terrain) > true_height(other, terrain))
+}
+
+pub spec fn never_exceeds(height: Height, other: Height, ground: Ground?) -> Bool {
+  every terrain: Int {
+    if is_possible(terrain, ground) { not exceeds(height, other, terrain) }
+  }
+}
+
+// It's higher on some of the given ground, or with none given, wherever the ground may be.
+pub spec fn surely_exceeds(height: Height, other: Height, ground: Ground?) -> Bool {
+  if ground is not none { return not never_exceeds(height, other, ground) }
+  every terrain: Int { exceeds(height, other, terrain) }
+}
+
 pub spec fn needs_ground(lower: Height, upper: Height) -> Bool {
   lower is :above_ground(_) or upper is :surface | :above_ground(_)
 }
@@ -183,6 +200,29 @@ fn order_problem(lower: Height, upper: Height, ground: Ground?) -> Problem? {
   }
 
   if floor.most < ceiling.least { none } else { :limits_cross }
+}
+
+// Whether a height is above another on any of the ground. It's none if that needs unknown ground.
+pub fn is_above(height: Height, other: Height, ground: Ground?) -> Bool? {
+  claim (result is some(false)) == never_exceeds(height, other, ground)
+  claim (result is some(true)) == surely_exceeds(height, other, ground)
+
+  proof tried_extremes(height, other, ground)
+
+  if other is :unlimited { return false }
+  if height is :unlimited { return true }
+  if height.follows_ground() == other.follows_ground() { return height.offset() > other.offset() }
+  (try extent(height, ground)).most > (try extent(other, ground)).least
+}
+
+// If one height is ever above another, or ever not, it shows on the lowest or the highest ground.
+proof fn tried_extremes(height: Height, other: Height, ground: Ground?) {
+  claim is_possible(lowest(ground), ground) and is_possible(highest(ground), ground)
+  claim never_exceeds(height, other, ground)
+    == (not exceeds(height, other, lowest(ground)) and not exceeds(height, other, highest(ground)))
+  claim if ground is none and surely_exceeds(height, other, ground) {
+    exceeds(height, other, lowest(ground)) and exceeds(height, other, highest(ground))
+  }
 }
 
 // How far above sea level a height is, at the least and at the most.

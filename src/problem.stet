@@ -32,6 +32,12 @@ pub type Problem =
   | area_too_large
   // The draft wouldn't read back as the request.
   | misleading_text
+  // E) states a limit that's above G), on at least part of the ground.
+  | stated_ceiling_too_high
+  // E) states a limit that's below F), on at least part of the ground.
+  | stated_floor_too_low
+  // E) states a limit in these words, which aren't a valid height.
+  | unreadable_height(Text)
 
 pub Problem is Shown {
   fn text(self) -> Text {
@@ -46,6 +52,10 @@ pub Problem is Shown {
       :floor_not_covered => "the lower limit in Q) is above the one in F)"
       :ceiling_not_covered => "the upper limit in Q) is below the one in G)"
       :limits_cross => "F) isn't below G) over all of the ground"
+      :stated_ceiling_too_high => "the ceiling in E) is above G)"
+      :stated_floor_too_low => "the floor in E) is below F)"
+      :unreadable_height(words) =>
+        "a height in E) can't be read: {words} should be like 3000FT AGL, 1500M AMSL or FL050"
       :needs_ground => "heights above ground and sea level can't be compared without an elevation"
       :empty_validity => "C) isn't after B)"
       :hours_not_covered(slot) => "B) and C) don't cover {slot} in D)"
