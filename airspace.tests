@@ -344,3 +344,18 @@ test "a limit in E) passes exactly when it's from F) to G) over all of the groun
     expect finding == no_elevation or findings(text, ground).has(finding)
   }
 }
+
+test "a radius of 5M isn't read as five metres" {
+  expect_only(
+    "the boundary in E) can't be read: a radius under 100M may be a slip, so write NM or METRES",
+    circle_and("").replace("3NM", each("5M", "5 M", "99M")),
+  )
+}
+
+test "a small radius is read if its unit is clear" {
+  text = circle_and("").replace("3NM", each("100M", "50 METRES", "0.05KM"))
+  expect_clean("000/050/4015N00735W001", text)
+
+  small = Area.disc(area.Disc { center: parse(text).circle.center, radius_metres: 50 })
+  expect read_area(describe_area(small)) == small
+}
