@@ -367,3 +367,25 @@ test "a position may follow a number, or have seconds in just one angle" {
   expect read("{each("SECTOR 12 {a}", "SECTOR 12 4015N00735W", "4015N 0073500W")} RADIUS 5NM")
     == disc_at_a(9260)
 }
+
+test "a bare M is only read as metres from 100 up, and below that NM is suggested" {
+  number = each(1..=120)
+  (gap, zeros) = (each("", " "), each("", "0"))
+  wording = each("# RADIUS CENTRED ON {a}", "WI # OF {a}", "{a} RADIUS #", "{a} RDO # NORTH SECTOR")
+  bare = wording.replace("#", "{zeros}{number}{gap}{each("M", "m")}")
+  if number < 100 {
+    expect read(bare) fails :unreadable_boundary(_)
+    expect suggests_miles(bare) and suggests_miles(wording.replace("#", "{number}.5{gap}M"))
+  } else {
+    expect read(bare) == disc_at_a(number)
+  }
+
+  expect read(wording.replace("#", "{number}{gap}METRES")) == disc_at_a(number)
+  expect read(write(disc_at_a(number))) == disc_at_a(number)
+  expect read("FIRE {number}{gap}M NE OF GUARDA. {circle}") == disc_at_a(9260)
+}
+
+fn suggests_miles(text: Str) -> Bool {
+  _ = read(text) catch problem { return "{problem}".contains("write NM") }
+  false
+}
