@@ -9,7 +9,6 @@
 - **Are sunrise and sunset needed?** Their official times come from tables that the library doesn't have. A schedule with SR or SS is reported as unreadable, and can't be drafted.
 - **Can a notice have several areas?** SPEC.md speaks of one boundary. A second area, or an arc or a border between corners, is reported as unreadable. But two lists with only punctuation between them, and neither closed, are read as one, and the circle holds both.
 - **Which words add to an area?** The library has no list of places, so it goes by the words around an area or a distance, and refuses a phrase that's in doubt. That refuses some harmless ones, such as "5NM NE OF THE DAM", or an area that's followed by "TO PROTECT CREWS".
-- **Can M mean miles?** It's always read as metres, so "5M RADIUS" is a circle of five metres.
 
 ## Rules that must always hold
 1. **No corner is left outside the circle.** The radius is measured from the center as it's written, and rounded outward to a whole nautical mile.
@@ -33,6 +32,7 @@
 - A distance counts in any unit that's known, such as MILES or METROS, but a radius has to be in NM, KM or M. A unit with no number before it is refused, and so are BUFFER and MARGIN. Feet are a height, unless the words beside them make them a distance.
 - A list of corners needs three different ones. It needn't repeat the first if its sentence ends there, apart from words in brackets, and nothing leads into it as "FROM GUARDA TO" does. One that doesn't end at its first corner can't come back to any. Whether its sides cross isn't checked.
 - An area is refused if the next word may add to it, as AND, TO, ALONG or EXTENDING may, unless a height follows, as in "AND UP TO 3000FT AGL". A full stop ends the area.
+- A radius below 100 with the bare unit M is refused, as a likely slip for NM. So `describe_area` spells out METRES for so small a circle.
 - A radius has to be called one, by RADIUS, "WI 5NM" or "5NM AROUND". One that follows its position can't name another center, as "RADIUS 5NM AROUND GUARDA" does.
 - A circular area has to fit with its whole radius. A summary's radius of 999 means 999 NM, and a larger area isn't drafted.
 - A summary that's larger than it needs to be, in radius or in height, isn't a contradiction.

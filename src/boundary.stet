@@ -10,7 +10,7 @@ import ./earth { Metres, Position, metres_per_mile }
 import ./landmark
 import ./problem { Problem }
 import ./tokens { Token }
-import ./wording { Piece, has_any, radius_words, skip_words, word_at }
+import ./wording { Piece, has_any, least_bare_metres, radius_words, skip_words, word_at }
 
 // The words that may come between a center and its radius.
 const circle_words: [Str] = [
@@ -38,7 +38,7 @@ pub spec fn has_every_distance(area: Area, pieces: [Piece]) -> Bool {
 spec fn is_accounted_for(area: Area, pieces: [Piece], at: Size) -> Bool {
   :length(length) = pieces[at] else return true
   if not landmark.has_direction(pieces, at) {
-    return area is :disc(disc) and length == disc.radius_metres
+    return area is :disc(disc) and length == :metres(disc.radius_metres)
   }
 
   landmark.only_locates(pieces, at, pieces[..at].any(piece => piece is :place(_)))
@@ -112,9 +112,14 @@ fn read_disc(pieces: [Piece], place: Size, length: Size) -> Disc fails Problem {
   }
 
   refuse_more(pieces, skip_words(pieces, last + 1, radius_words) - 1)
-  radius_metres = radius else fail :unreadable_boundary("its radius isn't in NM, KM or M")
-  if radius_metres == 0 { fail :unreadable_boundary("its radius is zero") }
-  Disc { center, radius_metres }
+  match radius {
+    :other_unit => fail :unreadable_boundary("its radius isn't in NM, KM or M")
+    :maybe_miles => fail :unreadable_boundary(
+      "a radius under {least_bare_metres}M may be a slip, so write NM or METRES"
+    )
+    :metres(0) => fail :unreadable_boundary("its radius is zero")
+    :metres(radius_metres) => Disc { center, radius_metres }
+  }
 }
 
 // WI only counts before the distance, and AROUND just after it. Elsewhere they may mean something
@@ -185,5 +190,6 @@ pub fn write(area: Area) -> Text {
 }
 
 fn length_text(metres: Metres) -> Text {
-  if metres % metres_per_mile == 0 { "{metres / metres_per_mile}NM" } else { "{metres}M" }
+  if metres % metres_per_mile == 0 { return "{metres / metres_per_mile}NM" }
+  if metres < least_bare_metres { "{metres} METRES" } else { "{metres}M" }
 }

@@ -201,7 +201,7 @@ test "a second place isn't passed over for being in another notation" {
 }
 
 test "a radius may follow a comma" {
-  expect read("{each("FIRE", "SECTOR 2")}, 50M RADIUS OF {a}") == disc_at_a(50)
+  expect read("{each("FIRE", "SECTOR 2")}, 50 METRES RADIUS OF {a}") == disc_at_a(50)
   expect read("FIRE, 500M RADIUS OF {a}") == disc_at_a(500)
 }
 

@@ -5,8 +5,13 @@ import ./earth { Metres, Position, metres_per_mile }
 import ./problem { Problem }
 import ./tokens { Token, is_number_at, text_at }
 
-// A length has no size if its unit is in doubt, as miles are.
-pub type Piece = place(Position) | length(Metres?) | number | word(Text)
+pub type Piece = place(Position) | length(Length) | number | word(Text)
+
+// A length has no size if its unit is in doubt, as miles are, or if it's like 5M, a slip for 5NM.
+pub type Length = metres(Metres) | other_unit | maybe_miles
+
+// A smaller number with a bare M is more likely to be nautical miles than metres.
+pub const least_bare_metres = 100
 
 pub const radius_words: [Str] = ["RADIUS", "RDO", "WI", "WITHIN", "AROUND"]
 
@@ -84,25 +89,29 @@ pub fn split(all: [Token]) -> List<Piece> fails Problem {
 }
 
 // Reads the distance that begins with this number, if any. Also returns where the next token is.
-fn length_at(all: [Token], at: Size) -> (Metres?, Size)? fails Problem {
+fn length_at(all: [Token], at: Size) -> (Length, Size)? fails Problem {
   unit = text_at(all, at + 1)
   if is_height_unit(all, at + 1) or is_dotted_unit(all, at + 1) { return none }
   if metres_in(unit) is some(metres) {
+    may_be_miles =
+      unit == "M" and all[at].text.to_float() is some(number) and number < F64(least_bare_metres)
+    hint = if may_be_miles { ". For nautical miles, write NM" } else { "" }
     length = read_length(all, at, metres)
-      else fail :unreadable_boundary("{all[at].text}{unit} isn't a clear distance")
+      else fail :unreadable_boundary("{all[at].text}{unit} isn't a clear distance{hint}")
 
+    if may_be_miles { return (:maybe_miles, at + 2) }
     has_miles = unit == "NAUTICAL" and text_at(all, at + 2) is "MILE" | "MILES"
-    return (length, at + if has_miles { 3 } else { 2 })
+    return (:metres(length), at + if has_miles { 3 } else { 2 })
   }
 
   if other_units.has(unit) or (unit is "FT" | "FEET" and is_sideways(all, at)) {
-    return (none, at + 2)
+    return (:other_unit, at + 2)
   }
 
   // "10 NE OF IT" has lost its unit, while "N339 NE OF GUARDA" is a road.
   is_road = all[at].is_attached and all.get(at - 1) is some(before) and before.kind == :word
   if not is_road and compass_words.has(unit) and text_at(all, at + 2) == "OF" {
-    return (none, at + 1)
+    return (:other_unit, at + 1)
   }
 
   none
