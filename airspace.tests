@@ -359,3 +359,20 @@ test "a small radius is read if its unit is clear" {
   small = Area.disc(area.Disc { center: parse(text).circle.center, radius_metres: 50 })
   expect read_area(describe_area(small)) == small
 }
+
+const late_schedule = "D) is out of order, since it comes after E)"
+
+test "a D) after E) is refused" {
+  late = "{each("\n", " ")}D) 0600-2100"
+  early = each("", "D) 0600-1200\n")
+  expect parse(circle_and(late).replace("E) ", "{early}E) ")) fails :missing_field(:schedule)
+  expect explain(:missing_field(:schedule)) == late_schedule
+
+  request = parse(circle_and("").replace("E) ", "{early}E) ")).request
+  description = request.description + late
+  expect draft(Request { ..request, description }, none) fails :missing_field(:schedule)
+}
+
+test "a D) that closes a bracket is prose" {
+  expect_clean("000/050/4015N00735W003", circle_and(". (SECTOR D) CLOSED"))
+}
