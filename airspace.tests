@@ -376,3 +376,26 @@ test "a D) after E) is refused" {
 test "a D) that closes a bracket is prose" {
   expect_clean("000/050/4015N00735W003", circle_and(". (SECTOR D) CLOSED"))
 }
+
+type Scrap = Int where 0 <= it < 8
+
+// Each leaves no bracket open.
+const scraps: [Str] = [
+  " SEE", " (SECTOR D)", " (B (OLD) AND\nD)", " (D)", " A) CREWS", " ROAD)", " 3D) SÃD)", " d)",
+]
+
+test "no prose lets a D) into E), unless it closes a bracket" (before: [Scrap], after: [Scrap]) {
+  [start, end] = arrays.map([before, after], picks => picks.map(pick => scraps[pick]).join(""))
+  text = circle_and(".{start}{end}")
+  expect_clean("000/050/4015N00735W003", text)
+
+  more = ".{start}{each(" ", "\n", "\r", "\t", "\u{a0}", ".", ",")}D){each("", " ")}0600-2100{end}"
+  expect parse(circle_and(more)) fails :missing_field(:schedule)
+
+  // A caller can also build a notice, and its area may only be unreadable because of the D).
+  sound = parse(text)
+  description = each(sound.request.description + more, "D) 0600-2100{end}")
+  request = Request { ..sound.request, description, schedule: each("", "0600-1200") }
+  expect draft(request, none) fails :missing_field(:schedule)
+  expect check(Notice { ..sound, request }, none).has(:missing_field(:schedule))
+}
