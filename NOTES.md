@@ -1,14 +1,10 @@
 # Notes
 
 ## Open questions
-- **May E) have free prose?** It may, so some additions pass unnoticed and are left outside the circle. Examples are a later sentence ("SECOND AREA: 10NM NE OF GUARDA"), a place named before the area, a grid reference ("29TNE7100090000") and bare numbers ("39 40 00, -8 10 00"). Accepting only the words of `describe_area` would stop that, but would refuse most notices that are written by hand.
-- **Should a flight level have a margin for pressure?** It has none, as is usual in a Q) line. On a day of high pressure, FL050 is some hundreds of feet above 5000 ft.
-- **Which format?** SPEC.md names none. Its summary and lettered fields are those of an ICAO NOTAM, so that's what is read and written: Q), then A) to G).
-- **What covers the hours?** A Q) line holds no times. So the hours in D) are checked against the validity in B) and C).
-- **Is one ground elevation enough?** A fire's ground is seldom flat, so the caller gives its lowest and highest elevation. They may be equal.
 - **Are sunrise and sunset needed?** Their official times come from tables that the library doesn't have. A schedule with SR or SS is reported as unreadable, and can't be drafted.
-- **Can a notice have several areas?** SPEC.md speaks of one boundary. A second area, or an arc or a border between corners, is reported as unreadable. But two lists with only punctuation between them, and neither closed, are read as one, and the circle holds both.
-- **Which words add to an area?** The library has no list of places, so it goes by the words around an area or a distance, and refuses a phrase that's in doubt. That refuses some harmless ones, such as "5NM NE OF THE DAM", or an area that's followed by "TO PROTECT CREWS".
+- **Can a notice have several areas?** SPEC.md speaks of one boundary. A second area, or an arc or a border between corners, is reported as unreadable.
+- **Should more forms of height in E) count as limits?** "1000-9000FT AMSL", "FL100-200" and "BELOW FL200" aren't among the forms that were asked for, so they pass under any G).
+- **Should a bracket that's left open excuse a D)?** In "(SEE MAP D) 0600-2100" the D) closes a bracket, as in "(SECTOR D)", so the hours are prose, even on a line of their own.
 
 ## Rules that must always hold
 1. **No corner is left outside the circle.** The radius is measured from the center as it's written, and rounded outward to a whole nautical mile.
@@ -21,16 +17,20 @@
 
 ## Other rules
 **Notices**
+- The format is the ICAO NOTAM: Q), then A) to G).
+- A D) at the start of a word in E) is refused as out of order, unless it closes a bracket. So a lettered list can't reach D). A word starts after anything but a letter or a digit.
 - Only NOTAMN and NOTAMR are read, one at a time. The heading, its number and D) may be left out. A cancellation, an end of PERM, or anything after G) is refused.
 - Times are UTC, and years run from 2000 to 2099. An estimated end is treated as the end.
 - A draft keeps the request's wording and coding, apart from line ends and outer spaces. It doesn't wrap lines or remove accents, which is left to transmission.
 
 **The area**
+- E) may have free prose. The library has no list of places, so it goes by the words around an area or a distance, and refuses a phrase that's in doubt, even a harmless one such as "5NM NE OF THE DAM". README.md says what can pass unnoticed.
 - Of E), only positions, distances and stated limits are read. Other heights and hours in its prose aren't compared with anything.
 - Every position in E) has to belong to the area, and one in another notation, such as "40.25, -7.58", is refused if it's noticed. A distance has to be the radius, unless it's from a landmark, as in "5NM NE OF GUARDA".
 - A distance isn't from a landmark if it's from the area or a part of it ("OF IT", "OF THE CENTRE"), if it's a limit ("UP TO", "AND"), or if its sentence has a word such as EXTENDING or PLUS. After the area, it also has to follow the area itself, punctuation, FIRE, LOCATED or SITUATED.
 - A distance counts in any unit that's known, such as MILES or METROS, but a radius has to be in NM, KM or M. A unit with no number before it is refused, and so are BUFFER and MARGIN. Feet are a height, unless the words beside them make them a distance.
 - A list of corners needs three different ones. It needn't repeat the first if its sentence ends there, apart from words in brackets, and nothing leads into it as "FROM GUARDA TO" does. One that doesn't end at its first corner can't come back to any. Whether its sides cross isn't checked.
+- Two lists with only punctuation between them, and neither closed, are one list, and the circle holds both.
 - An area is refused if the next word may add to it, as AND, TO, ALONG or EXTENDING may, unless a height follows, as in "AND UP TO 3000FT AGL". A full stop ends the area.
 - A radius below 100 with the bare unit M is refused, as a likely slip for NM. So `describe_area` spells out METRES for so small a circle.
 - A radius has to be called one, by RADIUS, "WI 5NM" or "5NM AROUND". One that follows its position can't name another center, as "RADIUS 5NM AROUND GUARDA" does.
@@ -38,7 +38,8 @@
 - A summary that's larger than it needs to be, in radius or in height, isn't a contradiction.
 
 **Heights**
-- A flight level is taken as that many hundred feet above sea level, with no correction for the day's pressure.
+- The caller gives the ground as its lowest and its highest elevation, which may be equal.
+- A flight level is taken as that many hundred feet above sea level, with no margin for the day's pressure.
 - A lower limit of 000 covers any floor, and an upper limit of 999 any ceiling, with no need for the ground.
 - A height above ground is never drafted without the ground. SFC as a floor is always drafted as 000.
 - A floor above ground is counted from the lowest ground, and a ceiling from the highest.
@@ -49,6 +50,7 @@
 - A stated height is unreadable if it's in feet with no AGL or AMSL, or if F) would refuse its number, as in "FL1000" or "10 000FT AMSL". Only the first is reported. Bare metres are taken for a distance.
 
 **Hours**
+- A Q) line holds no times, so the hours in D) are checked against the validity in B) and C).
 - A period includes its start and not its end. But an end of 2359, in C) or in D), means midnight.
 - Hours whose end isn't after their start run into the next day, and belong to the day on which they begin.
 - Hours on named dates have to lie wholly within the validity. Daily and weekly hours are cut off by it, and are only a contradiction if they never happen.

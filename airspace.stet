@@ -3,6 +3,7 @@
 import ./src/area { Area, Circle }
 import ./src/boundary
 import ./src/earth { Position }
+import ./src/fields
 import ./src/heights { Band, Ground }
 import ./src/hours { Minute, Period, Validity }
 import ./src/meaning
@@ -34,7 +35,8 @@ export fn check(notice: Notice, ground: Ground?) -> List<Problem> {
   }
 
   request = notice.request
-  check_area(request.description, notice.circle)
+  check_order(request.description)
+    + check_area(request.description, notice.circle)
     + check_heights(request, notice.band, ground)
     + check_hours(request.schedule, request.validity)
 }
@@ -56,7 +58,12 @@ export fn draft(request: Request, ground: Ground?) -> Text fails Problem {
     notice.is_about_text(problem)
   }
 
-  drafted = summarize(notice.tidy(request), ground)
+  tidied = notice.tidy(request)
+
+  // This comes first, since a D) out of order can make the area unreadable too.
+  if check_order(tidied.description).first() is some(problem) { fail problem }
+
+  drafted = summarize(tidied, ground)
   if check(drafted, ground).first() is some(problem) { fail problem }
   notice.write_exactly(drafted)
 }
@@ -99,13 +106,14 @@ spec fn has_summary(request: Request, ground: Ground?) -> Bool {
     and (ground is not none or not heights.needs_ground(request.lower, request.upper))
 }
 
-// F) is below G), they cover the limits in E), and the validity covers the hours in D). No summary
-// can mend these.
+// F) is below G), they cover the limits in E), the validity covers the hours in D), and E) has no
+// D) of its own. No summary can mend these.
 spec fn is_consistent(request: Request, ground: Ground?) -> Bool {
   slots = schedule.read(request.schedule, request.validity) catch _ { return false }
   hours.are_covered(slots, request.validity)
     and heights.are_in_order(request.lower, request.upper, ground)
     and stated.are_inside(request.description, request.lower, request.upper, ground)
+    and not fields.has_late_schedule(request.description)
 }
 
 spec fn is_active(request: Request, minute: Minute) -> Bool {
@@ -128,6 +136,11 @@ spec fn holds_ceilings(notice: Notice, ground: Ground?) -> Bool {
         and heights.covers_everywhere(notice.band, notice.request.lower, ceiling, ground)
     }
   }
+}
+
+// A request that wasn't parsed from a notice may have a D) in its E).
+fn check_order(description: Str) -> List<Problem> {
+  if fields.has_late_schedule(description) { [:missing_field(:schedule)] } else { [] }
 }
 
 fn check_area(description: Str, circle: Circle) -> List<Problem> {

@@ -136,7 +136,7 @@ type Span = Int where 8 * 1440 <= it <= 200_000
 type Choice = Int where 0 <= it <= 3
 
 const schedules: [Str] = ["", "H24", "MON-FRI 0800-1200\nSAT 2200-0200", "daily 0600 – 2100 UTC."]
-const remarks: [Str] = ["", " (SERTÃ)", ". (SECTOR F) AND (G)", ".\nA) CREWS D) DRONES (SEE MAP"]
+const remarks: [Str] = ["", " (SERTÃ)", ". (SECTOR F) AND (G)", ".\nA) CREWS C) DRONES (SEE MAP"]
 
 // The proof that a sound request is drafted stops at its text, which has to read back.
 test "the text of a sound request always reads back" (

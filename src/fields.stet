@@ -1,5 +1,6 @@
 // Cuts a notice into its heading and its lettered fields.
 
+import unicode
 import ./problem { Problem }
 
 pub table Field | label: Str    | form: Str {
@@ -36,7 +37,28 @@ pub fn split(notice: Str) -> Fields fails Problem {
     if text.is_empty() and field is not :heading | :schedule { fail :missing_field(field) }
   }
 
-  Fields { texts }
+  found = Fields { texts }
+  if has_late_schedule(found.get(:description)) { fail :missing_field(:schedule) }
+  found
+}
+
+// Whether a word in E) begins with a D) that closes no bracket. Its hours would be lost as prose.
+pub fn has_late_schedule(description: Str) -> Bool {
+  chars = description.char_list()
+  var open_brackets = 0
+  for at, char in chars {
+    if char == '(' { open_brackets += 1 }
+    if char != ')' { continue }
+    if open_brackets > 0 {
+      open_brackets -= 1
+    } else if chars.get(at - 1) is some('D') {
+      is_in_word =
+        chars.get(at - 2) is some(before) and (unicode.is_letter(before) or before.is_digit())
+      if not is_in_word { return true }
+    }
+  }
+
+  false
 }
 
 // Trims a field, and ends each of its lines with a plain line feed. A teleprinter ends one with
@@ -51,7 +73,7 @@ fn without_brackets(notice: Str) -> Str {
   inside.trim_suffix(")")
 }
 
-// A D) after E) is a part of the free text.
+// A D) after E) isn't the schedule, though it may close a bracket there.
 fn has_schedule(rest: Str) -> Bool {
   at = find_label(rest, :schedule) else return false
   find_label(rest[..at], :description) is none

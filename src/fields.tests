@@ -13,7 +13,7 @@ test "the heading and the schedule may be left out" {
 }
 
 test "the free text may have letters in brackets" {
-  text = "(SECTOR G) (SECTOR F) A) ONE D) TWO (GOLF)"
+  text = "(SECTOR G) (SECTOR F) (SECTOR D) A) ONE C) TWO (GOLF)"
   expect split("Q) q A) a B) b C) c E) {text} F) f G) g").get(:description) == text
 }
 

@@ -42,6 +42,8 @@ pub type Problem =
 pub Problem is Shown {
   fn text(self) -> Text {
     match self {
+      // D) may be left out or empty.
+      :missing_field(:schedule) => "D) is out of order, since it comes after E)"
       :missing_field(field) => "{field.label} is missing, empty or out of order"
       :bad_field(field) => "{field.label} should be {field.form}"
       :unreadable_boundary(reason) => "the boundary in E) can't be read: {reason}"
