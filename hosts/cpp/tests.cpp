@@ -185,6 +185,16 @@ static void a_very_large_notice() {
   EXPECT(check(notice, mountain).size() == corners.size());
 }
 
+static void the_last_of_very_many_limits_counts() {
+  Notice notice = parse(drafted);
+  for (int i = 0; i < 20'000; i++) notice.request.description += ". UP TO FL090";
+  EXPECT(check(notice, mountain).empty());
+
+  notice.request.description += ". UP TO FL200";
+  auto refusal = thrown<Refused>([&] { draft(notice.request, mountain); });
+  EXPECT(refusal.value().problem.kind == airspace_Problem_stated_ceiling_too_high);
+}
+
 int main() {
   a_draft_reads_back();
   findings_say_what_and_where();
@@ -194,4 +204,5 @@ int main() {
   a_ground_in_metres_is_not_taken_for_feet();
   threads_do_not_disturb_each_other();
   a_very_large_notice();
+  the_last_of_very_many_limits_counts();
 }
