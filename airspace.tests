@@ -1,4 +1,3 @@
-import arrays
 import ./src/earth { Position }
 import ./src/heights { Height, Measure, Unit }
 import ./src/samples { circle_and, estrela, estrela_with }
@@ -283,9 +282,11 @@ test "bare metres in a stated limit don't pass" {
 }
 
 type Step = Int where 0 <= it <= 12
+type HeightPick = (Choice, Step, Unit)
 
 // These are few enough that two of them are often close, or equal.
-fn height_of(kind: Choice, step: Step, unit: Unit) -> Height {
+fn height_of(pick: HeightPick) -> Height {
+  (kind, step, unit) = pick
   measure = Measure { amount: step * if unit is :feet { 500 } else { 127 }, unit }
   match kind {
     0 => if step < 9 { :surface } else { :unlimited }
@@ -309,10 +310,10 @@ fn altitude(height: Height, terrain_metres: Int) -> Int {
 }
 
 test "a limit in E) passes exactly when it's from F) to G) over all of the ground" (
-  picks: [(Choice, Step, Unit); 2],
+  picks: (HeightPick, HeightPick),
   elevations: (Step, Step),
 ) {
-  [floor, ceiling] = arrays.map(picks, ((kind, step, unit)) => height_of(kind, step, unit))
+  (floor, ceiling) = (height_of(picks.0), height_of(picks.1))
   (statement, stated) = each(
     ("UP TO {ceiling}", List.filled(1, ceiling)),
     ("{floor}{each(" TO ", "-", "/")}{ceiling}", List.filled(1, floor) + [ceiling]),
@@ -384,8 +385,10 @@ const scraps: [Str] = [
   " SEE", " (SECTOR D)", " (B (OLD) AND\nD)", " (D)", " A) CREWS", " ROAD)", " 3D) SÃD)", " d)",
 ]
 
+fn prose(picks: [Scrap]) -> Text { picks.map(pick => scraps[pick]).join("") }
+
 test "no prose lets a D) into E), unless it closes a bracket" (before: [Scrap], after: [Scrap]) {
-  [start, end] = arrays.map([before, after], picks => picks.map(pick => scraps[pick]).join(""))
+  (start, end) = (prose(before), prose(after))
   text = circle_and(".{start}{end}")
   expect_clean("000/050/4015N00735W003", text)
 
