@@ -41,7 +41,7 @@
 - The caller gives the ground as its lowest and its highest elevation, which may be equal.
 - A flight level is taken as that many hundred feet above sea level, with no margin for the day's pressure.
 - A lower limit of 000 covers any floor, and an upper limit of 999 any ceiling, with no need for the ground.
-- A height above ground is never drafted without the ground. SFC as a floor is always drafted as 000.
+- An F) or a G) above ground is never drafted without the ground. SFC as a floor is always drafted as 000.
 - A floor above ground is counted from the lowest ground, and a ceiling from the highest.
 - F) has to be below G) over all of the ground, so a ceiling below the highest ground is a contradiction. With no ground given, a floor of SFC isn't compared with a ceiling above sea level, and nothing is reported.
 - E) states a ceiling by UP TO and a height, and a floor and a ceiling by two heights joined by TO, a dash or a slash. They're written as in F) and G), though FEET and METRES may be spelled out. Every statement counts, and the band still comes from F) and G).
