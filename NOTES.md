@@ -1,19 +1,19 @@
 # Notes
 
 ## Open questions
-- **Are sunrise and sunset needed?** Their official times come from tables that the library doesn't have. A schedule with SR or SS is reported as unreadable, and can't be drafted.
-- **Can a notice have several areas?** SPEC.md speaks of one boundary. A second area, or an arc or a border between corners, is reported as unreadable.
-- **Should more forms of height in E) count as limits?** "1000-9000FT AMSL", "FL100-200" and "BELOW FL200" aren't among the forms that were asked for, so they pass under any G).
-- **Should a bracket that's left open excuse a D)?** In "(SEE MAP D) 0600-2100" the D) closes a bracket, as in "(SECTOR D)", so the hours are prose, even on a line of their own.
+- **Are hours of over 20 hours a slip if they don't cross midnight?** They're taken to be, so "0000-SS" is refused once the sun sets after 2000.
 
 ## Rules that must always hold
 1. **No corner is left outside the circle.** The radius is measured from the center as it's written, and rounded outward to a whole nautical mile.
 2. **No protected height is left outside the band.** The band is rounded outward too, over all of the ground.
 3. **The ground is never guessed, and nor is its unit.** A height above ground is never compared with one above sea level unless the caller gave the ground's elevation.
-4. **No active minute is lost,** at midnight or at either end of the validity, and none is added.
+4. **No active minute is lost,** at midnight or at either end of the validity, and none is added, except by rounding a sunrise or a sunset outward.
 5. **What wasn't understood never passes.** A boundary or a schedule that can't be read in full is reported, and no summary is drafted from a part of it.
 6. **A draft says what was asked for.** It reads back as the same request, with no contradiction.
 7. **No limit that E) states lies outside F) to G)** in a notice that passes or is drafted. The rules for heights, below, say what a statement is.
+8. **Hours set by the sun leave out no valid minute in which they apply anywhere in the area,** across midnight too. Each time is up to three minutes outside the true one, and never inside it.
+9. **Sunrise and sunset are never guessed.** Without an area to work them out for, nothing passes or is drafted, and there are no periods.
+10. **A schedule of clock times doesn't depend on the sun,** and its periods need no area.
 
 ## Other rules
 **Notices**
@@ -24,6 +24,7 @@
 - A draft keeps the request's wording and coding, apart from line ends and outer spaces. It doesn't wrap lines or remove accents, which is left to transmission.
 
 **The area**
+- A notice has one area. A second area, or an arc or a border between corners, is reported as unreadable.
 - E) may have free prose. The library has no list of places, so it goes by the words around an area or a distance, and refuses a phrase that's in doubt, even a harmless one such as "5NM NE OF THE DAM". README.md says what can pass unnoticed.
 - Of E), only positions, distances and stated limits are read. Other heights and hours in its prose aren't compared with anything.
 - Every position in E) has to belong to the area, and one in another notation, such as "40.25, -7.58", is refused if it's noticed. A distance has to be the radius, unless it's from a landmark, as in "5NM NE OF GUARDA".
@@ -57,3 +58,11 @@
 - A date takes the year that puts it in the validity, or else nearest to it. It's refused if it comes twice, or if it has no month and the validity spans more than one.
 - A month comes before its dates, so "10 AUG 27" is refused.
 - EXC, a range with dots such as "MON...FRI", and a period that names its last day, as in "FRI 1800-MON 0600", are reported as unreadable.
+
+**Sunrise and sunset**
+- MINUS or PLUS is a word of its own, and its minutes have one or two digits. So "SR MINUS05" is read, and "SRMINUS5" and "SR MINUS005" aren't. Only spaces may come on either side of it, so "SS UTC PLUS 1" and "SS, PLUS 14" are refused. HJ and HN take no minutes.
+- A list of corners is within 25°N to 45°N and 35°W to 0° if each corner is, and a circular area if its rim is. The limits themselves are inside. For the sun's times, a side is the shortest line between its corners.
+- The rounded times for the whole area decide whether an end is after its start, and whether hours last over 20 hours. So "1900-SS" isn't a slip while the sun sets after 1900 in a part of the area.
+- A slip is reported once for each range of days and its hours, with the first date on which it reaches into the validity. That may be the day before B). Those hours get no other finding.
+- Hours on named dates that fall outside the validity get one finding, with their first start if it's before B), and their last end if it's after C).
+- If the sun's times can't be worked out, that's the only finding about the hours, even if D) has clock times too.
