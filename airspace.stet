@@ -11,6 +11,7 @@ import ./src/notice { Notice, Request }
 import ./src/problem { Problem }
 import ./src/schedule
 import ./src/stated
+import ./src/sun { Almanac }
 import ./src/tokens
 import ./src/wording
 
@@ -110,7 +111,7 @@ spec fn has_summary(request: Request, ground: Ground?) -> Bool {
 // D) of its own. No summary can mend these.
 spec fn is_consistent(request: Request, ground: Ground?) -> Bool {
   slots = schedule.read(request.schedule, request.validity) catch _ { return false }
-  hours.are_covered(slots, request.validity)
+  hours.are_covered(slots, request.validity, Almanac {})
     and heights.are_in_order(request.lower, request.upper, ground)
     and stated.are_inside(request.description, request.lower, request.upper, ground)
     and not fields.has_late_schedule(request.description)
@@ -166,7 +167,7 @@ fn check_heights(request: Request, band: Band, ground: Ground?) -> List<Problem>
 
 fn check_hours(text: Str, validity: Validity) -> List<Problem> {
   slots = schedule.read(text, validity) catch problem { return [problem] }
-  hours.check(slots, validity)
+  hours.check(slots, validity, Almanac {})
 }
 
 // Returns the area that's described in the text of an E) field.
@@ -199,7 +200,11 @@ export fn active_periods(request: Request) -> List<Period> fails Problem {
     }
   }
 
-  hours.active_periods(schedule.read(request.schedule, request.validity), request.validity)
+  hours.active_periods(
+    schedule.read(request.schedule, request.validity),
+    request.validity,
+    Almanac {},
+  )
 }
 
 // Returns a problem in words.

@@ -2,6 +2,7 @@
 
 import time { Date, DayNumber }
 import ./problem { Problem }
+import ./sun { Almanac, Event }
 
 pub const minutes_per_day = 1440
 
@@ -27,10 +28,13 @@ pub type Days =
 
 pub type MinuteOfDay = Int where 0 <= it < minutes_per_day
 
-// Hours that begin on each of some days. They count minutes from that day's midnight, so an end
-// past 1440 is on the next day.
-pub data Slot { days: Days, start: MinuteOfDay, end: Int }
-  where start < end <= 2 * minutes_per_day and not days.run_backward()
+// Minutes after a sunrise or a sunset.
+pub type Shift = Int where -99 <= it <= 99
+
+pub type Time = clock(MinuteOfDay) | solar(event: Event, shift: Shift)
+
+// Hours that begin on each of some days. An end that isn't after its start is the next day's.
+pub data Slot { days: Days, start: Time, end: Time } where not days.run_backward()
 
 pub fn Days.run_backward(self) -> Bool { self is :dates(first, last) and last < first }
 
@@ -43,7 +47,19 @@ pub Slot is Shown {
         range_text("{Date.from_day_number(first)}", "{Date.from_day_number(last)}")
     }
 
-    "{days} {clock_text(@start)}-{clock_text(@end)}"
+    end = if @end is :clock(minute) { clock_text(through_midnight(minute)) } else { "{@end}" }
+    "{days} {@start}-{end}"
+  }
+}
+
+pub Time is Shown {
+  fn text(self) -> Text {
+    match self {
+      :clock(minute) => clock_text(minute)
+      :solar(event, shift) if shift < 0 => "{event.word} MINUS{-shift}"
+      :solar(event, shift) if shift > 0 => "{event.word} PLUS{shift}"
+      :solar(event, _) => event.word
+    }
   }
 }
 
@@ -75,22 +91,64 @@ pub spec fn is_named(days: Days, day: Int) -> Bool {
   }
 }
 
-spec fn runs_from(slot: Slot, day: Int, minute: Int) -> Bool {
-  is_named(slot.days, day) and slot.start <= minute - day * 1440 < slot.end
+// These count minutes from the day's midnight. The 0 is never used, since the code panics if it
+// needs a day that the almanac lacks.
+pub spec fn earliest_at(time: Time, almanac: Almanac, day: Int) -> Int {
+  claim 0 <= result < 1440
+
+  match time {
+    :clock(minute) => minute
+    :solar(event, shift) => {
+      times = sun.entry(almanac, day) else return 0
+      times.of(event).earliest + shift
+    }
+  }
+}
+
+pub spec fn latest_at(time: Time, almanac: Almanac, day: Int) -> Int {
+  claim 0 <= result < 1440
+
+  match time {
+    :clock(minute) => minute
+    :solar(event, shift) => {
+      times = sun.entry(almanac, day) else return 0
+      times.of(event).latest + shift
+    }
+  }
+}
+
+// When the hours that begin on a day end. Past 1440, that's on the next day.
+pub spec fn end_at(start: Time, end: Time, almanac: Almanac, day: Int) -> Int {
+  claim earliest_at(start, almanac, day) < result <= 2880
+
+  today = latest_at(end, almanac, day)
+  is_today = today > earliest_at(start, almanac, day)
+  written = if is_today { today } else { 1440 + latest_at(end, almanac, day + 1) }
+  if end == :clock(1439) { written + 1 } else { written }
+}
+
+// Whether hours would hold a minute, if they began on this day.
+pub spec fn spans(start: Time, end: Time, almanac: Almanac, day: Int, minute: Int) -> Bool {
+  earliest_at(start, almanac, day) <= minute - day * 1440 < end_at(start, end, almanac, day)
+}
+
+spec fn runs_from(slot: Slot, almanac: Almanac, day: Int, minute: Int) -> Bool {
+  is_named(slot.days, day) and spans(slot.start, slot.end, almanac, day, minute)
 }
 
 // A minute is in a slot that began on its own day, or on the day before.
-pub spec fn is_scheduled(slot: Slot, minute: Int) -> Bool {
-  runs_from(slot, minute / 1440, minute) or runs_from(slot, minute / 1440 - 1, minute)
+pub spec fn is_scheduled(slot: Slot, almanac: Almanac, minute: Int) -> Bool {
+  runs_from(slot, almanac, minute / 1440, minute)
+    or runs_from(slot, almanac, minute / 1440 - 1, minute)
 }
 
-pub spec fn is_in(slots: [Slot], minute: Int) -> Bool {
-  any slot in slots { is_scheduled(slot, minute) }
+pub spec fn is_in(slots: [Slot], almanac: Almanac, minute: Int) -> Bool {
+  any slot in slots { is_scheduled(slot, almanac, minute) }
 }
 
-spec fn began_before(slot: Slot, day: Int, minute: Int) -> Bool {
-  (minute / 1440 < day and runs_from(slot, minute / 1440, minute))
-    or (minute / 1440 <= day and runs_from(slot, minute / 1440 - 1, minute))
+spec fn began_before(slot: Slot, almanac: Almanac, day: Int, minute: Int) -> Bool {
+  (minute / 1440 < day and runs_from(slot, almanac, minute / 1440, minute))
+    or (minute / 1440 <= day and runs_from(slot, almanac, minute / 1440 - 1, minute))
 }
 
 pub spec fn holds(periods: [Period], minute: Int) -> Bool {
@@ -112,34 +170,86 @@ fn Days.includes(self, day: Int) -> Bool {
   }
 }
 
+fn Time.earliest(self, day: DayNumber, almanac: Almanac) -> MinuteOfDay {
+  claim result == earliest_at(self, almanac, day)
+
+  match self {
+    :clock(minute) => minute
+    :solar(event, shift) => almanac.on(day).of(event).earliest + shift
+  }
+}
+
+fn Time.latest(self, day: DayNumber, almanac: Almanac) -> MinuteOfDay {
+  claim result == latest_at(self, almanac, day)
+
+  match self {
+    :clock(minute) => minute
+    :solar(event, shift) => almanac.on(day).of(event).latest + shift
+  }
+}
+
+// Returns the hours that would begin on a day, be they valid or not.
+fn Slot.period_on(self, day: DayNumber, almanac: Almanac) -> Period {
+  claim result.start == day * 1440 + earliest_at(@start, almanac, day)
+  claim result.end == day * 1440 + end_at(@start, @end, almanac, day)
+
+  start = @start.earliest(day, almanac)
+  var end: Int = @end.latest(day, almanac)
+  if end <= start { end = minutes_per_day + @end.latest(day + 1, almanac) }
+
+  midnight = day * minutes_per_day
+  Period { start: midnight + start, end: midnight + through_midnight(end) }
+}
+
+fn Period.valid_part(self, validity: Validity) -> Period? {
+  (start, end) = (max(@start, validity.start), min(@end, through_midnight(validity.end)))
+  if start < end { Period { start, end } } else { none }
+}
+
+// Valid hours begin on these days or between them. The night before B) may still be running.
+fn Validity.first_day(self) -> DayNumber { @start / minutes_per_day - 1 }
+fn Validity.last_day(self) -> DayNumber { @end / minutes_per_day }
+
 // Returns the active periods in order, joined wherever they touch or overlap.
-pub fn active_periods(slots: [Slot], validity: Validity) -> List<Period> {
+pub fn active_periods(slots: [Slot], validity: Validity, almanac: Almanac) -> List<Period> {
   claim every minute: Int {
-    holds(result, minute) == (is_valid_at(validity, minute) and is_in(slots, minute))
+    holds(result, minute) == (is_valid_at(validity, minute) and is_in(slots, almanac, minute))
   }
 
   claim are_apart(result)
 
-  in_order = slots.sorted_by(slot => slot.start)
+  has_moving_start = slots.any(slot => slot.start is :solar(_, _))
+  var in_order = slots.sorted_by(slot => slot.start.earliest(validity.first_day(), almanac))
   var periods = List<Period>()
-
-  // The night before the validity begins may still be running.
-  for day in validity.start / minutes_per_day - 1..validity.end / minutes_per_day + 1 {
+  for day in validity.first_day()..validity.last_day() + 1 {
     invariant every minute: Int {
       holds(periods, minute)
         == (is_valid_at(validity, minute)
-          and any slot in in_order { began_before(slot, day, minute) })
+          and any slot in slots { began_before(slot, almanac, day, minute) })
     }
 
-    add_day(edit periods, in_order, day, validity)
+    if has_moving_start {
+      in_order = slots.sorted_by(slot => slot.start.earliest(day, almanac))
+    }
+
+    add_day(edit periods, in_order, day, validity, almanac)
   }
 
   periods
 }
 
 // Adds what's valid of the slots that begin on one day.
-fn add_day(edit periods: List<Period>, slots: [Slot], day: DayNumber, validity: Validity) {
-  proved require every i in 1..slots.size { slots[i - 1].start <= slots[i].start }
+fn add_day(
+  edit periods: List<Period>,
+  slots: [Slot],
+  day: DayNumber,
+  validity: Validity,
+  almanac: Almanac,
+) {
+  proved require every i in 1..slots.size {
+    earliest_at(slots[i - 1].start, almanac, day) <= earliest_at(slots[i].start, almanac, day)
+  }
+
   proved require are_apart(periods)
   proved require if periods.last() is some(last) { last.start <= max(day * 1440, validity.start) }
 
@@ -148,22 +258,21 @@ fn add_day(edit periods: List<Period>, slots: [Slot], day: DayNumber, validity: 
   claim every minute: Int {
     holds(periods, minute)
       == (holds(old periods, minute)
-        or (is_valid_at(validity, minute) and any slot in slots { runs_from(slot, day, minute) }))
+        or (is_valid_at(validity, minute)
+          and any slot in slots { runs_from(slot, almanac, day, minute) }))
   }
 
-  midnight = day * minutes_per_day
   for at, slot in slots {
     // The periods have gained just the valid minutes of the slots so far.
     invariant every minute: Int {
       holds(periods, minute)
         == (holds(old periods, minute)
           or (is_valid_at(validity, minute)
-            and any i in 0..at { runs_from(slots[i], day, minute) }))
+            and any i in 0..at { runs_from(slots[i], almanac, day, minute) }))
     }
 
-    start = max(midnight + slot.start, validity.start)
-    end = min(midnight + slot.end, through_midnight(validity.end))
-    if slot.days.includes(day) and start < end { join(edit periods, Period { start, end }) }
+    if not slot.days.includes(day) { continue }
+    if slot.period_on(day, almanac).valid_part(validity) is some(next) { join(edit periods, next) }
   }
 }
 
@@ -185,52 +294,63 @@ fn join(edit periods: List<Period>, next: Period) {
 }
 
 // The validity isn't empty, all hours on named dates are valid, and hours that recur do happen.
-pub spec fn are_covered(slots: [Slot], validity: Validity) -> Bool {
-  is_valid_at(validity, validity.start) and every slot in slots { fits(slot, validity) }
+pub spec fn are_covered(slots: [Slot], validity: Validity, almanac: Almanac) -> Bool {
+  is_valid_at(validity, validity.start) and every slot in slots { fits(slot, validity, almanac) }
 }
 
-spec fn fits(slot: Slot, validity: Validity) -> Bool {
+spec fn fits(slot: Slot, validity: Validity, almanac: Almanac) -> Bool {
   if slot.days is :dates(_, _) {
     every minute: Int {
-      if is_scheduled(slot, minute) { is_valid_at(validity, minute) }
+      if is_scheduled(slot, almanac, minute) { is_valid_at(validity, minute) }
     }
   } else {
-    any minute: Int { is_scheduled(slot, minute) and is_valid_at(validity, minute) }
+    any minute: Int {
+      is_scheduled(slot, almanac, minute) and is_valid_at(validity, minute)
+    }
   }
 }
 
-pub fn check(slots: [Slot], validity: Validity) -> List<Problem> {
-  claim result.is_empty() == are_covered(slots, validity)
+pub fn check(slots: [Slot], validity: Validity, almanac: Almanac) -> List<Problem> {
+  claim result.is_empty() == are_covered(slots, validity, almanac)
 
   // A notice that passes is active at some time.
   claim if result.is_empty() and not slots.is_empty() {
     any minute: Int {
-      is_scheduled(slots[0], minute) and is_valid_at(validity, minute)
+      is_scheduled(slots[0], almanac, minute) and is_valid_at(validity, minute)
     }
   }
 
   if through_midnight(validity.end) <= validity.start { return [:empty_validity] }
-  slots.filter(slot => not is_covered(slot, validity)).map(slot => Problem.hours_not_covered(slot))
+  slots
+    .filter(slot => not is_covered(slot, validity, almanac))
+    .map(slot => Problem.hours_not_covered(slot))
 }
 
 // Hours on a named date have to be valid in full. Hours that recur are meant to be cut off by the
 // validity, and only have to happen at some time.
-fn is_covered(slot: Slot, validity: Validity) -> Bool {
-  claim result == fits(slot, validity)
+fn is_covered(slot: Slot, validity: Validity, almanac: Almanac) -> Bool {
+  claim result == fits(slot, validity, almanac)
   claim if result {
-    any minute: Int { is_scheduled(slot, minute) and is_valid_at(validity, minute) }
+    any minute: Int {
+      is_scheduled(slot, almanac, minute) and is_valid_at(validity, minute)
+    }
   }
 
   prove if slot.days is :dates(first, last) {
-    is_scheduled(slot, first * 1440 + slot.start)
-      and (last < 0 or is_scheduled(slot, last * 1440 + slot.end - 1))
+    is_scheduled(slot, almanac, first * 1440 + earliest_at(slot.start, almanac, first))
+      and (last < 0
+        or is_scheduled(
+          slot,
+          almanac,
+          last * 1440 + end_at(slot.start, slot.end, almanac, last) - 1,
+        ))
   }
 
   match slot.days {
-    :dates(first, last) => validity.start <= first * minutes_per_day + slot.start
-      and last * minutes_per_day + slot.end <= through_midnight(validity.end)
+    :dates(first, last) => validity.start <= slot.period_on(first, almanac).start
+      and slot.period_on(last, almanac).end <= through_midnight(validity.end)
     :daily | :weekdays(_, _) => {
-      periods = active_periods([slot], validity)
+      periods = active_periods([slot], validity, almanac)
       prove if periods.first() is some(first) { holds(periods, first.start) }
       not periods.is_empty()
     }

@@ -4,7 +4,9 @@ fn valid(start: Str, end: Str) -> Validity { Validity { start: at(start), end: a
 
 fn period(start: Str, end: Str) -> Period { Period { start: at(start), end: at(end) } }
 
-fn night(days: Days) -> Slot { Slot { days, start: 22 * 60, end: 26 * 60 } }
+fn night(days: Days) -> Slot { Slot { days, start: :clock(22 * 60), end: :clock(2 * 60) } }
+
+const no_sun = Almanac {}
 
 // 13 August 2027 is a Friday.
 const friday = 21_043
@@ -22,7 +24,7 @@ test "a time reads back as it was written" (minute: Minute) {
 }
 
 test "a night that began before the validity keeps its valid part" {
-  expect active_periods([night(:daily)], valid("2708130100", "2708142300")) == [
+  expect active_periods([night(:daily)], valid("2708130100", "2708142300"), no_sun) == [
     period("2708130100", "2708130200"),
     period("2708132200", "2708140200"),
     period("2708142200", "2708142300"),
@@ -30,42 +32,43 @@ test "a night that began before the validity keeps its valid part" {
 }
 
 test "a night belongs to the day on which it begins" {
-  expect active_periods([night(:weekdays(4, 4))], valid("2708130000", "2708160000"))
+  expect active_periods([night(:weekdays(4, 4))], valid("2708130000", "2708160000"), no_sun)
     == [period("2708132200", "2708140200")]
-  expect active_periods([night(:weekdays(4, 4))], valid("2712310000", "2801020000"))
+  expect active_periods([night(:weekdays(4, 4))], valid("2712310000", "2801020000"), no_sun)
     == [period("2712312200", "2801010200")]
 }
 
 test "a validity that ends at 2359 includes that minute" {
-  expect active_periods([night(:daily)], valid("2708131200", "2708132359"))
+  expect active_periods([night(:daily)], valid("2708131200", "2708132359"), no_sun)
     == [period("2708132200", "2708140000")]
 }
 
 test "slots in any order are joined where they touch" {
   slots = [
     night(:daily),
-    Slot { days: :daily, start: 120, end: 180 },
+    Slot { days: :daily, start: :clock(120), end: :clock(180) },
     night(:dates(friday, friday)),
   ]
-  expect active_periods(slots, valid("2708131200", "2708141200"))
+  expect active_periods(slots, valid("2708131200", "2708141200"), no_sun)
     == [period("2708132200", "2708140300")]
 }
 
 test "the longest validity has every one of its nights" {
-  expect active_periods([night(:daily)], valid("0001010000", "9912312359")).size == 36_526
+  expect active_periods([night(:daily)], valid("0001010000", "9912312359"), no_sun).size == 36_526
 }
 
 test "hours outside the validity are reported" {
   dated = night(:dates(friday, friday + 1))
-  expect check([dated], valid("2708132200", "2708150200")) == []
-  expect check([dated], valid("2708132201", "2708150200")) == [:hours_not_covered(dated)]
-  expect check([dated], valid("2708132200", "2708142359")) == [:hours_not_covered(dated)]
+  expect check([dated], valid("2708132200", "2708150200"), no_sun) == []
+  expect check([dated], valid("2708132201", "2708150200"), no_sun) == [:hours_not_covered(dated)]
+  expect check([dated], valid("2708132200", "2708142359"), no_sun) == [:hours_not_covered(dated)]
   expect "{dated}" == "2027-08-13 to 2027-08-14 2200-0200"
 
   monday = night(:weekdays(0, 0))
-  expect check([night(:daily), monday], valid("2708132300", "2708150000"))
+  expect check([night(:daily), monday], valid("2708132300", "2708150000"), no_sun)
     == [:hours_not_covered(monday)]
-  expect check([dated], valid("2708132200", each("2708132200", "2708122200"))) == [:empty_validity]
+  expect check([dated], valid("2708132200", each("2708132200", "2708122200")), no_sun)
+    == [:empty_validity]
 }
 
 type Length = Int where 1 <= it <= 1440
@@ -78,24 +81,62 @@ test "periods match a walk through the calendar, a minute at a time" (
 ) {
   base = (friday - 4) * 1440
   slots = rules.map(((first, last, start, length)) => {
-    Slot { days: :weekdays(first, last), start, end: start + length }
+    Slot {
+      days: :weekdays(first, last),
+      start: :clock(start),
+      end: :clock((start + length) % 1440),
+    }
   })
 
   // The calendar runs from the Monday of the week before.
   var is_on = List.filled(28 * 1440, false)
   for (first, last, start, length) in rules {
+    end = if clock_text(start + length) == "2359" { start + length + 1 } else { start + length }
     for week in 0..3 {
       for day in first..=if last < first { last + 7 } else { last } {
-        for minute in start..start + length { is_on[(week * 7 + day % 7) * 1440 + minute] = true }
+        for minute in start..end { is_on[(week * 7 + day % 7) * 1440 + minute] = true }
       }
     }
   }
 
-  periods = active_periods(slots, Validity { start: base + from, end: base + to })
+  periods = active_periods(slots, Validity { start: base + from, end: base + to }, no_sun)
   for minute in -1440..16_000 {
     is_valid =
       from <= minute and (minute < to or (minute == to and clock_text(base + to) == "2359"))
     expect periods.any(each => each.start <= base + minute < each.end)
       == (is_valid and is_on[7 * 1440 + minute])
   }
+}
+
+const sunrise = Time.solar(:sunrise, 0)
+const sunset = Time.solar(:sunset, 0)
+
+// On Friday the sun rises from 0600 to 0602, and sets from 1900 to 1902. Each day it rises ten
+// minutes later, and sets ten minutes earlier.
+const autumn = Almanac {
+  first_day: friday - 5,
+  days: List.filled_by(14, i => sun.Times {
+    sunrise: sun.Spread { earliest: 310 + 10 * i, latest: 312 + 10 * i },
+    sunset: sun.Spread { earliest: 1190 - 10 * i, latest: 1192 - 10 * i },
+  }),
+}
+
+fn daily(start: Time, end: Time) -> Slot { Slot { days: :daily, start, end } }
+
+test "a night runs from the earliest sunset to the next day's latest sunrise" {
+  expect active_periods([daily(sunset, sunrise)], valid("2708130100", "2708142300"), autumn) == [
+    period("2708130100", "2708130602"),
+    period("2708131900", "2708140612"),
+    period("2708141850", "2708142300"),
+  ]
+}
+
+test "hours are joined on a day when the sun has changed their order" {
+  slots = [daily(sunrise, :clock(720)), daily(:clock(365), :clock(375))]
+  expect active_periods(slots, valid("2708130000", "2708152359"), autumn) == [
+    period("2708130600", "2708131200"),
+    period("2708140605", "2708141200"),
+    period("2708150605", "2708150615"),
+    period("2708150620", "2708151200"),
+  ]
 }

@@ -2,15 +2,18 @@
 
 import time { Date, DayNumber }
 import ./hours {
-  Days, Minute, MinuteOfDay, Slot, Validity, Weekday, minutes_per_day, weekday_names,
+  Days, Minute, MinuteOfDay, Slot, Time, Validity, Weekday, minutes_per_day, weekday_names,
 }
 import ./meaning
 import ./problem { Problem }
+import ./sun { Almanac }
 import ./tokens { Token, is_number_at, text_at }
 
 const month_names: [Str; 12] = [
   "JAN", "FEB", "MAR", "APR", "MAY", "JUN", "JUL", "AUG", "SEP", "OCT", "NOV", "DEC",
 ]
+
+const midnight = Time.clock(0)
 
 pub type Month = Int where 1 <= it <= 12
 
@@ -22,22 +25,22 @@ type Reader { tokens: List<Token>, validity: Validity, at: Size = 0, month: Mont
 pub fn read(text: Str, validity: Validity) -> List<Slot> fails Problem {
   claim if succeeds { not result.is_empty() and meaning.is_understood(text) }
   claim if succeeds {
-    every minute: Minute {
-      hours.is_in(result, minute) == meaning.includes(text, validity, minute)
+    every almanac: Almanac, minute: Minute {
+      hours.is_in(result, almanac, minute) == meaning.includes(text, validity, minute)
     }
   }
 
   if text.is_blank() {
-    return [Slot { days: :daily, start: 0, end: minutes_per_day }]
+    return [Slot { days: :daily, start: midnight, end: midnight }]
   }
 
   words = words_of(text)
   var reader = Reader { tokens: words, validity, month: implied_month(words, validity) }
   var slots = List<Slot>()
   loop {
-    invariant every minute: Minute {
+    invariant every almanac: Almanac, minute: Minute {
       meaning.groups_hold(reader.tokens, 0, validity, minute)
-        == (hours.is_in(slots, minute)
+        == (hours.is_in(slots, almanac, minute)
           or meaning.groups_hold(reader.tokens, reader.at, validity, minute))
     }
 
@@ -107,8 +110,9 @@ fn Reader.read_group(edit self) -> List<Slot> fails Problem {
   claim if succeeds { @is_in_step() and not result.is_empty() }
   claim if succeeds { old @at < @at and @at == meaning.group_end(@tokens, old @at) }
   claim if succeeds {
-    every minute: Minute {
-      hours.is_in(result, minute) == meaning.group_holds(@tokens, old @at, @validity, minute)
+    every almanac: Almanac, minute: Minute {
+      hours.is_in(result, almanac, minute)
+        == meaning.group_holds(@tokens, old @at, @validity, minute)
     }
   }
 
@@ -117,10 +121,10 @@ fn Reader.read_group(edit self) -> List<Slot> fails Problem {
   var slots = List<Slot>()
   while @is_at_hours() {
     invariant meaning.hours_end(@tokens, first) == meaning.hours_end(@tokens, @at)
-    invariant every minute: Minute {
+    invariant every almanac: Almanac, minute: Minute {
       (today, yesterday) = (names(all_days, minute / 1440), names(all_days, minute / 1440 - 1))
       meaning.hours_hold(@tokens, first, today, yesterday, minute % 1440)
-        == (hours.is_in(slots, minute)
+        == (hours.is_in(slots, almanac, minute)
           or meaning.hours_hold(@tokens, @at, today, yesterday, minute % 1440))
     }
 
@@ -135,12 +139,14 @@ spec fn names(all_days: [Days], day: Int) -> Bool {
   any days in all_days { hours.is_named(days, day) }
 }
 
-fn on_each(all_days: [Days], start: MinuteOfDay, end: Int) -> List<Slot> {
+fn on_each(all_days: [Days], start: Time, end: Time) -> List<Slot> {
   claim result.size == all_days.size
-  claim every minute: Minute {
-    hours.is_in(result, minute)
-      == ((names(all_days, minute / 1440) and start <= minute % 1440 < end)
-        or (names(all_days, minute / 1440 - 1) and minute % 1440 + 1440 < end))
+  claim every almanac: Almanac, minute: Minute {
+    hours.is_in(result, almanac, minute)
+      == ((names(all_days, minute / 1440)
+          and hours.spans(start, end, almanac, minute / 1440, minute))
+        or (names(all_days, minute / 1440 - 1)
+          and hours.spans(start, end, almanac, minute / 1440 - 1, minute)))
   }
 
   all_days.map(days => Slot { days, start, end })
@@ -287,31 +293,30 @@ fn Reader.is_at_hours(self) -> Bool {
   @next() == "H" or (is_number_at(@tokens, @at) and @next().size == 4)
 }
 
-// An end that isn't after its start is on the next day.
-fn Reader.read_hours(edit self) -> (MinuteOfDay, Int) fails Problem {
+fn Reader.read_hours(edit self) -> (Time, Time) fails Problem {
   proved require @is_in_step()
-  claim if succeeds { @is_in_step() }
-  claim if succeeds {
-    @at == meaning.span_end(@tokens, old @at) and result.0 < result.1 <= 2880
-  }
+  claim if succeeds { @is_in_step() and @at == meaning.span_end(@tokens, old @at) }
 
   // The hours hold each minute that a wall clock would put in them, on either side of midnight.
   claim if succeeds {
-    every time: MinuteOfDay {
-      (result.0 <= time < result.1) == meaning.span_holds(@tokens, old @at, true, false, time)
-        and (time + 1440 < result.1) == meaning.span_holds(@tokens, old @at, false, true, time)
+    every almanac: Almanac, minute: Minute {
+      hours.spans(result.0, result.1, almanac, minute / 1440, minute)
+          == meaning.span_holds(@tokens, old @at, true, false, minute % 1440)
+        and hours.spans(result.0, result.1, almanac, minute / 1440 - 1, minute)
+          == meaning.span_holds(@tokens, old @at, false, true, minute % 1440)
     }
   }
 
   if @accept("H") {
     if not @accept("24") { fail @expected("H24") }
-    return (0, minutes_per_day)
+    return (midnight, midnight)
   }
 
   start = MinuteOfDay.of(@read_clock()) else fail :unreadable_schedule("hours can't begin at 2400")
   if not @accept("-") { fail @expected("a dash") }
-  end = @read_clock()
-  (start, hours.through_midnight(if end > start { end } else { end + minutes_per_day }))
+
+  // An end of 2400 is the next day's 0000.
+  (:clock(start), :clock(@read_clock() % minutes_per_day))
 }
 
 fn Reader.read_clock(edit self) -> Int fails Problem {

@@ -12,22 +12,29 @@ fn shown(text: Str, validity: Validity = august) -> List<Text> {
   read(text, validity).map(slot => "{slot}")
 }
 
+fn periods_of(text: Str, validity: Validity = august) -> List<hours.Period> {
+  hours.active_periods(read(text, validity), validity, Almanac {})
+}
+
 test "daily hours" {
   expect shown(each("0600-2100", "DAILY 0600-2100", "daily 0600 – 2100 UTC."))
     == ["DAILY 0600-2100"]
   expect shown("0600-1200,1400-2000") == ["DAILY 0600-1200", "DAILY 1400-2000"]
-  expect read(each("", "H24", "0000-2359", "0000-2400", "0000-0000"), august)
-    == [Slot { days: :daily, start: 0, end: 1440 }]
+
+  all_day = each("", "H24", "0000-2359", "0000-2400", "0000-0000")
+  expect shown(all_day) == ["DAILY 0000-0000"]
+  expect periods_of(all_day) == [hours.Period { start: august.start, end: august.end }]
 }
 
 test "hours that cross midnight end on the next day" {
-  expect read("2200-0200", august) == [Slot { days: :daily, start: 1320, end: 1560 }]
-  expect read("0800-0800", august) == [Slot { days: :daily, start: 480, end: 1920 }]
+  (text, start, end) =
+    each(("2200-0200", 1320, 1560), ("0800-0800", 480, 1920), ("2359-2359", 1439, 2880))
+  expect periods_of("AUG 10 {text}")
+    == [hours.Period { start: august.start + start, end: august.start + end }]
 }
 
 test "a night that's split at 2359 loses no minute" {
-  expect hours.active_periods(read("2200-2359 0000-0200", august), august)
-    == hours.active_periods(read("2200-0200", august), august)
+  expect periods_of("2200-2359 0000-0200") == periods_of("2200-0200")
 }
 
 test "weekdays" {
@@ -125,7 +132,7 @@ test "any schedule in the usual form is accepted, and loses no half hour" (
   }
 
   month = valid("2708010000", "2708312359")
-  periods = hours.active_periods(read(parts.join(separator), month), month)
+  periods = periods_of(parts.join(separator), month)
   for half in 48..32 * 48 {
     minute = month.start + (half - 48) * 30
     expect periods.any(period => period.start <= minute and minute + 30 <= period.end)

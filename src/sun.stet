@@ -23,6 +23,26 @@ pub fn Times.of(self, event: Event) -> Spread {
   if event is :sunrise { @sunrise } else { @sunset }
 }
 
+// An area's times on a run of days. Clock times need none, so theirs is empty.
+pub data Almanac { first_day: DayNumber = 0, days: List<Times> = [] }
+
+pub spec fn entry(almanac: Almanac, day: Int) -> Times? {
+  at = day - almanac.first_day
+  if 0 <= at < almanac.days.size { almanac.days[at] } else { none }
+}
+
+pub fn Almanac.of(outline: Outline, first: DayNumber, last: DayNumber) -> Almanac {
+  require first <= last
+  claim every day: DayNumber {
+    if first <= day <= last { entry(result, day) == times_on(day, outline) }
+  }
+
+  days = List.filled_by(last - first + 1, at => times_on(first + at, outline))
+  Almanac { first_day: first, days }
+}
+
+pub fn Almanac.on(self, day: DayNumber) -> Times { @days[day - @first_day] }
+
 // The sun's center is 50 minutes of arc below the horizon as it rises or sets.
 const horizon = (-50.0 / 60.0).to_radians()
 
