@@ -6,6 +6,9 @@ import ./sun { Almanac, Event }
 
 pub const minutes_per_day = 1440
 
+// Hours that follow the sun are a slip if they last longer.
+pub const max_sun_hours = 20
+
 // Minutes since the start of 1970. A notice's two-digit years run from 2000 to 2099.
 pub type Minute = Int where 15_778_080 <= it < 68_374_080
 
@@ -38,6 +41,8 @@ pub data Slot { days: Days, start: Time, end: Time } where not days.run_backward
 
 pub fn Days.run_backward(self) -> Bool { self is :dates(first, last) and last < first }
 
+pub fn Slot.follows_sun(self) -> Bool { @start is :solar(_, _) or @end is :solar(_, _) }
+
 pub Slot is Shown {
   fn text(self) -> Text {
     days = match @days {
@@ -69,6 +74,11 @@ fn range_text(first: Str, last: Str) -> Text {
 
 pub fn clock_text(minute: Int) -> Text {
   (minute / 60 % 24).zero_pad(2) + (minute % 60).zero_pad(2)
+}
+
+// Returns a minute since the start of 1970 in a form such as "2027-08-13 0538".
+pub fn moment_text(minute: Int) -> Text {
+  "{Date.from_day_number(minute / minutes_per_day)} {clock_text(minute)}"
 }
 
 // Notices write the end of a day as 2359, so an end at that time includes the day's last minute.
@@ -293,9 +303,41 @@ fn join(edit periods: List<Period>, next: Period) {
   }
 }
 
-// The validity isn't empty, all hours on named dates are valid, and hours that recur do happen.
+// Hours that follow the sun, last over 20 hours and reach into the validity.
+pub spec fn is_slip(slot: Slot, validity: Validity, almanac: Almanac) -> Bool {
+  slot.follows_sun() and any day: DayNumber { is_too_long(slot, validity, almanac, day) }
+}
+
+spec fn is_too_long(slot: Slot, validity: Validity, almanac: Almanac, day: Int) -> Bool {
+  start = earliest_at(slot.start, almanac, day)
+  first_valid = max(day * 1440 + start, validity.start)
+  end_at(slot.start, slot.end, almanac, day) - start > 1200
+    and runs_from(slot, almanac, day, first_valid)
+    and is_valid_at(validity, first_valid)
+}
+
+// Once the sun sets before 1900, "1900-SS" would run until the next day's sunset.
+pub fn find_slip(slot: Slot, validity: Validity, almanac: Almanac) -> Problem? {
+  claim (result is not none) == is_slip(slot, validity, almanac)
+
+  if not slot.follows_sun() { return none }
+  for day in validity.first_day()..validity.last_day() + 1 {
+    if not slot.days.includes(day) { continue }
+    period = slot.period_on(day, almanac)
+    if period.end - period.start > max_sun_hours * 60 and period.valid_part(validity) is not none {
+      return :hours_too_long(slot, day)
+    }
+  }
+
+  none
+}
+
+// The validity isn't empty, all hours on named dates are valid, hours that recur do happen, and
+// none are a slip.
 pub spec fn are_covered(slots: [Slot], validity: Validity, almanac: Almanac) -> Bool {
-  is_valid_at(validity, validity.start) and every slot in slots { fits(slot, validity, almanac) }
+  is_valid_at(validity, validity.start) and every slot in slots {
+    fits(slot, validity, almanac) and not is_slip(slot, validity, almanac)
+  }
 }
 
 spec fn fits(slot: Slot, validity: Validity, almanac: Almanac) -> Bool {
@@ -321,9 +363,22 @@ pub fn check(slots: [Slot], validity: Validity, almanac: Almanac) -> List<Proble
   }
 
   if through_midnight(validity.end) <= validity.start { return [:empty_validity] }
-  slots
-    .filter(slot => not is_covered(slot, validity, almanac))
-    .map(slot => Problem.hours_not_covered(slot))
+  slots.filter_map(slot => check_slot(slot, validity, almanac))
+}
+
+fn check_slot(slot: Slot, validity: Validity, almanac: Almanac) -> Problem? {
+  if find_slip(slot, validity, almanac) is some(problem) { return problem }
+  if is_covered(slot, validity, almanac) { return none }
+
+  // D) doesn't show the times that B) or C) would have to be moved to.
+  if slot.follows_sun() and slot.days is :dates(first, last) {
+    (start, end) = (slot.period_on(first, almanac).start, slot.period_on(last, almanac).end)
+    early_start: Int? = if start < validity.start { start } else { none }
+    late_end: Int? = if end > through_midnight(validity.end) { end } else { none }
+    return :sun_hours_outside(slot, early_start, late_end)
+  }
+
+  :hours_not_covered(slot)
 }
 
 // Hours on a named date have to be valid in full. Hours that recur are meant to be cut off by the

@@ -140,3 +140,44 @@ test "hours are joined on a day when the sun has changed their order" {
     period("2708150620", "2708151200"),
   ]
 }
+
+fn findings(slot: Slot, start: Str, end: Str) -> List<Text> {
+  check([slot], valid(start, end), autumn).map(problem => "{problem}")
+}
+
+test "dated hours that follow the sun give each time that falls outside" {
+  nights = Slot { days: :dates(friday, friday + 1), start: :solar(:sunset, -30), end: sunrise }
+  lead = "B) and C) don't cover 2027-08-13 to 2027-08-14 SS MINUS30-SR in D), which"
+  expect findings(nights, "2708131830", "2708150622") == []
+  expect findings(nights, "2708131831", "2708150622") == ["{lead} starts at 2027-08-13 1830"]
+  expect findings(nights, "2708131830", "2708150621") == ["{lead} ends at 2027-08-15 0622"]
+  expect findings(nights, "2708131831", "2708150621")
+    == ["{lead} starts at 2027-08-13 1830 and ends at 2027-08-15 0622"]
+}
+
+test "weekly hours that follow the sun have to happen" {
+  saturday = Slot { days: :weekdays(5, 5), start: sunrise, end: :solar(:sunset, 5) }
+  expect findings(saturday, "2708130000", "2708140611") == []
+  expect findings(saturday, "2708130000", "2708140610")
+    == ["B) and C) don't cover SAT SR-SS PLUS5 in D)"]
+}
+
+test "a slip only counts if it reaches into the validity" {
+  evening = daily(:clock(18 * 60 + 52), sunset)
+  slip = "DAILY 1852-SS in D) is a slip: on 2027-08-14 it would last over 20 hours"
+  expect findings(evening, "2708130000", "2708141852") == []
+  expect findings(evening, "2708130000", each("2708141853", "2708170000")) == [slip]
+  expect findings(evening, "2708151841", "2708151850") == [slip]
+  expect findings(evening, "2708151842", "2708151850") == ["B) and C) don't cover {evening} in D)"]
+  expect findings(Slot { ..evening, days: :weekdays(4, 4) }, "2708130000", "2708170000") == []
+}
+
+test "hours that follow the sun may last 20 hours, and clock times longer" {
+  (days, week) = (Days.dates(friday, friday), valid("2708100000", "2708170000"))
+  (start, end, earlier) = each((612, sunrise, 611), (1, Time.solar(:sunset, 59), 0))
+  expect check([Slot { days, start: :clock(start), end }], week, autumn) == []
+
+  longer = Slot { days, start: :clock(earlier), end }
+  expect check([longer], week, autumn) == [:hours_too_long(longer, friday)]
+  expect check([daily(:clock(600), :clock(600))], week, autumn) == []
+}

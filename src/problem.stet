@@ -1,5 +1,6 @@
 // Everything that can be wrong with a notice, in words for its coordinator.
 
+import time { Date, DayNumber }
 import ./coordinates
 import ./earth { Position }
 import ./fields { Field }
@@ -38,6 +39,10 @@ pub type Problem =
   | stated_floor_too_low
   // E) states a limit in these words, which aren't a valid height.
   | unreadable_height(Text)
+  // Hours that follow the sun on named dates start before B), or end after C), at these minutes.
+  | sun_hours_outside(slot: Slot, early_start: Int?, late_end: Int?)
+  // Hours that follow the sun are a slip, first on this day.
+  | hours_too_long(slot: Slot, day: DayNumber)
 
 pub Problem is Shown {
   fn text(self) -> Text {
@@ -61,6 +66,14 @@ pub Problem is Shown {
       :needs_ground => "heights above ground and sea level can't be compared without an elevation"
       :empty_validity => "C) isn't after B)"
       :hours_not_covered(slot) => "B) and C) don't cover {slot} in D)"
+      :sun_hours_outside(slot, early_start, late_end) => {
+        var parts = List<Text>()
+        if early_start is some(start) { parts.push("starts at {hours.moment_text(start)}") }
+        if late_end is some(end) { parts.push("ends at {hours.moment_text(end)}") }
+        "B) and C) don't cover {slot} in D), which {parts.join(" and ")}"
+      }
+      :hours_too_long(slot, day) => "{slot} in D) is a slip: on {Date.from_day_number(day)} "
+        + "it would last over {hours.max_sun_hours} hours"
       :unreadable_schedule(reason) => "the schedule in D) can't be read: {reason}"
       :misleading_text => "some text would be misread, such as a field's label inside another field"
     }
