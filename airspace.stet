@@ -1,13 +1,15 @@
 // Reads, checks and drafts the temporary airspace notices that keep traffic away from a fire.
 
+import time { DayNumber }
 import ./src/area { Area, Circle }
 import ./src/boundary
 import ./src/earth { Position }
 import ./src/fields
 import ./src/heights { Band, Ground }
-import ./src/hours { Minute, Period, Validity }
+import ./src/hours { Minute, Period, Slot }
 import ./src/meaning
 import ./src/notice { Notice, Request }
+import ./src/outline { Outline }
 import ./src/problem { Problem }
 import ./src/schedule
 import ./src/stated
@@ -35,11 +37,13 @@ export fn check(notice: Notice, ground: Ground?) -> List<Problem> {
       and any minute: Minute { is_active(notice.request, minute) }
   }
 
+  claim if result.is_empty() { needs_no_guess(notice.request) }
+
   request = notice.request
   check_order(request.description)
     + check_area(request.description, notice.circle)
     + check_heights(request, notice.band, ground)
-    + check_hours(request.schedule, request.validity)
+    + check_hours(request)
 }
 
 // Writes a notice with a freshly calculated summary. To mend a parsed notice, pass its request.
@@ -111,15 +115,30 @@ spec fn has_summary(request: Request, ground: Ground?) -> Bool {
 // D) of its own. No summary can mend these.
 spec fn is_consistent(request: Request, ground: Ground?) -> Bool {
   slots = schedule.read(request.schedule, request.validity) catch _ { return false }
-  hours.are_covered(slots, request.validity, Almanac {})
+  almanac = almanac_for(slots, request) catch _ { return false }
+  hours.are_covered(slots, request.validity, almanac)
     and heights.are_in_order(request.lower, request.upper, ground)
     and stated.are_inside(request.description, request.lower, request.upper, ground)
     and not fields.has_late_schedule(request.description)
 }
 
 spec fn is_active(request: Request, minute: Minute) -> Bool {
+  slots = schedule.read(request.schedule, request.validity) catch _ { return false }
+  almanac = almanac_for(slots, request) catch _ { return false }
   hours.is_valid_at(request.validity, minute)
-    and meaning.includes(request.schedule, request.validity, minute)
+    and meaning.includes(request.schedule, request.validity, almanac, minute)
+}
+
+// D) can be read, any sunrise or sunset in it can be worked out, and it has no slip.
+spec fn has_periods(request: Request) -> Bool {
+  slots = schedule.read(request.schedule, request.validity) catch _ { return false }
+  almanac = almanac_for(slots, request) catch _ { return false }
+  every slot in slots { not hours.is_slip(slot, request.validity, almanac) }
+}
+
+// A sunrise or a sunset in D) has an area to be worked out for.
+spec fn needs_no_guess(request: Request) -> Bool {
+  not meaning.names_the_sun(request.schedule) or outline_of(request.description) succeeds
 }
 
 spec fn holds_positions(circle: Circle, description: Str) -> Bool {
@@ -165,9 +184,33 @@ fn check_heights(request: Request, band: Band, ground: Ground?) -> List<Problem>
   problems
 }
 
-fn check_hours(text: Str, validity: Validity) -> List<Problem> {
-  slots = schedule.read(text, validity) catch problem { return [problem] }
-  hours.check(slots, validity, Almanac {})
+fn check_hours(request: Request) -> List<Problem> {
+  slots = schedule.read(request.schedule, request.validity) catch problem { return [problem] }
+  almanac = almanac_for(slots, request) catch problem { return [problem] }
+  hours.check(slots, request.validity, almanac)
+}
+
+fn almanac_for(slots: [Slot], request: Request) -> Almanac fails Problem {
+  claim succeeds == (not hours.need_the_sun(slots) or outline_of(request.description) succeeds)
+
+  // Each valid day has its own times for the area in E), and so do the days on either side.
+  claim if succeeds and hours.need_the_sun(slots) {
+    every day: DayNumber {
+      if request.validity.start / 1440 - 1 <= day <= request.validity.end / 1440 + 1 {
+        sun.entry(result, day) == sun.times_on(day, outline_of(request.description))
+      }
+    }
+  }
+
+  if not slots.any(slot => slot.follows_sun()) { return Almanac {} }
+  (first, last) = hours.days_needed(slots, request.validity)
+  Almanac.of(outline_of(request.description), first, last)
+}
+
+fn outline_of(description: Str) -> Outline fails Problem {
+  described = boundary.read(description) catch problem { fail :no_sun_times("{problem}") }
+  outline.of(described)
+    else fail :no_sun_times("the area in E) reaches outside 25°N to 45°N or 35°W to 0°")
 }
 
 // Returns the area that's described in the text of an E) field.
@@ -188,7 +231,14 @@ export fn describe_area(area: Area) -> Text { boundary.write(area) }
 
 // Returns the periods in which a request is active, in order.
 export fn active_periods(request: Request) -> List<Period> fails Problem {
-  claim succeeds == (schedule.read(request.schedule, request.validity) succeeds)
+  claim succeeds == has_periods(request)
+  claim if succeeds { needs_no_guess(request) }
+
+  // Clock times need no area, and are never a slip.
+  claim if not meaning.names_the_sun(request.schedule) {
+    succeeds == (schedule.read(request.schedule, request.validity) succeeds)
+  }
+
   claim if succeeds {
     meaning.is_understood(request.schedule) and hours.are_apart(result)
   }
@@ -200,11 +250,13 @@ export fn active_periods(request: Request) -> List<Period> fails Problem {
     }
   }
 
-  hours.active_periods(
-    schedule.read(request.schedule, request.validity),
-    request.validity,
-    Almanac {},
-  )
+  slots = schedule.read(request.schedule, request.validity)
+  almanac = almanac_for(slots, request)
+  for slot in slots {
+    if hours.find_slip(slot, request.validity, almanac) is some(problem) { fail problem }
+  }
+
+  hours.active_periods(slots, request.validity, almanac)
 }
 
 // Returns a problem in words.

@@ -1,5 +1,6 @@
 import ./src/earth { Position }
 import ./src/heights { Height, Measure, Unit }
+import ./src/hours { Validity }
 import ./src/samples { circle_and, estrela, estrela_with }
 
 test "a parsed notice gives its area and its periods" {
@@ -49,11 +50,12 @@ test "a dated night has to end within the validity" {
 }
 
 test "an unreadable field is reported, and the others are still checked" {
-  text = estrela_with("402000N", "40200N").replace("/095/", "/090/").replace("0600-2100", "SR-SS")
+  text =
+    estrela_with("402000N", "40200N").replace("/095/", "/090/").replace("0600-2100", "DAWN-DUSK")
   expect findings(text) == [
     "the boundary in E) can't be read: 40200N isn't in a valid position",
     "the upper limit in Q) is below the one in G)",
-    "the schedule in D) can't be read: expected hours such as 0800-1800, and found SR",
+    "the schedule in D) can't be read: expected hours such as 0800-1800, and found DAWN",
   ]
 }
 
@@ -401,4 +403,158 @@ test "no prose lets a D) into E), unless it closes a bracket" (before: [Scrap], 
   request = Request { ..sound.request, description, schedule: each("", "0600-1200") }
   expect draft(request, none) fails :missing_field(:schedule)
   expect check(Notice { ..sound, request }, none).has(:missing_field(:schedule))
+}
+
+fn with_hours(schedule: Str) -> Text { circle_and("").replace("E) ", "D) {schedule}\nE) ") }
+
+fn with_area(schedule: Str, description: Str) -> Text {
+  with_hours(schedule).replace("3NM RADIUS CENTRED ON 401500N 0073500W", description)
+}
+
+// A time in 2027 is written as MMDDHHMM. One that goes on with seconds is the true time of a
+// sunrise or a sunset, so the answer may be up to three minutes outside it.
+fn expect_time(minute: Int, text: Str, outward: Int) {
+  (whole, seconds) = text.cut(':')
+  gap = minute - (hours.read_time("27{whole}") else panic("not a time"))
+  if seconds?.to_int() is some(more) {
+    expect 0 <= (gap * 60 - more) * outward <= 180
+  } else {
+    expect gap == 0
+  }
+}
+
+fn expect_periods(text: Str, expected: [(Str, Str)]) {
+  periods = active_periods(parse(text).request)
+  expect periods.size == expected.size
+  for at, (start, end) in expected {
+    expect_time(periods[at].start, start, -1)
+    expect_time(periods[at].end, end, 1)
+  }
+}
+
+const three_days: [(Str, Str)] = [
+  ("08131400", "08131930:54"),
+  ("08140539:57", "08141929:34"),
+  ("08150540:55", "08151928:12"),
+]
+
+test "each day has its own daylight, and a draft keeps its words" {
+  text = with_hours(each("SR-SS", "DAILY SR-SS", "HJ", "AUG 13 1400-SS, AUG 14-15 SR-SS"))
+  expect findings(text) == []
+  expect redraft(text) == text.replace("W005", "W003") + "\n"
+  expect_periods(text, three_days)
+}
+
+test "hours from sunrise may end after midnight" {
+  expect_periods(with_hours("SAT SR-0100"), [("08140539:57", "08150100")])
+  expect_periods(with_hours("SAT SR-{each("2359", "2400", "0000")}"), [("08140539:57", "08150000")])
+}
+
+test "the night before B) runs until sunrise" {
+  text = with_hours(each("SS-SR", "HN")).replace("2708131400", "2708130100")
+  expect findings(text) == []
+  expect_periods(text, [
+    ("08130100", "08130539:33"),
+    ("08131930:20", "08140540:31"),
+    ("08141929:00", "08150541:28"),
+    ("08151927:39", "08152100"),
+  ])
+}
+
+test "days and nights leave no gap" {
+  text = with_hours("SR-SS SS-SR").replace("2708131400", "2708130100")
+  expect_periods(text, [("08130100", "08152100")])
+}
+
+test "a dated sunrise before B) is reported with its time" {
+  text = with_hours("AUG 13-15 SR-SS")
+  expect_only(
+    "B) and C) don't cover 2027-08-13 to 2027-08-15 SR-SS in D), which starts at 2027-08-13 0538",
+    text,
+  )
+
+  expect findings(text.replace("2708131400", each("2708130530", "2708130538"))) == []
+}
+
+test "a dated sunrise after C) is reported with its time" {
+  expect_only(
+    "B) and C) don't cover 2027-08-15 SS-SR in D), which ends at 2027-08-16 0543",
+    with_hours("AUG 15 SS-SR"),
+  )
+}
+
+test "the sun is worked out for dates far outside the validity, and outside the century" {
+  (start, end) =
+    each(("2708131400", "2708152100"), ("0001010000", "0001020000"), ("9912300000", "9912312359"))
+  text = with_hours("DEC 21 JAN 10 HN").replace("2708131400", start).replace("2708152100", end)
+  expect check(parse(text), none) is [:sun_hours_outside(_, _, _), :sun_hours_outside(_, _, _)]
+}
+
+test "an empty validity has no daylight" {
+  text = with_hours("SR-SS 2000-SS").replace("2708152100", each("2708131400", "2601010000"))
+  expect_only("C) isn't after B)", text)
+  expect_periods(text, [])
+}
+
+test "hours until sunset are sound while the sun sets after their start" {
+  expect findings(with_hours("1900-SS")) == []
+  expect_periods(with_hours("1900-SS"), [
+    ("08131900", "08131930:54"),
+    ("08141900", "08141929:34"),
+    ("08151900", "08151928:12"),
+  ])
+}
+
+test "a slip has no draft and no periods" {
+  (schedule, end, date) =
+    each(("1900-SS", "2709302100", "09-04"), ("2000-SS", "2708152100", "08-12"))
+  text = with_hours(schedule).replace("2708152100", end)
+  expect_only("DAILY {schedule} in D) is a slip: on 2027-{date} it would last over 20 hours", text)
+  expect active_periods(parse(text).request) fails :hours_too_long(_, _)
+}
+
+const mainland = "415000N 0064500W - 415000N 0085000W - 370000N 0090000W"
+
+test "the sun's times are for all of the area in E), and not for Q)" {
+  (description, start, end) = each(
+    ("60NM RADIUS CENTRED ON 401500N 0073500W", "08140534:39", "08141934:51"),
+    ("3NM RADIUS CENTRED ON 392700N 0311200W", "08140715:59", "08142102:28"),
+    (mainland, "08140533:50", "08141937:18"),
+  )
+
+  expect_periods(with_area("SAT SR-SS", description), [(start, end)])
+}
+
+test "in winter another corner sees the sun first" {
+  text = with_area("SR-SS", mainland)
+    .replace("2708131400", "2712210000")
+    .replace("2708152100", "2712212359")
+  expect_periods(text, [("12210745:20", "12211722:36")])
+}
+
+const no_sun = "the hours in D) can't be worked out from the sun, since"
+
+const fixed_days: [(Str, Str)] = [
+  ("08131400", "08132100"),
+  ("08140600", "08142100"),
+  ("08150600", "08152100"),
+]
+
+test "only the sun's times need an area that can be read" {
+  text = with_area(each("SR-SS", "HN", "0600-1200, MON 1400-SS"), "FIRE NEAR GUARDA")
+  reason = "the boundary in E) can't be read: it has no coordinates"
+  expect findings(text) == [reason, "{no_sun} {reason}"]
+  expect redraft(text) fails :unreadable_boundary(_)
+  expect active_periods(parse(text).request) fails :no_sun_times(_)
+  expect_periods(with_area("0600-2100", "FIRE NEAR GUARDA"), fixed_days)
+}
+
+test "only the sun's times need an area in the region" {
+  text = with_hours("SR-SS").replace("4015", "6000")
+  expect_only("{no_sun} the area in E) reaches outside 25°N to 45°N or 35°W to 0°", text)
+  expect active_periods(parse(text).request) fails :no_sun_times(_)
+
+  fixed = text.replace("SR-SS", "0600-2100")
+  expect findings(fixed) == []
+  expect_periods(fixed, fixed_days)
 }

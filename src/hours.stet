@@ -156,6 +156,10 @@ pub spec fn is_in(slots: [Slot], almanac: Almanac, minute: Int) -> Bool {
   any slot in slots { is_scheduled(slot, almanac, minute) }
 }
 
+pub spec fn need_the_sun(slots: [Slot]) -> Bool {
+  any slot in slots { slot.follows_sun() }
+}
+
 spec fn began_before(slot: Slot, almanac: Almanac, day: Int, minute: Int) -> Bool {
   (minute / 1440 < day and runs_from(slot, almanac, minute / 1440, minute))
     or (minute / 1440 <= day and runs_from(slot, almanac, minute / 1440 - 1, minute))
@@ -219,6 +223,21 @@ fn Period.valid_part(self, validity: Validity) -> Period? {
 // Valid hours begin on these days or between them. The night before B) may still be running.
 fn Validity.first_day(self) -> DayNumber { @start / minutes_per_day - 1 }
 fn Validity.last_day(self) -> DayNumber { @end / minutes_per_day }
+
+// Returns the first and the last day that an almanac needs. A date may be outside the validity.
+pub fn days_needed(slots: [Slot], validity: Validity) -> (DayNumber, DayNumber) {
+  claim result.0 <= validity.start / 1440 - 1 and validity.end / 1440 < result.1
+
+  var from = validity.first_day(), to = max(from, validity.last_day())
+  for slot in slots {
+    if slot.days is :dates(first, last) {
+      from = min(from, first)
+      to = max(to, last)
+    }
+  }
+
+  (from, to + 1)
+}
 
 // Returns the active periods in order, joined wherever they touch or overlap.
 pub fn active_periods(slots: [Slot], validity: Validity, almanac: Almanac) -> List<Period> {

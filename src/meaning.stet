@@ -7,34 +7,52 @@
 import time { DayNumber }
 import ./hours { Minute, Validity }
 import ./schedule
+import ./sun { Almanac }
 import ./tokens { Token }
 
 // Whether the text of D) includes a minute, be it valid or not.
-pub spec fn includes(text: Str, validity: Validity, minute: Minute) -> Bool {
-  text.is_blank() or groups_hold(schedule.words_of(text), 0, validity, minute)
+pub spec fn includes(text: Str, validity: Validity, almanac: Almanac, minute: Minute) -> Bool {
+  text.is_blank() or groups_hold(schedule.words_of(text), 0, validity, almanac, minute)
 }
 
-// It has no word that the groups don't explain, such as EXC, SR or LOCAL.
+// It has no word that the groups don't explain, such as EXC or LOCAL.
 pub spec fn is_understood(text: Str) -> Bool {
   words = schedule.words_of(text)
   text.is_blank() or every at in 0..words.size { is_known(words, at) }
 }
 
-pub spec fn groups_hold(words: [Token], at: Int, validity: Validity, minute: Minute) -> Bool {
+pub spec fn names_the_sun(text: Str) -> Bool {
+  words = schedule.words_of(text)
+  not text.is_blank() and has_sun_before(words, words.size)
+}
+
+pub spec fn groups_hold(
+  words: [Token],
+  at: Int,
+  validity: Validity,
+  almanac: Almanac,
+  minute: Minute,
+) -> Bool {
   decreases words.size - at
 
   next = group_end(words, at)
   if not (at < words.size and at < next) { return false }
-  group_holds(words, at, validity, minute)
-    or (next < words.size and groups_hold(words, next, validity, minute))
+  group_holds(words, at, validity, almanac, minute)
+    or (next < words.size and groups_hold(words, next, validity, almanac, minute))
 }
 
 pub spec fn group_end(words: [Token], at: Int) -> Int { hours_end(words, days_end(words, at)) }
 
-pub spec fn group_holds(words: [Token], at: Int, validity: Validity, minute: Minute) -> Bool {
+pub spec fn group_holds(
+  words: [Token],
+  at: Int,
+  validity: Validity,
+  almanac: Almanac,
+  minute: Minute,
+) -> Bool {
   is_today = days_name(words, at, validity, minute / 1440)
   was_yesterday = days_name(words, at, validity, minute / 1440 - 1)
-  hours_hold(words, days_end(words, at), is_today, was_yesterday, minute % 1440)
+  hours_hold(words, days_end(words, at), is_today, was_yesterday, almanac, minute)
 }
 
 // Hours
@@ -53,43 +71,70 @@ pub spec fn hours_hold(
   at: Int,
   is_today: Bool,
   was_yesterday: Bool,
-  time: Int,
+  almanac: Almanac,
+  minute: Minute,
 ) -> Bool {
   decreases words.size - at
 
   if not begins_hours(words, at) { return false }
   next = span_end(words, at)
-  span_holds(words, at, is_today, was_yesterday, time)
-    or (next < words.size and hours_hold(words, next, is_today, was_yesterday, time))
+  span_holds(words, at, is_today, was_yesterday, almanac, minute)
+    or (next < words.size and hours_hold(words, next, is_today, was_yesterday, almanac, minute))
 }
 
 pub spec fn begins_hours(words: [Token], at: Int) -> Bool {
   0 <= at < words.size
-    and (words[at].text == "H" or (words[at].kind == :number and words[at].text.size == 4))
+    and (words[at].text == "H"
+      or is_sun_word(words, at)
+      or (words[at].kind == :number and words[at].text.size == 4))
 }
 
-// A span is H24, or two times of day with a dash between them.
+// A span is H24, HJ, HN, or two times with a dash between them.
 pub spec fn span_end(words: [Token], at: Int) -> Int {
-  if is_at(words, at, "H") { at + 2 } else { at + 3 }
+  if is_at(words, at, "H") { return at + 2 }
+  if is_at(words, at, "HJ") or is_at(words, at, "HN") { return at + 1 }
+  at + 3
 }
 
-// Whether a span holds a time of day, given whether its group names this day and the one before.
+// Whether a span holds a minute, given whether its group names that day and the one before.
 pub spec fn span_holds(
   words: [Token],
   at: Int,
   is_today: Bool,
   was_yesterday: Bool,
-  time: Int,
+  almanac: Almanac,
+  minute: Minute,
 ) -> Bool {
   if is_at(words, at, "H") { return is_today }
-  (from, to) = (number_at(words, at), number_at(words, at + 2))
-  clock = time / 60 * 100 + time % 60
-  (has_begun, has_ended) = (clock >= from, clock >= to and to != 2359)
-  if from < to {
-    is_today and has_begun and not has_ended
-  } else {
-    (is_today and has_begun) or (was_yesterday and not has_ended)
-  }
+  (day, time) = (minute / 1440, minute % 1440)
+  has_begun = time >= start_on(words, at, almanac, day)
+  has_ended = time >= end_on(words, at, almanac, day) and end_on(words, at, almanac, day) != 1439
+  (is_today and has_begun and (not has_ended or runs_overnight(words, at, almanac, day)))
+    or (was_yesterday and runs_overnight(words, at, almanac, day - 1) and not has_ended)
+}
+
+pub spec fn runs_overnight(words: [Token], at: Int, almanac: Almanac, day: Int) -> Bool {
+  end_on(words, at, almanac, day) <= start_on(words, at, almanac, day)
+}
+
+// These are a span's two times on one day, in minutes since its midnight.
+pub spec fn start_on(words: [Token], at: Int, almanac: Almanac, day: Int) -> Int {
+  if not is_sun_word(words, at) { return clock_at(words, at) }
+  times = sun.entry(almanac, day) else return 0
+  is_sunrise = is_at(words, at, "HJ") or is_at(words, at, "SR")
+  if is_sunrise { times.sunrise.earliest } else { times.sunset.earliest }
+}
+
+pub spec fn end_on(words: [Token], span: Int, almanac: Almanac, day: Int) -> Int {
+  at = span_end(words, span) - 1
+  if not is_sun_word(words, at) { return clock_at(words, at) }
+  times = sun.entry(almanac, day) else return 0
+  is_sunrise = is_at(words, at, "HN") or is_at(words, at, "SR")
+  if is_sunrise { times.sunrise.latest } else { times.sunset.latest }
+}
+
+pub spec fn clock_at(words: [Token], at: Int) -> Int {
+  number_at(words, at) / 100 * 60 + number_at(words, at) % 100
 }
 
 // Days
@@ -185,9 +230,18 @@ pub spec fn month_before(words: [Token], at: Int, validity: Validity) -> schedul
 pub spec fn is_known(words: [Token], at: Int) -> Bool {
   if not (0 <= at < words.size) { return false }
   words[at].text is "DAILY" | "H" | "-"
+    or is_sun_word(words, at)
     or weekday_at(words, at) is not none
     or month_at(words, at) is not none
     or every byte in words[at].text.bytes { byte is '0'..='9' }
+}
+
+pub spec fn is_sun_word(words: [Token], at: Int) -> Bool {
+  0 <= at < words.size and words[at].text is "SR" | "SS" | "HJ" | "HN"
+}
+
+pub spec fn has_sun_before(words: [Token], end: Int) -> Bool {
+  any at in 0..end { is_sun_word(words, at) }
 }
 
 pub spec fn is_at(words: [Token], at: Int, text: Str) -> Bool {

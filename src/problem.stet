@@ -43,6 +43,8 @@ pub type Problem =
   | sun_hours_outside(slot: Slot, early_start: Int?, late_end: Int?)
   // Hours that follow the sun are a slip, first on this day.
   | hours_too_long(slot: Slot, day: DayNumber)
+  // Sunrise and sunset couldn't be worked out, for this reason.
+  | no_sun_times(Text)
 
 pub Problem is Shown {
   fn text(self) -> Text {
@@ -74,6 +76,7 @@ pub Problem is Shown {
       }
       :hours_too_long(slot, day) => "{slot} in D) is a slip: on {Date.from_day_number(day)} "
         + "it would last over {hours.max_sun_hours} hours"
+      :no_sun_times(reason) => "the hours in D) can't be worked out from the sun, since {reason}"
       :unreadable_schedule(reason) => "the schedule in D) can't be read: {reason}"
       :misleading_text => "some text would be misread, such as a field's label inside another field"
     }

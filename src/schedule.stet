@@ -6,7 +6,7 @@ import ./hours {
 }
 import ./meaning
 import ./problem { Problem }
-import ./sun { Almanac }
+import ./sun { Almanac, Event }
 import ./tokens { Token, is_number_at, text_at }
 
 const month_names: [Str; 12] = [
@@ -24,9 +24,10 @@ type Reader { tokens: List<Token>, validity: Validity, at: Size = 0, month: Mont
 // all the time.
 pub fn read(text: Str, validity: Validity) -> List<Slot> fails Problem {
   claim if succeeds { not result.is_empty() and meaning.is_understood(text) }
+  claim if succeeds { hours.need_the_sun(result) == meaning.names_the_sun(text) }
   claim if succeeds {
     every almanac: Almanac, minute: Minute {
-      hours.is_in(result, almanac, minute) == meaning.includes(text, validity, minute)
+      hours.is_in(result, almanac, minute) == meaning.includes(text, validity, almanac, minute)
     }
   }
 
@@ -39,9 +40,9 @@ pub fn read(text: Str, validity: Validity) -> List<Slot> fails Problem {
   var slots = List<Slot>()
   loop {
     invariant every almanac: Almanac, minute: Minute {
-      meaning.groups_hold(reader.tokens, 0, validity, minute)
+      meaning.groups_hold(reader.tokens, 0, validity, almanac, minute)
         == (hours.is_in(slots, almanac, minute)
-          or meaning.groups_hold(reader.tokens, reader.at, validity, minute))
+          or meaning.groups_hold(reader.tokens, reader.at, validity, almanac, minute))
     }
 
     slots.append(reader.read_group())
@@ -112,7 +113,7 @@ fn Reader.read_group(edit self) -> List<Slot> fails Problem {
   claim if succeeds {
     every almanac: Almanac, minute: Minute {
       hours.is_in(result, almanac, minute)
-        == meaning.group_holds(@tokens, old @at, @validity, minute)
+        == meaning.group_holds(@tokens, old @at, @validity, almanac, minute)
     }
   }
 
@@ -123,9 +124,9 @@ fn Reader.read_group(edit self) -> List<Slot> fails Problem {
     invariant meaning.hours_end(@tokens, first) == meaning.hours_end(@tokens, @at)
     invariant every almanac: Almanac, minute: Minute {
       (today, yesterday) = (names(all_days, minute / 1440), names(all_days, minute / 1440 - 1))
-      meaning.hours_hold(@tokens, first, today, yesterday, minute % 1440)
+      meaning.hours_hold(@tokens, first, today, yesterday, almanac, minute)
         == (hours.is_in(slots, almanac, minute)
-          or meaning.hours_hold(@tokens, @at, today, yesterday, minute % 1440))
+          or meaning.hours_hold(@tokens, @at, today, yesterday, almanac, minute))
     }
 
     (start, end) = @read_hours()
@@ -290,7 +291,7 @@ pub fn nearest_date(month: Month, day: Int, validity: Validity) -> DayNumber fai
 }
 
 fn Reader.is_at_hours(self) -> Bool {
-  @next() == "H" or (is_number_at(@tokens, @at) and @next().size == 4)
+  @next() is "H" | "HJ" | "HN" | "SR" | "SS" or (is_number_at(@tokens, @at) and @next().size == 4)
 }
 
 fn Reader.read_hours(edit self) -> (Time, Time) fails Problem {
@@ -301,9 +302,9 @@ fn Reader.read_hours(edit self) -> (Time, Time) fails Problem {
   claim if succeeds {
     every almanac: Almanac, minute: Minute {
       hours.spans(result.0, result.1, almanac, minute / 1440, minute)
-          == meaning.span_holds(@tokens, old @at, true, false, minute % 1440)
+          == meaning.span_holds(@tokens, old @at, true, false, almanac, minute)
         and hours.spans(result.0, result.1, almanac, minute / 1440 - 1, minute)
-          == meaning.span_holds(@tokens, old @at, false, true, minute % 1440)
+          == meaning.span_holds(@tokens, old @at, false, true, almanac, minute)
     }
   }
 
@@ -312,15 +313,26 @@ fn Reader.read_hours(edit self) -> (Time, Time) fails Problem {
     return (midnight, midnight)
   }
 
-  start = MinuteOfDay.of(@read_clock()) else fail :unreadable_schedule("hours can't begin at 2400")
-  if not @accept("-") { fail @expected("a dash") }
+  if @accept("HJ") { return (:solar(:sunrise, 0), :solar(:sunset, 0)) }
+  if @accept("HN") { return (:solar(:sunset, 0), :solar(:sunrise, 0)) }
+  if hours.read_clock(@next()) == minutes_per_day {
+    fail :unreadable_schedule("hours can't begin at 2400")
+  }
 
-  // An end of 2400 is the next day's 0000.
-  (:clock(start), :clock(@read_clock() % minutes_per_day))
+  start = @read_time()
+  if not @accept("-") { fail @expected("a dash") }
+  end = @read_time()
+  if start is :solar(event, _) and end is :solar(other, _) and event == other {
+    fail :unreadable_schedule("hours can't have {event.word} at both ends")
+  }
+
+  (start, end)
 }
 
-fn Reader.read_clock(edit self) -> Int fails Problem {
+fn Reader.read_time(edit self) -> Time fails Problem {
+  if @accept("SR") { return :solar(:sunrise, 0) }
+  if @accept("SS") { return :solar(:sunset, 0) }
   minute = hours.read_clock(@next()) else fail @expected("a time of day")
   @at += 1
-  minute
+  :clock(minute % minutes_per_day)  // An end of 2400 is the next day's 0000.
 }

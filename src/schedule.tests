@@ -67,8 +67,6 @@ test "a year or a time of day isn't taken for a date" {
 
 test "what isn't understood in full is refused" {
   text = each(
-    "SR-SS",
-    "0800-SS",
     "DAILY 0800-1200 EXC SUN",
     "0800-1200 LOCAL",
     "0800-1200 MON",
@@ -174,4 +172,28 @@ test "each day of a validity of up to a year is read as itself" (first: FirstDay
   day = first + each(0, count / 2, count - 1)
   date = Date.from_day_number(day)
   expect nearest_date(date.month, date.day, validity) == day
+}
+
+test "sunrise and sunset may be at either end, with any days" {
+  expect shown(each("SR-SS", "daily sr – ss UTC.", "HJ")) == ["DAILY SR-SS"]
+  expect shown("SAT 0700-SS HN, MON-FRI SS-0200")
+    == ["SAT 0700-SS", "SAT SS-SR", "MON to FRI SS-0200"]
+  expect shown("AUG 14 SR-1200 1400-SS") == ["2027-08-14 SR-1200", "2027-08-14 1400-SS"]
+}
+
+test "no other form of sunrise or sunset is read" {
+  text = each(
+    "SR",
+    "SR-",
+    "SR SS",
+    "SR/SS",
+    "SS-SS",
+    "HJ-1200",
+    "1200-HN",
+    "H J",
+    "2400-SR",
+    "SUN-SS",
+    "SR-SS-SR",
+  )
+  expect read(text, august) fails :unreadable_schedule(_)
 }

@@ -78,7 +78,7 @@ static void refusals_are_exceptions() {
   EXPECT(thrown<Refused>([] { read_area(describe_area(Polygon{})); }));
 
   Request request = fire();
-  request.schedule = "SR-SS";
+  request.schedule = "DAWN-DUSK";
   EXPECT(thrown<Refused>([&] { active_periods(request); }));
 }
 
