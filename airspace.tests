@@ -558,3 +558,27 @@ test "only the sun's times need an area in the region" {
   expect findings(fixed) == []
   expect_periods(fixed, fixed_days)
 }
+
+test "a sunrise or a sunset may be moved by some minutes" {
+  text = with_hours("SAT SR MINUS30-SS PLUS 30, SUN 0700-SS MINUS5")
+  expect findings(text) == []
+  expect redraft(text) == text.replace("W005", "W003") + "\n"
+  expect_periods(text, [("08140509:57", "08141959:34"), ("08150700", "08151923:12")])
+}
+
+test "other forms of sunrise and sunset are unreadable" {
+  text = with_hours(
+    each(
+      "SR",
+      "SR-SR",
+      "SR-SS PLUS100",
+      "SR MINUS0-SS",
+      "SR-SS+30",
+      "SR MINUS-SS",
+      "0600 PLUS30-SS",
+      "SR-SS EXC SUN",
+    )
+  )
+  expect check(parse(text), none) is [:unreadable_schedule(_)]
+  expect redraft(text) fails :unreadable_schedule(_)
+}

@@ -92,8 +92,27 @@ pub spec fn begins_hours(words: [Token], at: Int) -> Bool {
 // A span is H24, HJ, HN, or two times with a dash between them.
 pub spec fn span_end(words: [Token], at: Int) -> Int {
   if is_at(words, at, "H") { return at + 2 }
-  if is_at(words, at, "HJ") or is_at(words, at, "HN") { return at + 1 }
-  at + 3
+  time_end(words, last_time(words, at))
+}
+
+// Where a span's second time begins. HJ and HN each stand for both of theirs.
+pub spec fn last_time(words: [Token], at: Int) -> Int {
+  if is_at(words, at, "HJ") or is_at(words, at, "HN") { at } else { time_end(words, at) + 1 }
+}
+
+// SR or SS may go on with MINUS or PLUS, and a number of minutes.
+pub spec fn is_shifted(words: [Token], at: Int) -> Bool {
+  (is_at(words, at, "SR") or is_at(words, at, "SS"))
+    and (is_at(words, at + 1, "MINUS") or is_at(words, at + 1, "PLUS"))
+}
+
+pub spec fn time_end(words: [Token], at: Int) -> Int {
+  if is_shifted(words, at) { at + 3 } else { at + 1 }
+}
+
+pub spec fn shift_at(words: [Token], at: Int) -> Int {
+  if not is_shifted(words, at) { return 0 }
+  if is_at(words, at + 1, "PLUS") { number_at(words, at + 2) } else { -number_at(words, at + 2) }
 }
 
 // Whether a span holds a minute, given whether its group names that day and the one before.
@@ -108,29 +127,29 @@ pub spec fn span_holds(
   if is_at(words, at, "H") { return is_today }
   (day, time) = (minute / 1440, minute % 1440)
   has_begun = time >= start_on(words, at, almanac, day)
-  has_ended = time >= end_on(words, at, almanac, day) and end_on(words, at, almanac, day) != 1439
+  end = end_on(words, last_time(words, at), almanac, day)
+  has_ended = time >= end and end != 23 * 60 + 59
   (is_today and has_begun and (not has_ended or runs_overnight(words, at, almanac, day)))
     or (was_yesterday and runs_overnight(words, at, almanac, day - 1) and not has_ended)
 }
 
 pub spec fn runs_overnight(words: [Token], at: Int, almanac: Almanac, day: Int) -> Bool {
-  end_on(words, at, almanac, day) <= start_on(words, at, almanac, day)
+  end_on(words, last_time(words, at), almanac, day) <= start_on(words, at, almanac, day)
 }
 
-// These are a span's two times on one day, in minutes since its midnight.
+// These are what a time means on one day, as a start and as an end, in minutes since midnight.
 pub spec fn start_on(words: [Token], at: Int, almanac: Almanac, day: Int) -> Int {
   if not is_sun_word(words, at) { return clock_at(words, at) }
   times = sun.entry(almanac, day) else return 0
   is_sunrise = is_at(words, at, "HJ") or is_at(words, at, "SR")
-  if is_sunrise { times.sunrise.earliest } else { times.sunset.earliest }
+  shift_at(words, at) + if is_sunrise { times.sunrise.earliest } else { times.sunset.earliest }
 }
 
-pub spec fn end_on(words: [Token], span: Int, almanac: Almanac, day: Int) -> Int {
-  at = span_end(words, span) - 1
+pub spec fn end_on(words: [Token], at: Int, almanac: Almanac, day: Int) -> Int {
   if not is_sun_word(words, at) { return clock_at(words, at) }
   times = sun.entry(almanac, day) else return 0
   is_sunrise = is_at(words, at, "HN") or is_at(words, at, "SR")
-  if is_sunrise { times.sunrise.latest } else { times.sunset.latest }
+  shift_at(words, at) + if is_sunrise { times.sunrise.latest } else { times.sunset.latest }
 }
 
 pub spec fn clock_at(words: [Token], at: Int) -> Int {
@@ -229,7 +248,7 @@ pub spec fn month_before(words: [Token], at: Int, validity: Validity) -> schedul
 
 pub spec fn is_known(words: [Token], at: Int) -> Bool {
   if not (0 <= at < words.size) { return false }
-  words[at].text is "DAILY" | "H" | "-"
+  words[at].text is "DAILY" | "H" | "-" | "MINUS" | "PLUS"
     or is_sun_word(words, at)
     or weekday_at(words, at) is not none
     or month_at(words, at) is not none

@@ -1,12 +1,12 @@
-// Reads the schedule in D), such as "MON-FRI 0800-1200 1400-1800, AUG 14 15 2200-0200".
+// Reads the schedule in D), such as "MON-FRI 0800-1200 1400-1800, AUG 14 15 SR MINUS30-SS".
 
 import time { Date, DayNumber }
 import ./hours {
-  Days, Minute, MinuteOfDay, Slot, Time, Validity, Weekday, minutes_per_day, weekday_names,
+  Days, Minute, Shift, Slot, Time, Validity, Weekday, minutes_per_day, weekday_names,
 }
 import ./meaning
 import ./problem { Problem }
-import ./sun { Almanac, Event }
+import ./sun { Almanac }
 import ./tokens { Token, is_number_at, text_at }
 
 const month_names: [Str; 12] = [
@@ -46,7 +46,21 @@ pub fn read(text: Str, validity: Validity) -> List<Slot> fails Problem {
     }
 
     slots.append(reader.read_group())
-    if reader.at == reader.tokens.size { return slots }
+    if reader.at == reader.tokens.size { break }
+  }
+
+  if slots.any(slot => slot.follows_sun()) and has_a_loose_shift(tokens.split(text)) {
+    fail :unreadable_schedule("MINUS or PLUS has to come straight between SR or SS and its minutes")
+  }
+
+  slots
+}
+
+// `words_of` drops what shows that "SS UTC PLUS 1" is a time zone, or "SS, PLUS 14" another date.
+fn has_a_loose_shift(all: [Token]) -> Bool {
+  any at in 0..all.size {
+    all[at].text is "MINUS" | "PLUS"
+      and not (text_at(all, at - 1) is "SR" | "SS" and is_number_at(all, at + 1))
   }
 }
 
@@ -330,9 +344,18 @@ fn Reader.read_hours(edit self) -> (Time, Time) fails Problem {
 }
 
 fn Reader.read_time(edit self) -> Time fails Problem {
-  if @accept("SR") { return :solar(:sunrise, 0) }
-  if @accept("SS") { return :solar(:sunset, 0) }
+  if @accept("SR") { return :solar(:sunrise, @read_shift()) }
+  if @accept("SS") { return :solar(:sunset, @read_shift()) }
   minute = hours.read_clock(@next()) else fail @expected("a time of day")
   @at += 1
   :clock(minute % minutes_per_day)  // An end of 2400 is the next day's 0000.
+}
+
+fn Reader.read_shift(edit self) -> Shift fails Problem {
+  is_earlier = @accept("MINUS")
+  if not is_earlier and not @accept("PLUS") { return 0 }
+  minutes = @next().parse_digits(10) else fail @expected("1 to 99 minutes")
+  if @next().size > 2 or minutes == 0 { fail @expected("1 to 99 minutes") }
+  @at += 1
+  if is_earlier { -Int(minutes) } else { Int(minutes) }
 }

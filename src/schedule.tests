@@ -1,3 +1,5 @@
+import ./hours { MinuteOfDay }
+
 fn valid(start: Str, end: Str) -> Validity {
   Validity {
     start: hours.read_time(start) else panic("not a time"),
@@ -194,6 +196,35 @@ test "no other form of sunrise or sunset is read" {
     "2400-SR",
     "SUN-SS",
     "SR-SS-SR",
+  )
+  expect read(text, august) fails :unreadable_schedule(_)
+}
+
+test "any shift from 1 to 99 minutes is read, at either end" {
+  (minutes, space) = (each(1..=99), each("", " "))
+  digits = minutes.zero_pad(each(1, 2))
+  expect read("SS PLUS{space}{digits}-SR MINUS{space}{digits}", august)
+    == [Slot { days: :daily, start: :solar(:sunset, minutes), end: :solar(:sunrise, -minutes) }]
+}
+
+test "a shift's minutes aren't mixed up with the next date" {
+  expect shown("AUG 13 SR-SS PLUS 14{each(" ", ",", ", ")}15 HJ")
+    == ["2027-08-13 SR-SS PLUS14", "2027-08-15 SR-SS"]
+}
+
+test "a shift that may mean something else is refused" {
+  text = each(
+    "SR-SS UTC PLUS 1",
+    "AUG 13 SR-SS, PLUS 14 SR-SS",
+    "SR-SS PLUS, 14 HJ",
+    "SR-SS PLUS 0030",
+    "SR-SS PLUS1.5",
+    "SR-SS PLUS 1 H",
+    "SR-SS PLUS5 PLUS5",
+    "SR MINUS PLUS5-SS",
+    "SRMINUS5-SS",
+    "SR MINUS30-SR PLUS30",
+    "HJ PLUS30",
   )
   expect read(text, august) fails :unreadable_schedule(_)
 }
