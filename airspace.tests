@@ -2,6 +2,7 @@ import ./src/earth { Position }
 import ./src/heights { Height, Measure, Unit }
 import ./src/hours { Validity }
 import ./src/samples { circle_and, estrela, estrela_with }
+import ./src/sky
 
 test "a parsed notice gives its area and its periods" {
   request = parse(estrela).request
@@ -581,4 +582,60 @@ test "other forms of sunrise and sunset are unreadable" {
   )
   expect check(parse(text), none) is [:unreadable_schedule(_)]
   expect redraft(text) fails :unreadable_schedule(_)
+}
+
+type North = Int where 25 * earth.degree <= it <= 45 * earth.degree
+type West = Int where 0 <= it <= 35 * earth.degree
+
+fn shifted(event: Str, shift: Int) -> Text {
+  if shift == 0 {
+    event
+  } else {
+    "{event} {if shift < 0 { "MINUS" } else { "PLUS" }}{shift.abs()}"
+  }
+}
+
+test "no corner loses a valid second of its own days or nights" (
+  picks: [(North, West); 3],
+  start: Start,
+  rise_shift: hours.Shift,
+  set_shift: hours.Shift,
+) {
+  corners = picks.map(((latitude, west)) => Position { latitude, longitude: -west })
+  if Set.of(corners).size < 3 { return }
+
+  (rise, set, is_night) = (shifted("SR", rise_shift), shifted("SS", set_shift), each(false, true))
+  end = start + 3 * 1440
+  request = Request {
+    ..parse(estrela).request,
+    validity: Validity { start, end },
+    schedule: if is_night { "{set}-{rise}" } else { "{rise}-{set}" },
+    description: describe_area(:polygon(corners)),
+  }
+
+  // Each corner's hours, and the longest that a day's hours last across the area, in seconds.
+  var local = List<(Int, Int)>(), longest = 0
+  for day in start / 1440 - 1..=end / 1440 {
+    morning = if is_night { day + 1 } else { day }
+    var first = Int.max_value(), last = 0
+    for corner in corners {
+      risen = morning * 86_400 + sky.rise_and_set(corner, morning).0 + rise_shift * 60
+      sunk = day * 86_400 + sky.rise_and_set(corner, day).1 + set_shift * 60
+      (from, to) = if is_night { (sunk, risen) } else { (risen, sunk) }
+      local.push((max(from, start * 60), min(to, end * 60)))
+      first = min(first, from)
+      last = max(last, to)
+    }
+
+    longest = max(longest, last - first)
+  }
+
+  periods = active_periods(request) catch :hours_too_long(_, _) {
+    expect longest > 20 * 3600 - 2 * 180
+    return
+  }
+
+  for (from, to) in local {
+    expect to <= from or periods.any(period => period.start * 60 <= from and to <= period.end * 60)
+  }
 }

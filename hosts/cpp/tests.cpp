@@ -82,6 +82,28 @@ static void refusals_are_exceptions() {
   EXPECT(thrown<Refused>([&] { active_periods(request); }));
 }
 
+static void hours_may_follow_the_sun() {
+  Request request = fire();
+  request.schedule = "SR MINUS30-SS";
+  request.description = "3NM RADIUS CENTRED ON 401500N 0073500W";
+  EXPECT(parse(draft(request, mountain)).request.schedule == request.schedule);
+
+  // The sun rises at 05:38:59, and sets at 19:30:54.
+  std::vector<Period> day{{friday + 5h + 8min, friday + 19h + 32min}};
+  EXPECT(active_periods(request) == day);
+
+  auto refusal = [&] { return thrown<Refused>([&] { draft(request, mountain); }).value().problem; };
+  request.schedule = "AUG 13 HN";
+  EXPECT(refusal().kind == airspace_Problem_sun_hours_outside);
+  EXPECT(refusal().message.ends_with("which ends at 2027-08-14 0541"));  // It rises at 05:40:31.
+
+  request.schedule = "2000-SS";
+  EXPECT(refusal().kind == airspace_Problem_hours_too_long);
+
+  request.description = "3NM RADIUS CENTRED ON 600000N 0073500W";
+  EXPECT(refusal().kind == airspace_Problem_no_sun_times);
+}
+
 static void bad_arguments_leave_the_library_usable() {
   Request request = fire();
   request.upper = flight_level(1000);
@@ -183,6 +205,10 @@ static void a_very_large_notice() {
 
   notice.circle.radius_miles = 1;
   EXPECT(check(notice, mountain).size() == corners.size());
+
+  notice.request.schedule = "HN";
+  EXPECT(check(notice, mountain).size() == corners.size());
+  EXPECT(active_periods(notice.request).size() == 36'526);
 }
 
 static void the_last_of_very_many_limits_counts() {
@@ -199,6 +225,7 @@ int main() {
   a_draft_reads_back();
   findings_say_what_and_where();
   refusals_are_exceptions();
+  hours_may_follow_the_sun();
   bad_arguments_leave_the_library_usable();
   no_call_takes_a_ground_until_its_unit_is_named();
   a_ground_in_metres_is_not_taken_for_feet();
