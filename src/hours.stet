@@ -423,10 +423,8 @@ fn is_covered(slot: Slot, validity: Validity, almanac: Almanac) -> Bool {
   match slot.days {
     :dates(first, last) => validity.start <= slot.period_on(first, almanac).start
       and slot.period_on(last, almanac).end <= through_midnight(validity.end)
-    :daily | :weekdays(_, _) => {
-      periods = active_periods([slot], validity, almanac)
-      prove if periods.first() is some(first) { holds(periods, first.start) }
-      not periods.is_empty()
+    :daily | :weekdays(_, _) => any day in validity.first_day()..validity.last_day() + 1 {
+      slot.days.includes(day) and slot.period_on(day, almanac).valid_part(validity) is not none
     }
   }
 }
