@@ -257,6 +257,8 @@ pub fn active_periods(slots: [Slot], validity: Validity, almanac: Almanac) -> Li
           and any slot in slots { began_before(slot, almanac, day, minute) })
     }
 
+    invariant is_permutation(in_order, slots)
+
     if has_moving_start {
       in_order = slots.sorted_by(slot => slot.start.earliest(day, almanac))
     }
@@ -292,6 +294,13 @@ fn add_day(
   }
 
   for at, slot in slots {
+    invariant if periods.last() is some(last) {
+      last.start <= max((day + 1) * 1440, validity.start)
+        and (at == slots.size
+          or last.start
+            <= max(day * 1440 + earliest_at(slots[at].start, almanac, day), validity.start))
+    }
+
     // The periods have gained just the valid minutes of the slots so far.
     invariant every minute: Int {
       holds(periods, minute)
@@ -423,10 +432,28 @@ fn is_covered(slot: Slot, validity: Validity, almanac: Almanac) -> Bool {
   match slot.days {
     :dates(first, last) => validity.start <= slot.period_on(first, almanac).start
       and slot.period_on(last, almanac).end <= through_midnight(validity.end)
-    :daily | :weekdays(_, _) => any day in validity.first_day()..validity.last_day() + 1 {
-      slot.days.includes(day) and slot.period_on(day, almanac).valid_part(validity) is not none
+    :daily | :weekdays(_, _) => happens(slot, validity, almanac)
+  }
+}
+
+fn happens(slot: Slot, validity: Validity, almanac: Almanac) -> Bool {
+  claim result == any minute: Int {
+    is_scheduled(slot, almanac, minute) and is_valid_at(validity, minute)
+  }
+
+  for day in validity.first_day()..validity.last_day() + 1 {
+    invariant every minute: Int {
+      not (is_valid_at(validity, minute) and began_before(slot, almanac, day, minute))
+    }
+
+    if not slot.days.includes(day) { continue }
+    if slot.period_on(day, almanac).valid_part(validity) is some(part) {
+      prove is_scheduled(slot, almanac, part.start) and is_valid_at(validity, part.start)
+      return true
     }
   }
+
+  false
 }
 
 // Reads YYMMDDHHMM.

@@ -39,6 +39,7 @@ pub fn read(text: Str, validity: Validity) -> List<Slot> fails Problem {
   var reader = Reader { tokens: words, validity, month: implied_month(words, validity) }
   var slots = List<Slot>()
   loop {
+    invariant hours.need_the_sun(slots) == reader.has_read_sun()
     invariant every almanac: Almanac, minute: Minute {
       meaning.groups_hold(reader.tokens, 0, validity, almanac, minute)
         == (hours.is_in(slots, almanac, minute)
@@ -120,10 +121,16 @@ spec fn Reader.is_in_step(self) -> Bool {
     and every i in 0..@at { meaning.is_known(@tokens, i) }
 }
 
+spec fn Reader.has_read_sun(self) -> Bool { meaning.has_sun_before(@tokens, @at) }
+
 fn Reader.read_group(edit self) -> List<Slot> fails Problem {
   proved require @is_in_step()
   claim if succeeds { @is_in_step() and not result.is_empty() }
   claim if succeeds { old @at < @at and @at == meaning.group_end(@tokens, old @at) }
+  claim if succeeds {
+    @has_read_sun() == ((old self).has_read_sun() or hours.need_the_sun(result))
+  }
+
   claim if succeeds {
     every almanac: Almanac, minute: Minute {
       hours.is_in(result, almanac, minute)
@@ -135,6 +142,7 @@ fn Reader.read_group(edit self) -> List<Slot> fails Problem {
   spec first = @at
   var slots = List<Slot>()
   while @is_at_hours() {
+    invariant @has_read_sun() == ((old self).has_read_sun() or hours.need_the_sun(slots))
     invariant meaning.hours_end(@tokens, first) == meaning.hours_end(@tokens, @at)
     invariant every almanac: Almanac, minute: Minute {
       (today, yesterday) = (names(all_days, minute / 1440), names(all_days, minute / 1440 - 1))
@@ -156,6 +164,7 @@ spec fn names(all_days: [Days], day: Int) -> Bool {
 
 fn on_each(all_days: [Days], start: Time, end: Time) -> List<Slot> {
   claim result.size == all_days.size
+  claim every slot in result { slot.start == start and slot.end == end }
   claim every almanac: Almanac, minute: Minute {
     hours.is_in(result, almanac, minute)
       == ((names(all_days, minute / 1440)
@@ -172,6 +181,7 @@ fn Reader.read_days(edit self) -> List<Days> fails Problem {
   proved require @is_in_step()
   claim if succeeds { @is_in_step() and @is_at_hours() and not result.is_empty() }
   claim if succeeds { old @at <= @at and @at == meaning.days_end(@tokens, old @at) }
+  claim if succeeds { @has_read_sun() == (old self).has_read_sun() }
   claim if succeeds {
     every day: DayNumber {
       names(result, day) == meaning.days_name(@tokens, old @at, @validity, day)
@@ -184,6 +194,7 @@ fn Reader.read_days(edit self) -> List<Days> fails Problem {
   var days = List<Days>()
   while if are_weekdays { @is_at_weekday() } else { @is_at_date() } {
     invariant @is_in_step() and @at >= first and days.is_empty() == (@at == first)
+    invariant @has_read_sun() == (old self).has_read_sun()
     invariant meaning.ranges_end(@tokens, first) == meaning.ranges_end(@tokens, @at)
     invariant every day: DayNumber {
       meaning.ranges_name(@tokens, first, @validity, day)
@@ -225,6 +236,7 @@ fn Reader.read_dates(edit self) -> Days fails Problem {
 spec fn Reader.has_read(self, days: Days, from: Int) -> Bool {
   @is_in_step()
     and from < @at
+    and @has_read_sun() == meaning.has_sun_before(@tokens, from)
     and meaning.begins_day(@tokens, from)
     and @at == meaning.range_end(@tokens, from)
     and every day: DayNumber {
@@ -311,6 +323,10 @@ fn Reader.is_at_hours(self) -> Bool {
 fn Reader.read_hours(edit self) -> (Time, Time) fails Problem {
   proved require @is_in_step()
   claim if succeeds { @is_in_step() and @at == meaning.span_end(@tokens, old @at) }
+  claim if succeeds {
+    @has_read_sun()
+      == ((old self).has_read_sun() or result.0 is :solar(_, _) or result.1 is :solar(_, _))
+  }
 
   // The hours hold each minute that a wall clock would put in them, on either side of midnight.
   claim if succeeds {
