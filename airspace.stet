@@ -208,6 +208,18 @@ fn almanac_for(slots: [Slot], request: Request) -> Almanac fails Problem {
 }
 
 fn outline_of(description: Str) -> Outline fails Problem {
+  claim if succeeds { outline.of(boundary.read(description)) == result }
+
+  // No position that E) gives is outside the region.
+  claim if succeeds {
+    every place: Position {
+      if wording.is_written(tokens.split(description), place) {
+        25 * earth.degree <= place.latitude <= 45 * earth.degree
+          and -35 * earth.degree <= place.longitude <= 0
+      }
+    }
+  }
+
   described = boundary.read(description) catch problem { fail :no_sun_times("{problem}") }
   outline.of(described)
     else fail :no_sun_times("the area in E) reaches outside 25°N to 45°N or 35°W to 0°")

@@ -142,6 +142,26 @@ pub spec fn spans(start: Time, end: Time, almanac: Almanac, day: Int, minute: In
   earliest_at(start, almanac, day) <= minute - day * 1440 < end_at(start, end, almanac, day)
 }
 
+// A place loses no minute of its own hours, if its times are within the area's. That leaves out a
+// place whose hours run overnight when the area's don't, as "1900-SS" may in the east.
+pub proof fn covers_each_place(
+  slot: Slot,
+  almanac: Almanac,
+  day: DayNumber,
+  start: Int,
+  end: Int,
+  next_end: Int,
+) {
+  require earliest_at(slot.start, almanac, day) <= start
+  require end <= latest_at(slot.end, almanac, day)
+  require next_end <= latest_at(slot.end, almanac, day + 1)
+  require start < end or latest_at(slot.end, almanac, day) <= earliest_at(slot.start, almanac, day)
+
+  claim every minute in start..if start < end { end } else { 1440 + next_end } {
+    spans(slot.start, slot.end, almanac, day, day * 1440 + minute)
+  }
+}
+
 spec fn runs_from(slot: Slot, almanac: Almanac, day: Int, minute: Int) -> Bool {
   is_named(slot.days, day) and spans(slot.start, slot.end, almanac, day, minute)
 }
