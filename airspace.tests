@@ -595,15 +595,12 @@ fn shifted(event: Str, shift: Int) -> Text {
   }
 }
 
-test "no corner loses a valid second of its own days or nights" (
-  picks: [(North, West); 3],
+fn expect_no_loss(
+  corners: [Position],
   start: Start,
   rise_shift: hours.Shift,
   set_shift: hours.Shift,
 ) {
-  corners = picks.map(((latitude, west)) => Position { latitude, longitude: -west })
-  if Set.of(corners).size < 3 { return }
-
   (rise, set, is_night) = (shifted("SR", rise_shift), shifted("SS", set_shift), each(false, true))
   end = start + 3 * 1440
   request = Request {
@@ -638,4 +635,21 @@ test "no corner loses a valid second of its own days or nights" (
   for (from, to) in local {
     expect to <= from or periods.any(period => period.start * 60 <= from and to <= period.end * 60)
   }
+}
+
+test "no corner loses a valid second of its own days or nights" (
+  picks: [(North, West); 3],
+  start: Start,
+  rise_shift: hours.Shift,
+  set_shift: hours.Shift,
+) {
+  corners = picks.map(((latitude, west)) => Position { latitude, longitude: -west })
+  if Set.of(corners).size == 3 { expect_no_loss(corners, start, rise_shift, set_shift) }
+}
+
+test "the whole region loses no second at a solstice, with the largest shifts" {
+  :polygon(corners) =
+    read_area("2500N03500W - 4500N03500W - 4500N00000W - 2500N00000W") else panic("it has corners")
+  start = hours.read_time(each("2706240000", "2712210000")) else panic("not a time")
+  expect_no_loss(corners, start, each(-99, 99), each(-99, 99))
 }
