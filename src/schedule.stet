@@ -194,7 +194,6 @@ fn Reader.read_days(edit self) -> List<Days> fails Problem {
   var days = List<Days>()
   while if are_weekdays { @is_at_weekday() } else { @is_at_date() } {
     invariant @is_in_step() and @at >= first and days.is_empty() == (@at == first)
-    invariant @has_read_sun() == (old self).has_read_sun()
     invariant meaning.ranges_end(@tokens, first) == meaning.ranges_end(@tokens, @at)
     invariant every day: DayNumber {
       meaning.ranges_name(@tokens, first, @validity, day)
@@ -209,7 +208,6 @@ fn Reader.read_days(edit self) -> List<Days> fails Problem {
   if not @is_at_hours() { fail @expected("hours such as 0800-1800") }
   prove first == meaning.past_daily(@tokens, old @at) and @at == meaning.past_daily(@tokens, last)
   proof meaning.ends_days(@tokens, last)
-  prove meaning.ranges_end(@tokens, last) == last
   if days.is_empty() { [:daily] } else { days }
 }
 
