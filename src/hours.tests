@@ -141,8 +141,15 @@ test "hours are joined on a day when the sun has changed their order" {
   ]
 }
 
+// The two weeks of `autumn` repeat, so that there are times for any validity.
 fn findings(slot: Slot, start: Str, end: Str) -> List<Text> {
-  check([slot], valid(start, end), autumn).map(problem => "{problem}")
+  validity = valid(start, end)
+  (first_day, last_day) = days_needed([slot], validity)
+  days = List.filled_by(last_day - first_day + 1, i => {
+    autumn.days[(first_day + i - autumn.first_day).floor_mod(14)]
+  })
+
+  check([slot], validity, Almanac { first_day, days }).map(problem => "{problem}")
 }
 
 test "dated hours that follow the sun give each time that falls outside" {

@@ -1,4 +1,6 @@
+import ./earth { Position, degree }
 import ./hours { MinuteOfDay }
+import ./outline { Outline }
 
 fn valid(start: Str, end: Str) -> Validity {
   Validity {
@@ -14,8 +16,13 @@ fn shown(text: Str, validity: Validity = august) -> List<Text> {
   read(text, validity).map(slot => "{slot}")
 }
 
+const coimbra = Position { latitude: 40 * degree, longitude: -8 * degree }
+
 fn periods_of(text: Str, validity: Validity = august) -> List<hours.Period> {
-  hours.active_periods(read(text, validity), validity, Almanac {})
+  slots = read(text, validity)
+  (first, last) = hours.days_needed(slots, validity)
+  almanac = Almanac.of(Outline { east: [coimbra], west: [coimbra] }, first, last)
+  hours.active_periods(slots, validity, almanac)
 }
 
 test "daily hours" {

@@ -41,6 +41,7 @@ pub fn Almanac.of(outline: Outline, first: DayNumber, last: DayNumber) -> Almana
   Almanac { first_day: first, days }
 }
 
+// Panics on a day that it lacks, so that no time is ever guessed.
 pub fn Almanac.on(self, day: DayNumber) -> Times { @days[day - @first_day] }
 
 // The sun's center is 50 minutes of arc below the horizon as it rises or sets.
