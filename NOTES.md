@@ -1,7 +1,7 @@
 # Notes
 
 ## Open questions
-- **Are hours of over 20 hours a slip if they don't cross midnight?** They're taken to be, so "0000-SS" is refused once the sun sets after 2000.
+- **Should EXC also free the small hours of a day, when the night before runs into it?** It's taken not to, since rule 4 keeps that night whole. So "2200-0200 EXC SAT" is still active until 0200 on Saturday, and isn't from 2200 on Saturday to 0200 on Sunday.
 
 ## Rules that must always hold
 1. **No corner is left outside the circle.** The radius is measured from the center as it's written, and rounded outward to a whole nautical mile.
@@ -14,6 +14,7 @@
 8. **Hours set by the sun leave out no valid minute in which they apply anywhere in the area,** across midnight too. Each time is up to three minutes outside the true one, and never inside it.
 9. **Sunrise and sunset are never guessed.** Without an area to work them out for, nothing passes or is drafted, and there are no periods.
 10. **A schedule of clock times doesn't depend on the sun,** and its periods need no area.
+11. **An EXC that can't be read in full never passes,** is never drafted and has no periods.
 
 ## Other rules
 **Notices**
@@ -57,12 +58,21 @@
 - Hours on named dates have to lie wholly within the validity. Daily and weekly hours are cut off by it, and are only a contradiction if they never happen.
 - A date takes the year that puts it in the validity, or else nearest to it. It's refused if it comes twice, or if it has no month and the validity spans more than one.
 - A month comes before its dates, so "10 AUG 27" is refused.
-- EXC, a range with dots such as "MON...FRI", and a period that names its last day, as in "FRI 1800-MON 0600", are reported as unreadable.
+- A range with dots such as "MON...FRI", and a period that names its last day, as in "FRI 1800-MON 0600", are reported as unreadable.
+
+**Days left out**
+- D) may end with one EXC, which has hours before it, and only weekdays or only dates after it. Punctuation and UTC are ignored there as elsewhere.
+- EXC leaves out all the hours that begin on its days, in all of D). The other days keep theirs whole, across midnight too.
+- Its dates are read with the rest of D). So a month that's named before EXC still applies after it, and "13-15 0600-2100 EXC AUG 14" is refused because its first date has no month.
+- It may name a day that has no hours, or that's outside the validity.
+- Hours that are left out get no finding, even as a slip, and needn't lie within the validity.
+- A range of days and its hours that has nothing left is reported as not covered by B) and C). Each day in a list is a range of its own, so "AUG 13 14 H24 EXC 14" is reported and "AUG 13-14 H24 EXC 14" isn't.
 
 **Sunrise and sunset**
 - MINUS or PLUS is a word of its own, and its minutes have one or two digits. So "SR MINUS05" is read, and "SRMINUS5" and "SR MINUS005" aren't. Only spaces may come on either side of it, so "SS UTC PLUS 1" and "SS, PLUS 14" are refused. HJ and HN take no minutes.
 - A list of corners is within 25°N to 45°N and 35°W to 0° if each corner is, and a circular area if its rim is. The limits themselves are inside. For the sun's times, a side is the shortest line between its corners.
+- Hours that end by the midnight after their start are never a slip, however long they are. An end of 2359, 2400 or 0000 is that midnight.
 - The rounded times for the whole area decide whether an end is after its start, and whether hours last over 20 hours. So "1900-SS" isn't a slip while the sun sets after 1900 in a part of the area.
 - A slip is reported once for each range of days and its hours, with the first date on which it reaches into the validity. That may be the day before B). Those hours get no other finding.
-- Hours on named dates that fall outside the validity get one finding, with their first start if it's before B), and their last end if it's after C).
+- Hours on named dates that fall outside the validity get one finding, with their first start if it's before B), and their last end if it's after C). Days that are left out don't count.
 - If the sun's times can't be worked out, that's the only finding about the hours, even if D) has clock times too.
