@@ -514,6 +514,24 @@ test "a slip has no draft and no periods" {
   expect active_periods(parse(text).request) fails :hours_too_long(_, _)
 }
 
+fn with_validity(schedule: Str, start: Str, end: Str) -> Text {
+  with_hours(schedule).replace("B) 2708131400 C) 2708152100", "B) {start} C) {end}")
+}
+
+fn in_june(schedule: Str) -> Text { with_validity(schedule, "2706131400", "2706142100") }
+
+test "a long day is no slip, unless it runs past midnight" {
+  (until_sunset, until_midnight) =
+    (in_june("JUN 13 1400-2359, JUN 14 0000-SS"), in_june("SR MINUS99-2359"))
+  expect_clean("000/050/4015N00735W003", each(until_sunset, until_midnight))
+  expect_periods(until_sunset, [("06131400", "06142001:33")])
+  expect_periods(until_midnight, [("06131400", "06140000"), ("06140320:48", "06142100")])
+  expect_only(
+    "DAILY 2100-SS in D) is a slip: on 2027-06-12 it would last over 20 hours",
+    in_june("2100-SS"),
+  )
+}
+
 const mainland = "415000N 0064500W - 415000N 0085000W - 370000N 0090000W"
 
 test "the sun's times are for all of the area in E), and not for Q)" {
@@ -628,7 +646,7 @@ fn expect_no_loss(
   }
 
   periods = active_periods(request) catch :hours_too_long(_, _) {
-    expect longest > 20 * 3600 - 2 * 180
+    expect is_night and longest > 20 * 3600 - 2 * 180
     return
   }
 

@@ -6,7 +6,7 @@ import ./sun { Almanac, Event }
 
 pub const minutes_per_day = 1440
 
-// Hours that follow the sun are a slip if they last longer.
+// Hours that follow the sun and run past midnight are a slip if they last longer.
 pub const max_sun_hours = 20
 
 // Minutes since the start of 1970. A notice's two-digit years run from 2000 to 2099.
@@ -351,15 +351,16 @@ fn join(edit periods: List<Period>, next: Period) {
   }
 }
 
-// Hours that follow the sun, last over 20 hours and reach into the validity.
+// Hours that follow the sun, run past midnight, last over 20 hours and reach into the validity.
 pub spec fn is_slip(slot: Slot, validity: Validity, almanac: Almanac) -> Bool {
   slot.follows_sun() and any day: DayNumber { is_too_long(slot, validity, almanac, day) }
 }
 
 spec fn is_too_long(slot: Slot, validity: Validity, almanac: Almanac, day: Int) -> Bool {
-  start = earliest_at(slot.start, almanac, day)
+  (start, end) = (earliest_at(slot.start, almanac, day), end_at(slot.start, slot.end, almanac, day))
   first_valid = max(day * 1440 + start, validity.start)
-  end_at(slot.start, slot.end, almanac, day) - start > 1200
+  end > 1440
+    and end - start > 1200
     and runs_from(slot, almanac, day, first_valid)
     and is_valid_at(validity, first_valid)
 }
@@ -372,6 +373,7 @@ pub fn find_slip(slot: Slot, validity: Validity, almanac: Almanac) -> Problem? {
   for day in validity.first_day()..validity.last_day() + 1 {
     if not slot.days.includes(day) { continue }
     period = slot.period_on(day, almanac)
+    if period.end <= (day + 1) * minutes_per_day { continue }
     if period.end - period.start > max_sun_hours * 60 and period.valid_part(validity) is not none {
       return :hours_too_long(slot, day)
     }

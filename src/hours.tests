@@ -181,10 +181,21 @@ test "a slip only counts if it reaches into the validity" {
 
 test "hours that follow the sun may last 20 hours, and clock times longer" {
   (days, week) = (Days.dates(friday, friday), valid("2708100000", "2708170000"))
-  (start, end, earlier) = each((612, sunrise, 611), (1, Time.solar(:sunset, 59), 0))
+  (start, end, earlier) = each((612, sunrise, 611), (1431, Time.solar(:sunset, 59), 1430))
   expect check([Slot { days, start: :clock(start), end }], week, autumn) == []
 
   longer = Slot { days, start: :clock(earlier), end }
   expect check([longer], week, autumn) == [:hours_too_long(longer, friday)]
   expect check([daily(:clock(600), :clock(600))], week, autumn) == []
+}
+
+test "hours that end by midnight are never a slip" {
+  (days, week) = (Days.dates(friday - 5, friday - 5), valid("2708010000", "2708170000"))
+  early = Time.solar(:sunrise, -99)
+  (start, end) =
+    each((Time.clock(0), Time.solar(:sunset, 59)), (early, Time.clock(each(1438, 1439, 0))))
+  expect check([Slot { days, start, end }], week, autumn) == []
+
+  longer = Slot { days, start: early, end: :clock(1) }
+  expect check([longer], week, autumn) == [:hours_too_long(longer, friday - 5)]
 }
