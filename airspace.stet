@@ -114,26 +114,28 @@ spec fn has_summary(request: Request, ground: Ground?) -> Bool {
 // F) is below G), they cover the limits in E), the validity covers the hours in D), and E) has no
 // D) of its own. No summary can mend these.
 spec fn is_consistent(request: Request, ground: Ground?) -> Bool {
-  slots = schedule.read(request.schedule, request.validity) catch _ { return false }
-  almanac = almanac_for(slots, request) catch _ { return false }
-  hours.are_covered(slots, request.validity, almanac)
+  timetable = schedule.read(request.schedule, request.validity) catch _ { return false }
+  almanac = almanac_for(timetable.slots, request) catch _ { return false }
+  hours.are_covered(timetable, request.validity, almanac)
     and heights.are_in_order(request.lower, request.upper, ground)
     and stated.are_inside(request.description, request.lower, request.upper, ground)
     and not fields.has_late_schedule(request.description)
 }
 
 spec fn is_active(request: Request, minute: Minute) -> Bool {
-  slots = schedule.read(request.schedule, request.validity) catch _ { return false }
-  almanac = almanac_for(slots, request) catch _ { return false }
+  timetable = schedule.read(request.schedule, request.validity) catch _ { return false }
+  almanac = almanac_for(timetable.slots, request) catch _ { return false }
   hours.is_valid_at(request.validity, minute)
     and meaning.includes(request.schedule, request.validity, almanac, minute)
 }
 
 // D) can be read, any sunrise or sunset in it can be worked out, and it has no slip.
 spec fn has_periods(request: Request) -> Bool {
-  slots = schedule.read(request.schedule, request.validity) catch _ { return false }
-  almanac = almanac_for(slots, request) catch _ { return false }
-  every slot in slots { not hours.is_slip(slot, request.validity, almanac) }
+  timetable = schedule.read(request.schedule, request.validity) catch _ { return false }
+  almanac = almanac_for(timetable.slots, request) catch _ { return false }
+  every slot in timetable.slots {
+    not hours.is_slip(slot, timetable.left_out, request.validity, almanac)
+  }
 }
 
 // A sunrise or a sunset in D) has an area to be worked out for.
@@ -185,9 +187,9 @@ fn check_heights(request: Request, band: Band, ground: Ground?) -> List<Problem>
 }
 
 fn check_hours(request: Request) -> List<Problem> {
-  slots = schedule.read(request.schedule, request.validity) catch problem { return [problem] }
-  almanac = almanac_for(slots, request) catch problem { return [problem] }
-  hours.check(slots, request.validity, almanac)
+  timetable = schedule.read(request.schedule, request.validity) catch problem { return [problem] }
+  almanac = almanac_for(timetable.slots, request) catch problem { return [problem] }
+  hours.check(timetable, request.validity, almanac)
 }
 
 fn almanac_for(slots: [Slot], request: Request) -> Almanac fails Problem {
@@ -262,13 +264,15 @@ export fn active_periods(request: Request) -> List<Period> fails Problem {
     }
   }
 
-  slots = schedule.read(request.schedule, request.validity)
-  almanac = almanac_for(slots, request)
-  for slot in slots {
-    if hours.find_slip(slot, request.validity, almanac) is some(problem) { fail problem }
+  timetable = schedule.read(request.schedule, request.validity)
+  almanac = almanac_for(timetable.slots, request)
+  for slot in timetable.slots {
+    if hours.find_slip(slot, timetable.left_out, request.validity, almanac) is some(problem) {
+      fail problem
+    }
   }
 
-  hours.active_periods(slots, request.validity, almanac)
+  hours.active_periods(timetable, request.validity, almanac)
 }
 
 // Returns a problem in words.

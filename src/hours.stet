@@ -39,6 +39,9 @@ pub type Time = clock(MinuteOfDay) | solar(event: Event, shift: Shift)
 // Hours that begin on each of some days. An end that isn't after its start is the next day's.
 pub data Slot { days: Days, start: Time, end: Time } where not days.run_backward()
 
+// All that D) says. No slot begins on a day that's left out, though one may run on into it.
+pub data Timetable { slots: List<Slot>, left_out: List<Days> = [] }
+
 pub fn Days.run_backward(self) -> Bool { self is :dates(first, last) and last < first }
 
 pub fn Slot.follows_sun(self) -> Bool { @start is :solar(_, _) or @end is :solar(_, _) }
@@ -99,6 +102,10 @@ pub spec fn is_named(days: Days, day: Int) -> Bool {
     :weekdays(first, last) => (weekday - first).floor_mod(7) <= (last - first).floor_mod(7)
     :dates(first, last) => first <= day <= last
   }
+}
+
+pub spec fn names(all_days: [Days], day: Int) -> Bool {
+  any days in all_days { is_named(days, day) }
 }
 
 // These count minutes from the day's midnight. The 0 is never used, since the code panics if it
@@ -166,23 +173,37 @@ spec fn runs_from(slot: Slot, almanac: Almanac, day: Int, minute: Int) -> Bool {
   is_named(slot.days, day) and spans(slot.start, slot.end, almanac, day, minute)
 }
 
-// A minute is in a slot that began on its own day, or on the day before.
-pub spec fn is_scheduled(slot: Slot, almanac: Almanac, minute: Int) -> Bool {
-  runs_from(slot, almanac, minute / 1440, minute)
-    or runs_from(slot, almanac, minute / 1440 - 1, minute)
+pub spec fn any_runs_from(slots: [Slot], almanac: Almanac, day: Int, minute: Int) -> Bool {
+  any slot in slots { runs_from(slot, almanac, day, minute) }
 }
 
-pub spec fn is_in(slots: [Slot], almanac: Almanac, minute: Int) -> Bool {
-  any slot in slots { is_scheduled(slot, almanac, minute) }
+spec fn is_kept(slot: Slot, left_out: [Days], almanac: Almanac, day: Int, minute: Int) -> Bool {
+  runs_from(slot, almanac, day, minute) and not names(left_out, day)
+}
+
+// A minute is in a slot that began on its own day, or on the day before.
+pub spec fn is_scheduled(slot: Slot, left_out: [Days], almanac: Almanac, minute: Int) -> Bool {
+  is_kept(slot, left_out, almanac, minute / 1440, minute)
+    or is_kept(slot, left_out, almanac, minute / 1440 - 1, minute)
+}
+
+pub spec fn is_in(timetable: Timetable, almanac: Almanac, minute: Int) -> Bool {
+  any slot in timetable.slots { is_scheduled(slot, timetable.left_out, almanac, minute) }
 }
 
 pub spec fn need_the_sun(slots: [Slot]) -> Bool {
   any slot in slots { slot.follows_sun() }
 }
 
-spec fn began_before(slot: Slot, almanac: Almanac, day: Int, minute: Int) -> Bool {
-  (minute / 1440 < day and runs_from(slot, almanac, minute / 1440, minute))
-    or (minute / 1440 <= day and runs_from(slot, almanac, minute / 1440 - 1, minute))
+spec fn began_before(
+  slot: Slot,
+  left_out: [Days],
+  almanac: Almanac,
+  day: Int,
+  minute: Int,
+) -> Bool {
+  (minute / 1440 < day and is_kept(slot, left_out, almanac, minute / 1440, minute))
+    or (minute / 1440 <= day and is_kept(slot, left_out, almanac, minute / 1440 - 1, minute))
 }
 
 pub spec fn holds(periods: [Period], minute: Int) -> Bool {
@@ -202,6 +223,12 @@ fn Days.includes(self, day: Int) -> Bool {
     :weekdays(first, last) => weekday >= first or weekday <= last
     :dates(first, last) => first <= day <= last
   }
+}
+
+fn is_among(all_days: [Days], day: DayNumber) -> Bool {
+  claim result == names(all_days, day)
+
+  all_days.any(days => days.includes(day))
 }
 
 fn Time.earliest(self, day: DayNumber, almanac: Almanac) -> MinuteOfDay {
@@ -260,13 +287,14 @@ pub fn days_needed(slots: [Slot], validity: Validity) -> (DayNumber, DayNumber) 
 }
 
 // Returns the active periods in order, joined wherever they touch or overlap.
-pub fn active_periods(slots: [Slot], validity: Validity, almanac: Almanac) -> List<Period> {
+pub fn active_periods(timetable: Timetable, validity: Validity, almanac: Almanac) -> List<Period> {
   claim every minute: Int {
-    holds(result, minute) == (is_valid_at(validity, minute) and is_in(slots, almanac, minute))
+    holds(result, minute) == (is_valid_at(validity, minute) and is_in(timetable, almanac, minute))
   }
 
   claim are_apart(result)
 
+  (slots, left_out) = (timetable.slots, timetable.left_out)
   has_moving_start = slots.any(slot => slot.start is :solar(_, _))
   var in_order = slots.sorted_by(slot => slot.start.earliest(validity.first_day(), almanac))
   var periods = List<Period>()
@@ -274,11 +302,12 @@ pub fn active_periods(slots: [Slot], validity: Validity, almanac: Almanac) -> Li
     invariant every minute: Int {
       holds(periods, minute)
         == (is_valid_at(validity, minute)
-          and any slot in slots { began_before(slot, almanac, day, minute) })
+          and any slot in slots { began_before(slot, left_out, almanac, day, minute) })
     }
 
     invariant is_permutation(in_order, slots)
 
+    if is_among(left_out, day) { continue }
     if has_moving_start {
       in_order = slots.sorted_by(slot => slot.start.earliest(day, almanac))
     }
@@ -352,29 +381,37 @@ fn join(edit periods: List<Period>, next: Period) {
 }
 
 // Hours that follow the sun, run past midnight, last over 20 hours and reach into the validity.
-pub spec fn is_slip(slot: Slot, validity: Validity, almanac: Almanac) -> Bool {
-  slot.follows_sun() and any day: DayNumber { is_too_long(slot, validity, almanac, day) }
+pub spec fn is_slip(slot: Slot, left_out: [Days], validity: Validity, almanac: Almanac) -> Bool {
+  slot.follows_sun() and any day: DayNumber { is_too_long(slot, left_out, validity, almanac, day) }
 }
 
-spec fn is_too_long(slot: Slot, validity: Validity, almanac: Almanac, day: Int) -> Bool {
+spec fn is_too_long(
+  slot: Slot,
+  left_out: [Days],
+  validity: Validity,
+  almanac: Almanac,
+  day: Int,
+) -> Bool {
   (start, end) = (earliest_at(slot.start, almanac, day), end_at(slot.start, slot.end, almanac, day))
   first_valid = max(day * 1440 + start, validity.start)
   end > 1440
     and end - start > 1200
-    and runs_from(slot, almanac, day, first_valid)
+    and is_kept(slot, left_out, almanac, day, first_valid)
     and is_valid_at(validity, first_valid)
 }
 
 // Once the sun sets before 1900, "1900-SS" would run until the next day's sunset.
-pub fn find_slip(slot: Slot, validity: Validity, almanac: Almanac) -> Problem? {
-  claim (result is not none) == is_slip(slot, validity, almanac)
+pub fn find_slip(slot: Slot, left_out: [Days], validity: Validity, almanac: Almanac) -> Problem? {
+  claim (result is not none) == is_slip(slot, left_out, validity, almanac)
 
   if not slot.follows_sun() { return none }
   for day in validity.first_day()..validity.last_day() + 1 {
     if not slot.days.includes(day) { continue }
     period = slot.period_on(day, almanac)
     if period.end <= (day + 1) * minutes_per_day { continue }
-    if period.end - period.start > max_sun_hours * 60 and period.valid_part(validity) is not none {
+    if period.end - period.start > max_sun_hours * 60
+        and period.valid_part(validity) is not none
+        and not is_among(left_out, day) {
       return :hours_too_long(slot, day)
     }
   }
@@ -382,46 +419,46 @@ pub fn find_slip(slot: Slot, validity: Validity, almanac: Almanac) -> Problem? {
   none
 }
 
-// The validity isn't empty, all hours on named dates are valid, hours that recur do happen, and
-// none are a slip.
-pub spec fn are_covered(slots: [Slot], validity: Validity, almanac: Almanac) -> Bool {
-  is_valid_at(validity, validity.start) and every slot in slots {
-    fits(slot, validity, almanac) and not is_slip(slot, validity, almanac)
+// The validity isn't empty, each slot happens, all that's kept of named dates is valid, and no
+// hours are a slip.
+pub spec fn are_covered(timetable: Timetable, validity: Validity, almanac: Almanac) -> Bool {
+  is_valid_at(validity, validity.start) and every slot in timetable.slots {
+    fits(slot, timetable.left_out, validity, almanac)
+      and not is_slip(slot, timetable.left_out, validity, almanac)
   }
 }
 
-spec fn fits(slot: Slot, validity: Validity, almanac: Almanac) -> Bool {
-  if slot.days is :dates(_, _) {
-    every minute: Int {
-      if is_scheduled(slot, almanac, minute) { is_valid_at(validity, minute) }
-    }
-  } else {
-    any minute: Int {
-      is_scheduled(slot, almanac, minute) and is_valid_at(validity, minute)
-    }
+spec fn fits(slot: Slot, left_out: [Days], validity: Validity, almanac: Almanac) -> Bool {
+  is_ever_active(slot, left_out, validity, almanac)
+    and (slot.days is not :dates(_, _) or every minute: Int {
+      if is_scheduled(slot, left_out, almanac, minute) { is_valid_at(validity, minute) }
+    })
+}
+
+spec fn is_ever_active(slot: Slot, left_out: [Days], validity: Validity, almanac: Almanac) -> Bool {
+  any minute: Int {
+    is_scheduled(slot, left_out, almanac, minute) and is_valid_at(validity, minute)
   }
 }
 
-pub fn check(slots: [Slot], validity: Validity, almanac: Almanac) -> List<Problem> {
-  claim result.is_empty() == are_covered(slots, validity, almanac)
+pub fn check(timetable: Timetable, validity: Validity, almanac: Almanac) -> List<Problem> {
+  claim result.is_empty() == are_covered(timetable, validity, almanac)
 
   // A notice that passes is active at some time.
-  claim if result.is_empty() and not slots.is_empty() {
-    any minute: Int {
-      is_scheduled(slots[0], almanac, minute) and is_valid_at(validity, minute)
-    }
+  claim if result.is_empty() and not timetable.slots.is_empty() {
+    is_ever_active(timetable.slots[0], timetable.left_out, validity, almanac)
   }
 
   if through_midnight(validity.end) <= validity.start { return [:empty_validity] }
-  slots.filter_map(slot => check_slot(slot, validity, almanac))
+  timetable.slots.filter_map(slot => check_slot(slot, timetable.left_out, validity, almanac))
 }
 
-fn check_slot(slot: Slot, validity: Validity, almanac: Almanac) -> Problem? {
-  if find_slip(slot, validity, almanac) is some(problem) { return problem }
-  if is_covered(slot, validity, almanac) { return none }
+fn check_slot(slot: Slot, left_out: [Days], validity: Validity, almanac: Almanac) -> Problem? {
+  if find_slip(slot, left_out, validity, almanac) is some(problem) { return problem }
+  if is_covered(slot, left_out, validity, almanac) { return none }
 
   // D) doesn't show the times that B) or C) would have to be moved to.
-  if slot.follows_sun() and slot.days is :dates(first, last) {
+  if slot.follows_sun() and kept_dates(slot.days, left_out) is some((first, last)) {
     (start, end) = (slot.period_on(first, almanac).start, slot.period_on(last, almanac).end)
     early_start: Int? = if start < validity.start { start } else { none }
     late_end: Int? = if end > through_midnight(validity.end) { end } else { none }
@@ -431,46 +468,52 @@ fn check_slot(slot: Slot, validity: Validity, almanac: Almanac) -> Problem? {
   :hours_not_covered(slot)
 }
 
-// Hours on a named date have to be valid in full. Hours that recur are meant to be cut off by the
-// validity, and only have to happen at some time.
-fn is_covered(slot: Slot, validity: Validity, almanac: Almanac) -> Bool {
-  claim result == fits(slot, validity, almanac)
-  claim if result {
-    any minute: Int {
-      is_scheduled(slot, almanac, minute) and is_valid_at(validity, minute)
-    }
-  }
+// Hours on a named date have to be valid in full, unless it's left out. Hours that recur are meant
+// to be cut off by the validity. Both have to happen at some time.
+fn is_covered(slot: Slot, left_out: [Days], validity: Validity, almanac: Almanac) -> Bool {
+  claim result == fits(slot, left_out, validity, almanac)
 
-  prove if slot.days is :dates(first, last) {
-    is_scheduled(slot, almanac, first * 1440 + earliest_at(slot.start, almanac, first))
-      and (last < 0
-        or is_scheduled(
-          slot,
-          almanac,
-          last * 1440 + end_at(slot.start, slot.end, almanac, last) - 1,
-        ))
-  }
+  if slot.days is not :dates(_, _) { return happens(slot, left_out, validity, almanac) }
+  (first, last) = kept_dates(slot.days, left_out) else return false
 
-  match slot.days {
-    :dates(first, last) => validity.start <= slot.period_on(first, almanac).start
-      and slot.period_on(last, almanac).end <= through_midnight(validity.end)
-    :daily | :weekdays(_, _) => happens(slot, validity, almanac)
-  }
+  prove is_scheduled(
+    slot,
+    left_out,
+    almanac,
+    first * 1440 + earliest_at(slot.start, almanac, first),
+  )
+    and (last < 0
+      or is_scheduled(
+        slot,
+        left_out,
+        almanac,
+        last * 1440 + end_at(slot.start, slot.end, almanac, last) - 1,
+      ))
+
+  validity.start <= slot.period_on(first, almanac).start
+    and slot.period_on(last, almanac).end <= through_midnight(validity.end)
 }
 
-fn happens(slot: Slot, validity: Validity, almanac: Almanac) -> Bool {
-  claim result == any minute: Int {
-    is_scheduled(slot, almanac, minute) and is_valid_at(validity, minute)
-  }
+// Returns the first and the last date of a range that aren't left out. Days that recur have none.
+fn kept_dates(days: Days, left_out: [Days]) -> (DayNumber, DayNumber)? {
+  :dates(from, to) = days else return none
+  var first = from, last = to
+  while first <= last and is_among(left_out, first) { first += 1 }
+  while first < last and is_among(left_out, last) { last -= 1 }
+  if first <= last { (first, last) } else { none }
+}
+
+fn happens(slot: Slot, left_out: [Days], validity: Validity, almanac: Almanac) -> Bool {
+  claim result == is_ever_active(slot, left_out, validity, almanac)
 
   for day in validity.first_day()..validity.last_day() + 1 {
     invariant every minute: Int {
-      not (is_valid_at(validity, minute) and began_before(slot, almanac, day, minute))
+      not (is_valid_at(validity, minute) and began_before(slot, left_out, almanac, day, minute))
     }
 
-    if not slot.days.includes(day) { continue }
+    if not slot.days.includes(day) or is_among(left_out, day) { continue }
     if slot.period_on(day, almanac).valid_part(validity) is some(part) {
-      prove is_scheduled(slot, almanac, part.start) and is_valid_at(validity, part.start)
+      prove is_scheduled(slot, left_out, almanac, part.start) and is_valid_at(validity, part.start)
       return true
     }
   }

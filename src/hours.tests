@@ -6,6 +6,8 @@ fn period(start: Str, end: Str) -> Period { Period { start: at(start), end: at(e
 
 fn night(days: Days) -> Slot { Slot { days, start: :clock(22 * 60), end: :clock(2 * 60) } }
 
+fn timetable(slots: [Slot]) -> Timetable { Timetable { slots } }
+
 const no_sun = Almanac {}
 
 // 13 August 2027 is a Friday.
@@ -24,7 +26,7 @@ test "a time reads back as it was written" (minute: Minute) {
 }
 
 test "a night that began before the validity keeps its valid part" {
-  expect active_periods([night(:daily)], valid("2708130100", "2708142300"), no_sun) == [
+  expect active_periods(timetable([night(:daily)]), valid("2708130100", "2708142300"), no_sun) == [
     period("2708130100", "2708130200"),
     period("2708132200", "2708140200"),
     period("2708142200", "2708142300"),
@@ -32,14 +34,20 @@ test "a night that began before the validity keeps its valid part" {
 }
 
 test "a night belongs to the day on which it begins" {
-  expect active_periods([night(:weekdays(4, 4))], valid("2708130000", "2708160000"), no_sun)
-    == [period("2708132200", "2708140200")]
-  expect active_periods([night(:weekdays(4, 4))], valid("2712310000", "2801020000"), no_sun)
-    == [period("2712312200", "2801010200")]
+  expect active_periods(
+    timetable([night(:weekdays(4, 4))]),
+    valid("2708130000", "2708160000"),
+    no_sun,
+  ) == [period("2708132200", "2708140200")]
+  expect active_periods(
+    timetable([night(:weekdays(4, 4))]),
+    valid("2712310000", "2801020000"),
+    no_sun,
+  ) == [period("2712312200", "2801010200")]
 }
 
 test "a validity that ends at 2359 includes that minute" {
-  expect active_periods([night(:daily)], valid("2708131200", "2708132359"), no_sun)
+  expect active_periods(timetable([night(:daily)]), valid("2708131200", "2708132359"), no_sun)
     == [period("2708132200", "2708140000")]
 }
 
@@ -49,25 +57,28 @@ test "slots in any order are joined where they touch" {
     Slot { days: :daily, start: :clock(120), end: :clock(180) },
     night(:dates(friday, friday)),
   ]
-  expect active_periods(slots, valid("2708131200", "2708141200"), no_sun)
+  expect active_periods(timetable(slots), valid("2708131200", "2708141200"), no_sun)
     == [period("2708132200", "2708140300")]
 }
 
 test "the longest validity has every one of its nights" {
-  expect active_periods([night(:daily)], valid("0001010000", "9912312359"), no_sun).size == 36_526
+  expect active_periods(timetable([night(:daily)]), valid("0001010000", "9912312359"), no_sun).size
+    == 36_526
 }
 
 test "hours outside the validity are reported" {
   dated = night(:dates(friday, friday + 1))
-  expect check([dated], valid("2708132200", "2708150200"), no_sun) == []
-  expect check([dated], valid("2708132201", "2708150200"), no_sun) == [:hours_not_covered(dated)]
-  expect check([dated], valid("2708132200", "2708142359"), no_sun) == [:hours_not_covered(dated)]
+  expect check(timetable([dated]), valid("2708132200", "2708150200"), no_sun) == []
+  expect check(timetable([dated]), valid("2708132201", "2708150200"), no_sun)
+    == [:hours_not_covered(dated)]
+  expect check(timetable([dated]), valid("2708132200", "2708142359"), no_sun)
+    == [:hours_not_covered(dated)]
   expect "{dated}" == "2027-08-13 to 2027-08-14 2200-0200"
 
   monday = night(:weekdays(0, 0))
-  expect check([night(:daily), monday], valid("2708132300", "2708150000"), no_sun)
+  expect check(timetable([night(:daily), monday]), valid("2708132300", "2708150000"), no_sun)
     == [:hours_not_covered(monday)]
-  expect check([dated], valid("2708132200", each("2708132200", "2708122200")), no_sun)
+  expect check(timetable([dated]), valid("2708132200", each("2708132200", "2708122200")), no_sun)
     == [:empty_validity]
 }
 
@@ -99,7 +110,8 @@ test "periods match a walk through the calendar, a minute at a time" (
     }
   }
 
-  periods = active_periods(slots, Validity { start: base + from, end: base + to }, no_sun)
+  periods =
+    active_periods(timetable(slots), Validity { start: base + from, end: base + to }, no_sun)
   for minute in -1440..16_000 {
     is_valid =
       from <= minute and (minute < to or (minute == to and clock_text(base + to) == "2359"))
@@ -124,16 +136,21 @@ const autumn = Almanac {
 fn daily(start: Time, end: Time) -> Slot { Slot { days: :daily, start, end } }
 
 test "a night runs from the earliest sunset to the next day's latest sunrise" {
-  expect active_periods([daily(sunset, sunrise)], valid("2708130100", "2708142300"), autumn) == [
-    period("2708130100", "2708130602"),
-    period("2708131900", "2708140612"),
-    period("2708141850", "2708142300"),
-  ]
+  expect active_periods(
+    timetable([daily(sunset, sunrise)]),
+    valid("2708130100", "2708142300"),
+    autumn,
+  )
+    == [
+      period("2708130100", "2708130602"),
+      period("2708131900", "2708140612"),
+      period("2708141850", "2708142300"),
+    ]
 }
 
 test "hours are joined on a day when the sun has changed their order" {
   slots = [daily(sunrise, :clock(720)), daily(:clock(365), :clock(375))]
-  expect active_periods(slots, valid("2708130000", "2708152359"), autumn) == [
+  expect active_periods(timetable(slots), valid("2708130000", "2708152359"), autumn) == [
     period("2708130600", "2708131200"),
     period("2708140605", "2708141200"),
     period("2708150605", "2708150615"),
@@ -142,14 +159,15 @@ test "hours are joined on a day when the sun has changed their order" {
 }
 
 // The two weeks of `autumn` repeat, so that there are times for any validity.
-fn findings(slot: Slot, start: Str, end: Str) -> List<Text> {
+fn findings(slot: Slot, start: Str, end: Str, left_out: [Days] = []) -> List<Text> {
   validity = valid(start, end)
   (first_day, last_day) = days_needed([slot], validity)
   days = List.filled_by(last_day - first_day + 1, i => {
     autumn.days[(first_day + i - autumn.first_day).floor_mod(14)]
   })
 
-  check([slot], validity, Almanac { first_day, days }).map(problem => "{problem}")
+  check(Timetable { slots: [slot], left_out }, validity, Almanac { first_day, days })
+    .map(problem => "{problem}")
 }
 
 test "dated hours that follow the sun give each time that falls outside" {
@@ -182,11 +200,11 @@ test "a slip only counts if it reaches into the validity" {
 test "hours that follow the sun may last 20 hours, and clock times longer" {
   (days, week) = (Days.dates(friday, friday), valid("2708100000", "2708170000"))
   (start, end, earlier) = each((612, sunrise, 611), (1431, Time.solar(:sunset, 59), 1430))
-  expect check([Slot { days, start: :clock(start), end }], week, autumn) == []
+  expect check(timetable([Slot { days, start: :clock(start), end }]), week, autumn) == []
 
   longer = Slot { days, start: :clock(earlier), end }
-  expect check([longer], week, autumn) == [:hours_too_long(longer, friday)]
-  expect check([daily(:clock(600), :clock(600))], week, autumn) == []
+  expect check(timetable([longer]), week, autumn) == [:hours_too_long(longer, friday)]
+  expect check(timetable([daily(:clock(600), :clock(600))]), week, autumn) == []
 }
 
 test "hours that end by midnight are never a slip" {
@@ -194,8 +212,45 @@ test "hours that end by midnight are never a slip" {
   early = Time.solar(:sunrise, -99)
   (start, end) =
     each((Time.clock(0), Time.solar(:sunset, 59)), (early, Time.clock(each(1438, 1439, 0))))
-  expect check([Slot { days, start, end }], week, autumn) == []
+  expect check(timetable([Slot { days, start, end }]), week, autumn) == []
 
   longer = Slot { days, start: early, end: :clock(1) }
-  expect check([longer], week, autumn) == [:hours_too_long(longer, friday - 5)]
+  expect check(timetable([longer]), week, autumn) == [:hours_too_long(longer, friday - 5)]
+}
+
+fn on(day: DayNumber) -> Days { :dates(day, day) }
+
+test "a day that's left out loses its own night, and the night before stays whole" {
+  nights = Timetable {
+    slots: [night(:daily)],
+    left_out: [each(on(friday + 1), Days.weekdays(5, 5))],
+  }
+
+  expect active_periods(nights, valid("2708131200", "2708161200"), no_sun)
+    == [period("2708132200", "2708140200"), period("2708152200", "2708160200")]
+  expect active_periods(nights, valid("2708150100", "2708152300"), no_sun)
+    == [period("2708152200", "2708152300")]
+}
+
+test "only the dates that are kept have to be valid" {
+  nights = Slot { days: :dates(friday - 2, friday + 3), start: sunset, end: sunrise }
+  lead = "B) and C) don't cover 2027-08-11 to 2027-08-16 SS-SR in D), which"
+  ends = [Days.weekdays(6, 0), Days.weekdays(2, 3)]
+  expect findings(nights, "2708131900", "2708150622", ends) == []
+  expect findings(nights, "2708131901", "2708150621", ends)
+    == ["{lead} starts at 2027-08-13 1900 and ends at 2027-08-15 0622"]
+}
+
+test "hours that have nothing left are reported as never happening" {
+  days = each(Days.daily, Days.weekdays(4, 6), Days.dates(friday, friday + 1))
+  slot = each(night(days), Slot { days, start: sunrise, end: sunset })
+  expect findings(slot, "2708130300", "2708152359", [:weekdays(4, 6)])
+    == ["B) and C) don't cover {slot} in D)"]
+}
+
+test "a day that's left out is no slip" {
+  evening = daily(:clock(18 * 60 + 52), sunset)
+  expect findings(evening, "2708130000", "2708152359", [:weekdays(5, 6)]) == []
+  expect findings(evening, "2708130000", "2708152359", [on(friday + 1)])
+    == ["DAILY 1852-SS in D) is a slip: on 2027-08-15 it would last over 20 hours"]
 }

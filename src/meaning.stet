@@ -12,7 +12,21 @@ import ./tokens { Token }
 
 // Whether the text of D) includes a minute, be it valid or not.
 pub spec fn includes(text: Str, validity: Validity, almanac: Almanac, minute: Minute) -> Bool {
-  text.is_blank() or groups_hold(schedule.words_of(text), 0, validity, almanac, minute)
+  words = schedule.words_of(text)
+  text.is_blank()
+    or day_holds(words, validity, almanac, minute / 1440, minute)
+    or day_holds(words, validity, almanac, minute / 1440 - 1, minute)
+}
+
+// Whether the hours that begin on a day hold a minute.
+pub spec fn day_holds(
+  words: [Token],
+  validity: Validity,
+  almanac: Almanac,
+  day: Int,
+  minute: Minute,
+) -> Bool {
+  groups_hold(words, 0, validity, almanac, day, minute)
 }
 
 // It has no word that the groups don't explain, such as EXC or LOCAL.
@@ -31,14 +45,15 @@ pub spec fn groups_hold(
   at: Int,
   validity: Validity,
   almanac: Almanac,
+  day: Int,
   minute: Minute,
 ) -> Bool {
   decreases words.size - at
 
   next = group_end(words, at)
   if not (at < words.size and at < next) { return false }
-  group_holds(words, at, validity, almanac, minute)
-    or (next < words.size and groups_hold(words, next, validity, almanac, minute))
+  group_holds(words, at, validity, almanac, day, minute)
+    or (next < words.size and groups_hold(words, next, validity, almanac, day, minute))
 }
 
 pub spec fn group_end(words: [Token], at: Int) -> Int { hours_end(words, days_end(words, at)) }
@@ -48,11 +63,11 @@ pub spec fn group_holds(
   at: Int,
   validity: Validity,
   almanac: Almanac,
+  day: Int,
   minute: Minute,
 ) -> Bool {
-  is_today = days_name(words, at, validity, minute / 1440)
-  was_yesterday = days_name(words, at, validity, minute / 1440 - 1)
-  hours_hold(words, days_end(words, at), is_today, was_yesterday, almanac, minute)
+  days_name(words, at, validity, day)
+    and hours_hold(words, days_end(words, at), almanac, day, minute)
 }
 
 // Hours
@@ -69,17 +84,16 @@ pub spec fn hours_end(words: [Token], at: Int) -> Int {
 pub spec fn hours_hold(
   words: [Token],
   at: Int,
-  is_today: Bool,
-  was_yesterday: Bool,
   almanac: Almanac,
+  day: Int,
   minute: Minute,
 ) -> Bool {
   decreases words.size - at
 
   if not begins_hours(words, at) { return false }
   next = span_end(words, at)
-  span_holds(words, at, is_today, was_yesterday, almanac, minute)
-    or (next < words.size and hours_hold(words, next, is_today, was_yesterday, almanac, minute))
+  span_holds(words, at, almanac, day, minute)
+    or (next < words.size and hours_hold(words, next, almanac, day, minute))
 }
 
 pub spec fn begins_hours(words: [Token], at: Int) -> Bool {
@@ -115,22 +129,21 @@ pub spec fn shift_at(words: [Token], at: Int) -> Int {
   if is_at(words, at + 1, "PLUS") { number_at(words, at + 2) } else { -number_at(words, at + 2) }
 }
 
-// Whether a span holds a minute, given whether its group names that day and the one before.
+// Whether a span would hold a minute, if it began on this day.
 pub spec fn span_holds(
   words: [Token],
   at: Int,
-  is_today: Bool,
-  was_yesterday: Bool,
   almanac: Almanac,
+  day: Int,
   minute: Minute,
 ) -> Bool {
-  if is_at(words, at, "H") { return is_today }
-  (day, time) = (minute / 1440, minute % 1440)
-  has_begun = time >= start_on(words, at, almanac, day)
-  end = end_on(words, last_time(words, at), almanac, day)
+  (today, time) = (minute / 1440, minute % 1440)
+  if is_at(words, at, "H") { return day == today }
+  has_begun = time >= start_on(words, at, almanac, today)
+  end = end_on(words, last_time(words, at), almanac, today)
   has_ended = time >= end and end != 23 * 60 + 59
-  (is_today and has_begun and (not has_ended or runs_overnight(words, at, almanac, day)))
-    or (was_yesterday and runs_overnight(words, at, almanac, day - 1) and not has_ended)
+  (day == today and has_begun and (not has_ended or runs_overnight(words, at, almanac, day)))
+    or (day == today - 1 and runs_overnight(words, at, almanac, day) and not has_ended)
 }
 
 pub spec fn runs_overnight(words: [Token], at: Int, almanac: Almanac, day: Int) -> Bool {

@@ -2,7 +2,7 @@
 
 import time { Date, DayNumber }
 import ./hours {
-  Days, Minute, Shift, Slot, Time, Validity, Weekday, minutes_per_day, weekday_names,
+  Days, Minute, Shift, Slot, Time, Timetable, Validity, Weekday, minutes_per_day, weekday_names,
 }
 import ./meaning
 import ./problem { Problem }
@@ -22,9 +22,12 @@ type Reader { tokens: List<Token>, validity: Validity, at: Size = 0, month: Mont
 
 // A schedule is a series of groups, each with some days and then some hours. An empty one is active
 // all the time.
-pub fn read(text: Str, validity: Validity) -> List<Slot> fails Problem {
-  claim if succeeds { not result.is_empty() and meaning.is_understood(text) }
-  claim if succeeds { hours.need_the_sun(result) == meaning.names_the_sun(text) }
+pub fn read(text: Str, validity: Validity) -> Timetable fails Problem {
+  claim if succeeds { not result.slots.is_empty() and meaning.is_understood(text) }
+  claim if succeeds {
+    hours.need_the_sun(result.slots) == meaning.names_the_sun(text)
+  }
+
   claim if succeeds {
     every almanac: Almanac, minute: Minute {
       hours.is_in(result, almanac, minute) == meaning.includes(text, validity, almanac, minute)
@@ -32,7 +35,7 @@ pub fn read(text: Str, validity: Validity) -> List<Slot> fails Problem {
   }
 
   if text.is_blank() {
-    return [Slot { days: :daily, start: midnight, end: midnight }]
+    return Timetable { slots: [Slot { days: :daily, start: midnight, end: midnight }] }
   }
 
   words = words_of(text)
@@ -40,10 +43,10 @@ pub fn read(text: Str, validity: Validity) -> List<Slot> fails Problem {
   var slots = List<Slot>()
   loop {
     invariant hours.need_the_sun(slots) == reader.has_read_sun()
-    invariant every almanac: Almanac, minute: Minute {
-      meaning.groups_hold(reader.tokens, 0, validity, almanac, minute)
-        == (hours.is_in(slots, almanac, minute)
-          or meaning.groups_hold(reader.tokens, reader.at, validity, almanac, minute))
+    invariant every almanac: Almanac, day: DayNumber, minute: Minute {
+      meaning.groups_hold(reader.tokens, 0, validity, almanac, day, minute)
+        == (hours.any_runs_from(slots, almanac, day, minute)
+          or meaning.groups_hold(reader.tokens, reader.at, validity, almanac, day, minute))
     }
 
     slots.append(reader.read_group())
@@ -54,7 +57,7 @@ pub fn read(text: Str, validity: Validity) -> List<Slot> fails Problem {
     fail :unreadable_schedule("MINUS or PLUS has to come straight between SR or SS and its minutes")
   }
 
-  slots
+  Timetable { slots }
 }
 
 // `words_of` drops what shows that "SS UTC PLUS 1" is a time zone, or "SS, PLUS 14" another date.
@@ -132,9 +135,9 @@ fn Reader.read_group(edit self) -> List<Slot> fails Problem {
   }
 
   claim if succeeds {
-    every almanac: Almanac, minute: Minute {
-      hours.is_in(result, almanac, minute)
-        == meaning.group_holds(@tokens, old @at, @validity, almanac, minute)
+    every almanac: Almanac, day: DayNumber, minute: Minute {
+      hours.any_runs_from(result, almanac, day, minute)
+        == meaning.group_holds(@tokens, old @at, @validity, almanac, day, minute)
     }
   }
 
@@ -144,11 +147,11 @@ fn Reader.read_group(edit self) -> List<Slot> fails Problem {
   while @is_at_hours() {
     invariant @has_read_sun() == ((old self).has_read_sun() or hours.need_the_sun(slots))
     invariant meaning.hours_end(@tokens, first) == meaning.hours_end(@tokens, @at)
-    invariant every almanac: Almanac, minute: Minute {
-      (today, yesterday) = (names(all_days, minute / 1440), names(all_days, minute / 1440 - 1))
-      meaning.hours_hold(@tokens, first, today, yesterday, almanac, minute)
-        == (hours.is_in(slots, almanac, minute)
-          or meaning.hours_hold(@tokens, @at, today, yesterday, almanac, minute))
+    invariant every almanac: Almanac, day: DayNumber, minute: Minute {
+      is_named = hours.names(all_days, day)
+      (is_named and meaning.hours_hold(@tokens, first, almanac, day, minute))
+        == (hours.any_runs_from(slots, almanac, day, minute)
+          or (is_named and meaning.hours_hold(@tokens, @at, almanac, day, minute)))
     }
 
     (start, end) = @read_hours()
@@ -158,19 +161,12 @@ fn Reader.read_group(edit self) -> List<Slot> fails Problem {
   slots
 }
 
-spec fn names(all_days: [Days], day: Int) -> Bool {
-  any days in all_days { hours.is_named(days, day) }
-}
-
 fn on_each(all_days: [Days], start: Time, end: Time) -> List<Slot> {
   claim result.size == all_days.size
   claim every slot in result { slot.start == start and slot.end == end }
-  claim every almanac: Almanac, minute: Minute {
-    hours.is_in(result, almanac, minute)
-      == ((names(all_days, minute / 1440)
-          and hours.spans(start, end, almanac, minute / 1440, minute))
-        or (names(all_days, minute / 1440 - 1)
-          and hours.spans(start, end, almanac, minute / 1440 - 1, minute)))
+  claim every almanac: Almanac, day: DayNumber, minute: Minute {
+    hours.any_runs_from(result, almanac, day, minute)
+      == (hours.names(all_days, day) and hours.spans(start, end, almanac, day, minute))
   }
 
   all_days.map(days => Slot { days, start, end })
@@ -184,7 +180,7 @@ fn Reader.read_days(edit self) -> List<Days> fails Problem {
   claim if succeeds { @has_read_sun() == (old self).has_read_sun() }
   claim if succeeds {
     every day: DayNumber {
-      names(result, day) == meaning.days_name(@tokens, old @at, @validity, day)
+      hours.names(result, day) == meaning.days_name(@tokens, old @at, @validity, day)
     }
   }
 
@@ -197,7 +193,7 @@ fn Reader.read_days(edit self) -> List<Days> fails Problem {
     invariant meaning.ranges_end(@tokens, first) == meaning.ranges_end(@tokens, @at)
     invariant every day: DayNumber {
       meaning.ranges_name(@tokens, first, @validity, day)
-        == (names(days, day) or meaning.ranges_name(@tokens, @at, @validity, day))
+        == (hours.names(days, day) or meaning.ranges_name(@tokens, @at, @validity, day))
     }
 
     days.push(if are_weekdays { @read_weekdays() } else { @read_dates() })
@@ -328,11 +324,9 @@ fn Reader.read_hours(edit self) -> (Time, Time) fails Problem {
 
   // The hours hold each minute that a wall clock would put in them, on either side of midnight.
   claim if succeeds {
-    every almanac: Almanac, minute: Minute {
-      hours.spans(result.0, result.1, almanac, minute / 1440, minute)
-          == meaning.span_holds(@tokens, old @at, true, false, almanac, minute)
-        and hours.spans(result.0, result.1, almanac, minute / 1440 - 1, minute)
-          == meaning.span_holds(@tokens, old @at, false, true, almanac, minute)
+    every almanac: Almanac, day: DayNumber, minute: Minute {
+      hours.spans(result.0, result.1, almanac, day, minute)
+        == meaning.span_holds(@tokens, old @at, almanac, day, minute)
     }
   }
 

@@ -13,16 +13,16 @@ const august = valid("2708100000", "2709010000")
 const new_year = valid("2712200000", "2801100000")
 
 fn shown(text: Str, validity: Validity = august) -> List<Text> {
-  read(text, validity).map(slot => "{slot}")
+  read(text, validity).slots.map(slot => "{slot}")
 }
 
 const coimbra = Position { latitude: 40 * degree, longitude: -8 * degree }
 
 fn periods_of(text: Str, validity: Validity = august) -> List<hours.Period> {
-  slots = read(text, validity)
-  (first, last) = hours.days_needed(slots, validity)
+  timetable = read(text, validity)
+  (first, last) = hours.days_needed(timetable.slots, validity)
   almanac = Almanac.of(Outline { east: [coimbra], west: [coimbra] }, first, last)
-  hours.active_periods(slots, validity, almanac)
+  hours.active_periods(timetable, validity, almanac)
 }
 
 test "daily hours" {
@@ -158,12 +158,12 @@ test "only a list's punctuation leaves out the days between two others" (picks: 
   marks = picks.map(pick => [" ", ",", ";", ".", "-", "…", "/", "~", ">"][pick]).join("")
   (first, last) = each(("MON", "FRI"), ("AUG 16", "20"))
   is_list = marks.count(".") <= 1 and marks.chars.all(char => char is ' ' | ',' | ';' | '.')
-  slots = read("{first}{marks}{last} H24", august) catch _ {
+  timetable = read("{first}{marks}{last} H24", august) catch _ {
     expect not is_list
     return
   }
 
-  expect slots == read("{first}{if is_list { " " } else { "-" }}{last} H24", august)
+  expect timetable == read("{first}{if is_list { " " } else { "-" }}{last} H24", august)
 }
 
 test "a validity that ends at midnight doesn't hold the day that then begins" {
@@ -210,7 +210,7 @@ test "no other form of sunrise or sunset is read" {
 test "any shift from 1 to 99 minutes is read, at either end" {
   (minutes, space) = (each(1..=99), each("", " "))
   digits = minutes.zero_pad(each(1, 2))
-  expect read("SS PLUS{space}{digits}-SR MINUS{space}{digits}", august)
+  expect read("SS PLUS{space}{digits}-SR MINUS{space}{digits}", august).slots
     == [Slot { days: :daily, start: :solar(:sunset, minutes), end: :solar(:sunrise, -minutes) }]
 }
 
