@@ -595,7 +595,7 @@ test "other forms of sunrise and sunset are unreadable" {
       "SR-SS+30",
       "SR MINUS-SS",
       "0600 PLUS30-SS",
-      "SR-SS EXC SUN",
+      "SR-SS EXC SR",
     )
   )
   expect check(parse(text), none) is [:unreadable_schedule(_)]
@@ -670,4 +670,90 @@ test "the whole region loses no second at a solstice, with the largest shifts" {
     read_area("2500N03500W - 4500N03500W - 4500N00000W - 2500N00000W") else panic("it has corners")
   start = hours.read_time(each("2706240000", "2712210000")) else panic("not a time")
   expect_no_loss(corners, start, each(-99, 99), each(-99, 99))
+}
+
+// It has no findings, and its draft only changes the radius.
+fn expect_sound(text: Str, periods: [(Str, Str)]) {
+  expect findings(text) == []
+  expect redraft(text) == text.replace("W005", "W003") + "\n"
+  expect_periods(text, periods)
+}
+
+test "EXC leaves out a weekday or a date, and a draft keeps its words" {
+  text = with_hours(each("0600-2100 EXC SAT", "DAILY 0600-2100, EXC AUG 14", "0600-2100 EXC 14"))
+  expect_sound(text, [("08131400", "08132100"), ("08150600", "08152100")])
+}
+
+test "EXC takes lists and ranges, and days that have no hours" {
+  days = each("SAT SUN", "SAT-MON", "AUG 14-15 20")
+  expect_sound(with_hours("0600-2100 EXC {days}"), [("08131400", "08132100")])
+  expect_sound(with_hours("0600-2100 EXC TUE"), fixed_days)
+}
+
+test "EXC applies to every group, and to the sun's times" {
+  expect_sound(with_hours("FRI-SAT 1500-1800, SAT-SUN 0800-1200 EXC AUG 14"), [
+    ("08131500", "08131800"),
+    ("08150800", "08151200"),
+  ])
+  expect_sound(with_hours("SR-SS EXC SUN"), three_days[..2])
+}
+
+test "dates that are left out needn't be valid, and the others must" {
+  expect_sound(with_hours("AUG 13-16 0600-2100 EXC AUG 13 16"), fixed_days[1..])
+  expect_sound(with_hours("AUG 13-15 SR-SS EXC FRI"), three_days[1..])
+
+  text = with_hours("AUG 13-16 0600-2100 EXC AUG 13")
+  expect_only("B) and C) don't cover 2027-08-13 to 2027-08-16 0600-2100 in D)", text)
+  expect_periods(text, fixed_days[1..])
+}
+
+test "hours with nothing left have one finding, no draft and no periods" {
+  (schedule, days) = each(
+    ("0600-2100 EXC FRI-SUN", "DAILY"),
+    ("SUN 0600-2100 EXC SUN", "SUN"),
+    ("AUG 14 0600-2100 EXC SAT", "2027-08-14"),
+  )
+  expect_only("B) and C) don't cover {days} 0600-2100 in D)", with_hours(schedule))
+  expect_periods(with_hours(schedule), [])
+}
+
+test "each day in a list has to have something left" {
+  text = with_hours("AUG 14 15 0600-2100 EXC 14")
+  expect_only("B) and C) don't cover 2027-08-14 0600-2100 in D)", text)
+  expect_periods(text, fixed_days[2..])
+}
+
+fn expect_unreadable(text: Str) {
+  expect check(parse(text), none) is [:unreadable_schedule(_)]
+  expect redraft(text) fails :unreadable_schedule(_)
+  expect active_periods(parse(text).request) fails :unreadable_schedule(_)
+}
+
+test "dates that are left out need their month if the validity has two" {
+  text = with_validity("0600-2100 EXC AUG 31-SEP 01", "2708300000", "2709022359")
+  expect_sound(text, [("08300600", "08302100"), ("09020600", "09022100")])
+  expect_unreadable(text.replace("AUG 31-SEP 01", "31"))
+}
+
+test "any other use of EXC is unreadable" {
+  schedule = each(
+    "EXC SUN",
+    "0600-2100 EXC",
+    "0600-2100 EXC HOL",
+    "0600-2100 EXC DAILY",
+    "0600-2100 EXC 1200-1300",
+    "0600-2100 EXC SAT 1200-1300",
+    "0600-2100 EXC SAT AUG 15",
+    "0600-2100 EXC SAT EXC SUN",
+    "DAILY EXC SAT 0600-2100",
+  )
+  expect_unreadable(with_hours(schedule))
+}
+
+test "a night is left out with the day on which it begins" {
+  expect_sound(with_hours("2200-0200 EXC SAT"), [("08132200", "08140200")])
+  expect_sound(with_hours("H24 EXC SAT"), [("08131400", "08140000"), ("08150000", "08152100")])
+
+  early = with_validity("HN EXC {each("THU SAT", "12 14")}", "2708130100", "2708152100")
+  expect_sound(early, [("08131930:20", "08140540:31"), ("08151927:39", "08152100")])
 }

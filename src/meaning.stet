@@ -2,7 +2,8 @@
 // own names for weekdays and months, so that a slip in schedule.stet isn't repeated here.
 //
 // A schedule is a series of groups. Each has any number of days or ranges of days, and then its
-// hours. These functions only describe a schedule that was accepted.
+// hours. EXC and more days may follow the last group. These functions only describe a schedule that
+// was accepted.
 
 import time { DayNumber }
 import ./hours { Minute, Validity }
@@ -26,13 +27,36 @@ pub spec fn day_holds(
   day: Int,
   minute: Minute,
 ) -> Bool {
-  groups_hold(words, 0, validity, almanac, day, minute)
+  groups_hold(words, 0, validity, almanac, day, minute) and not is_left_out(words, validity, day)
 }
 
-// It has no word that the groups don't explain, such as EXC or LOCAL.
+pub spec fn is_left_out(words: [Token], validity: Validity, day: Int) -> Bool {
+  any at in 0..words.size {
+    is_at(words, at, "EXC") and ranges_name(words, at + 1, validity, day)
+  }
+}
+
+// It has no word that isn't explained, such as LOCAL, and any EXC is followed by days alone.
 pub spec fn is_understood(text: Str) -> Bool {
   words = schedule.words_of(text)
-  text.is_blank() or every at in 0..words.size { is_known(words, at) }
+  text.is_blank() or every at in 0..words.size {
+    is_known(words, at) and (not is_at(words, at, "EXC") or ends_with_days(words, at + 1))
+  }
+}
+
+// The rest is one or more weekdays, or else one or more dates.
+pub spec fn ends_with_days(words: [Token], at: Int) -> Bool {
+  begins_day(words, at)
+    and ranges_end(words, at) == words.size
+    and are_of_one_kind(words, at, words.size)
+}
+
+pub spec fn are_of_one_kind(words: [Token], from: Int, to: Int) -> Bool {
+  every at in from..to {
+    is_at(words, at, "-")
+      or (begins_day(words, at)
+        and (weekday_at(words, at) is none) == (weekday_at(words, from) is none))
+  }
 }
 
 pub spec fn names_the_sun(text: Str) -> Bool {
@@ -54,6 +78,14 @@ pub spec fn groups_hold(
   if not (at < words.size and at < next) { return false }
   group_holds(words, at, validity, almanac, day, minute)
     or (next < words.size and groups_hold(words, next, validity, almanac, day, minute))
+}
+
+pub spec fn groups_end(words: [Token], at: Int) -> Int {
+  decreases words.size - at
+
+  next = group_end(words, at)
+  if not (at < words.size and at < next) { return at }
+  if next < words.size { groups_end(words, next) } else { next }
 }
 
 pub spec fn group_end(words: [Token], at: Int) -> Int { hours_end(words, days_end(words, at)) }
@@ -261,6 +293,7 @@ pub spec fn month_before(words: [Token], at: Int, validity: Validity) -> schedul
 
 pub spec fn is_known(words: [Token], at: Int) -> Bool {
   if not (0 <= at < words.size) { return false }
+  if words[at].text == "EXC" { return 0 < at and at == groups_end(words, 0) }
   words[at].text is "DAILY" | "H" | "-" | "MINUS" | "PLUS"
     or is_sun_word(words, at)
     or weekday_at(words, at) is not none

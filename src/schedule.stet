@@ -1,4 +1,4 @@
-// Reads the schedule in D), such as "MON-FRI 0800-1200 1400-1800, AUG 14 15 SR MINUS30-SS".
+// Reads the schedule in D), such as "MON-FRI 0800-1200 1400-1800, AUG 14-20 SR MINUS30-SS EXC WED".
 
 import time { Date, DayNumber }
 import ./hours {
@@ -20,8 +20,8 @@ pub type Month = Int where 1 <= it <= 12
 // A month applies to all the dates that follow it, until another is named.
 type Reader { tokens: List<Token>, validity: Validity, at: Size = 0, month: Month? }
 
-// A schedule is a series of groups, each with some days and then some hours. An empty one is active
-// all the time.
+// A schedule is a series of groups, each with some days and then some hours, and may end with EXC
+// and the days to leave out. An empty one is active all the time.
 pub fn read(text: Str, validity: Validity) -> Timetable fails Problem {
   claim if succeeds { not result.slots.is_empty() and meaning.is_understood(text) }
   claim if succeeds {
@@ -50,14 +50,15 @@ pub fn read(text: Str, validity: Validity) -> Timetable fails Problem {
     }
 
     slots.append(reader.read_group())
-    if reader.at == reader.tokens.size { break }
+    if reader.at == reader.tokens.size or reader.next() == "EXC" { break }
   }
 
+  left_out = reader.read_left_out()
   if slots.any(slot => slot.follows_sun()) and has_a_loose_shift(tokens.split(text)) {
     fail :unreadable_schedule("MINUS or PLUS has to come straight between SR or SS and its minutes")
   }
 
-  Timetable { slots }
+  Timetable { slots, left_out }
 }
 
 // `words_of` drops what shows that "SS UTC PLUS 1" is a time zone, or "SS, PLUS 14" another date.
@@ -172,7 +173,6 @@ fn on_each(all_days: [Days], start: Time, end: Time) -> List<Slot> {
   all_days.map(days => Slot { days, start, end })
 }
 
-// One group can't have both weekdays and dates, since "MON AUG 16" may mean one day or many.
 fn Reader.read_days(edit self) -> List<Days> fails Problem {
   proved require @is_in_step()
   claim if succeeds { @is_in_step() and @is_at_hours() and not result.is_empty() }
@@ -186,25 +186,52 @@ fn Reader.read_days(edit self) -> List<Days> fails Problem {
 
   _ = @accept("DAILY")
   spec first = @at
-  are_weekdays = @is_at_weekday()
-  var days = List<Days>()
-  while if are_weekdays { @is_at_weekday() } else { @is_at_date() } {
-    invariant @is_in_step() and @at >= first and days.is_empty() == (@at == first)
-    invariant meaning.ranges_end(@tokens, first) == meaning.ranges_end(@tokens, @at)
-    invariant every day: DayNumber {
-      meaning.ranges_name(@tokens, first, @validity, day)
-        == (hours.names(days, day) or meaning.ranges_name(@tokens, @at, @validity, day))
-    }
-
-    days.push(if are_weekdays { @read_weekdays() } else { @read_dates() })
-  }
-
+  days = @read_ranges()
   spec last = @at
   _ = @accept("DAILY")
   if not @is_at_hours() { fail @expected("hours such as 0800-1800") }
   prove first == meaning.past_daily(@tokens, old @at) and @at == meaning.past_daily(@tokens, last)
   proof meaning.ends_days(@tokens, last)
   if days.is_empty() { [:daily] } else { days }
+}
+
+// Reads any EXC, and all that follows it.
+fn Reader.read_left_out(edit self) -> List<Days> fails Problem {
+  if not @accept("EXC") { return [] }
+  days = @read_ranges()
+  if days.is_empty() { fail @expected("weekdays or dates after EXC") }
+  if @at < @tokens.size { fail @expected("the end after the days that EXC leaves out") }
+  days
+}
+
+// One list can't have both weekdays and dates, since "MON AUG 16" may mean one day or many.
+fn Reader.read_ranges(edit self) -> List<Days> fails Problem {
+  proved require @is_in_step()
+  claim if succeeds {
+    @is_in_step() and @has_read_sun() == (old self).has_read_sun()
+  }
+
+  claim if succeeds { @has_read_ranges(result, old @at) }
+
+  are_weekdays = @is_at_weekday()
+  var days = List<Days>()
+  while if are_weekdays { @is_at_weekday() } else { @is_at_date() } {
+    invariant @is_in_step() and @has_read_ranges(days, old @at)
+
+    days.push(if are_weekdays { @read_weekdays() } else { @read_dates() })
+  }
+
+  days
+}
+
+spec fn Reader.has_read_ranges(self, days: [Days], from: Int) -> Bool {
+  from <= @at
+    and days.is_empty() == (@at == from)
+    and meaning.ranges_end(@tokens, from) == meaning.ranges_end(@tokens, @at)
+    and every day: DayNumber {
+      meaning.ranges_name(@tokens, from, @validity, day)
+        == (hours.names(days, day) or meaning.ranges_name(@tokens, @at, @validity, day))
+    }
 }
 
 fn Reader.is_at_weekday(self) -> Bool { weekday_names.has(@next()) }

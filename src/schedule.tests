@@ -76,7 +76,7 @@ test "a year or a time of day isn't taken for a date" {
 
 test "what isn't understood in full is refused" {
   text = each(
-    "DAILY 0800-1200 EXC SUN",
+    "DAILY 0800-1200 EXC HOL",
     "0800-1200 LOCAL",
     "0800-1200 MON",
     "MON",
@@ -232,6 +232,49 @@ test "a shift that may mean something else is refused" {
     "SRMINUS5-SS",
     "SR MINUS30-SR PLUS30",
     "HJ PLUS30",
+  )
+  expect read(text, august) fails :unreadable_schedule(_)
+}
+
+test "the days after EXC are written as elsewhere" {
+  expect read(each("H24 EXC MON, FRI-SUN", "H24; exc Mon Fri – Sun UTC."), august).left_out
+    == [Days.weekdays(0, 0), Days.weekdays(4, 6)]
+
+  dates = each("DEC 30-JAN 02 05", "DEC 01 FEB 29")
+  expect read("H24 EXC {dates}", new_year).left_out
+    == read("{dates} H24", new_year).slots.map(slot => slot.days)
+}
+
+test "a month before EXC still applies after it" {
+  expect read("DEC 30-JAN 04 H24 EXC 02", new_year)
+    == read("DEC 30-JAN 04 H24 EXC JAN 02", new_year)
+}
+
+test "a shift's minutes aren't mixed up with a date that's left out" {
+  expect periods_of("AUG 14-15 SR-SS PLUS 14 EXC 15") == periods_of("AUG 14 SR-SS PLUS 14")
+}
+
+test "an EXC that's read only in part is refused" {
+  text = each(
+    "H24 MON EXC SUN",
+    "H24 EXC EXC SUN",
+    "H24 EXC SAT DAILY",
+    "H24 EXC DAILY SAT",
+    "H24 EXC SAT-",
+    "H24 EXC SAT-15",
+    "H24 EXC 14 SUN",
+    "H24 EXC SAT...MON",
+    "H24 EXC SAT AND SUN",
+    "H24 EXC SAT, SUN 0800-1200",
+    "H24 EXC AUG",
+    "H24 EXC AUG 32",
+    "H24 EXC AUG 16-14",
+    "H24 EXC 14 AUG",
+    "H24 EXC 14 AUG 27",
+    "H24 EXC AUG 14 2027",
+    "13-15 H24 EXC AUG 14",
+    "SR-SS PLUS EXC 14",
+    "H24 EXCEPT SUN",
   )
   expect read(text, august) fails :unreadable_schedule(_)
 }
