@@ -107,33 +107,43 @@ type Half = Int where 0 <= it < 48
 type DayOfAugust = Int where 1 <= it <= 31
 type Range = every_day | weekdays(Weekday, Weekday) | dates(DayOfAugust, DayOfAugust)
 
+fn range_text(range: Range) -> Text {
+  names = ["Mon", "Tue", "Wed", "Thu", "Fri", "Sat", "Sun"]
+  match range {
+    :every_day => "DAILY"
+    :weekdays(first, last) => "{names[first]}-{names[last]}"
+    :dates(one, other) => "AUG {min(one, other).zero_pad(2)}-{max(one, other)}"
+  }
+}
+
+fn group_text(range: Range, from: Half, to: Half) -> Text {
+  clocks = [from, to].map(half => (half / 2 * 100 + half % 2 * 30).zero_pad(4)).join("-")
+  "{range_text(range)} {clocks}"
+}
+
+// Day 0 is Saturday 31 July.
+fn has_day(range: Range, day: Int) -> Bool {
+  weekday = (day + 5) % 7
+  match range {
+    :every_day => true
+    :weekdays(first, last) if first <= last => first <= weekday <= last
+    :weekdays(first, last) => not (last < weekday < first)
+    :dates(one, other) => min(one, other) <= day <= max(one, other)
+  }
+}
+
 // The claims begin from the words, and only cover a schedule that's accepted.
 test "any schedule in the usual form is accepted, and loses no half hour" (
   groups: [(Range, Half, Half); 3],
 ) {
   separator = each(" ", ",", "; ", ".\n")
-  names = ["Mon", "Tue", "Wed", "Thu", "Fri", "Sat", "Sun"]
 
   // A calendar in half hours, from Saturday 31 July.
   var is_on = List.filled(34 * 48, false), parts = List<Text>()
   for (range, from, to) in groups {
-    clocks = [from, to].map(half => (half / 2 * 100 + half % 2 * 30).zero_pad(4)).join("-")
-    parts.push(match range {
-      :every_day => "DAILY {clocks}"
-      :weekdays(first, last) => "{names[first]}-{names[last]} {clocks}"
-      :dates(one, other) => "AUG {min(one, other).zero_pad(2)}-{max(one, other)} {clocks}"
-    })
-
+    parts.push(group_text(range, from, to))
     for day in 0..=31 {
-      weekday = (day + 5) % 7
-      is_named = match range {
-        :every_day => true
-        :weekdays(first, last) if first <= last => first <= weekday <= last
-        :weekdays(first, last) => not (last < weekday < first)
-        :dates(one, other) => min(one, other) <= day <= max(one, other)
-      }
-
-      if not is_named { continue }
+      if not has_day(range, day) { continue }
       for half in from..if to > from { to } else { to + 48 } { is_on[day * 48 + half] = true }
     }
   }
@@ -277,4 +287,51 @@ test "an EXC that's read only in part is refused" {
     "H24 EXCEPT SUN",
   )
   expect read(text, august) fails :unreadable_schedule(_)
+}
+
+test "any EXC gives the periods and the findings of a calendar" (
+  groups: [(Range, Half, Half); 3],
+  weekdays: [(Weekday, Weekday); 2],
+  dates: [(DayOfAugust, DayOfAugust); 2],
+  ends: [(DayOfAugust, Half); 2],
+) {
+  ranges = each(
+    weekdays.map(pair => Range.weekdays(pair.0, pair.1)),
+    dates.map(pair => Range.dates(pair.0, pair.1)),
+  )
+  left_out = ranges[..each(1, 2)]
+  text = groups.map(((range, from, to)) => group_text(range, from, to)).join(", ")
+    + " EXC {left_out.map(range_text).join(" ")}"
+
+  // All of these count half hours from Saturday 31 July.
+  halves = ends.map(((day, half)) => day * 48 + half).sorted()
+  (opening, closing) = (halves[0], halves[1] + 1)
+  var is_on = List.filled(34 * 48, false), is_faulty = List<Bool>()
+  for (range, from, to) in groups {
+    var inside = 0, outside = 0
+    for day in 0..=31 {
+      if not has_day(range, day) or left_out.any(days => has_day(days, day)) { continue }
+      for half in day * 48 + from..day * 48 + if to > from { to } else { to + 48 } {
+        is_on[half] = opening <= half < closing
+        if is_on[half] { inside += 1 } else { outside += 1 }
+      }
+    }
+
+    is_faulty.push(inside == 0 or (range is :dates(_, _) and outside > 0))
+  }
+
+  base = august.start - 10 * 1440
+  validity = Validity { start: base + opening * 30, end: base + closing * 30 }
+  periods = periods_of(text, validity)
+  for half, is_active in is_on {
+    expect periods.any(period => period.start <= base + half * 30 < period.end) == is_active
+  }
+
+  timetable = read(text, validity)
+  var expected = List<Problem>()
+  for at, slot in timetable.slots {
+    if is_faulty[at] { expected.push(:hours_not_covered(slot)) }
+  }
+
+  expect hours.check(timetable, validity, Almanac {}) == expected
 }

@@ -104,6 +104,22 @@ static void hours_may_follow_the_sun() {
   EXPECT(refusal().kind == airspace_Problem_no_sun_times);
 }
 
+static void days_may_be_left_out() {
+  Request request = fire();
+  request.schedule = "DAILY 2200-0200 EXC THU";
+  EXPECT(parse(draft(request, mountain)).request.schedule == request.schedule);
+
+  std::vector<Period> night{{friday + 22h, friday + 23h}};
+  EXPECT(active_periods(request) == night);
+
+  auto refusal = [&] { return thrown<Refused>([&] { draft(request, mountain); }).value().problem; };
+  request.schedule = "DAILY 2200-0200 EXC AUG 12-13";
+  EXPECT(refusal().kind == airspace_Problem_hours_not_covered && active_periods(request).empty());
+
+  request.schedule = "DAILY 2200-0200 EXC HOL";
+  EXPECT(refusal().kind == airspace_Problem_unreadable_schedule);
+}
+
 static void bad_arguments_leave_the_library_usable() {
   Request request = fire();
   request.upper = flight_level(1000);
@@ -209,6 +225,12 @@ static void a_very_large_notice() {
   notice.request.schedule = "HN";
   EXPECT(check(notice, mountain).size() == corners.size());
   EXPECT(active_periods(notice.request).size() == 36'526);
+
+  // The century has 5,218 Sundays.
+  notice.request.schedule = "HN EXC";
+  for (int i = 0; i < 2'000; i++) notice.request.schedule += " SUN";
+  EXPECT(check(notice, mountain).size() == corners.size());
+  EXPECT(active_periods(notice.request).size() == 36'526 - 5'218);
 }
 
 static void the_last_of_very_many_limits_counts() {
@@ -226,6 +248,7 @@ int main() {
   findings_say_what_and_where();
   refusals_are_exceptions();
   hours_may_follow_the_sun();
+  days_may_be_left_out();
   bad_arguments_leave_the_library_usable();
   no_call_takes_a_ground_until_its_unit_is_named();
   a_ground_in_metres_is_not_taken_for_feet();
