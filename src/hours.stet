@@ -408,8 +408,8 @@ pub fn find_slip(slot: Slot, left_out: [Days], validity: Validity, almanac: Alma
   for day in validity.first_day()..validity.last_day() + 1 {
     if not slot.days.includes(day) { continue }
     period = slot.period_on(day, almanac)
-    if period.end <= (day + 1) * minutes_per_day { continue }
     if period.end - period.start > max_sun_hours * 60
+        and period.end > (day + 1) * minutes_per_day
         and period.valid_part(validity) is not none
         and not is_among(left_out, day) {
       return :hours_too_long(slot, day)
