@@ -294,6 +294,20 @@ pub fn active_periods(timetable: Timetable, validity: Validity, almanac: Almanac
 
   claim are_apart(result)
 
+  // A day that's kept loses no valid minute of its hours, even if the next day is left out.
+  claim every day: DayNumber, minute: Minute {
+    if any_runs_from(timetable.slots, almanac, day, minute) and not names(timetable.left_out, day) {
+      holds(result, minute) == is_valid_at(validity, minute)
+    }
+  }
+
+  // Other traffic is only kept out of a day that's left out by the night before.
+  claim every minute: Minute {
+    if holds(result, minute) and names(timetable.left_out, minute / 1440) {
+      any_runs_from(timetable.slots, almanac, minute / 1440 - 1, minute)
+    }
+  }
+
   (slots, left_out) = (timetable.slots, timetable.left_out)
   has_moving_start = slots.any(slot => slot.start is :solar(_, _))
   var in_order = slots.sorted_by(slot => slot.start.earliest(validity.first_day(), almanac))
@@ -496,6 +510,19 @@ fn is_covered(slot: Slot, left_out: [Days], validity: Validity, almanac: Almanac
 
 // Returns the first and the last date of a range that aren't left out. Days that recur have none.
 fn kept_dates(days: Days, left_out: [Days]) -> (DayNumber, DayNumber)? {
+  claim if result is some((first, last)) {
+    days is :dates(from, to)
+      and from <= first <= last <= to
+      and not names(left_out, first)
+      and not names(left_out, last)
+  }
+
+  claim if days is :dates(from, to) {
+    every day in from..to + 1 {
+      names(left_out, day) or (result is some((first, last)) and first <= day <= last)
+    }
+  }
+
   :dates(from, to) = days else return none
   var first = from, last = to
   while first <= last and is_among(left_out, first) { first += 1 }

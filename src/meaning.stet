@@ -88,6 +88,17 @@ pub spec fn groups_end(words: [Token], at: Int) -> Int {
   if next < words.size { groups_end(words, next) } else { next }
 }
 
+pub proof fn ends_groups(words: [Token], at: Int, validity: Validity) {
+  require at == words.size or is_at(words, at, "EXC")
+
+  claim groups_end(words, at) == at
+  claim every almanac: Almanac, day: DayNumber, minute: Minute {
+    not groups_hold(words, at, validity, almanac, day, minute)
+  }
+
+  prove group_end(words, at) == at
+}
+
 pub spec fn group_end(words: [Token], at: Int) -> Int { hours_end(words, days_end(words, at)) }
 
 pub spec fn group_holds(

@@ -43,6 +43,7 @@ pub fn read(text: Str, validity: Validity) -> Timetable fails Problem {
   var slots = List<Slot>()
   loop {
     invariant hours.need_the_sun(slots) == reader.has_read_sun()
+    invariant meaning.groups_end(reader.tokens, 0) == meaning.groups_end(reader.tokens, reader.at)
     invariant every almanac: Almanac, day: DayNumber, minute: Minute {
       meaning.groups_hold(reader.tokens, 0, validity, almanac, day, minute)
         == (hours.any_runs_from(slots, almanac, day, minute)
@@ -53,9 +54,15 @@ pub fn read(text: Str, validity: Validity) -> Timetable fails Problem {
     if reader.at == reader.tokens.size or reader.next() == "EXC" { break }
   }
 
+  proof meaning.ends_groups(reader.tokens, reader.at, validity)
   left_out = reader.read_left_out()
   if slots.any(slot => slot.follows_sun()) and has_a_loose_shift(tokens.split(text)) {
     fail :unreadable_schedule("MINUS or PLUS has to come straight between SR or SS and its minutes")
+  }
+
+  prove every almanac: Almanac, day: DayNumber, minute: Minute {
+    meaning.day_holds(reader.tokens, validity, almanac, day, minute)
+      == (hours.any_runs_from(slots, almanac, day, minute) and not hours.names(left_out, day))
   }
 
   Timetable { slots, left_out }
@@ -197,6 +204,17 @@ fn Reader.read_days(edit self) -> List<Days> fails Problem {
 
 // Reads any EXC, and all that follows it.
 fn Reader.read_left_out(edit self) -> List<Days> fails Problem {
+  proved require @is_in_step() and 0 < @at and @at == meaning.groups_end(@tokens, 0)
+  proved require @at == @tokens.size or meaning.is_at(@tokens, @at, "EXC")
+  claim if succeeds { @is_in_step() and @at == @tokens.size }
+  claim if succeeds { @has_read_sun() == (old self).has_read_sun() }
+  claim if succeeds and old @at < @tokens.size { meaning.ends_with_days(@tokens, old @at + 1) }
+  claim if succeeds {
+    every day: DayNumber {
+      hours.names(result, day) == meaning.is_left_out(@tokens, @validity, day)
+    }
+  }
+
   if not @accept("EXC") { return [] }
   days = @read_ranges()
   if days.is_empty() { fail @expected("weekdays or dates after EXC") }
@@ -227,6 +245,7 @@ fn Reader.read_ranges(edit self) -> List<Days> fails Problem {
 spec fn Reader.has_read_ranges(self, days: [Days], from: Int) -> Bool {
   from <= @at
     and days.is_empty() == (@at == from)
+    and meaning.are_of_one_kind(@tokens, from, @at)
     and meaning.ranges_end(@tokens, from) == meaning.ranges_end(@tokens, @at)
     and every day: DayNumber {
       meaning.ranges_name(@tokens, from, @validity, day)
@@ -259,6 +278,7 @@ spec fn Reader.has_read(self, days: Days, from: Int) -> Bool {
     and from < @at
     and @has_read_sun() == meaning.has_sun_before(@tokens, from)
     and meaning.begins_day(@tokens, from)
+    and meaning.are_of_one_kind(@tokens, from, @at)
     and @at == meaning.range_end(@tokens, from)
     and every day: DayNumber {
       hours.is_named(days, day) == meaning.range_names(@tokens, from, @validity, day)
