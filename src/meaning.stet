@@ -95,8 +95,6 @@ pub proof fn ends_groups(words: [Token], at: Int, validity: Validity) {
   claim every almanac: Almanac, day: DayNumber, minute: Minute {
     not groups_hold(words, at, validity, almanac, day, minute)
   }
-
-  prove group_end(words, at) == at
 }
 
 pub spec fn group_end(words: [Token], at: Int) -> Int { hours_end(words, days_end(words, at)) }
