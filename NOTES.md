@@ -64,7 +64,7 @@
 - D) may end with one EXC, which has hours before it, and only weekdays or only dates after it. Punctuation and UTC are ignored there as elsewhere.
 - EXC leaves out all the hours that begin on its days, in all of D). The other days keep theirs whole, across midnight too.
 - Its dates are read with the rest of D). So a month that's named before EXC still applies after it, and "13-15 0600-2100 EXC AUG 14" is refused because its first date has no month.
-- It may name a day that has no hours, or that's outside the validity.
+- It may name a day that has no hours, or that's outside the validity. But each end of a range takes its own nearest year, so "EXC JAN 01-JUN 30" runs backward in an August notice, and is refused.
 - Hours that are left out get no finding, even as a slip, and needn't lie within the validity.
 - A range of days and its hours that has nothing left is reported as not covered by B) and C). Each day in a list is a range of its own, so "AUG 13 14 H24 EXC 14" is reported and "AUG 13-14 H24 EXC 14" isn't.
 
