@@ -486,6 +486,7 @@ fn check_slot(slot: Slot, left_out: [Days], validity: Validity, almanac: Almanac
 // to be cut off by the validity. Both have to happen at some time.
 fn is_covered(slot: Slot, left_out: [Days], validity: Validity, almanac: Almanac) -> Bool {
   claim result == fits(slot, left_out, validity, almanac)
+  claim if result { is_ever_active(slot, left_out, validity, almanac) }
 
   if slot.days is not :dates(_, _) { return happens(slot, left_out, validity, almanac) }
   (first, last) = kept_dates(slot.days, left_out) else return false
