@@ -51,3 +51,51 @@ These give the wrong days, or refuse a sound notice:
 - 60,000 damaged notices, none of which stopped a call. Also odd spaces and dashes, two notices in one text, labels inside E), and values that are out of range from C++.
 - Eight threads at once, whose answers agreed, in under 4 MB.
 - Size: 20,000 corners with HJ for a year took 0.2 s. With those corners spread over the region, for a century, a check, a draft and the periods took 4 s together.
+
+## 2027-01-09, second review, at 58b461f
+The code is the same, so the bugs and gaps above still stand. Each case changes the same notice, and was run in the same way. Guarda is about 22 NM from 401500N 0073500W.
+
+### Bugs, worst first
+**1. A circle around a named place is put around another position.**
+- Input: E) `FIRE AT 401500N 0073500W, RADIUS 3NM, CENTRED ON GUARDA`. Or, after the same position, `RADIUS 3NM (CENTRED ON GUARDA)`, `3NM RADIUS CIRCLE CENTRED ON GUARDA` or `RADIUS 3NM AROUND THE CENTRE OF GUARDA`.
+- Right: an unreadable boundary, as it is without the second comma. NOTES.md says that a radius that follows its position can't name another center.
+- Seen: each is clean, and is drafted with `4015N00735W003`, which holds none of the circle that E) describes.
+
+**2. An abbreviation with a full stop lets a larger area pass.**
+- Input: E) goes on with ` UP TO APRX. 10NM NE OF GUARDA`, `. AREA EXTENDS APPROX. 10NM NE OF GUARDA` or `. 10NM NE OF S. ROMAO IS ALSO CLOSED`.
+- Right: an unreadable boundary, as it is with `APRX`, `APPROX` or `SEIA`. NOTES.md says that a distance isn't from a landmark if it's a limit, or if its sentence has a word such as EXTENDING.
+- Seen: each is clean, and is drafted with a radius of 003.
+
+**3. Words that add to a circle are passed over if it ends by naming its center.**
+- Input: E) `FIRE AT 401500N 0073500W, RADIUS 3NM AROUND THE FIRE AND ALONG THE RIVER TO GUARDA`. Or, after the same position, `RADIUS 3NM FROM THIS POINT EXTENDING TO GUARDA`.
+- Right: an unreadable boundary, as it is without `AROUND THE FIRE` or `FROM THIS POINT`. NOTES.md refuses an area whose next word is AND, ALONG or EXTENDING, and rule 5 allows no draft from part of a boundary.
+- Seen: each is clean, and is drafted with a radius of 003.
+
+**4. A notice that's cut short in G) is redrafted with a far lower ceiling.**
+- Input: a band of 000/150 and `G) FL150)`, in a file that has lost its last two bytes. It begins with `(` and ends with `G) FL15`.
+- Right: refuse it, since its bracket is never closed. Every cut before the `1` is refused.
+- Seen: `planner check` prints "no contradictions". `planner redraft` writes a complete notice with 000/015 and `G) FL015)`, so 13,500 ft are lost. With one byte less, it's FL001.
+
+**5. A stated flight level with the letter O for its zeros is passed over.** This one is minor.
+- Input: E) goes on with `. UP TO FL2OO` or `. SFC-FL2OO`.
+- Right: an unreadable height. G) refuses `FL2OO`, and NOTES.md says that E) then does too.
+- Seen: each is clean, and is drafted with 000/050.
+
+### More gaps for the owner to decide
+All but the last are drafted, and may protect less than the writer meant.
+- **A height hides what follows it.** The radius stays 003 if the center is followed by `UP TO FL050 AND ALONG THE RIVER TO GUARDA` or `SFC-FL050, EXTENDING TO GUARDA`.
+- **A border around a closed list.** `AREA BOUNDED BY THE BORDER AND` before one, or `, LAST SIDE ALONG THE BORDER` after it, gets a circle for the corners alone. Both are refused if the list isn't closed.
+- **A list that's led into.** `FROM GUARDA TO PSN` or `FROM GUARDA TO:` before a list that isn't closed leaves Guarda out, though `FROM GUARDA TO` is refused.
+- **Shapes that aren't that circle.** With the position, `3NM AROUND THE FIRE PERIMETER`, `SQUARE 3NM AROUND` and `MUNICIPALITY OF GUARDA EXC 3NM RADIUS CENTRED ON` each get 003. In the last, the circle is the one part that's free.
+- **Other fields inside E).** A line `G) FL200` or `B) 2708100000 C) 2708302359` is prose, and so is `.F) SFC G) FL200` with no space before it. The draft then shows two ceilings or two validities.
+- **A second ceiling.** `UP TO FL050 OR FL200, WHICHEVER IS HIGHER`, `SFC TO UNLIMITED` and `UP TO: FL200` each get 000/050.
+- **A ground with no elevations, from C++.** `Ground{.unit = airspace_Unit_metres}` is taken as sea level. So examples/estrela.txt is drafted with an upper limit of 030, where its real ground needs 096.
+- **A byte order mark.** A sound file that begins with one, as some Windows editors save it, is refused for its heading, which looks right on the screen.
+
+### What else was tried, with no fault found
+- 20,000 schedules that mix clock times, SR, SS, shifts and EXC, against a separate model: the periods, the slips, and whether each is clean and drafted. The model took the sun's times from the library's own HJ and HN.
+- 20,000 sets of F), G), stated limits and ground, written in feet, metres and flight levels, against exact fractions: the band, and whether each is drafted.
+- About 600 lists of corners, some thin and some across the equator or the date line. No whole-minute center within 8 minutes gave a smaller radius, and redrafting a draft changed nothing.
+- A notice cut at every byte (only bug 4), and `planner redraft` piped into `planner check`.
+- From C++: other rounding modes, floating-point traps, a fork, a stack of 64 KB, and different errors in four threads at once. Memory stayed under 4 MB over 270,000 failed calls and 9,000 short threads.
+- Size: 20,000 landmarks, stated limits, labels in E), groups of hours or dates after EXC each took about 0.1 s at most.
