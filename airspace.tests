@@ -757,3 +757,28 @@ test "a night is left out with the day on which it begins" {
   early = with_validity("HN EXC {each("THU SAT", "12 14")}", "2708130100", "2708152100")
   expect_sound(early, [("08131930:20", "08140540:31"), ("08151927:39", "08152100")])
 }
+
+fn fire_with(circle: Str) -> Text {
+  circle_and("")
+    .replace("3NM RADIUS CENTRED ON 401500N 0073500W", "FIRE AT 401500N 0073500W, {circle}")
+}
+
+fn expect_no_boundary(text: Str) {
+  expect check(parse(text), none) is [:unreadable_boundary(_)]
+  expect redraft(text) fails :unreadable_boundary(_)
+}
+
+test "a circle around a named place isn't drafted around the fire" {
+  circle = each(
+    "RADIUS 3NM, CENTRED ON GUARDA",
+    "RADIUS 3NM (CENTRED ON GUARDA)",
+    "3NM RADIUS CIRCLE CENTRED ON GUARDA",
+    "RADIUS 3NM AROUND THE CENTRE OF GUARDA",
+  )
+  expect_no_boundary(fire_with(circle))
+}
+
+test "a circle around the fire may say so" {
+  more = each("", " (MANTEIGAS)", " AROUND THE FIRE", " FROM THIS POINT")
+  expect_clean("000/050/4015N00735W003", fire_with("RADIUS 3NM{more}"))
+}
