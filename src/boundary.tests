@@ -389,3 +389,78 @@ fn suggests_miles(text: Str) -> Bool {
   _ = read(text) catch problem { return "{problem}".contains("write NM") }
   false
 }
+
+type Filler = Int where 0 <= it < 10
+
+// None of these ends a sentence, or says where the center is.
+const fillers: [Str] = [
+  "", ",", ";", " -", " CIRCLE", " (SEIA)", " (S. ROMAO)", " UP TO FL050", " SFC-3000FT AGL,",
+  ", DUE TO FIRE,",
+]
+
+// A # stands for the center.
+const namings: [Str] = [
+  "CENTRED ON #",
+  "CENTERED AT #",
+  "AROUND #",
+  "FROM #",
+  "OF #",
+  "MEASURED FROM #",
+  "AROUND THE CENTRE OF #",
+  "FROM THE POSITION OF #",
+  "WITH ITS CENTRE AT #",
+  "CENTRE: #",
+  "WHOSE CENTER IS #",
+  "WITH # AS ITS CENTRE",
+]
+
+const leading_centers: [Str] = ["{a} RADIUS 5NM", "{a}, 5NM RADIUS"]
+
+test "the rest of a radius's sentence can name its own position, and no other center" (
+  picks: [Filler; 2],
+  letters: [Letter; 12],
+) {
+  given = each(leading_centers) + picks.map(pick => fillers[pick]).join("")
+  naming = each(" @", ", @", " (@)", " [@]").replace("@", each(namings))
+  for other in [word_of(letters), "THE {word_of(letters)}"] {
+    expect read(given + naming.replace("#", other)) fails :unreadable_boundary(_)
+    expect read("{given}.{naming.replace("#", other)}") == disc_at_a(9260)
+  }
+
+  for own in ["IT", "THE FIRE", "THIS POINT"] {
+    expect read(given + naming.replace("#", own)) == disc_at_a(9260)
+  }
+}
+
+test "a center that's named after the fire, or by a grid reference, is another one" {
+  rest = each(
+    " AROUND THE FIRE, CENTRED ON GUARDA",
+    " AROUND THE FIRE AT GUARDA",
+    " AROUND THE CENTRE (OF GUARDA)",
+    " IS CLOSED AROUND GUARDA",
+    "... CENTRED ON GUARDA",
+    ", CENTRED ON (GUARDA)",
+    ", CENTRED ABOVE GUARDA",
+    ", CENTRED ON 29TNE7100090000",
+  )
+  expect read("{each(leading_centers)}{rest}") fails :unreadable_boundary(_)
+}
+
+test "a time, a height, a landmark or an office after a radius is no center" {
+  rest = each(
+    ", FROM 0600 TO 2100",
+    " UP TO FL050 FROM SUNRISE TO SUNSET",
+    " (FROM AUG 13)",
+    ", FROM GROUND LEVEL TO UNL",
+    " AROUND THE FIRE AT 3000FT AGL",
+    " AROUND THE FIRE AT ALL TIMES",
+    " AROUND THE FIRE IN SERRA DA ESTRELA IS CLOSED",
+    " AROUND THE CENTRE OF THE FIRE",
+    ", CENTRED ON THE ABOVE POSITION",
+    ", 12KM SOUTH OF GUARDA",
+    " (MUNICIPALITY OF MANTEIGAS)",
+    ", NEAR THE CENTRE OF MANTEIGAS",
+    ", INFO FROM LISBOA CONTROL CENTRE ON 123.45",
+  )
+  expect read("{each(leading_centers)}{rest}") == disc_at_a(9260)
+}
