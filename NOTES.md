@@ -35,7 +35,9 @@
 - Two lists with only punctuation between them, and neither closed, are one list, and the circle holds both.
 - An area is refused if the next word may add to it, as AND, TO, ALONG or EXTENDING may, unless a height follows, as in "AND UP TO 3000FT AGL". A full stop ends the area.
 - A radius below 100 with the bare unit M is refused, as a likely slip for NM. So `describe_area` spells out METRES for so small a circle.
-- A radius has to be called one, by RADIUS, "WI 5NM" or "5NM AROUND". One that follows its position can't name another center, as "RADIUS 5NM AROUND GUARDA" does.
+- A radius has to be called one, by RADIUS, "WI 5NM" or "5NM AROUND".
+- If a radius follows its position, the rest of its sentence can't name another center, whatever commas or brackets come between. A full stop inside brackets doesn't end that sentence.
+- A center is named by CENTRED or AROUND, and by CENTRE, FROM or OF where they begin a phrase. So "INFO FROM LISBOA CONTROL CENTRE" names none. "THE FIRE", "THIS POINT" and the like stand for the position, unless OF or AT and a name follow, as in "THE FIRE AT GUARDA".
 - A circular area has to fit with its whole radius. A summary's radius of 999 means 999 NM, and a larger area isn't drafted.
 - A summary that's larger than it needs to be, in radius or in height, isn't a contradiction.
 

@@ -4,6 +4,7 @@
 // distance in the text has to be accounted for, or else the text is refused.
 
 import ./area { Area, Disc }
+import ./centering
 import ./continuation { joiners }
 import ./coordinates
 import ./earth { Metres, Position, metres_per_mile }
@@ -107,7 +108,7 @@ fn read_disc(pieces: [Piece], place: Size, length: Size) -> Disc fails Problem {
   (first, last) = (min(place, length), max(place, length))
   if not is_called_radius(pieces, place, length)
       or skip_words(pieces, first + 1, circle_words) != last
-      or (place < length and continuation.names_a_center(pieces, length)) {
+      or (place < length and centering.names_another(pieces, length)) {
     fail :unreadable_boundary("a circle is written as 5NM RADIUS CENTRED ON its position")
   }
 

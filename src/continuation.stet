@@ -1,20 +1,13 @@
 // Notices where the words around an area say that there's more of it, such as a border to follow or
 // a corner that's given as a name. What was read runs from the piece `first` to the piece `last`.
 
-import ./wording { Piece, has_any, skip_words, widening_words, word_at }
+import ./wording { Piece, begins_height, has_any, skip_words, widening_words, word_at }
 
 pub const joiners: [Str] = ["-", ",", ";", "TO"]
 
 const pauses: [Str] = ["-", ",", ";", ":", ")"]
 const links: [Str] = ["&", "AND", "OR", "TO", "VIA"]
 const path_words: [Str] = ["ALONG", "ARC", "BORDER", "CLOCKWISE", "COASTLINE", "THEN", "THENCE"]
-
-const center_links: [Str] = ["AROUND", "AT", "CENTERED", "CENTRED", "FROM", "OF", "ON", "THE"]
-
-// After those, these stand for the position that was just given.
-const same_center_words: [Str] = [
-  ".", "CENTER", "CENTRE", "FIRE", "IT", "POINT", "POSITION", "PSN", "THAT", "THIS",
-]
 
 // Whether the next words add to an area, as "AND THE VALLEY" or "(SEIA) EXTENDING TO GUARDA" do.
 pub fn adds_more(pieces: [Piece], last: Size) -> Bool {
@@ -38,29 +31,11 @@ pub fn has_loose_end(pieces: [Piece], first: Size, last: Size) -> Bool {
   is_led_in or not is_ended or has_any(pieces, path_words)
 }
 
-// Whether a radius goes on to name its own center, as "5NM RADIUS CENTRED ON GUARDA" does.
-pub fn names_a_center(pieces: [Piece], length: Size) -> Bool {
-  next = skip_words(pieces, length + 1, ["RADIUS", "RDO"])
-  name = skip_words(pieces, next, center_links)
-  word_at(pieces, next) is "OF" | "FROM" | "AROUND" | "CENTRED" | "CENTERED"
-    and name < pieces.size
-    and not same_center_words.has(word_at(pieces, name))
-    and not begins_height(pieces, next)
-}
-
 fn is_addition(pieces: [Piece], at: Int) -> Bool {
   word = word_at(pieces, at)
   is_link =
     links.has(word) or path_words.has(word) or widening_words.has(word) or word == "FOLLOWING"
   is_link and not begins_height(pieces, at + 1)
-}
-
-// "FROM THE SURFACE" and "UP TO 3000FT AGL" leave the boundary as it is.
-fn begins_height(pieces: [Piece], from: Int) -> Bool {
-  at = skip_words(pieces, from, ["BELOW", "FROM", "THE", "TO", "UP"])
-  word_at(pieces, at) is "SFC" | "SURFACE" | "GND" | "FL"
-    or (pieces.get(at) is some(:number)
-      and word_at(pieces, at + 2) is "AGL" | "ASFC" | "AMSL" | "MSL")
 }
 
 // Skips "TO POINT OF ORIGIN", if it begins here.

@@ -9,7 +9,7 @@ import ./problem { Problem }
 import ./sun { Almanac }
 import ./tokens { Token, is_number_at, text_at }
 
-const month_names: [Str; 12] = [
+pub const month_names: [Str; 12] = [
   "JAN", "FEB", "MAR", "APR", "MAY", "JUN", "JUL", "AUG", "SEP", "OCT", "NOV", "DEC",
 ]
 

@@ -176,6 +176,22 @@ fn read_length(all: [Token], at: Size, unit: Int) -> Metres? {
   Metres.of((try (try coordinates.thousandths(number.text)).checked_mul(unit)).ceil_div(1000))
 }
 
+// "FROM THE SURFACE" and "UP TO 3000FT AGL" leave the boundary as it is.
+pub fn begins_height(pieces: [Piece], from: Int) -> Bool {
+  at = skip_words(pieces, from, ["BELOW", "FROM", "THE", "TO", "UP"])
+  word_at(pieces, at) is "SFC" | "SURFACE" | "GND" | "FL"
+    or (pieces.get(at) is some(:number)
+      and word_at(pieces, at + 2) is "AGL" | "ASFC" | "AMSL" | "MSL")
+}
+
+// Whether this is the last piece of a height, as in "SFC", "FL050", "3000FT" or "900MAMSL".
+pub fn ends_height(pieces: [Piece], at: Int) -> Bool {
+  word = word_at(pieces, at)
+  word is "SFC" | "SURFACE" | "GND" | "UNL" | "UNLIMITED" | "FT" | "FEET"
+    or ["AGL", "ASFC", "MSL"].any(reference => word.ends_with(reference))
+    or (pieces.get(at) is some(:number) and word_at(pieces, at - 1) == "FL")
+}
+
 pub fn word_at(pieces: [Piece], at: Int) -> Str {
   if pieces.get(at) is some(:word(word)) { word } else { "" }
 }

@@ -1,0 +1,124 @@
+// Notices where the words after a radius give it a center. That may be the position before it, as
+// in "AROUND THE FIRE", or another place, as in "CENTRED ON GUARDA".
+
+import ./hours { weekday_names }
+import ./schedule { month_names }
+import ./wording { Piece, begins_height, ends_height, skip_words, word_at }
+
+const center_links: [Str] = ["AROUND", "AT", "CENTERED", "CENTRED", "FROM", "OF", "ON", "THE"]
+
+// After those, these stand for the position that was just given.
+const same_center_words: [Str] = [
+  "CENTER", "CENTRE", "FIRE", "IT", "POINT", "POSITION", "PSN", "THAT", "THIS",
+]
+
+// These may stand for it too, but aren't trusted straight after the radius.
+const vague_center_words: [Str] = [
+  "AREA", "CIRCLE", "COORD", "COORDINATES", "HERE", "LOCATION", "ORIGIN", "THERE", "THESE",
+]
+
+const marks: [Str] = ["-", ",", ";", ":", "(", ")", "[", "]"]
+const determiners: [Str] = ["A", "ABOVE", "GIVEN", "ITS", "SAID", "SAME", "THE", "WHOSE"]
+
+// After these, a phrase is about the circle.
+const circle_leads: [Str] = ["AND", "CIRCLE", "MEASURED", "RADIUS", "RDO", "WITH"]
+
+// These begin a time or a height, as in "FROM SUNRISE" or "AT ALL LEVELS".
+const placeless_words: [Str] = [
+  "ALL", "DAWN", "DUSK", "GROUND", "NIGHT", "NOW", "SR", "SS", "SUNRISE", "SUNSET",
+]
+
+// Whether the rest of a radius's sentence names a center other than the position before it.
+pub fn names_another(pieces: [Piece], length: Size) -> Bool {
+  if runs_into_a_name(pieces, length) { return true }
+
+  var open_brackets = 0
+  for at in length + 1..pieces.size {
+    if open_brackets == 0 and is_full_stop(pieces, at) { break }
+    if word_at(pieces, at) is "(" | "[" { open_brackets += 1 }
+    if word_at(pieces, at) is ")" | "]" and open_brackets > 0 { open_brackets -= 1 }
+    if begins_naming(pieces, at) and leads_elsewhere(pieces, at) { return true }
+    if follows_a_name(pieces, at) { return true }
+  }
+
+  false
+}
+
+// Straight after the radius, as in "5NM RADIUS OF GUARDA", anything in doubt is taken for a name.
+fn runs_into_a_name(pieces: [Piece], length: Size) -> Bool {
+  next = skip_words(pieces, length + 1, ["RADIUS", "RDO"])
+  name = skip_words(pieces, next, center_links)
+  word_at(pieces, next) is "OF" | "FROM" | "AROUND" | "CENTRED" | "CENTERED"
+    and name < pieces.size
+    and word_at(pieces, name) != "."
+    and not same_center_words.has(word_at(pieces, name))
+    and not begins_height(pieces, next)
+}
+
+fn is_full_stop(pieces: [Piece], at: Int) -> Bool {
+  word_at(pieces, at) == "." and word_at(pieces, at - 1) != "." and word_at(pieces, at + 1) != "."
+}
+
+// Some words only name a center where they begin a phrase, and not in "INFO FROM LISBOA CENTRE".
+fn begins_naming(pieces: [Piece], at: Int) -> Bool {
+  word = word_at(pieces, at)
+  if word is "AROUND" | "CENTERED" | "CENTRED" { return true }
+  if word is not "CENTER" | "CENTRE" | "FROM" | "OF" { return false }
+  before = skip_words(pieces, at - 1, determiners, step: -1)
+  pieces.get(before) is some(:length(_))
+    or marks.has(word_at(pieces, before))
+    or circle_leads.has(word_at(pieces, before))
+    or ends_height(pieces, before)
+}
+
+// Whether the naming that begins here is of another place, even in "THE CENTRE OF GUARDA".
+fn leads_elsewhere(pieces: [Piece], lead: Int) -> Bool {
+  name = name_after(pieces, lead)
+  end = past_own_words(pieces, name)
+  other = if end == name { name } else { past_of(pieces, end) else return false }
+
+  // A number may begin a grid reference, but after FROM or AROUND it's more likely a time.
+  is_place = match pieces.get(other) {
+    none => false
+    some(:number) => word_at(pieces, lead) is not "AROUND" | "FROM" | "OF"
+    some(:word(word)) => word != "."
+      and not (placeless_words.has(word) or weekday_names.has(word) or month_names.has(word))
+    else => true
+  }
+
+  is_place and not begins_height(pieces, other)
+}
+
+// Whether this CENTRE ends a phrase such as "WITH GUARDA AS ITS CENTRE".
+fn follows_a_name(pieces: [Piece], at: Int) -> Bool {
+  if word_at(pieces, at) is not "CENTER" | "CENTRE" { return false }
+  link = skip_words(pieces, at - 1, determiners, step: -1)
+  word_at(pieces, link) is "AS" | "BEING" | "IS" and not is_own_word(word_at(pieces, link - 1))
+}
+
+fn name_after(pieces: [Piece], lead: Int) -> Int {
+  var at = past_of(pieces, lead + 1) else (lead + 1)
+  while is_filler(word_at(pieces, at)) { at += 1 }
+  at
+}
+
+fn is_filler(word: Str) -> Bool {
+  word is "AT" | "IN" | "IS" | "ON" or determiners.has(word) or marks.has(word)
+}
+
+// Skips words that stand for the position, such as "THIS POINT" or "CENTRE OF THE FIRE".
+fn past_own_words(pieces: [Piece], from: Int) -> Int {
+  var end = from, at = from
+  while is_own_word(word_at(pieces, at)) {
+    end = at + 1
+    at = past_of(pieces, end) else end
+  }
+
+  end
+}
+
+fn past_of(pieces: [Piece], at: Int) -> Int? {
+  if word_at(pieces, at) is "AT" | "OF" { skip_words(pieces, at + 1, determiners) } else { none }
+}
+
+fn is_own_word(word: Str) -> Bool { same_center_words.has(word) or vague_center_words.has(word) }
