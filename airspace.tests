@@ -782,3 +782,16 @@ test "a circle around the fire may say so" {
   more = each("", " (MANTEIGAS)", " AROUND THE FIRE", " FROM THIS POINT")
   expect_clean("000/050/4015N00735W003", fire_with("RADIUS 3NM{more}"))
 }
+
+fn up_to_fl150() -> Text {
+  circle_and("").replace("/050/", "/150/").replace("5000FT AMSL", "FL150")
+}
+
+test "a notice that's cut short in G) isn't given a lower ceiling" {
+  whole = up_to_fl150()
+  expect_clean("000/150/4015N00735W003", each(whole, whole + "\n", whole[1..whole.size - 1]))
+
+  cut = whole[..whole.size - each(1..=3)]
+  expect (redraft(cut) catch problem { explain(problem) })
+    == "the closing bracket is missing, so the notice may have been cut short"
+}
