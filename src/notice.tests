@@ -1,5 +1,5 @@
 import ./earth { Position }
-import ./samples { estrela, estrela_with }
+import ./samples { circle_and, estrela, estrela_with }
 
 test "every field is read" {
   notice = read(estrela)
@@ -61,4 +61,28 @@ test "a bad summary is refused" {
   )
 
   expect read(estrela_with(before, after)) fails :bad_field(:summary)
+}
+
+type Scrap = Int where 0 <= it < 7
+
+// A cut after some of these leaves what looks like the end of a notice.
+const scraps: [Str] = [" (", ")", " (SECTOR F)", " (SECTOR G)", " F) SFC", " G) FL010)", " FL020)"]
+
+test "no notice in brackets is read once its end is cut off" (picks: [Scrap; 4], upper: Height) {
+  prose = each("", picks.map(pick => scraps[pick]).join(""))
+  whole = each("", "\r\n ") + circle_and(prose).replace("5000FT AMSL", "{upper}{each("", "\n")}")
+  _ = read(whole) catch _ {
+    expect not prose.is_empty()
+    return
+  }
+
+  for size in 0..whole.size { expect read(whole[..size]) fails _ }
+}
+
+test "a notice that has lost its bracket keeps any other reason for being refused" {
+  expect read(estrela_with("AMSL)", "AMS")) fails :bad_field(:upper)
+  expect read(estrela_with("AMSL)", "AMSL").replace("A) LPPC", "A) LP")) fails :bad_field(
+    :locations
+  )
+  expect read(estrela_with(" G) 9500FT AMSL)", "")) fails :missing_field(:upper)
 }
