@@ -15,6 +15,7 @@
 9. **Sunrise and sunset are never guessed.** Without an area to work them out for, nothing passes or is drafted, and there are no periods.
 10. **A schedule of clock times doesn't depend on the sun,** and its periods need no area.
 11. **An EXC that can't be read in full never passes,** is never drafted and has no periods.
+12. **A notice that begins with a bracket never passes, and is never drafted, once its end is cut off.**
 
 ## Other rules
 **Notices**

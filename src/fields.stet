@@ -73,6 +73,11 @@ fn without_brackets(notice: Str) -> Str {
   inside.trim_suffix(")")
 }
 
+pub fn is_unclosed(notice: Str) -> Bool {
+  text = notice.trim()
+  text.starts_with("(") and not text.ends_with(")")
+}
+
 // A D) after E) isn't the schedule, though it may close a bracket there.
 fn has_schedule(rest: Str) -> Bool {
   at = find_label(rest, :schedule) else return false

@@ -56,6 +56,8 @@ pub fn read(text: Str) -> Notice fails Problem {
     upper: read_height(found.get(:upper)) else fail :bad_field(:upper),
   }
 
+  // Only the bracket shows that "G) FL15" was FL150. It's last, since a faulty field says more.
+  if fields.is_unclosed(text) { fail :missing_bracket }
   Notice { request, band, circle }
 }
 

@@ -45,6 +45,8 @@ pub type Problem =
   | hours_too_long(slot: Slot, day: DayNumber)
   // Sunrise and sunset couldn't be worked out, for this reason.
   | no_sun_times(Text)
+  // The notice begins with a bracket, and doesn't end by closing it.
+  | missing_bracket
 
 pub Problem is Shown {
   fn text(self) -> Text {
@@ -53,6 +55,7 @@ pub Problem is Shown {
       :missing_field(:schedule) => "D) is out of order, since it comes after E)"
       :missing_field(field) => "{field.label} is missing, empty or out of order"
       :bad_field(field) => "{field.label} should be {field.form}"
+      :missing_bracket => "the closing bracket is missing, so the notice may have been cut short"
       :unreadable_boundary(reason) => "the boundary in E) can't be read: {reason}"
       :corner_outside(corner, metres) =>
         "the corner {coordinates.full_text(corner)} is {metres} m outside the circle in Q)"

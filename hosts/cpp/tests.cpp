@@ -75,6 +75,8 @@ static void findings_say_what_and_where() {
 static void refusals_are_exceptions() {
   EXPECT(thrown<Refused>([] { draft(fire()); }).value().problem.kind == airspace_Problem_needs_ground);
   EXPECT(thrown<Refused>([] { parse({}); }).value().problem.kind == airspace_Problem_missing_field);
+  std::string cut = drafted.substr(0, drafted.rfind(')'));
+  EXPECT(thrown<Refused>([&] { parse(cut); }).value().problem.kind == airspace_Problem_missing_bracket);
   EXPECT(thrown<Refused>([] { read_area(describe_area(Polygon{})); }));
 
   Request request = fire();
