@@ -795,3 +795,26 @@ test "a notice that's cut short in G) isn't given a lower ceiling" {
   expect (redraft(cut) catch problem { explain(problem) })
     == "the closing bracket is missing, so the notice may have been cut short"
 }
+
+test "words that add to a circle aren't hidden by its center or by a height" {
+  after_center = each(
+    "AROUND THE FIRE AND ALONG THE RIVER TO GUARDA",
+    "FROM THIS POINT EXTENDING TO GUARDA",
+    "AROUND THE FIRE UP TO FL050 AND ALONG THE RIVER TO GUARDA",
+  )
+  expect_no_boundary(fire_with("RADIUS 3NM {after_center}"))
+
+  after_height = each("UP TO FL050 AND ALONG THE RIVER TO GUARDA", "SFC-FL050, EXTENDING TO GUARDA")
+  expect_no_boundary(circle_and(" {after_height}"))
+}
+
+test "a height and a remark may follow a circle" {
+  expect_clean("000/050/4015N00735W003", fire_with("RADIUS 3NM AROUND THE FIRE AND UP TO FL050"))
+
+  more = each(
+    "FROM SFC TO FL050",
+    "UP TO FL050 DUE TO FIRE FIGHTING",
+    "SFC-FL050. PILOTS ARE REQ TO AVOID THE AREA AND TO CTC LISBOA ACC",
+  )
+  expect_clean("000/050/4015N00735W003", circle_and(" {more}"))
+}
