@@ -1,3 +1,5 @@
+import ./heights { Height }
+
 const a = "401500N 0073500W"
 const b = "402000N 0072500W"
 const c = "401000N 0072000W"
@@ -463,4 +465,85 @@ test "a time, a height, a landmark or an office after a radius is no center" {
     ", INFO FROM LISBOA CONTROL CENTRE ON 123.45",
   )
   expect read("{each(leading_centers)}{rest}") == disc_at_a(9260)
+}
+
+type Form = Int where 0 <= it < 8
+type Detail = center(Form) | limits(Form, Height, Height)
+
+fn detail_text(detail: Detail) -> Text {
+  match detail {
+    :center(form) => namings[form].replace("#", ["THE FIRE", "THIS POINT", "IT"][form % 3])
+    :limits(form, floor, ceiling) => [
+      "UP TO {ceiling}",
+      "AND UP TO FL050",
+      "EXTENDING FROM THE SURFACE TO {ceiling}",
+      "FROM GND UP TO {ceiling}".replace("FT", " FEET").replace("M A", " METRES A"),
+      "{floor} TO {ceiling}",
+      "{floor}-{ceiling}".replace("M A", "MA"),
+      "{floor} − {ceiling}",
+      "{floor}/{ceiling}",
+    ][form]
+  }
+}
+
+type Gap = Int where 0 <= it < 5
+
+const gaps: [Str] = [" @", ", @", " - @", " (@)", " (SEIA) @"]
+
+const sequels: [Str] = [
+  "AND ALONG THE RIVER TO GUARDA",
+  "EXTENDING TO GUARDA",
+  "TO GUARDA",
+  "OR THE VALLEY",
+  "AND 3000FT TO THE NORTH",
+  "PLUS 2 LEAGUES",
+  "DUE TO FIRE AND SMOKE",
+  "IS CLOSED TO ALL TFC",
+  "AND UP TO FL100",
+  ". TO ENTER, CALL LISBOA",
+]
+
+fn area_in(text: Str) -> Area? {
+  read(text) catch _ { none }
+}
+
+test "its center and its heights don't change what may follow an area" (
+  details: [(Gap, Detail); 3],
+  gap: Gap,
+) {
+  (given, sequel) = (each(areas), gaps[gap].replace("@", each(sequels)))
+  expected = area_in(given + sequel)
+
+  var text = copy given
+  for (before, detail) in details {
+    text += gaps[before].replace("@", detail_text(detail))
+    expect area_in(text) == read(given)
+    expect area_in(text + sequel) == expected
+  }
+}
+
+test "the rest of a height in another form doesn't add to an area" {
+  height = each(
+    "FL050 AND BELOW",
+    "BETWEEN SFC AND 5000FT",
+    "SFC TO UNLIMITED",
+    "SFC TO 9000 AMSL",
+    "FL100 TO 200",
+    "FROM SFC UP TO AND INCLUDING FL050",
+  )
+  given = each(closed, circle)
+  expect read("{given} {height}") == read(given)
+}
+
+test "words that add to an area are noticed after other heights, and inside brackets" {
+  rest = each(
+    "BELOW FL050 AND THE VALLEY",
+    "AT FL050 AND ALONG THE RIVER",
+    "UP TO 10 000FT AMSL AND THE VALLEY",
+    "(UP TO FL050 AND THE VALLEY)",
+    "(AROUND THE FIRE NEAR SEIA) UP TO FL050 AND THE VALLEY",
+    "CIRCLE CENTRED ON THE FIRE AND THE VALLEY",
+    "WITH ITS CENTRE AT THIS POINT AND THE VALLEY",
+  )
+  expect read("{each(areas)} {rest}") fails :unreadable_boundary(_)
 }
