@@ -34,7 +34,7 @@
 - A distance counts in any unit that's known, such as MILES or METROS, but a radius has to be in NM, KM or M. A unit with no number before it is refused, and so are BUFFER and MARGIN. Feet are a height, unless the words beside them make them a distance.
 - A list of corners needs three different ones. It needn't repeat the first if its sentence ends there, apart from words in brackets, and nothing leads into it as "FROM GUARDA TO" does. One that doesn't end at its first corner can't come back to any. Whether its sides cross isn't checked.
 - Two lists with only punctuation between them, and neither closed, are one list, and the circle holds both.
-- An area is refused if the next word may add to it, as AND, TO, ALONG or EXTENDING may, unless a height follows, as in "AND UP TO 3000FT AGL". A full stop ends the area.
+- An area is refused if the next word may add to it, as AND, TO, ALONG or EXTENDING may, unless a height follows, as in "AND UP TO 3000FT AGL". The same goes for the word after its heights and after a naming of its own center, such as "AROUND THE FIRE", so "UP TO FL050 TO PROTECT CREWS" is refused too. A full stop ends the area.
 - A radius below 100 with the bare unit M is refused, as a likely slip for NM. So `describe_area` spells out METRES for so small a circle.
 - A radius has to be called one, by RADIUS, "WI 5NM" or "5NM AROUND".
 - If a radius follows its position, the rest of its sentence can't name another center, whatever commas or brackets come between. A full stop inside brackets doesn't end that sentence.

@@ -5,6 +5,7 @@ import ./hours { weekday_names }
 import ./schedule { month_names }
 import ./wording { Piece, begins_height, ends_height, skip_words, word_at }
 
+const naming_words: [Str] = ["AROUND", "CENTER", "CENTERED", "CENTRE", "CENTRED", "FROM", "OF"]
 const center_links: [Str] = ["AROUND", "AT", "CENTERED", "CENTRED", "FROM", "OF", "ON", "THE"]
 
 // After those, these stand for the position that was just given.
@@ -44,6 +45,21 @@ pub fn names_another(pieces: [Piece], length: Size) -> Bool {
   false
 }
 
+// Skips words that name the area's own position as its center, if they begin here. Their AROUND may
+// already have been taken as part of the radius.
+pub fn past_own(pieces: [Piece], from: Int) -> Int? {
+  lead = if word_at(pieces, from - 1) == "AROUND" {
+    from - 1
+  } else {
+    skip_words(pieces, skip_words(pieces, from, circle_leads), determiners)
+  }
+
+  if not naming_words.has(word_at(pieces, lead)) { return none }
+  name = name_after(pieces, lead)
+  end = past_own_words(pieces, name)
+  if end > name { end } else { none }
+}
+
 // Straight after the radius, as in "5NM RADIUS OF GUARDA", anything in doubt is taken for a name.
 fn runs_into_a_name(pieces: [Piece], length: Size) -> Bool {
   next = skip_words(pieces, length + 1, ["RADIUS", "RDO"])
@@ -63,7 +79,7 @@ fn is_full_stop(pieces: [Piece], at: Int) -> Bool {
 fn begins_naming(pieces: [Piece], at: Int) -> Bool {
   word = word_at(pieces, at)
   if word is "AROUND" | "CENTERED" | "CENTRED" { return true }
-  if word is not "CENTER" | "CENTRE" | "FROM" | "OF" { return false }
+  if not naming_words.has(word) { return false }
   before = skip_words(pieces, at - 1, determiners, step: -1)
   pieces.get(before) is some(:length(_))
     or marks.has(word_at(pieces, before))

@@ -1,7 +1,9 @@
 // Notices where the words around an area say that there's more of it, such as a border to follow or
 // a corner that's given as a name. What was read runs from the piece `first` to the piece `last`.
 
-import ./wording { Piece, begins_height, has_any, skip_words, widening_words, word_at }
+import ./centering
+import ./stated
+import ./wording { Piece, begins_height, ends_height, has_any, skip_words, widening_words, word_at }
 
 pub const joiners: [Str] = ["-", ",", ";", "TO"]
 
@@ -9,11 +11,33 @@ const pauses: [Str] = ["-", ",", ";", ":", ")"]
 const links: [Str] = ["&", "AND", "OR", "TO", "VIA"]
 const path_words: [Str] = ["ALONG", "ARC", "BORDER", "CLOCKWISE", "COASTLINE", "THEN", "THENCE"]
 
+// These and numbers may come before the last piece of a height, or of a range of heights.
+const height_words: [Str] = [
+  "'", "’", "ABOVE", "ALT", "ALTITUDE", "AT", "BELOW", "BETWEEN", "FL", "FROM", "GROUND", "LEVEL",
+  "M", "METERS", "METRES", "METROS", "THE", "UP",
+]
+
 // Whether the next words add to an area, as "AND THE VALLEY" or "(SEIA) EXTENDING TO GUARDA" do.
+// Its center and its heights may come first, as in "AROUND THE FIRE UP TO FL050 AND THE VALLEY".
 pub fn adds_more(pieces: [Piece], last: Size) -> Bool {
-  next = skip_words(pieces, past_origin(pieces, last + 1), pauses)
-  (word_at(pieces, next) == "(" and is_addition(pieces, next + 1))
-    or is_addition(pieces, skip_words(pieces, past_aside(pieces, next), pauses))
+  var ends: List<Int> = [last + 1], seen = Set<Int>()
+  while ends.pop() is some(end) {
+    for at in next_phrases(pieces, end) {
+      if is_addition(pieces, at) { return true }
+      start = skip_words(pieces, at, ["("])
+      next = centering.past_own(pieces, start) else past_heights(pieces, start) else continue
+      if seen.add(next) { ends.push(next) }
+    }
+  }
+
+  false
+}
+
+// Returns where the next phrase begins. If it's in brackets, the one after them counts too.
+fn next_phrases(pieces: [Piece], from: Int) -> List<Int> {
+  next = skip_words(pieces, past_origin(pieces, from), pauses)
+  if word_at(pieces, next) != "(" { return [next] }
+  [next + 1, skip_words(pieces, past_aside(pieces, next), pauses)]
 }
 
 // Whether a list that isn't closed may have more to it. Any word could be a corner's name, so its
@@ -32,10 +56,35 @@ pub fn has_loose_end(pieces: [Piece], first: Size, last: Size) -> Bool {
 }
 
 fn is_addition(pieces: [Piece], at: Int) -> Bool {
+  is_link(word_at(pieces, at)) and not begins_height(pieces, at + 1)
+}
+
+fn is_link(word: Str) -> Bool {
+  links.has(word) or path_words.has(word) or widening_words.has(word) or word == "FOLLOWING"
+}
+
+// Skips words such as "AND UP TO 3000FT AGL" or "SFC-FL050", if they begin here.
+fn past_heights(pieces: [Piece], from: Int) -> Int? {
+  var at = if is_link(word_at(pieces, from)) { from + 1 } else { from }
+  var last: Int? = none
+  while is_in_height(pieces, at) {
+    if ends_height(pieces, at) { last = at }
+    at += 1
+  }
+
+  end = (try last) + 1
+  has_ceiling = has_any(pieces[from..end], stated.joiners) or has_any(pieces[from..end], ["BELOW"])
+
+  // A height by itself may go on, as in "FL050 AND BELOW" or "SFC TO 9000".
+  if has_ceiling { end } else { skip_words(pieces, end, links) }
+}
+
+fn is_in_height(pieces: [Piece], at: Int) -> Bool {
   word = word_at(pieces, at)
-  is_link =
-    links.has(word) or path_words.has(word) or widening_words.has(word) or word == "FOLLOWING"
-  is_link and not begins_height(pieces, at + 1)
+  pieces.get(at) is some(:number)
+    or height_words.has(word)
+    or stated.joiners.has(word)
+    or ends_height(pieces, at)
 }
 
 // Skips "TO POINT OF ORIGIN", if it begins here.

@@ -11,7 +11,7 @@ pub type Side = floor | ceiling
 pub data Limit { side: Side, words: Text }
 
 // The tokens already have a plain dash in place of the usual longer ones.
-const joiners: [Str] = ["TO", "/", "-", "‐", "‑", "‒", "―", "−"]
+pub const joiners: [Str] = ["TO", "/", "-", "‐", "‑", "‒", "―", "−"]
 
 // Each stated limit can be read, and lies from F) to G).
 pub spec fn are_inside(description: Str, lower: Height, upper: Height, ground: Ground?) -> Bool {
