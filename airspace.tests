@@ -818,3 +818,30 @@ test "a height and a remark may follow a circle" {
   )
   expect_clean("000/050/4015N00735W003", circle_and(" {more}"))
 }
+
+// It has no findings, and is active from 0600 to 2100 on just these dates, as in "0225 0301".
+fn expect_dates(text: Str, dates: Str) {
+  expect_clean("000/050/4015N00735W003", text)
+  request = parse(text).request
+  year = hours.time_text(request.validity.start)[..2]
+  periods = active_periods(request)
+  expect periods.map(period => "{hours.time_text(period.start)}-{hours.time_text(period.end)}")
+    == dates.words().map(date => "{year}{date}0600-{year}{date}2100")
+}
+
+fn around_march(year: Int, schedule: Str) -> Text {
+  with_validity(schedule, "{year}02250000", "{year}03102359")
+}
+
+test "a FEB 29 that doesn't exist is unreadable, and doesn't take out March" {
+  schedule = each("0600-2100 EXC FEB 27-29", "0600-2100 EXC FEB 29", "FEB 25-29 0600-2100")
+  expect_unreadable(around_march(each(26, 27), schedule))
+  expect_unreadable(around_march(29, "0600-2100 EXC FEB 29-MAR 02"))
+}
+
+test "the end of February may be left out, if it has those days" {
+  dates = "0225 0226 0301 0302 0303 0304 0305 0306 0307 0308 0309 0310"
+  expect_dates(around_march(27, "0600-2100 EXC FEB 27-28"), dates)
+  expect_dates(around_march(28, "0600-2100 EXC FEB 27-29"), dates)
+  expect_dates(with_validity("0600-2100 EXC FEB 29", "2712300000", "2712312359"), "1230 1231")
+}
