@@ -335,3 +335,83 @@ test "any EXC gives the periods and the findings of a calendar" (
 
   expect hours.check(timetable, validity, Almanac {}) == expected
 }
+
+// Returns its month and its day of the month.
+fn name_of(day: DayNumber) -> (Int, Int) {
+  date = Date.from_day_number(day)
+  (date.month, date.day)
+}
+
+type LeapDay = Int where 0 <= it < 366
+
+// 1 January 2028 is day 21,184.
+fn leap_name(day: LeapDay) -> (Int, Int) { name_of(21_184 + day) }
+
+fn date_text(name: (Int, Int)) -> Text { "{month_names[name.0 - 1]} {name.1}" }
+
+// It knows nothing of years. A range is the days that come between its ends on a wall calendar.
+fn expect_only_named(first: (Int, Int), last: (Int, Int), start: DayNumber, days: Int) {
+  validity = Validity { start: start * 1440, end: (start + days) * 1440 }
+  range = "{date_text(first)}-{date_text(last)}"
+  (left_out, active) = (
+    periods_of("H24 EXC {range}", validity),
+    periods_of("{range} H24", validity),
+  ) catch :unreadable_schedule(_) {
+    return
+  }
+
+  for day in start..start + days {
+    name = name_of(day)
+    is_named = if first <= last { first <= name <= last } else { not (last < name < first) }
+    if not is_named {
+      expect left_out.any(period => period.start <= day * 1440 < period.end)
+      expect not active.any(period => period.start <= day * 1440 < period.end)
+    }
+  }
+}
+
+// The longest of these validities still ends by 2099.
+type LongStart = Int where 11_000 <= it <= 46_700
+type LongCount = Int where 1 <= it <= 730
+
+test "a range of dates never takes in a day that it doesn't name" (
+  ends: (LeapDay, LeapDay),
+  start: LongStart,
+  days: LongCount,
+) {
+  expect_only_named(leap_name(ends.0), leap_name(ends.1), start, each(days, 1 + days % 30))
+}
+
+// Day 20,819 is 1 January 2027.
+test "nor does one that ends or begins on FEB 29, at any time in three years" {
+  (first, last) = each(((2, 27), (2, 29)), ((1, 10), (2, 29)), ((2, 29), (3, 2)))
+  days = each(3, 14, 200, 340, 365)
+  for start in 20_819..20_819 + 3 * 365 by 3 { expect_only_named(first, last, start, days) }
+}
+
+test "FEB 29 is read exactly when it's valid, or the nearest February has one" {
+  days = each(1, 2, 14, 340, 366)
+  for start in 20_819..20_819 + 3 * 365 {
+    end = start + days - 1
+
+    // The years of the days in February that are found first, going outward from the validity.
+    var years = List.filled_by(days, i => start + i).filter_map(february_year), reach = 0
+    while years.is_empty() {
+      reach += 1
+      years = [start - reach, end + reach].filter_map(february_year)
+    }
+
+    is_valid = start <= 21_184 + 59 <= end
+    found = nearest_date(2, 29, Validity { start: start * 1440, end: (end + 1) * 1440 }) catch _ {
+      none
+    }
+
+    expect found
+      == if is_valid or years.all(year => year == 2028) { some(21_184 + 59) } else { none }
+  }
+}
+
+fn february_year(day: Int) -> Int? {
+  date = Date.from_day_number(day)
+  if date.month == 2 { date.year } else { none }
+}
