@@ -16,6 +16,7 @@
 10. **A schedule of clock times doesn't depend on the sun,** and its periods need no area.
 11. **An EXC that can't be read in full never passes,** is never drafted and has no periods.
 12. **A notice that begins with a bracket never passes, and is never drafted, once its end is cut off.**
+13. **EXC never takes out the hours of a day that it doesn't name.**
 
 ## Other rules
 **Notices**
@@ -60,6 +61,8 @@
 - Hours whose end isn't after their start run into the next day, and belong to the day on which they begin.
 - Hours on named dates have to lie wholly within the validity. Daily and weekly hours are cut off by it, and are only a contradiction if they never happen.
 - A date takes the year that puts it in the validity, or else nearest to it. It's refused if it comes twice, or if it has no month and the validity spans more than one.
+- FEB 29 is refused if the nearest February has no 29th. If two are as near, or the validity reaches into both, it's only read if it's in the validity itself.
+- A range that would last over a year is refused, as "FEB 27-29" would in late August 2027, where its ends are nearest to different years.
 - A month comes before its dates, so "10 AUG 27" is refused.
 - A range with dots such as "MON...FRI", and a period that names its last day, as in "FRI 1800-MON 0600", are reported as unreadable.
 

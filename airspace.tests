@@ -845,3 +845,8 @@ test "the end of February may be left out, if it has those days" {
   expect_dates(around_march(28, "0600-2100 EXC FEB 27-29"), dates)
   expect_dates(with_validity("0600-2100 EXC FEB 29", "2712300000", "2712312359"), "1230 1231")
 }
+
+test "the ends of a range aren't put in different Februaries" {
+  expect_unreadable(with_validity("0600-2100 EXC FEB 27-29", "2708200000", "2708212359"))
+  expect_dates(with_validity("0600-2100 EXC FEB 29", "2708200000", "2708212359"), "0820 0821")
+}

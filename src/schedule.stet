@@ -270,6 +270,12 @@ fn Reader.read_dates(edit self) -> Days fails Problem {
   first = @read_date()
   last = if @accept("-") { @read_date() } else { first }
   if last < first { fail :unreadable_schedule("a range of dates runs backward") }
+
+  // Half a year from February, "FEB 27-29" may have its ends in different years.
+  if last - first > 365 {
+    fail :unreadable_schedule("a range of dates would last over a year")
+  }
+
   :dates(first, last)
 }
 
@@ -354,7 +360,23 @@ pub fn nearest_date(month: Month, day: Int, validity: Validity) -> DayNumber fai
   }
 
   nearest = dates.min_by(date => max(time.days_between(date, first), time.days_between(last, date)))
-  (nearest else fail :unreadable_schedule("there's no {name}")).day_number()
+  found = nearest else fail :unreadable_schedule("there's no {name}")
+  if month == 2 and day == 29 and not (first <= found <= last) {
+    // It was more likely meant for a February that's as near, though that one is too short.
+    gap = days_to_february(found.year, first, last)
+    if [found.year - 1, found.year + 1].any(year => days_to_february(year, first, last) <= gap) {
+      fail :unreadable_schedule("there's no {name}")
+    }
+  }
+
+  found.day_number()
+}
+
+// Returns 0 if that year's February has any of the dates from `first` to `last`.
+fn days_to_february(year: Int, first: Date, last: Date) -> Int {
+  start = Date.of(year, 2, 1) else panic("it's within a few years of the validity")
+  end = start.year_month().last_day()
+  max(0, max(time.days_between(end, first), time.days_between(last, start)))
 }
 
 fn Reader.is_at_hours(self) -> Bool {
