@@ -850,3 +850,36 @@ test "the ends of a range aren't put in different Februaries" {
   expect_unreadable(with_validity("0600-2100 EXC FEB 27-29", "2708200000", "2708212359"))
   expect_dates(with_validity("0600-2100 EXC FEB 29", "2708200000", "2708212359"), "0820 0821")
 }
+
+fn late_august(schedule: Str) -> Text { with_validity(schedule, "2708130000", "2708312359") }
+
+fn around_august(schedule: Str) -> Text { with_validity(schedule, "2707280000", "2708032359") }
+
+test "a year isn't read as a date, even once a month has been named" {
+  schedule = each(
+    "AUG 13-31 0600-2100 EXC 14 AUG 27",
+    "AUG 13-31 0600-2100 EXC 14AUG27",
+    "AUG 13 0600-2100, 14 AUG 27 0600-2100",
+  )
+  expect_unreadable(late_august(schedule))
+}
+
+test "dates after EXC don't borrow a month if the validity has two" {
+  expect_unreadable(around_august("JUL 28-AUG 03 0600-2100 EXC {each("30", "02")}"))
+}
+
+test "a date may leave out a month that isn't in doubt" {
+  but_14 = "0813 " + List.filled_by(17, i => "08{15 + i}").join(" ")
+  expect_dates(late_august("AUG 13-31 0600-2100 EXC 14"), but_14)
+  expect_dates(
+    late_august("0600-2100 EXC AUG 14{each(" ", ", AUG ")}27"),
+    but_14.replace("0827", ""),
+  )
+  expect_sound(late_august("AUG 13 0600-2100, 14 0800-1200"), [
+    ("08130600", "08132100"),
+    ("08140800", "08141200"),
+  ])
+
+  expect_dates(around_august("JUL 28-AUG 03 0600-2100 EXC JUL 30 31 AUG 02"), "0728 0729 0801 0803")
+  expect_dates(around_august("JUL 28 30 AUG 02 0600-2100"), "0728 0730 0802")
+}
