@@ -415,3 +415,35 @@ fn february_year(day: Int) -> Int? {
   date = Date.from_day_number(day)
   if date.month == 2 { date.year } else { none }
 }
+
+type Lead = Int where 0 <= it < 6
+
+const date_leads: [Str] = [" ", ", ", "-", " JUL ", " AUG ", "-AUG "]
+
+fn left_out_by(text: Str, validity: Validity) -> List<Days>? {
+  read(text, validity).left_out catch :unreadable_schedule(_) { none }
+}
+
+fn days_at_noon(text: Str, validity: Validity) -> List<Days>? {
+  timetable = read("{text} 1200-1300", validity) catch :unreadable_schedule(_) { return none }
+  timetable.slots.filter(slot => slot.start == :clock(720)).map(slot => slot.days)
+}
+
+test "dates mean what they would alone, unless they're bare days that carry on a month" (
+  first: DayOfAugust,
+  more: [(Lead, DayOfAugust); 2],
+) {
+  rest = more[..each(0..=2)].map(((lead, day)) => "{date_leads[lead]}{day}").join("")
+  list = "{each("", "JUL ", "AUG ")}{first}{rest}"
+  (validity, before) = each(
+    (august, "AUG 13-31"),
+    (valid("2707280000", "2708032359"), "JUL 28"),
+    (valid("2707280000", "2708032359"), "JUL 28-AUG 03"),
+  )
+
+  expect left_out_by("{before} H24 EXC {list}", validity) == left_out_by("H24 EXC {list}", validity)
+
+  has_month = list.contains("JUL") or list.contains("AUG")
+  alone = if has_month { list } else { "{if before == "JUL 28" { "JUL" } else { "AUG" }} {list}" }
+  expect days_at_noon("{before} H24, {list}", validity) == days_at_noon(alone, validity)
+}
