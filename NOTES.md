@@ -60,16 +60,17 @@
 - A period includes its start and not its end. But an end of 2359, in C) or in D), means midnight.
 - Hours whose end isn't after their start run into the next day, and belong to the day on which they begin.
 - Hours on named dates have to lie wholly within the validity. Daily and weekly hours are cut off by it, and are only a contradiction if they never happen.
-- A date takes the year that puts it in the validity, or else nearest to it. It's refused if it comes twice, or if it has no month and the validity spans more than one.
+- A date takes the year that puts it in the validity, or else nearest to it. It's refused if it comes twice.
 - FEB 29 is refused if the nearest February has no 29th. If two are as near, or the validity reaches into both, it's only read if it's in the validity itself.
 - A range that would last over a year is refused, as "FEB 27-29" would in late August 2027, where its ends are nearest to different years.
-- A month comes before its dates, so "10 AUG 27" is refused.
+- A date with no month takes the one that was last named. If D) names none, the validity has to lie within one.
+- A list of dates that names a month has to begin with one, so "10 AUG 27" is refused. A list ends at its hours, and EXC begins a new one.
 - A range with dots such as "MON...FRI", and a period that names its last day, as in "FRI 1800-MON 0600", are reported as unreadable.
 
 **Days left out**
 - D) may end with one EXC, which has hours before it, and only weekdays or only dates after it. Punctuation and UTC are ignored there as elsewhere.
 - EXC leaves out all the hours that begin on its days, in all of D). The other days keep theirs whole, across midnight too.
-- Its dates are read with the rest of D). So a month that's named before EXC still applies after it, and "13-15 0600-2100 EXC AUG 14" is refused because its first date has no month.
+- If the validity spans more than one month, its dates have to begin with a month. Otherwise a month that's named before EXC still applies after it. "13-15 0600-2100 EXC AUG 14" is refused because its first date has no month.
 - It may name a day that has no hours, or that's outside the validity. But each end of a range takes its own nearest year, so "EXC JAN 01-JUN 30" runs backward in an August notice, and is refused.
 - Hours that are left out get no finding, even as a slip, and needn't lie within the validity.
 - A range of days and its hours that has nothing left is reported as not covered by B) and C). Each day in a list is a range of its own, so "AUG 13 14 H24 EXC 14" is reported and "AUG 13-14 H24 EXC 14" isn't.

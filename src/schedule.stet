@@ -90,8 +90,10 @@ pub fn words_of(text: Str) -> List<Token> {
 
 // "10 AUG 27" may be one date with its year, so if any date has a month, the first needs one.
 pub fn implied_month(words: [Token], validity: Validity) -> Month? {
-  if words.any(word => month_names.has(word.text)) { none } else { only_month(validity) }
+  if names_a_month(words) { none } else { only_month(validity) }
 }
+
+fn names_a_month(words: [Token]) -> Bool { words.any(word => month_names.has(word.text)) }
 
 // Dates may leave out their month if the validity lies within one.
 fn only_month(validity: Validity) -> Month? {
@@ -216,9 +218,16 @@ fn Reader.read_left_out(edit self) -> List<Days> fails Problem {
   }
 
   if not @accept("EXC") { return [] }
+  has_no_month = @is_at_day()
   days = @read_ranges()
   if days.is_empty() { fail @expected("weekdays or dates after EXC") }
   if @at < @tokens.size { fail @expected("the end after the days that EXC leaves out") }
+
+  // In "JUL 28-AUG 03 H24 EXC 30", the month that was last named isn't the one that's meant.
+  if has_no_month and only_month(@validity) is none {
+    fail :unreadable_schedule("dates after EXC need a month, since the validity has more than one")
+  }
+
   days
 }
 
@@ -231,12 +240,17 @@ fn Reader.read_ranges(edit self) -> List<Days> fails Problem {
 
   claim if succeeds { @has_read_ranges(result, old @at) }
 
-  are_weekdays = @is_at_weekday()
+  (start, are_weekdays, has_no_month) = (@at, @is_at_weekday(), @is_at_day())
   var days = List<Days>()
   while if are_weekdays { @is_at_weekday() } else { @is_at_date() } {
     invariant @is_in_step() and @has_read_ranges(days, old @at)
 
     days.push(if are_weekdays { @read_weekdays() } else { @read_dates() })
+  }
+
+  // "14 AUG 27" may be one date with its year.
+  if has_no_month and names_a_month(@tokens[start..@at]) {
+    fail :unreadable_schedule("a list of dates that names a month has to begin with one")
   }
 
   days

@@ -255,9 +255,9 @@ test "the days after EXC are written as elsewhere" {
     == read("{dates} H24", new_year).slots.map(slot => slot.days)
 }
 
-test "a month before EXC still applies after it" {
-  expect read("DEC 30-JAN 04 H24 EXC 02", new_year)
-    == read("DEC 30-JAN 04 H24 EXC JAN 02", new_year)
+test "a month before EXC only applies after it if the validity has no other" {
+  expect read("AUG 13-20 H24 EXC 14", august) == read("AUG 13-20 H24 EXC AUG 14", august)
+  expect read("DEC 30-JAN 04 H24 EXC 02", new_year) fails :unreadable_schedule(_)
 }
 
 test "a shift's minutes aren't mixed up with a date that's left out" {
