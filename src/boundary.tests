@@ -439,10 +439,12 @@ test "a center that's named after the fire, or by a grid reference, is another o
     " AROUND THE FIRE, CENTRED ON GUARDA",
     " AROUND THE FIRE AT GUARDA",
     " AROUND THE CENTRE (OF GUARDA)",
+    " AROUND THE CENTRE IN GUARDA",
     " IS CLOSED AROUND GUARDA",
     "... CENTRED ON GUARDA",
     ", CENTRED ON (GUARDA)",
     ", CENTRED ABOVE GUARDA",
+    ", CENTRED AROUND GUARDA",
     ", CENTRED ON 29TNE7100090000",
   )
   expect read("{each(leading_centers)}{rest}") fails :unreadable_boundary(_)
@@ -456,6 +458,9 @@ test "a time, a height, a landmark or an office after a radius is no center" {
     ", FROM GROUND LEVEL TO UNL",
     " AROUND THE FIRE AT 3000FT AGL",
     " AROUND THE FIRE AT ALL TIMES",
+    " AROUND THE FIRE AT OR BELOW FL050",
+    " CENTRED AROUND THE FIRE",
+    ", CENTRED OVER THE FIRE",
     " AROUND THE FIRE IN SERRA DA ESTRELA IS CLOSED",
     " AROUND THE CENTRE OF THE FIRE",
     ", CENTRED ON THE ABOVE POSITION",

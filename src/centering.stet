@@ -26,7 +26,8 @@ const circle_leads: [Str] = ["AND", "CIRCLE", "MEASURED", "RADIUS", "RDO", "WITH
 
 // These begin a time or a height, as in "FROM SUNRISE" or "AT ALL LEVELS".
 const placeless_words: [Str] = [
-  "ALL", "DAWN", "DUSK", "GROUND", "NIGHT", "NOW", "SR", "SS", "SUNRISE", "SUNSET",
+  "ALL", "AND", "ANY", "DAWN", "DUSK", "GROUND", "NIGHT", "NOW", "OR", "SR", "SS", "SUNRISE",
+  "SUNSET",
 ]
 
 // Whether the rest of a radius's sentence names a center other than the position before it.
@@ -113,13 +114,13 @@ fn follows_a_name(pieces: [Piece], at: Int) -> Bool {
 }
 
 fn name_after(pieces: [Piece], lead: Int) -> Int {
-  var at = past_of(pieces, lead + 1) else (lead + 1)
+  var at = if center_links.has(word_at(pieces, lead + 1)) { lead + 2 } else { lead + 1 }
   while is_filler(word_at(pieces, at)) { at += 1 }
   at
 }
 
 fn is_filler(word: Str) -> Bool {
-  word is "AT" | "IN" | "IS" | "ON" or determiners.has(word) or marks.has(word)
+  word is "AT" | "IN" | "IS" | "ON" | "OVER" | "UPON" or determiners.has(word) or marks.has(word)
 }
 
 // Skips words that stand for the position, such as "THIS POINT" or "CENTRE OF THE FIRE".
@@ -133,8 +134,11 @@ fn past_own_words(pieces: [Piece], from: Int) -> Int {
   end
 }
 
+// Skips a word that says which one is meant. "THE FIRE IN SEIA" is taken for the same fire.
 fn past_of(pieces: [Piece], at: Int) -> Int? {
-  if word_at(pieces, at) is "AT" | "OF" { skip_words(pieces, at + 1, determiners) } else { none }
+  is_of = word_at(pieces, at) is "AT" | "OF"
+    or (word_at(pieces, at) == "IN" and word_at(pieces, at - 1) is "CENTER" | "CENTRE")
+  if is_of { skip_words(pieces, at + 1, determiners) } else { none }
 }
 
 fn is_own_word(word: Str) -> Bool { same_center_words.has(word) or vague_center_words.has(word) }
