@@ -245,6 +245,14 @@ static void the_last_of_very_many_limits_counts() {
   EXPECT(refusal.value().problem.kind == airspace_Problem_stated_ceiling_too_high);
 }
 
+static void the_end_of_a_very_long_sentence_counts() {
+  std::string circle = "FIRE AT 401500N 0073500W, RADIUS 3NM";
+  for (int i = 0; i < 20'000; i++) circle += " AROUND THE FIRE (SFC-FL050)";
+  EXPECT(std::get<Disc>(read_area(circle)).radius_metres == 5556);
+  EXPECT(thrown<Refused>([&] { read_area(circle + ", CENTRED ON GUARDA"); }));
+  EXPECT(thrown<Refused>([&] { read_area(circle + " AND ALONG THE RIVER"); }));
+}
+
 int main() {
   a_draft_reads_back();
   findings_say_what_and_where();
@@ -257,4 +265,5 @@ int main() {
   threads_do_not_disturb_each_other();
   a_very_large_notice();
   the_last_of_very_many_limits_counts();
+  the_end_of_a_very_long_sentence_counts();
 }
