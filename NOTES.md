@@ -1,14 +1,14 @@
 # Notes
 
 ## Open questions
-- **Should EXC also free the small hours of a day, when the night before runs into it?** It's taken not to, since rule 4 keeps that night whole. So "2200-0200 EXC SAT" is still active until 0200 on Saturday, and isn't from 2200 on Saturday to 0200 on Sunday.
+None.
 
 ## Rules that must always hold
 1. **No corner is left outside the circle.** The radius is measured from the center as it's written, and rounded outward to a whole nautical mile.
 2. **No protected height is left outside the band.** The band is rounded outward too, over all of the ground.
-3. **The ground is never guessed, and nor is its unit.** A height above ground is never compared with one above sea level unless the caller gave the ground's elevation.
+3. **The ground is never guessed, and nor is its unit.** A height above ground is never compared with one above sea level unless the caller gave a ground.
 4. **No active minute is lost,** at midnight or at either end of the validity, and none is added, except by rounding a sunrise or a sunset outward.
-5. **What wasn't understood never passes.** A boundary or a schedule that can't be read in full is reported, and no summary is drafted from a part of it.
+5. **What can't be read never passes.** A boundary or a schedule that can't be read in full is reported, and no summary is drafted from a part of it. For a boundary, that goes as far as the rules for the area, below. Other prose can go unnoticed.
 6. **A draft says what was asked for.** It reads back as the same request, with no contradiction.
 7. **No limit that E) states lies outside F) to G)** in a notice that passes or is drafted. The rules for heights, below, say what a statement is.
 8. **Hours set by the sun leave out no valid minute in which they apply anywhere in the area,** across midnight too. Each time is up to three minutes outside the true one, and never inside it.
@@ -27,18 +27,18 @@
 - A draft keeps the request's wording and coding, apart from line ends and outer spaces. It doesn't wrap lines or remove accents, which is left to transmission.
 
 **The area**
-- A notice has one area. A second area, or an arc or a border between corners, is reported as unreadable.
-- E) may have free prose. The library has no list of places, so it goes by the words around an area or a distance, and refuses a phrase that's in doubt, even a harmless one such as "5NM NE OF THE DAM". README.md says what can pass unnoticed.
+- A notice has one area. A second area that has a position or a radius, or an arc or a border between corners, is reported as unreadable.
+- E) may have free prose. The library has no list of places, so it goes by the words around an area or a distance, and refuses a phrase that's in doubt, even a harmless one such as "5NM NE OF THE DAM". Each rule here goes by a list of words, and README.md's limits say what can pass unnoticed.
 - Of E), only positions, distances and stated limits are read. Other heights and hours in its prose aren't compared with anything.
 - Every position in E) has to belong to the area, and one in another notation, such as "40.25, -7.58", is refused if it's noticed. A distance has to be the radius, unless it's from a landmark, as in "5NM NE OF GUARDA".
-- A distance isn't from a landmark if it's from the area or a part of it ("OF IT", "OF THE CENTRE"), if it's a limit ("UP TO", "AND"), or if its sentence has a word such as EXTENDING or PLUS. After the area, it also has to follow the area itself, punctuation, FIRE, LOCATED or SITUATED.
+- A distance isn't from a landmark if it's from the area or a part of it ("OF IT", "OF THE CENTRE"), if it's a limit ("UP TO", "AND"), or if its sentence has a word such as EXTENDING or PLUS. Any full stop ends that sentence, even an abbreviation's. After the area, it also has to follow the area itself, punctuation, FIRE, LOCATED or SITUATED.
 - A distance counts in any unit that's known, such as MILES or METROS, but a radius has to be in NM, KM or M. A unit with no number before it is refused, and so are BUFFER and MARGIN. Feet are a height, unless the words beside them make them a distance.
-- A list of corners needs three different ones. It needn't repeat the first if its sentence ends there, apart from words in brackets, and nothing leads into it as "FROM GUARDA TO" does. One that doesn't end at its first corner can't come back to any. Whether its sides cross isn't checked.
+- A list of corners needs three different ones. It needn't repeat the first if its sentence ends there, apart from words in brackets, and no word such as TO or AND comes straight before it. One that doesn't end at its first corner can't come back to any. Whether its sides cross isn't checked.
 - Two lists with only punctuation between them, and neither closed, are one list, and the circle holds both.
 - An area is refused if the next word may add to it, as AND, TO, ALONG or EXTENDING may, unless a height follows, as in "AND UP TO 3000FT AGL". The same goes for the word after its heights and after a naming of its own center, such as "AROUND THE FIRE", so "UP TO FL050 TO PROTECT CREWS" is refused too. A full stop ends the area.
 - A radius below 100 with the bare unit M is refused, as a likely slip for NM. So `describe_area` spells out METRES for so small a circle.
 - A radius has to be called one, by RADIUS, "WI 5NM" or "5NM AROUND".
-- If a radius follows its position, the rest of its sentence can't name another center, whatever commas or brackets come between. A full stop inside brackets doesn't end that sentence.
+- If a radius follows its position, the rest of its sentence can't name another center, whatever commas or brackets come between. Any single full stop outside brackets ends that sentence.
 - A center is named by CENTRED or AROUND, and by CENTRE, FROM or OF where they begin a phrase. So "INFO FROM LISBOA CONTROL CENTRE" names none. "THE FIRE", "THIS POINT" and the like stand for the position, unless OF or AT and a name follow, as in "THE FIRE AT GUARDA".
 - A circular area has to fit with its whole radius. A summary's radius of 999 means 999 NM, and a larger area isn't drafted.
 - A summary that's larger than it needs to be, in radius or in height, isn't a contradiction.
@@ -53,7 +53,7 @@
 - E) states a ceiling by UP TO and a height, and a floor and a ceiling by two heights joined by TO, a dash or a slash. They're written as in F) and G), though FEET and METRES may be spelled out. Every statement counts, and the band still comes from F) and G).
 - A stated ceiling above G), or a stated floor below F), anywhere over the ground, is a contradiction. An F) of SFC covers any floor, and a G) of UNL any ceiling. Otherwise the ground is needed to compare a height above it with one above sea level.
 - A stated floor above G), as in "FL200-FL030", is reported as a ceiling that's too high, and a stated ceiling below F) as a floor that's too low. The ground isn't asked for just to look for these two.
-- A stated height is unreadable if it's in feet with no AGL or AMSL, or if F) would refuse its number, as in "FL1000" or "10 000FT AMSL". Only the first is reported. Bare metres are taken for a distance.
+- A stated height is unreadable if it's in feet with no AGL or AMSL, or if its number is too large or has a gap after one or two digits, as in "FL1000" or "10 000FT AMSL". Only the first is reported. Bare metres are taken for a distance.
 
 **Hours**
 - A Q) line holds no times, so the hours in D) are checked against the validity in B) and C).
@@ -69,7 +69,7 @@
 
 **Days left out**
 - D) may end with one EXC, which has hours before it, and only weekdays or only dates after it. Punctuation and UTC are ignored there as elsewhere.
-- EXC leaves out all the hours that begin on its days, in all of D). The other days keep theirs whole, across midnight too.
+- EXC leaves out all the hours that begin on its days, in all of D). The other days keep theirs whole, across midnight too. So "2200-0200 EXC SAT" is active until 0200 on Saturday, and isn't from 2200 on Saturday to 0200 on Sunday.
 - If the validity spans more than one month, its dates have to begin with a month. Otherwise a month that's named before EXC still applies after it. "13-15 0600-2100 EXC AUG 14" is refused because its first date has no month.
 - It may name a day that has no hours, or that's outside the validity. But each end of a range takes its own nearest year, so "EXC JAN 01-JUN 30" runs backward in an August notice, and is refused.
 - Hours that are left out get no finding, even as a slip, and needn't lie within the validity.

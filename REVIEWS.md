@@ -1,4 +1,5 @@
 # Reviews
+Each is of the code at its commit. README.md has the findings that still stand, under Limits.
 
 ## 2027-01-09, at 8c3c774
 Each case changes this notice, has no ground, and was run through the released library from C++.
