@@ -1,11 +1,11 @@
 import ./src/earth { Position }
 import ./src/heights { Height, Measure, Unit }
 import ./src/hours { Validity }
-import ./src/samples { circle_and, estrela, estrela_with }
+import ./src/samples { Sample, full, in_the_serra }
 import ./src/sky
 
 test "a parsed notice gives its area and its periods" {
-  request = parse(estrela).request
+  request = full.request()
   expect describe_area(read_area(request.description))
     == "AREA BOUNDED BY 401500N 0073500W - 402000N 0072500W - 401000N 0072000W - 401500N 0073500W"
   expect active_periods(request).map(period => period.end - period.start)
@@ -14,17 +14,17 @@ test "a parsed notice gives its area and its periods" {
 
 const mountain = Ground { lowest: 600, highest: 1993, unit: :metres }
 
-fn findings(text: Str, ground: Ground? = none) -> List<Text> {
-  check(parse(text), ground).map(explain)
+fn findings(sample: Sample, ground: Ground? = none) -> List<Text> {
+  check(sample.parsed(), ground).map(explain)
 }
 
 test "a sound notice has no findings" {
-  expect findings(estrela) == []
-  expect findings(estrela, mountain) == []
+  expect findings(full) == []
+  expect findings(full, mountain) == []
 }
 
 test "each corner outside the circle is named" {
-  expect findings(estrela_with("W007", "W006")) == [
+  expect findings(Sample { ..full, circle: "4014N00727W006" }) == [
     "the corner 401500N 0073500W is 384 m outside the circle in Q)",
     "the corner 402000N 0072500W is 349 m outside the circle in Q)",
     "the corner 401000N 0072000W is 1277 m outside the circle in Q)",
@@ -32,58 +32,81 @@ test "each corner outside the circle is named" {
 }
 
 test "a circular area has to fit with its whole radius" {
-  corners = "401500N 0073500W - 402000N 0072500W - 401000N 0072000W - 401500N 0073500W"
-  expect findings(estrela_with(corners, "7NM RADIUS OF 401400N 0072700W")) == []
-  expect findings(estrela_with(corners, "13KM RADIUS OF 401400N 0072700W"))
+  expect findings(Sample { ..full, area: in_the_serra("7NM RADIUS OF 401400N 0072700W") }) == []
+  expect findings(Sample { ..full, area: in_the_serra("13KM RADIUS OF 401400N 0072700W") })
     == ["the area in E) reaches 36 m outside the circle in Q)"]
 }
 
 test "a height above ground is only judged with the ground" {
-  text = estrela_with("9500FT AMSL", "3000FT AGL")
-  expect check(parse(text), none) == [:needs_ground]
-  expect check(parse(text), mountain) == [:ceiling_not_covered]
-  expect check(parse(text), Ground { ..mountain, highest: 1981 }) == []
+  sample = Sample { ..full, upper: "3000FT AGL" }
+  expect check(sample.parsed(), none) == [:needs_ground]
+  expect check(sample.parsed(), mountain) == [:ceiling_not_covered]
+  expect check(sample.parsed(), Ground { ..mountain, highest: 1981 }) == []
 }
 
 test "a dated night has to end within the validity" {
-  expect findings(estrela_with("DAILY 0600-2100 2200-0200", "AUG 14 15 2200-0200"))
+  expect findings(Sample { ..full, schedule: "AUG 14 15 2200-0200" })
     == ["B) and C) don't cover 2027-08-15 2200-0200 in D)"]
 }
 
+fn with_second_corner(corner: Str) -> Text {
+  in_the_serra("401500N 0073500W - {corner} - 401000N 0072000W - 401500N 0073500W")
+}
+
 test "an unreadable field is reported, and the others are still checked" {
-  text =
-    estrela_with("402000N", "40200N").replace("/095/", "/090/").replace("0600-2100", "DAWN-DUSK")
-  expect findings(text) == [
+  sample = Sample {
+    ..full,
+    band: "000/090",
+    schedule: "DAILY DAWN-DUSK 2200-0200",
+    area: with_second_corner("40200N 0072500W"),
+  }
+
+  expect findings(sample) == [
     "the boundary in E) can't be read: 40200N isn't in a valid position",
     "the upper limit in Q) is below the one in G)",
     "the schedule in D) can't be read: expected hours such as 0800-1800, and found DAWN",
   ]
 }
 
-fn redraft(text: Str, ground: Ground? = none) -> Text { draft(parse(text).request, ground) }
+fn redraft(sample: Sample, ground: Ground? = none) -> Text { draft(sample.request(), ground) }
 
 test "a draft replaces the summary, and keeps the rest" {
-  summary = each("020/030/3900N00900W001", "000/999/4014N00727W999")
-  expect redraft(estrela_with("000/095/4014N00727W007", summary)) == estrela
+  (band, circle) = each(("020/030", "3900N00900W001"), ("000/999", "4014N00727W999"))
+  expect redraft(Sample { ..full, band, circle }) == full.text()
 }
 
 test "a draft above ground needs the ground" {
-  text = estrela_with("9500FT AMSL", "3000FT AGL")
-  expect redraft(text) fails :needs_ground
-  expect redraft(text, mountain) == text.replace("/095/", "/096/")
+  sample = Sample { ..full, upper: "3000FT AGL" }
+  expect redraft(sample) fails :needs_ground
+  expect redraft(sample, mountain) == Sample { ..sample, band: "000/096" }.text()
 }
 
 test "what a summary can't mend isn't drafted" {
-  expect redraft(estrela_with("SFC", "FL100")) fails :limits_cross
-  expect redraft(estrela_with("2708152300", "2708122300")) fails :empty_validity
-  expect redraft(estrela_with("DAILY", "AUG 20")) fails :hours_not_covered(_)
-  expect redraft(estrela_with("DAILY", "WEEKENDS")) fails :unreadable_schedule(_)
-  expect redraft(estrela_with("402000N", "402000")) fails :unreadable_boundary(_)
-  expect redraft(estrela_with("402000N", "402000S")) fails :area_too_large
+  expect redraft(Sample { ..full, lower: "FL100" }) fails :limits_cross
+  expect redraft(Sample { ..full, end: "2708122300 EST" }) fails :empty_validity
+  expect redraft(Sample {
+    ..full,
+    schedule: "AUG 20 0600-2100 2200-0200",
+  }) fails :hours_not_covered(_)
+
+  expect redraft(Sample {
+    ..full,
+    schedule: "WEEKENDS 0600-2100 2200-0200",
+  }) fails :unreadable_schedule(_)
+
+  expect redraft(Sample {
+    ..full,
+    area: with_second_corner("402000 0072500W"),
+  }) fails :unreadable_boundary(_)
+
+  expect redraft(Sample {
+    ..full,
+    area: with_second_corner("402000S 0072500W"),
+  }) fails :area_too_large
 }
 
 test "text can't pass for another field" {
-  request = parse(estrela).request
+  request = full.request()
   description = "{request.description}\nF) SFC G) 100FT AMSL"
   expect draft(Request { ..request, description }, none) fails :misleading_text
   expect draft(Request { ..request, locations: "LPPC B) 2701010000" }, none) fails :misleading_text
@@ -94,9 +117,9 @@ test "text can't pass for another field" {
 }
 
 test "a draft tidies the spacing of its request" {
-  request = parse(estrela).request
+  request = full.request()
   description = " {request.description.replace("\n", "\r\n")}\n"
-  expect draft(Request { ..request, description }, none) == estrela
+  expect draft(Request { ..request, description }, none) == full.text()
 }
 
 type Nudge = Int where 0 <= it <= 3_600_000
@@ -112,11 +135,7 @@ test "any fire on the mainland can be drafted" (
   })
 
   upper = Height.above_ground(Measure { amount: 1 + top / 1000, unit: :metres })
-  request = Request {
-    ..parse(estrela).request,
-    description: describe_area(:polygon(corners)),
-    upper,
-  }
+  request = Request { ..full.request(), description: describe_area(:polygon(corners)), upper }
 
   drafted = parse(draft(request, mountain))
   expect drafted.request == request
@@ -127,7 +146,7 @@ test "any fire on the mainland can be drafted" (
 }
 
 test "text that would read back as something else isn't drafted" {
-  request = parse(estrela).request
+  request = full.request()
   coding = notice.Coding { ..request.coding, region: "LPPC " }
   expect draft(Request { ..request, coding }, none) fails :misleading_text
 }
@@ -141,7 +160,7 @@ const schedules: [Str] = ["", "H24", "MON-FRI 0800-1200\nSAT 2200-0200", "daily 
 const remarks: [Str] = ["", " (SERTÃ)", ". (SECTOR F) AND (G)", ".\nA) CREWS C) DRONES (SEE MAP"]
 
 // The proof that a sound request is drafted stops at its text, which has to read back.
-test "the text of a sound request always reads back" (
+test "the sample of a sound request always reads back" (
   serials: (Serial?, Serial?),
   start: Start,
   span: Span,
@@ -154,7 +173,7 @@ test "the text of a sound request always reads back" (
   number = if serials.0 is some(serial) { "D{serial.zero_pad(4)}/27" } else { "" }
   replaces = if serials.1 is some(serial) { "A{serial.zero_pad(4)}/26" } else { "" }
   request = Request {
-    ..parse(estrela).request,
+    ..full.request(),
     heading: notice.Heading { number, replaces },
     locations: if is_estimated { "LPPC" } else { "LPPC LPPO" },
     validity: Validity { start, end: start + span, is_estimated },
@@ -180,30 +199,30 @@ test "the text of a sound request always reads back" (
 
 test "an open bracket in E) doesn't hide a pair of limits" {
   hidden = "(SEE MAP\nF) SFC G) FL200"
-  expect parse(estrela_with("F) SFC", "{hidden}\nF) SFC")) fails :bad_field(:upper)
+  expect Sample { ..full, more: "\n{hidden}" }.parsed() fails :bad_field(:upper)
 
-  request = parse(estrela).request
+  request = full.request()
   description = "{request.description} {hidden}"
   expect draft(Request { ..request, description }, none) fails :misleading_text
 }
 
 test "a line that ends in a lone carriage return isn't joined to the next" {
-  request = Request { ..parse(estrela).request, schedule: "AUG 14\r15 0800-1200" }
+  request = Request { ..full.request(), schedule: "AUG 14\r15 0800-1200" }
   expect parse(draft(request, none)).request.schedule == "AUG 14\n15 0800-1200"
 
-  early = estrela_with("2708130100", "2708010100").replace("DAILY", "AUG 1\r3")
-  expect parse(early).request.schedule.starts_with("AUG 1\n3")
+  early = Sample { ..full, start: "2708010100", schedule: "AUG 1\r3 0600-2100 2200-0200" }
+  expect early.request().schedule.starts_with("AUG 1\n3")
 }
 
 // Expects one finding, and a draft to be refused for the same reason.
-fn expect_only(finding: Str, text: Str, ground: Ground? = none) {
-  expect findings(text, ground) == [finding]
-  expect (redraft(text, ground) catch problem { explain(problem) }) == finding
+fn expect_only(finding: Str, sample: Sample, ground: Ground? = none) {
+  expect findings(sample, ground) == [finding]
+  expect (redraft(sample, ground) catch problem { explain(problem) }) == finding
 }
 
-fn expect_clean(summary: Str, text: Str, ground: Ground? = none) {
-  expect findings(text, ground) == []
-  expect redraft(text, ground).contains("/W/{summary}\n")
+fn expect_clean(summary: Str, sample: Sample, ground: Ground? = none) {
+  expect findings(sample, ground) == []
+  expect redraft(sample, ground).contains("/W/{summary}\n")
 }
 
 const too_high = "the ceiling in E) is above G)"
@@ -213,13 +232,13 @@ const no_elevation = "heights above ground and sea level can't be compared witho
 const hills = Ground { lowest: 600, highest: 1200, unit: :metres }
 
 test "a ceiling in E) can't be above G)" {
-  expect_only(too_high, circle_and(each(" UP TO FL200", ". SFC-5100FT AMSL", ". GND/UNL")))
+  expect_only(too_high, Sample { more: each(" UP TO FL200", ". SFC-5100FT AMSL", ". GND/UNL") })
 }
 
 test "feet in a stated limit need AGL or AMSL" {
   expect_only(
     "a height in E) can't be read: 9000FT should be like 3000FT AGL, 1500M AMSL or FL050",
-    circle_and(". UP TO 9000FT"),
+    Sample { more: ". UP TO 9000FT" },
   )
 }
 
@@ -232,56 +251,52 @@ test "limits that agree, and other heights in E), change nothing" {
     "UP TO 4 ACFT",
   )
 
-  expect_clean("000/050/4015N00735W003", circle_and(". {more}"))
+  expect_clean("000/050/4015N00735W003", Sample { more: ". {more}" })
 }
 
 test "a ceiling above ground in E) is judged on the highest ground" {
-  (low, high) = (circle_and(". UP TO 1000FT AGL"), circle_and(". UP TO 1100FT AGL"))
+  (low, high) = (Sample { more: ". UP TO 1000FT AGL" }, Sample { more: ". UP TO 1100FT AGL" })
   expect_clean("000/050/4015N00735W003", low, hills)
   expect_only(too_high, high, hills)
   expect_only(no_elevation, each(low, high))
 }
 
-fn raised(more: Str) -> Text {
-  circle_and(more).replace("F) SFC", "F) 2000FT AMSL").replace("/000/", "/020/")
-}
+const raised = Sample { band: "020/050", lower: "2000FT AMSL" }
 
 test "a floor in E) can't be below F)" {
-  expect_clean("020/050/4015N00735W003", raised(". FL020/FL050"))
-  expect_only(too_low, raised(". 1900FT AMSL TO 4000FT AMSL"))
+  expect_clean("020/050/4015N00735W003", Sample { ..raised, more: ". FL020/FL050" })
+  expect_only(too_low, Sample { ..raised, more: ". 1900FT AMSL TO 4000FT AMSL" })
 }
 
 test "a limit on the wrong side of the other field doesn't pass" {
-  expect_only(too_high, circle_and(each(". FL200-FL030", ". FL100-FL200")))
-  expect_only(too_low, raised(". UP TO 1000FT AMSL"))
+  expect_only(too_high, Sample { more: each(". FL200-FL030", ". FL100-FL200") })
+  expect_only(too_low, Sample { ..raised, more: ". UP TO 1000FT AMSL" })
 }
 
 test "SFC, UNL and heights of one kind need no ground" {
-  expect_clean("000/050/4015N00735W003", circle_and(". 500FT AGL TO 4000FT AMSL"))
+  expect_clean("000/050/4015N00735W003", Sample { more: ". 500FT AGL TO 4000FT AMSL" })
 
-  topless = raised(". UP TO {each("UNL", "FL999", "900M AGL")}").replace("5000FT AMSL", "UNL")
-  expect_clean("020/999/4015N00735W003", topless.replace("/050/", "/999/"))
+  more = ". UP TO {each("UNL", "FL999", "900M AGL")}"
+  expect_clean("020/999/4015N00735W003", Sample { ..raised, band: "020/999", more, upper: "UNL" })
 
-  above_ground = circle_and(". MORE")
-    .replace("/050/", "/999/")
-    .replace("F) SFC G) 5000FT AMSL", "F) 500FT AGL G) 3000FT AGL")
-  expect findings(above_ground.replace("MORE", "153M AGL/914M AGL")) == []
-  expect findings(above_ground.replace("MORE", each("152M AGL/915M AGL", "SFC-UNL")))
+  above_ground = Sample { band: "000/999", lower: "500FT AGL", upper: "3000FT AGL" }
+  expect findings(Sample { ..above_ground, more: ". 153M AGL/914M AGL" }) == []
+  expect findings(Sample { ..above_ground, more: each(". 152M AGL/915M AGL", ". SFC-UNL") })
     == [too_low, too_high]
 
-  expect_only(no_elevation, raised(". SFC-FL050"))
+  expect_only(no_elevation, Sample { ..raised, more: ". SFC-FL050" })
 }
 
 test "every statement counts, and each kind of finding is given once" {
-  text = circle_and(". UP TO FL040. 1FT-2FT. UP TO FL060. UP TO 1FT AGL. UP TO FL070")
-  expect check(parse(text), none)
+  sample = Sample { more: ". UP TO FL040. 1FT-2FT. UP TO FL060. UP TO 1FT AGL. UP TO FL070" }
+  expect check(sample.parsed(), none)
     == [:unreadable_height("1FT"), :stated_ceiling_too_high, :needs_ground]
-  expect_only(no_elevation, circle_and(". UP TO FL040").replace("5000FT AMSL", "3000FT AGL"))
+  expect_only(no_elevation, Sample { more: ". UP TO FL040", upper: "3000FT AGL" })
 }
 
 test "bare metres in a stated limit don't pass" {
-  text = circle_and(each(". UP TO 3000M", ". SFC-3000 METRES"))
-  expect check(parse(text), none) is [:unreadable_boundary(_)]
+  sample = Sample { more: each(". UP TO 3000M", ". SFC-3000 METRES") }
+  expect check(sample.parsed(), none) is [:unreadable_boundary(_)]
 }
 
 type Step = Int where 0 <= it <= 12
@@ -322,16 +337,11 @@ test "a limit in E) passes exactly when it's from F) to G) over all of the groun
     ("{floor}{each(" TO ", "-", "/")}{ceiling}", List.filled(1, floor) + [ceiling]),
   )
 
-  limits = each(
-    "F) SFC G) 5000FT AMSL",
-    "F) SFC G) 3000FT AGL",
-    "F) 500FT AGL G) FL055",
-    "F) FL020 G) UNL",
-  )
+  (lower, upper) =
+    each(("SFC", "5000FT AMSL"), ("SFC", "3000FT AGL"), ("500FT AGL", "FL055"), ("FL020", "UNL"))
 
-  text =
-    circle_and(". {statement}").replace("F) SFC G) 5000FT AMSL", limits).replace("/050/", "/999/")
-  request = parse(text).request
+  sample = Sample { band: "000/999", more: ". {statement}", lower, upper }
+  request = sample.request()
   lowest = elevations.0 * 20
   ground = Ground { lowest, highest: lowest + elevations.1 * 40, unit: :metres }
   is_inside = [ground.lowest, ground.highest].all(terrain => stated.all(height => {
@@ -340,27 +350,30 @@ test "a limit in E) passes exactly when it's from F) to G) over all of the groun
       and at <= altitude(request.upper, terrain)
   }))
 
-  expect findings(text, ground).is_empty() == is_inside
+  expect findings(sample, ground).is_empty() == is_inside
   expect (draft(request, ground) catch _ { "" }).is_empty() == not is_inside
 
   // What's a contradiction with no ground is one on any ground.
-  for finding in findings(text) {
-    expect finding == no_elevation or findings(text, ground).has(finding)
+  for finding in findings(sample) {
+    expect finding == no_elevation or findings(sample, ground).has(finding)
   }
 }
 
 test "a radius of 5M isn't read as five metres" {
   expect_only(
     "the boundary in E) can't be read: a radius under 100M may be a slip, so write NM or METRES",
-    circle_and("").replace("3NM", each("5M", "5 M", "99M")),
+    Sample { area: "{each("5M", "5 M", "99M")} RADIUS CENTRED ON 401500N 0073500W" },
   )
 }
 
 test "a small radius is read if its unit is clear" {
-  text = circle_and("").replace("3NM", each("100M", "50 METRES", "0.05KM"))
-  expect_clean("000/050/4015N00735W001", text)
+  sample = Sample {
+    area: "{each("100M", "50 METRES", "0.05KM")} RADIUS CENTRED ON 401500N 0073500W",
+  }
 
-  small = Area.disc(area.Disc { center: parse(text).circle.center, radius_metres: 50 })
+  expect_clean("000/050/4015N00735W001", sample)
+
+  small = Area.disc(area.Disc { center: sample.parsed().circle.center, radius_metres: 50 })
   expect read_area(describe_area(small)) == small
 }
 
@@ -368,17 +381,17 @@ const late_schedule = "D) is out of order, since it comes after E)"
 
 test "a D) after E) is refused" {
   late = "{each("\n", " ")}D) 0600-2100"
-  early = each("", "D) 0600-1200\n")
-  expect parse(circle_and(late).replace("E) ", "{early}E) ")) fails :missing_field(:schedule)
+  early = Sample { schedule: each("", "0600-1200") }
+  expect Sample { ..early, more: late }.parsed() fails :missing_field(:schedule)
   expect explain(:missing_field(:schedule)) == late_schedule
 
-  request = parse(circle_and("").replace("E) ", "{early}E) ")).request
+  request = early.request()
   description = request.description + late
   expect draft(Request { ..request, description }, none) fails :missing_field(:schedule)
 }
 
 test "a D) that closes a bracket is prose" {
-  expect_clean("000/050/4015N00735W003", circle_and(". (SECTOR D) CLOSED"))
+  expect_clean("000/050/4015N00735W003", Sample { more: ". (SECTOR D) CLOSED" })
 }
 
 type Scrap = Int where 0 <= it < 8
@@ -392,24 +405,18 @@ fn prose(picks: [Scrap]) -> Text { picks.map(pick => scraps[pick]).join("") }
 
 test "no prose lets a D) into E), unless it closes a bracket" (before: [Scrap], after: [Scrap]) {
   (start, end) = (prose(before), prose(after))
-  text = circle_and(".{start}{end}")
-  expect_clean("000/050/4015N00735W003", text)
+  sample = Sample { more: ".{start}{end}" }
+  expect_clean("000/050/4015N00735W003", sample)
 
   more = ".{start}{each(" ", "\n", "\r", "\t", "\u{a0}", ".", ",")}D){each("", " ")}0600-2100{end}"
-  expect parse(circle_and(more)) fails :missing_field(:schedule)
+  expect Sample { more }.parsed() fails :missing_field(:schedule)
 
   // A caller can also build a notice, and its area may only be unreadable because of the D).
-  sound = parse(text)
+  sound = sample.parsed()
   description = each(sound.request.description + more, "D) 0600-2100{end}")
   request = Request { ..sound.request, description, schedule: each("", "0600-1200") }
   expect draft(request, none) fails :missing_field(:schedule)
   expect check(Notice { ..sound, request }, none).has(:missing_field(:schedule))
-}
-
-fn with_hours(schedule: Str) -> Text { circle_and("").replace("E) ", "D) {schedule}\nE) ") }
-
-fn with_area(schedule: Str, description: Str) -> Text {
-  with_hours(schedule).replace("3NM RADIUS CENTRED ON 401500N 0073500W", description)
 }
 
 // A time in 2027 is written as MMDDHHMM. One that goes on with seconds is the true time of a
@@ -424,8 +431,8 @@ fn expect_time(minute: Int, text: Str, outward: Int) {
   }
 }
 
-fn expect_periods(text: Str, expected: [(Str, Str)]) {
-  periods = active_periods(parse(text).request)
+fn expect_periods(sample: Sample, expected: [(Str, Str)]) {
+  periods = active_periods(sample.request())
   expect periods.size == expected.size
   for at, (start, end) in expected {
     expect_time(periods[at].start, start, -1)
@@ -440,21 +447,26 @@ const three_days: [(Str, Str)] = [
 ]
 
 test "each day has its own daylight, and a draft keeps its words" {
-  text = with_hours(each("SR-SS", "DAILY SR-SS", "HJ", "AUG 13 1400-SS, AUG 14-15 SR-SS"))
-  expect findings(text) == []
-  expect redraft(text) == text.replace("W005", "W003") + "\n"
-  expect_periods(text, three_days)
+  sample = Sample {
+    schedule: each("SR-SS", "DAILY SR-SS", "HJ", "AUG 13 1400-SS, AUG 14-15 SR-SS"),
+  }
+
+  expect findings(sample) == []
+  expect redraft(sample) == Sample { ..sample, circle: "4015N00735W003" }.text()
+  expect_periods(sample, three_days)
 }
 
 test "hours from sunrise may end after midnight" {
-  expect_periods(with_hours("SAT SR-0100"), [("08140539:57", "08150100")])
-  expect_periods(with_hours("SAT SR-{each("2359", "2400", "0000")}"), [("08140539:57", "08150000")])
+  expect_periods(Sample { schedule: "SAT SR-0100" }, [("08140539:57", "08150100")])
+  expect_periods(Sample { schedule: "SAT SR-{each("2359", "2400", "0000")}" }, [
+    ("08140539:57", "08150000"),
+  ])
 }
 
 test "the night before B) runs until sunrise" {
-  text = with_hours(each("SS-SR", "HN")).replace("2708131400", "2708130100")
-  expect findings(text) == []
-  expect_periods(text, [
+  sample = Sample { start: "2708130100", schedule: each("SS-SR", "HN") }
+  expect findings(sample) == []
+  expect_periods(sample, [
     ("08130100", "08130539:33"),
     ("08131930:20", "08140540:31"),
     ("08141929:00", "08150541:28"),
@@ -463,43 +475,43 @@ test "the night before B) runs until sunrise" {
 }
 
 test "days and nights leave no gap" {
-  text = with_hours("SR-SS SS-SR").replace("2708131400", "2708130100")
-  expect_periods(text, [("08130100", "08152100")])
+  sample = Sample { start: "2708130100", schedule: "SR-SS SS-SR" }
+  expect_periods(sample, [("08130100", "08152100")])
 }
 
 test "a dated sunrise before B) is reported with its time" {
-  text = with_hours("AUG 13-15 SR-SS")
+  sample = Sample { schedule: "AUG 13-15 SR-SS" }
   expect_only(
     "B) and C) don't cover 2027-08-13 to 2027-08-15 SR-SS in D), which starts at 2027-08-13 0538",
-    text,
+    sample,
   )
 
-  expect findings(text.replace("2708131400", each("2708130530", "2708130538"))) == []
+  expect findings(Sample { ..sample, start: each("2708130530", "2708130538") }) == []
 }
 
 test "a dated sunrise after C) is reported with its time" {
   expect_only(
     "B) and C) don't cover 2027-08-15 SS-SR in D), which ends at 2027-08-16 0543",
-    with_hours("AUG 15 SS-SR"),
+    Sample { schedule: "AUG 15 SS-SR" },
   )
 }
 
 test "the sun is worked out for dates far outside the validity, and outside the century" {
   (start, end) =
     each(("2708131400", "2708152100"), ("0001010000", "0001020000"), ("9912300000", "9912312359"))
-  text = with_hours("DEC 21 JAN 10 HN").replace("2708131400", start).replace("2708152100", end)
-  expect check(parse(text), none) is [:sun_hours_outside(_, _, _), :sun_hours_outside(_, _, _)]
+  sample = Sample { start, end, schedule: "DEC 21 JAN 10 HN" }
+  expect check(sample.parsed(), none) is [:sun_hours_outside(_, _, _), :sun_hours_outside(_, _, _)]
 }
 
 test "an empty validity has no daylight" {
-  text = with_hours("SR-SS 2000-SS").replace("2708152100", each("2708131400", "2601010000"))
-  expect_only("C) isn't after B)", text)
-  expect_periods(text, [])
+  sample = Sample { end: each("2708131400", "2601010000"), schedule: "SR-SS 2000-SS" }
+  expect_only("C) isn't after B)", sample)
+  expect_periods(sample, [])
 }
 
 test "hours until sunset are sound while the sun sets after their start" {
-  expect findings(with_hours("1900-SS")) == []
-  expect_periods(with_hours("1900-SS"), [
+  expect findings(Sample { schedule: "1900-SS" }) == []
+  expect_periods(Sample { schedule: "1900-SS" }, [
     ("08131900", "08131930:54"),
     ("08141900", "08141929:34"),
     ("08151900", "08151928:12"),
@@ -509,16 +521,15 @@ test "hours until sunset are sound while the sun sets after their start" {
 test "a slip has no draft and no periods" {
   (schedule, end, date) =
     each(("1900-SS", "2709302100", "09-04"), ("2000-SS", "2708152100", "08-12"))
-  text = with_hours(schedule).replace("2708152100", end)
-  expect_only("DAILY {schedule} in D) is a slip: on 2027-{date} it would last over 20 hours", text)
-  expect active_periods(parse(text).request) fails :hours_too_long(_, _)
+  sample = Sample { end, schedule }
+  expect_only(
+    "DAILY {schedule} in D) is a slip: on 2027-{date} it would last over 20 hours",
+    sample,
+  )
+  expect active_periods(sample.request()) fails :hours_too_long(_, _)
 }
 
-fn with_validity(schedule: Str, start: Str, end: Str) -> Text {
-  with_hours(schedule).replace("B) 2708131400 C) 2708152100", "B) {start} C) {end}")
-}
-
-fn in_june(schedule: Str) -> Text { with_validity(schedule, "2706131400", "2706142100") }
+fn in_june(schedule: Str) -> Sample { Sample { start: "2706131400", end: "2706142100", schedule } }
 
 test "a long day is no slip, unless it runs past midnight" {
   (until_sunset, until_midnight) =
@@ -541,14 +552,12 @@ test "the sun's times are for all of the area in E), and not for Q)" {
     (mainland, "08140533:50", "08141937:18"),
   )
 
-  expect_periods(with_area("SAT SR-SS", description), [(start, end)])
+  expect_periods(Sample { schedule: "SAT SR-SS", area: description }, [(start, end)])
 }
 
 test "in winter another corner sees the sun first" {
-  text = with_area("SR-SS", mainland)
-    .replace("2708131400", "2712210000")
-    .replace("2708152100", "2712212359")
-  expect_periods(text, [("12210745:20", "12211722:36")])
+  sample = Sample { start: "2712210000", end: "2712212359", schedule: "SR-SS", area: mainland }
+  expect_periods(sample, [("12210745:20", "12211722:36")])
 }
 
 const no_sun = "the hours in D) can't be worked out from the sun, since"
@@ -560,34 +569,43 @@ const fixed_days: [(Str, Str)] = [
 ]
 
 test "only the sun's times need an area that can be read" {
-  text = with_area(each("SR-SS", "HN", "0600-1200, MON 1400-SS"), "FIRE NEAR GUARDA")
+  sample = Sample {
+    schedule: each("SR-SS", "HN", "0600-1200, MON 1400-SS"),
+    area: "FIRE NEAR GUARDA",
+  }
+
   reason = "the boundary in E) can't be read: it has no coordinates"
-  expect findings(text) == [reason, "{no_sun} {reason}"]
-  expect redraft(text) fails :unreadable_boundary(_)
-  expect active_periods(parse(text).request) fails :no_sun_times(_)
-  expect_periods(with_area("0600-2100", "FIRE NEAR GUARDA"), fixed_days)
+  expect findings(sample) == [reason, "{no_sun} {reason}"]
+  expect redraft(sample) fails :unreadable_boundary(_)
+  expect active_periods(sample.request()) fails :no_sun_times(_)
+  expect_periods(Sample { schedule: "0600-2100", area: "FIRE NEAR GUARDA" }, fixed_days)
 }
 
 test "only the sun's times need an area in the region" {
-  text = with_hours("SR-SS").replace("4015", "6000")
-  expect_only("{no_sun} the area in E) reaches outside 25°N to 45°N or 35°W to 0°", text)
-  expect active_periods(parse(text).request) fails :no_sun_times(_)
+  sample = Sample {
+    circle: "6000N00735W005",
+    schedule: "SR-SS",
+    area: "3NM RADIUS CENTRED ON 600000N 0073500W",
+  }
 
-  fixed = text.replace("SR-SS", "0600-2100")
+  expect_only("{no_sun} the area in E) reaches outside 25°N to 45°N or 35°W to 0°", sample)
+  expect active_periods(sample.request()) fails :no_sun_times(_)
+
+  fixed = Sample { ..sample, schedule: "0600-2100" }
   expect findings(fixed) == []
   expect_periods(fixed, fixed_days)
 }
 
 test "a sunrise or a sunset may be moved by some minutes" {
-  text = with_hours("SAT SR MINUS30-SS PLUS 30, SUN 0700-SS MINUS5")
-  expect findings(text) == []
-  expect redraft(text) == text.replace("W005", "W003") + "\n"
-  expect_periods(text, [("08140509:57", "08141959:34"), ("08150700", "08151923:12")])
+  sample = Sample { schedule: "SAT SR MINUS30-SS PLUS 30, SUN 0700-SS MINUS5" }
+  expect findings(sample) == []
+  expect redraft(sample) == Sample { ..sample, circle: "4015N00735W003" }.text()
+  expect_periods(sample, [("08140509:57", "08141959:34"), ("08150700", "08151923:12")])
 }
 
 test "other forms of sunrise and sunset are unreadable" {
-  text = with_hours(
-    each(
+  sample = Sample {
+    schedule: each(
       "SR",
       "SR-SR",
       "SR-SS PLUS100",
@@ -596,10 +614,11 @@ test "other forms of sunrise and sunset are unreadable" {
       "SR MINUS-SS",
       "0600 PLUS30-SS",
       "SR-SS EXC SR",
-    )
-  )
-  expect check(parse(text), none) is [:unreadable_schedule(_)]
-  expect redraft(text) fails :unreadable_schedule(_)
+    ),
+  }
+
+  expect check(sample.parsed(), none) is [:unreadable_schedule(_)]
+  expect redraft(sample) fails :unreadable_schedule(_)
 }
 
 type North = Int where 25 * earth.degree <= it <= 45 * earth.degree
@@ -622,7 +641,7 @@ fn expect_no_loss(
   (rise, set, is_night) = (shifted("SR", rise_shift), shifted("SS", set_shift), each(false, true))
   end = start + 3 * 1440
   request = Request {
-    ..parse(estrela).request,
+    ..full.request(),
     validity: Validity { start, end },
     schedule: if is_night { "{set}-{rise}" } else { "{rise}-{set}" },
     description: describe_area(:polygon(corners)),
@@ -673,38 +692,41 @@ test "the whole region loses no second at a solstice, with the largest shifts" {
 }
 
 // It has no findings, and its draft only changes the radius.
-fn expect_sound(text: Str, periods: [(Str, Str)]) {
-  expect findings(text) == []
-  expect redraft(text) == text.replace("W005", "W003") + "\n"
-  expect_periods(text, periods)
+fn expect_sound(sample: Sample, periods: [(Str, Str)]) {
+  expect findings(sample) == []
+  expect redraft(sample) == Sample { ..sample, circle: "4015N00735W003" }.text()
+  expect_periods(sample, periods)
 }
 
 test "EXC leaves out a weekday or a date, and a draft keeps its words" {
-  text = with_hours(each("0600-2100 EXC SAT", "DAILY 0600-2100, EXC AUG 14", "0600-2100 EXC 14"))
-  expect_sound(text, [("08131400", "08132100"), ("08150600", "08152100")])
+  sample = Sample {
+    schedule: each("0600-2100 EXC SAT", "DAILY 0600-2100, EXC AUG 14", "0600-2100 EXC 14"),
+  }
+
+  expect_sound(sample, [("08131400", "08132100"), ("08150600", "08152100")])
 }
 
 test "EXC takes lists and ranges, and days that have no hours" {
   days = each("SAT SUN", "SAT-MON", "AUG 14-15 20")
-  expect_sound(with_hours("0600-2100 EXC {days}"), [("08131400", "08132100")])
-  expect_sound(with_hours("0600-2100 EXC TUE"), fixed_days)
+  expect_sound(Sample { schedule: "0600-2100 EXC {days}" }, [("08131400", "08132100")])
+  expect_sound(Sample { schedule: "0600-2100 EXC TUE" }, fixed_days)
 }
 
 test "EXC applies to every group, and to the sun's times" {
-  expect_sound(with_hours("FRI-SAT 1500-1800, SAT-SUN 0800-1200 EXC AUG 14"), [
+  expect_sound(Sample { schedule: "FRI-SAT 1500-1800, SAT-SUN 0800-1200 EXC AUG 14" }, [
     ("08131500", "08131800"),
     ("08150800", "08151200"),
   ])
-  expect_sound(with_hours("SR-SS EXC SUN"), three_days[..2])
+  expect_sound(Sample { schedule: "SR-SS EXC SUN" }, three_days[..2])
 }
 
 test "dates that are left out needn't be valid, and the others must" {
-  expect_sound(with_hours("AUG 13-16 0600-2100 EXC AUG 13 16"), fixed_days[1..])
-  expect_sound(with_hours("AUG 13-15 SR-SS EXC FRI"), three_days[1..])
+  expect_sound(Sample { schedule: "AUG 13-16 0600-2100 EXC AUG 13 16" }, fixed_days[1..])
+  expect_sound(Sample { schedule: "AUG 13-15 SR-SS EXC FRI" }, three_days[1..])
 
-  text = with_hours("AUG 13-16 0600-2100 EXC AUG 13")
-  expect_only("B) and C) don't cover 2027-08-13 to 2027-08-16 0600-2100 in D)", text)
-  expect_periods(text, fixed_days[1..])
+  sample = Sample { schedule: "AUG 13-16 0600-2100 EXC AUG 13" }
+  expect_only("B) and C) don't cover 2027-08-13 to 2027-08-16 0600-2100 in D)", sample)
+  expect_periods(sample, fixed_days[1..])
 }
 
 test "hours with nothing left have one finding, no draft and no periods" {
@@ -713,26 +735,31 @@ test "hours with nothing left have one finding, no draft and no periods" {
     ("SUN 0600-2100 EXC SUN", "SUN"),
     ("AUG 14 0600-2100 EXC SAT", "2027-08-14"),
   )
-  expect_only("B) and C) don't cover {days} 0600-2100 in D)", with_hours(schedule))
-  expect_periods(with_hours(schedule), [])
+  expect_only("B) and C) don't cover {days} 0600-2100 in D)", Sample { schedule })
+  expect_periods(Sample { schedule }, [])
 }
 
 test "each day in a list has to have something left" {
-  text = with_hours("AUG 14 15 0600-2100 EXC 14")
-  expect_only("B) and C) don't cover 2027-08-14 0600-2100 in D)", text)
-  expect_periods(text, fixed_days[2..])
+  sample = Sample { schedule: "AUG 14 15 0600-2100 EXC 14" }
+  expect_only("B) and C) don't cover 2027-08-14 0600-2100 in D)", sample)
+  expect_periods(sample, fixed_days[2..])
 }
 
-fn expect_unreadable(text: Str) {
-  expect check(parse(text), none) is [:unreadable_schedule(_)]
-  expect redraft(text) fails :unreadable_schedule(_)
-  expect active_periods(parse(text).request) fails :unreadable_schedule(_)
+fn expect_unreadable(sample: Sample) {
+  expect check(sample.parsed(), none) is [:unreadable_schedule(_)]
+  expect redraft(sample) fails :unreadable_schedule(_)
+  expect active_periods(sample.request()) fails :unreadable_schedule(_)
 }
 
 test "dates that are left out need their month if the validity has two" {
-  text = with_validity("0600-2100 EXC AUG 31-SEP 01", "2708300000", "2709022359")
-  expect_sound(text, [("08300600", "08302100"), ("09020600", "09022100")])
-  expect_unreadable(text.replace("AUG 31-SEP 01", "31"))
+  sample = Sample {
+    start: "2708300000",
+    end: "2709022359",
+    schedule: "0600-2100 EXC AUG 31-SEP 01",
+  }
+
+  expect_sound(sample, [("08300600", "08302100"), ("09020600", "09022100")])
+  expect_unreadable(Sample { ..sample, schedule: "0600-2100 EXC 31" })
 }
 
 test "any other use of EXC is unreadable" {
@@ -747,26 +774,31 @@ test "any other use of EXC is unreadable" {
     "0600-2100 EXC SAT EXC SUN",
     "DAILY EXC SAT 0600-2100",
   )
-  expect_unreadable(with_hours(schedule))
+  expect_unreadable(Sample { schedule })
 }
 
 test "a night is left out with the day on which it begins" {
-  expect_sound(with_hours("2200-0200 EXC SAT"), [("08132200", "08140200")])
-  expect_sound(with_hours("H24 EXC SAT"), [("08131400", "08140000"), ("08150000", "08152100")])
+  expect_sound(Sample { schedule: "2200-0200 EXC SAT" }, [("08132200", "08140200")])
+  expect_sound(Sample { schedule: "H24 EXC SAT" }, [
+    ("08131400", "08140000"),
+    ("08150000", "08152100"),
+  ])
 
-  early = with_validity("HN EXC {each("THU SAT", "12 14")}", "2708130100", "2708152100")
+  early = Sample {
+    start: "2708130100",
+    end: "2708152100",
+    schedule: "HN EXC {each("THU SAT", "12 14")}",
+  }
+
   expect_sound(early, [("08131930:20", "08140540:31"), ("08151927:39", "08152100")])
 }
 
-fn fire_with(circle: Str) -> Text {
-  circle_and("")
-    .replace("3NM RADIUS CENTRED ON 401500N 0073500W", "FIRE AT 401500N 0073500W, {circle}")
+fn expect_no_boundary(sample: Sample) {
+  expect check(sample.parsed(), none) is [:unreadable_boundary(_)]
+  expect redraft(sample) fails :unreadable_boundary(_)
 }
 
-fn expect_no_boundary(text: Str) {
-  expect check(parse(text), none) is [:unreadable_boundary(_)]
-  expect redraft(text) fails :unreadable_boundary(_)
-}
+const fire = "FIRE AT 401500N 0073500W,"
 
 test "a circle around a named place isn't drafted around the fire" {
   circle = each(
@@ -775,24 +807,23 @@ test "a circle around a named place isn't drafted around the fire" {
     "3NM RADIUS CIRCLE CENTRED ON GUARDA",
     "RADIUS 3NM AROUND THE CENTRE OF GUARDA",
   )
-  expect_no_boundary(fire_with(circle))
+  expect_no_boundary(Sample { area: "{fire} {circle}" })
 }
 
 test "a circle around the fire may say so" {
   more = each("", " (MANTEIGAS)", " AROUND THE FIRE", " FROM THIS POINT")
-  expect_clean("000/050/4015N00735W003", fire_with("RADIUS 3NM{more}"))
-}
-
-fn up_to_fl150() -> Text {
-  circle_and("").replace("/050/", "/150/").replace("5000FT AMSL", "FL150")
+  expect_clean("000/050/4015N00735W003", Sample { area: "{fire} RADIUS 3NM{more}" })
 }
 
 test "a notice that's cut short in G) isn't given a lower ceiling" {
-  whole = up_to_fl150()
-  expect_clean("000/150/4015N00735W003", each(whole, whole + "\n", whole[1..whole.size - 1]))
+  sample = Sample { band: "000/150", upper: "FL150" }
+  expect_clean("000/150/4015N00735W003", sample)
 
-  cut = whole[..whole.size - each(1..=3)]
-  expect (redraft(cut) catch problem { explain(problem) })
+  text = sample.text()
+  whole = text.trim()
+  expect parse(each(whole, whole[1..whole.size - 1])) == sample.parsed()
+  expect parse(whole[..whole.size - each(1..=3)]) fails :missing_bracket
+  expect explain(:missing_bracket)
     == "the closing bracket is missing, so the notice may have been cut short"
 }
 
@@ -802,35 +833,37 @@ test "words that add to a circle aren't hidden by its center or by a height" {
     "FROM THIS POINT EXTENDING TO GUARDA",
     "AROUND THE FIRE UP TO FL050 AND ALONG THE RIVER TO GUARDA",
   )
-  expect_no_boundary(fire_with("RADIUS 3NM {after_center}"))
+  expect_no_boundary(Sample { area: "{fire} RADIUS 3NM {after_center}" })
 
   after_height = each("UP TO FL050 AND ALONG THE RIVER TO GUARDA", "SFC-FL050, EXTENDING TO GUARDA")
-  expect_no_boundary(circle_and(" {after_height}"))
+  expect_no_boundary(Sample { more: " {after_height}" })
 }
 
 test "a height and a remark may follow a circle" {
-  expect_clean("000/050/4015N00735W003", fire_with("RADIUS 3NM AROUND THE FIRE AND UP TO FL050"))
+  expect_clean("000/050/4015N00735W003", Sample {
+    area: "{fire} RADIUS 3NM AROUND THE FIRE AND UP TO FL050",
+  })
 
   more = each(
     "FROM SFC TO FL050",
     "UP TO FL050 DUE TO FIRE FIGHTING",
     "SFC-FL050. PILOTS ARE REQ TO AVOID THE AREA AND TO CTC LISBOA ACC",
   )
-  expect_clean("000/050/4015N00735W003", circle_and(" {more}"))
+  expect_clean("000/050/4015N00735W003", Sample { more: " {more}" })
 }
 
 // It has no findings, and is active from 0600 to 2100 on just these dates, as in "0225 0301".
-fn expect_dates(text: Str, dates: Str) {
-  expect_clean("000/050/4015N00735W003", text)
-  request = parse(text).request
+fn expect_dates(sample: Sample, dates: Str) {
+  expect_clean("000/050/4015N00735W003", sample)
+  request = sample.request()
   year = hours.time_text(request.validity.start)[..2]
   periods = active_periods(request)
   expect periods.map(period => "{hours.time_text(period.start)}-{hours.time_text(period.end)}")
     == dates.words().map(date => "{year}{date}0600-{year}{date}2100")
 }
 
-fn around_march(year: Int, schedule: Str) -> Text {
-  with_validity(schedule, "{year}02250000", "{year}03102359")
+fn around_march(year: Int, schedule: Str) -> Sample {
+  Sample { start: "{year}02250000", end: "{year}03102359", schedule }
 }
 
 test "a FEB 29 that doesn't exist is unreadable, and doesn't take out March" {
@@ -843,17 +876,32 @@ test "the end of February may be left out, if it has those days" {
   dates = "0225 0226 0301 0302 0303 0304 0305 0306 0307 0308 0309 0310"
   expect_dates(around_march(27, "0600-2100 EXC FEB 27-28"), dates)
   expect_dates(around_march(28, "0600-2100 EXC FEB 27-29"), dates)
-  expect_dates(with_validity("0600-2100 EXC FEB 29", "2712300000", "2712312359"), "1230 1231")
+  expect_dates(
+    Sample { start: "2712300000", end: "2712312359", schedule: "0600-2100 EXC FEB 29" },
+    "1230 1231",
+  )
 }
 
 test "the ends of a range aren't put in different Februaries" {
-  expect_unreadable(with_validity("0600-2100 EXC FEB 27-29", "2708200000", "2708212359"))
-  expect_dates(with_validity("0600-2100 EXC FEB 29", "2708200000", "2708212359"), "0820 0821")
+  expect_unreadable(Sample {
+    start: "2708200000",
+    end: "2708212359",
+    schedule: "0600-2100 EXC FEB 27-29",
+  })
+
+  expect_dates(
+    Sample { start: "2708200000", end: "2708212359", schedule: "0600-2100 EXC FEB 29" },
+    "0820 0821",
+  )
 }
 
-fn late_august(schedule: Str) -> Text { with_validity(schedule, "2708130000", "2708312359") }
+fn late_august(schedule: Str) -> Sample {
+  Sample { start: "2708130000", end: "2708312359", schedule }
+}
 
-fn around_august(schedule: Str) -> Text { with_validity(schedule, "2707280000", "2708032359") }
+fn around_august(schedule: Str) -> Sample {
+  Sample { start: "2707280000", end: "2708032359", schedule }
+}
 
 test "a year isn't read as a date, even once a month has been named" {
   schedule = each(

@@ -1,8 +1,8 @@
 import ./earth { Position }
-import ./samples { circle_and, estrela, estrela_with }
+import ./samples { Sample, full }
 
 test "every field is read" {
-  notice = read(estrela)
+  notice = read(full.text())
   expect notice.band == Band { lower: 0, upper: 95 }
   expect notice.circle == Circle {
     center: Position { latitude: 144_840_000, longitude: -26_820_000 },
@@ -21,46 +21,46 @@ test "every field is read" {
 }
 
 test "a notice is written as it was read" {
-  text = each(
-    estrela_with("NOTAMN", "NOTAMN"),
-    estrela_with("NOTAMN", "NOTAMR D1200/27"),
-    estrela_with("D1234/27 ", ""),
-    estrela_with("D) DAILY 0600-2100 2200-0200\n", ""),
-    estrela_with(" EST\n", "\n"),
+  sample = each(
+    full,
+    Sample { ..full, heading: each("D1234/27 NOTAMR D1200/27", "NOTAMN") },
+    Sample { ..full, schedule: "" },
+    Sample { ..full, end: "2708152300" },
   )
 
-  expect write(read(text)) == text
+  expect write(sample.parsed()) == sample.text()
 }
 
 test "spacing doesn't matter" {
-  text = each(estrela_with("IV/BO/W/", "IV/BO /W /"), estrela_with(" EST\n", "EST "))
-  expect read(text.replace("\n", "\r\n")) == read(estrela)
+  sample = each(
+    Sample { ..full, coding: "LPPC/QRTCA/IV/BO /W " },
+    Sample { ..full, end: "2708152300EST D) {full.schedule}", schedule: "" },
+  )
+
+  expect read(sample.text().replace("\n", "\r\n")) == full.parsed()
 }
 
 test "a bad field is named" {
-  expect read(estrela_with("NOTAMN", each("NOTAMR", "NOTAMC D1200/27"))) fails :bad_field(:heading)
-  expect read(estrela_with("D1234", each("D12X4", "11234"))) fails :bad_field(:heading)
-  expect read(estrela_with("A) LPPC", "A) LISBOA")) fails :bad_field(:locations)
-  expect read(estrela_with("2708130100", "2708320100")) fails :bad_field(:start)
-  expect read(estrela_with("2708152300 EST", "PERM")) fails :bad_field(:end)
-  expect read(estrela_with("SFC", "500FT")) fails :bad_field(:lower)
-  expect read(estrela + estrela) fails :bad_field(:upper)
+  heading =
+    each("D1234/27 NOTAMR", "D1234/27 NOTAMC D1200/27", "D12X4/27 NOTAMN", "11234/27 NOTAMN")
+  expect Sample { ..full, heading }.parsed() fails :bad_field(:heading)
+  expect Sample { ..full, locations: "LISBOA" }.parsed() fails :bad_field(:locations)
+  expect Sample { ..full, start: "2708320100" }.parsed() fails :bad_field(:start)
+  expect Sample { ..full, end: "PERM" }.parsed() fails :bad_field(:end)
+  expect Sample { ..full, lower: "500FT" }.parsed() fails :bad_field(:lower)
+  expect read(full.text() + full.text()) fails :bad_field(:upper)
 }
 
 test "a bad summary is refused" {
-  (before, after) = each(
-    ("W007", "W"),
-    ("W007", "W07"),
-    ("W007", "W7.5"),
-    ("4014N00727W", "401430N0072700W"),
-    ("4014N00727W", "401430N00727W"),
-    ("4014N00727W", "4060N00727W"),
-    ("/095/", "/95/"),
-    ("/IV/", "//"),
-    ("QRTCA", "RTCA"),
+  radius = each("", "07", "7.5")
+  center = each("401430N0072700W", "401430N00727W", "4060N00727W")
+  sample = each(
+    Sample { ..full, circle: each("4014N00727W{radius}", "{center}007") },
+    Sample { ..full, band: "000/95" },
+    Sample { ..full, coding: each("LPPC/QRTCA//BO/W", "LPPC/RTCA/IV/BO/W") },
   )
 
-  expect read(estrela_with(before, after)) fails :bad_field(:summary)
+  expect sample.parsed() fails :bad_field(:summary)
 }
 
 type Scrap = Int where 0 <= it < 7
@@ -70,7 +70,8 @@ const scraps: [Str] = [" (", ")", " (SECTOR F)", " (SECTOR G)", " F) SFC", " G) 
 
 test "no notice in brackets is read once its end is cut off" (picks: [Scrap; 4], upper: Height) {
   prose = each("", picks.map(pick => scraps[pick]).join(""))
-  whole = each("", "\r\n ") + circle_and(prose).replace("5000FT AMSL", "{upper}{each("", "\n")}")
+  sample = Sample { more: prose, upper: "{upper}{each("", "\n")}" }
+  whole = "{each("", "\r\n ")}{sample.text().trim()}"
   _ = read(whole) catch _ {
     expect not prose.is_empty()
     return
@@ -79,10 +80,12 @@ test "no notice in brackets is read once its end is cut off" (picks: [Scrap; 4],
   for size in 0..whole.size { expect read(whole[..size]) fails _ }
 }
 
+fn without_end(sample: Sample, end: Str) -> Text {
+  sample.text().trim().strip_suffix(end) else panic("it doesn't end with {end}")
+}
+
 test "a notice that has lost its bracket keeps any other reason for being refused" {
-  expect read(estrela_with("AMSL)", "AMS")) fails :bad_field(:upper)
-  expect read(estrela_with("AMSL)", "AMSL").replace("A) LPPC", "A) LP")) fails :bad_field(
-    :locations
-  )
-  expect read(estrela_with(" G) 9500FT AMSL)", "")) fails :missing_field(:upper)
+  expect read(without_end(full, "L)")) fails :bad_field(:upper)
+  expect read(without_end(Sample { ..full, locations: "LP" }, ")")) fails :bad_field(:locations)
+  expect read(without_end(full, " G) 9500FT AMSL)")) fails :missing_field(:upper)
 }

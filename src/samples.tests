@@ -1,29 +1,53 @@
-// A notice that has every field, and no contradiction.
-pub const estrela = """
-  (D1234/27 NOTAMN
-  Q) LPPC/QRTCA/IV/BO/W/000/095/4014N00727W007
-  A) LPPC B) 2708130100 C) 2708152300 EST
-  D) DAILY 0600-2100 2200-0200
-  E) FIRE FIGHTING IN SERRA DA ESTRELA WI AREA
-  401500N 0073500W - 402000N 0072500W - 401000N 0072000W - 401500N 0073500W.
-  F) SFC G) 9500FT AMSL)
+// The samples that tests share. A test builds a notice by naming the parts in which it differs, as
+// in `Sample { schedule: "H24" }` or `Sample { ..full, upper: "FL150" }`.
 
-  """
+import ./notice { Request }
 
-// Returns the sample with one change.
-pub fn estrela_with(before: Str, after: Str) -> Text {
-  require estrela.count(before) == 1
-
-  estrela.replace(before, after)
+// A notice as it's written. By default it's a circle with no schedule and no contradiction, and
+// is valid from Friday to Sunday.
+pub data Sample {
+  heading: Text = "D1234/27 NOTAMN",
+  coding: Text = "LPPC/QRTCA/IV/BO/W",
+  band: Text = "000/050",
+  circle: Text = "4015N00735W005",
+  locations: Text = "LPPC",
+  start: Text = "2708131400",
+  end: Text = "2708152100",
+  schedule: Text = "",  // If it's empty, there's no D).
+  area: Text = "3NM RADIUS CENTRED ON 401500N 0073500W",
+  more: Text = "",  // E) goes on with this, straight after the area.
+  lower: Text = "SFC",
+  upper: Text = "5000FT AMSL",
 }
 
-// A circle with no schedule, whose E) goes on with more text.
-pub fn circle_and(more: Str) -> Text {
+// It's laid out as a draft is.
+pub fn Sample.text(self) -> Text {
+  schedule = if @schedule.is_empty() { "" } else { "D) {@schedule}\n" }
   """
-    (D1234/27 NOTAMN
-    Q) LPPC/QRTCA/IV/BO/W/000/050/4015N00735W005
-    A) LPPC B) 2708131400 C) 2708152100
-    E) 3NM RADIUS CENTRED ON 401500N 0073500W{more}
-    F) SFC G) 5000FT AMSL)
+    ({@heading}
+    Q) {@coding}/{@band}/{@circle}
+    A) {@locations} B) {@start} C) {@end}
+    {schedule}E) {@area}{@more}
+    F) {@lower} G) {@upper})
+
     """
+}
+
+pub fn Sample.parsed(self) -> notice.Notice { notice.read(@text()) }
+
+pub fn Sample.request(self) -> Request { @parsed().request }
+
+// A notice that has every field, a list of corners and no contradiction.
+pub const full = Sample {
+  band: "000/095",
+  circle: "4014N00727W007",
+  start: "2708130100",
+  end: "2708152300 EST",
+  schedule: "DAILY 0600-2100 2200-0200",
+  area: in_the_serra("401500N 0073500W - 402000N 0072500W - 401000N 0072000W - 401500N 0073500W"),
+  upper: "9500FT AMSL",
+}
+
+pub fn in_the_serra(boundary: Str) -> Text {
+  "FIRE FIGHTING IN SERRA DA ESTRELA WI AREA\n{boundary}."
 }
