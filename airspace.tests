@@ -1,3 +1,6 @@
+import ./src/answers {
+  Span, daytime, expect_passes, expect_periods, findings, reason, redraft, refusal,
+}
 import ./src/earth { Position }
 import ./src/heights { Height, Measure, Unit }
 import ./src/hours { Validity }
@@ -13,10 +16,6 @@ test "a parsed notice gives its area and its periods" {
 }
 
 const mountain = Ground { lowest: 600, highest: 1993, unit: :metres }
-
-fn findings(sample: Sample, ground: Ground? = none) -> List<Text> {
-  check(sample.parsed(), ground).map(explain)
-}
 
 test "a sound notice has no findings" {
   expect findings(full) == []
@@ -49,16 +48,16 @@ test "a dated night has to end within the validity" {
     == ["B) and C) don't cover 2027-08-15 2200-0200 in D)"]
 }
 
-fn with_second_corner(corner: Str) -> Text {
-  in_the_serra("401500N 0073500W - {corner} - 401000N 0072000W - 401500N 0073500W")
+fn with_second_corner(corner: Str) -> Sample {
+  area = in_the_serra("401500N 0073500W - {corner} - 401000N 0072000W - 401500N 0073500W")
+  Sample { ..full, area }
 }
 
 test "an unreadable field is reported, and the others are still checked" {
   sample = Sample {
-    ..full,
+    ..with_second_corner("40200N 0072500W"),
     band: "000/090",
     schedule: "DAILY DAWN-DUSK 2200-0200",
-    area: with_second_corner("40200N 0072500W"),
   }
 
   expect findings(sample) == [
@@ -67,8 +66,6 @@ test "an unreadable field is reported, and the others are still checked" {
     "the schedule in D) can't be read: expected hours such as 0800-1800, and found DAWN",
   ]
 }
-
-fn redraft(sample: Sample, ground: Ground? = none) -> Text { draft(sample.request(), ground) }
 
 test "a draft replaces the summary, and keeps the rest" {
   (band, circle) = each(("020/030", "3900N00900W001"), ("000/999", "4014N00727W999"))
@@ -84,25 +81,14 @@ test "a draft above ground needs the ground" {
 test "what a summary can't mend isn't drafted" {
   expect redraft(Sample { ..full, lower: "FL100" }) fails :limits_cross
   expect redraft(Sample { ..full, end: "2708122300 EST" }) fails :empty_validity
-  expect redraft(Sample {
-    ..full,
-    schedule: "AUG 20 0600-2100 2200-0200",
-  }) fails :hours_not_covered(_)
 
-  expect redraft(Sample {
-    ..full,
-    schedule: "WEEKENDS 0600-2100 2200-0200",
-  }) fails :unreadable_schedule(_)
+  late = Sample { ..full, schedule: "AUG 20 0600-2100 2200-0200" }
+  vague = Sample { ..full, schedule: "WEEKENDS 0600-2100 2200-0200" }
+  expect redraft(late) fails :hours_not_covered(_)
+  expect redraft(vague) fails :unreadable_schedule(_)
 
-  expect redraft(Sample {
-    ..full,
-    area: with_second_corner("402000 0072500W"),
-  }) fails :unreadable_boundary(_)
-
-  expect redraft(Sample {
-    ..full,
-    area: with_second_corner("402000S 0072500W"),
-  }) fails :area_too_large
+  expect redraft(with_second_corner("402000 0072500W")) fails :unreadable_boundary(_)
+  expect redraft(with_second_corner("402000S 0072500W")) fails :area_too_large
 }
 
 test "text can't pass for another field" {
@@ -153,7 +139,7 @@ test "text that would read back as something else isn't drafted" {
 
 type Serial = Int where 0 <= it <= 9999
 type Start = Int where 15_778_080 <= it < 68_000_000
-type Span = Int where 8 * 1440 <= it <= 200_000
+type Length = Int where 8 * 1440 <= it <= 200_000
 type Choice = Int where 0 <= it <= 3
 
 const schedules: [Str] = ["", "H24", "MON-FRI 0800-1200\nSAT 2200-0200", "daily 0600 – 2100 UTC."]
@@ -163,7 +149,7 @@ const remarks: [Str] = ["", " (SERTÃ)", ". (SECTOR F) AND (G)", ".\nA) CREWS C)
 test "the sample of a sound request always reads back" (
   serials: (Serial?, Serial?),
   start: Start,
-  span: Span,
+  length: Length,
   is_estimated: Bool,
   choices: (Choice, Choice),
   center: Position,
@@ -176,9 +162,9 @@ test "the sample of a sound request always reads back" (
     ..full.request(),
     heading: notice.Heading { number, replaces },
     locations: if is_estimated { "LPPC" } else { "LPPC LPPO" },
-    validity: Validity { start, end: start + span, is_estimated },
+    validity: Validity { start, end: start + length, is_estimated },
     schedule: schedules[choices.0],
-    description: describe_area(:disc(area.Disc { center, radius_metres: 1 + span }))
+    description: describe_area(:disc(area.Disc { center, radius_metres: 1 + length }))
       + remarks[choices.1],
   }
 
@@ -214,17 +200,6 @@ test "a line that ends in a lone carriage return isn't joined to the next" {
   expect early.request().schedule.starts_with("AUG 1\n3")
 }
 
-// Expects one finding, and a draft to be refused for the same reason.
-fn expect_only(finding: Str, sample: Sample, ground: Ground? = none) {
-  expect findings(sample, ground) == [finding]
-  expect (redraft(sample, ground) catch problem { explain(problem) }) == finding
-}
-
-fn expect_clean(summary: Str, sample: Sample, ground: Ground? = none) {
-  expect findings(sample, ground) == []
-  expect redraft(sample, ground).contains("/W/{summary}\n")
-}
-
 const too_high = "the ceiling in E) is above G)"
 const too_low = "the floor in E) is below F)"
 const no_elevation = "heights above ground and sea level can't be compared without an elevation"
@@ -232,14 +207,12 @@ const no_elevation = "heights above ground and sea level can't be compared witho
 const hills = Ground { lowest: 600, highest: 1200, unit: :metres }
 
 test "a ceiling in E) can't be above G)" {
-  expect_only(too_high, Sample { more: each(" UP TO FL200", ". SFC-5100FT AMSL", ". GND/UNL") })
+  expect reason(Sample { more: each(" UP TO FL200", ". SFC-5100FT AMSL", ". GND/UNL") }) == too_high
 }
 
 test "feet in a stated limit need AGL or AMSL" {
-  expect_only(
-    "a height in E) can't be read: 9000FT should be like 3000FT AGL, 1500M AMSL or FL050",
-    Sample { more: ". UP TO 9000FT" },
-  )
+  expect reason(Sample { more: ". UP TO 9000FT" })
+    == "a height in E) can't be read: 9000FT should be like 3000FT AGL, 1500M AMSL or FL050"
 }
 
 test "limits that agree, and other heights in E), change nothing" {
@@ -251,47 +224,47 @@ test "limits that agree, and other heights in E), change nothing" {
     "UP TO 4 ACFT",
   )
 
-  expect_clean("000/050/4015N00735W003", Sample { more: ". {more}" })
+  expect_passes(Sample { more: ". {more}" })
 }
 
 test "a ceiling above ground in E) is judged on the highest ground" {
   (low, high) = (Sample { more: ". UP TO 1000FT AGL" }, Sample { more: ". UP TO 1100FT AGL" })
-  expect_clean("000/050/4015N00735W003", low, hills)
-  expect_only(too_high, high, hills)
-  expect_only(no_elevation, each(low, high))
+  expect_passes(low, ground: hills)
+  expect reason(high, hills) == too_high
+  expect reason(each(low, high)) == no_elevation
 }
 
 const raised = Sample { band: "020/050", lower: "2000FT AMSL" }
 
 test "a floor in E) can't be below F)" {
-  expect_clean("020/050/4015N00735W003", Sample { ..raised, more: ". FL020/FL050" })
-  expect_only(too_low, Sample { ..raised, more: ". 1900FT AMSL TO 4000FT AMSL" })
+  expect_passes(Sample { ..raised, more: ". FL020/FL050" })
+  expect reason(Sample { ..raised, more: ". 1900FT AMSL TO 4000FT AMSL" }) == too_low
 }
 
 test "a limit on the wrong side of the other field doesn't pass" {
-  expect_only(too_high, Sample { more: each(". FL200-FL030", ". FL100-FL200") })
-  expect_only(too_low, Sample { ..raised, more: ". UP TO 1000FT AMSL" })
+  expect reason(Sample { more: each(". FL200-FL030", ". FL100-FL200") }) == too_high
+  expect reason(Sample { ..raised, more: ". UP TO 1000FT AMSL" }) == too_low
 }
 
 test "SFC, UNL and heights of one kind need no ground" {
-  expect_clean("000/050/4015N00735W003", Sample { more: ". 500FT AGL TO 4000FT AMSL" })
+  expect_passes(Sample { more: ". 500FT AGL TO 4000FT AMSL" })
 
   more = ". UP TO {each("UNL", "FL999", "900M AGL")}"
-  expect_clean("020/999/4015N00735W003", Sample { ..raised, band: "020/999", more, upper: "UNL" })
+  expect_passes(Sample { ..raised, band: "020/999", more, upper: "UNL" })
 
   above_ground = Sample { band: "000/999", lower: "500FT AGL", upper: "3000FT AGL" }
   expect findings(Sample { ..above_ground, more: ". 153M AGL/914M AGL" }) == []
   expect findings(Sample { ..above_ground, more: each(". 152M AGL/915M AGL", ". SFC-UNL") })
     == [too_low, too_high]
 
-  expect_only(no_elevation, Sample { ..raised, more: ". SFC-FL050" })
+  expect reason(Sample { ..raised, more: ". SFC-FL050" }) == no_elevation
 }
 
 test "every statement counts, and each kind of finding is given once" {
   sample = Sample { more: ". UP TO FL040. 1FT-2FT. UP TO FL060. UP TO 1FT AGL. UP TO FL070" }
   expect check(sample.parsed(), none)
     == [:unreadable_height("1FT"), :stated_ceiling_too_high, :needs_ground]
-  expect_only(no_elevation, Sample { more: ". UP TO FL040", upper: "3000FT AGL" })
+  expect reason(Sample { more: ". UP TO FL040", upper: "3000FT AGL" }) == no_elevation
 }
 
 test "bare metres in a stated limit don't pass" {
@@ -360,10 +333,8 @@ test "a limit in E) passes exactly when it's from F) to G) over all of the groun
 }
 
 test "a radius of 5M isn't read as five metres" {
-  expect_only(
-    "the boundary in E) can't be read: a radius under 100M may be a slip, so write NM or METRES",
-    Sample { area: "{each("5M", "5 M", "99M")} RADIUS CENTRED ON 401500N 0073500W" },
-  )
+  expect reason(Sample { area: "{each("5M", "5 M", "99M")} RADIUS CENTRED ON 401500N 0073500W" })
+    == "the boundary in E) can't be read: a radius under 100M may be a slip, so write NM or METRES"
 }
 
 test "a small radius is read if its unit is clear" {
@@ -371,7 +342,7 @@ test "a small radius is read if its unit is clear" {
     area: "{each("100M", "50 METRES", "0.05KM")} RADIUS CENTRED ON 401500N 0073500W",
   }
 
-  expect_clean("000/050/4015N00735W001", sample)
+  expect_passes(sample, radius: "001")
 
   small = Area.disc(area.Disc { center: sample.parsed().circle.center, radius_metres: 50 })
   expect read_area(describe_area(small)) == small
@@ -390,9 +361,7 @@ test "a D) after E) is refused" {
   expect draft(Request { ..request, description }, none) fails :missing_field(:schedule)
 }
 
-test "a D) that closes a bracket is prose" {
-  expect_clean("000/050/4015N00735W003", Sample { more: ". (SECTOR D) CLOSED" })
-}
+test "a D) that closes a bracket is prose" { expect_passes(Sample { more: ". (SECTOR D) CLOSED" }) }
 
 type Scrap = Int where 0 <= it < 8
 
@@ -406,7 +375,7 @@ fn prose(picks: [Scrap]) -> Text { picks.map(pick => scraps[pick]).join("") }
 test "no prose lets a D) into E), unless it closes a bracket" (before: [Scrap], after: [Scrap]) {
   (start, end) = (prose(before), prose(after))
   sample = Sample { more: ".{start}{end}" }
-  expect_clean("000/050/4015N00735W003", sample)
+  expect_passes(sample)
 
   more = ".{start}{each(" ", "\n", "\r", "\t", "\u{a0}", ".", ",")}D){each("", " ")}0600-2100{end}"
   expect Sample { more }.parsed() fails :missing_field(:schedule)
@@ -419,28 +388,7 @@ test "no prose lets a D) into E), unless it closes a bracket" (before: [Scrap], 
   expect check(Notice { ..sound, request }, none).has(:missing_field(:schedule))
 }
 
-// A time in 2027 is written as MMDDHHMM. One that goes on with seconds is the true time of a
-// sunrise or a sunset, so the answer may be up to three minutes outside it.
-fn expect_time(minute: Int, text: Str, outward: Int) {
-  (whole, seconds) = text.cut(':')
-  gap = minute - (hours.read_time("27{whole}") else panic("not a time"))
-  if seconds?.to_int() is some(more) {
-    expect 0 <= (gap * 60 - more) * outward <= 180
-  } else {
-    expect gap == 0
-  }
-}
-
-fn expect_periods(sample: Sample, expected: [(Str, Str)]) {
-  periods = active_periods(sample.request())
-  expect periods.size == expected.size
-  for at, (start, end) in expected {
-    expect_time(periods[at].start, start, -1)
-    expect_time(periods[at].end, end, 1)
-  }
-}
-
-const three_days: [(Str, Str)] = [
+const three_days: List<Span> = [
   ("08131400", "08131930:54"),
   ("08140539:57", "08141929:34"),
   ("08150540:55", "08151928:12"),
@@ -451,9 +399,7 @@ test "each day has its own daylight, and a draft keeps its words" {
     schedule: each("SR-SS", "DAILY SR-SS", "HJ", "AUG 13 1400-SS, AUG 14-15 SR-SS"),
   }
 
-  expect findings(sample) == []
-  expect redraft(sample) == Sample { ..sample, circle: "4015N00735W003" }.text()
-  expect_periods(sample, three_days)
+  expect_passes(sample, three_days)
 }
 
 test "hours from sunrise may end after midnight" {
@@ -481,19 +427,15 @@ test "days and nights leave no gap" {
 
 test "a dated sunrise before B) is reported with its time" {
   sample = Sample { schedule: "AUG 13-15 SR-SS" }
-  expect_only(
-    "B) and C) don't cover 2027-08-13 to 2027-08-15 SR-SS in D), which starts at 2027-08-13 0538",
-    sample,
-  )
+  expect reason(sample)
+    == "B) and C) don't cover 2027-08-13 to 2027-08-15 SR-SS in D), which starts at 2027-08-13 0538"
 
   expect findings(Sample { ..sample, start: each("2708130530", "2708130538") }) == []
 }
 
 test "a dated sunrise after C) is reported with its time" {
-  expect_only(
-    "B) and C) don't cover 2027-08-15 SS-SR in D), which ends at 2027-08-16 0543",
-    Sample { schedule: "AUG 15 SS-SR" },
-  )
+  expect reason(Sample { schedule: "AUG 15 SS-SR" })
+    == "B) and C) don't cover 2027-08-15 SS-SR in D), which ends at 2027-08-16 0543"
 }
 
 test "the sun is worked out for dates far outside the validity, and outside the century" {
@@ -505,7 +447,7 @@ test "the sun is worked out for dates far outside the validity, and outside the 
 
 test "an empty validity has no daylight" {
   sample = Sample { end: each("2708131400", "2601010000"), schedule: "SR-SS 2000-SS" }
-  expect_only("C) isn't after B)", sample)
+  expect reason(sample) == "C) isn't after B)"
   expect_periods(sample, [])
 }
 
@@ -522,10 +464,8 @@ test "a slip has no draft and no periods" {
   (schedule, end, date) =
     each(("1900-SS", "2709302100", "09-04"), ("2000-SS", "2708152100", "08-12"))
   sample = Sample { end, schedule }
-  expect_only(
-    "DAILY {schedule} in D) is a slip: on 2027-{date} it would last over 20 hours",
-    sample,
-  )
+  expect reason(sample)
+    == "DAILY {schedule} in D) is a slip: on 2027-{date} it would last over 20 hours"
   expect active_periods(sample.request()) fails :hours_too_long(_, _)
 }
 
@@ -534,13 +474,11 @@ fn in_june(schedule: Str) -> Sample { Sample { start: "2706131400", end: "270614
 test "a long day is no slip, unless it runs past midnight" {
   (until_sunset, until_midnight) =
     (in_june("JUN 13 1400-2359, JUN 14 0000-SS"), in_june("SR MINUS99-2359"))
-  expect_clean("000/050/4015N00735W003", each(until_sunset, until_midnight))
+  expect_passes(each(until_sunset, until_midnight))
   expect_periods(until_sunset, [("06131400", "06142001:33")])
   expect_periods(until_midnight, [("06131400", "06140000"), ("06140320:48", "06142100")])
-  expect_only(
-    "DAILY 2100-SS in D) is a slip: on 2027-06-12 it would last over 20 hours",
-    in_june("2100-SS"),
-  )
+  expect reason(in_june("2100-SS"))
+    == "DAILY 2100-SS in D) is a slip: on 2027-06-12 it would last over 20 hours"
 }
 
 const mainland = "415000N 0064500W - 415000N 0085000W - 370000N 0090000W"
@@ -562,7 +500,7 @@ test "in winter another corner sees the sun first" {
 
 const no_sun = "the hours in D) can't be worked out from the sun, since"
 
-const fixed_days: [(Str, Str)] = [
+const fixed_days: List<Span> = [
   ("08131400", "08132100"),
   ("08140600", "08142100"),
   ("08150600", "08152100"),
@@ -574,8 +512,8 @@ test "only the sun's times need an area that can be read" {
     area: "FIRE NEAR GUARDA",
   }
 
-  reason = "the boundary in E) can't be read: it has no coordinates"
-  expect findings(sample) == [reason, "{no_sun} {reason}"]
+  no_area = "the boundary in E) can't be read: it has no coordinates"
+  expect findings(sample) == [no_area, "{no_sun} {no_area}"]
   expect redraft(sample) fails :unreadable_boundary(_)
   expect active_periods(sample.request()) fails :no_sun_times(_)
   expect_periods(Sample { schedule: "0600-2100", area: "FIRE NEAR GUARDA" }, fixed_days)
@@ -588,7 +526,7 @@ test "only the sun's times need an area in the region" {
     area: "3NM RADIUS CENTRED ON 600000N 0073500W",
   }
 
-  expect_only("{no_sun} the area in E) reaches outside 25°N to 45°N or 35°W to 0°", sample)
+  expect reason(sample) == "{no_sun} the area in E) reaches outside 25°N to 45°N or 35°W to 0°"
   expect active_periods(sample.request()) fails :no_sun_times(_)
 
   fixed = Sample { ..sample, schedule: "0600-2100" }
@@ -598,9 +536,7 @@ test "only the sun's times need an area in the region" {
 
 test "a sunrise or a sunset may be moved by some minutes" {
   sample = Sample { schedule: "SAT SR MINUS30-SS PLUS 30, SUN 0700-SS MINUS5" }
-  expect findings(sample) == []
-  expect redraft(sample) == Sample { ..sample, circle: "4015N00735W003" }.text()
-  expect_periods(sample, [("08140509:57", "08141959:34"), ("08150700", "08151923:12")])
+  expect_passes(sample, [("08140509:57", "08141959:34"), ("08150700", "08151923:12")])
 }
 
 test "other forms of sunrise and sunset are unreadable" {
@@ -617,8 +553,7 @@ test "other forms of sunrise and sunset are unreadable" {
     ),
   }
 
-  expect check(sample.parsed(), none) is [:unreadable_schedule(_)]
-  expect redraft(sample) fails :unreadable_schedule(_)
+  expect refusal(sample) is :unreadable_schedule(_)
 }
 
 type North = Int where 25 * earth.degree <= it <= 45 * earth.degree
@@ -691,41 +626,34 @@ test "the whole region loses no second at a solstice, with the largest shifts" {
   expect_no_loss(corners, start, each(-99, 99), each(-99, 99))
 }
 
-// It has no findings, and its draft only changes the radius.
-fn expect_sound(sample: Sample, periods: [(Str, Str)]) {
-  expect findings(sample) == []
-  expect redraft(sample) == Sample { ..sample, circle: "4015N00735W003" }.text()
-  expect_periods(sample, periods)
-}
-
 test "EXC leaves out a weekday or a date, and a draft keeps its words" {
   sample = Sample {
     schedule: each("0600-2100 EXC SAT", "DAILY 0600-2100, EXC AUG 14", "0600-2100 EXC 14"),
   }
 
-  expect_sound(sample, [("08131400", "08132100"), ("08150600", "08152100")])
+  expect_passes(sample, [("08131400", "08132100"), ("08150600", "08152100")])
 }
 
 test "EXC takes lists and ranges, and days that have no hours" {
   days = each("SAT SUN", "SAT-MON", "AUG 14-15 20")
-  expect_sound(Sample { schedule: "0600-2100 EXC {days}" }, [("08131400", "08132100")])
-  expect_sound(Sample { schedule: "0600-2100 EXC TUE" }, fixed_days)
+  expect_passes(Sample { schedule: "0600-2100 EXC {days}" }, [("08131400", "08132100")])
+  expect_passes(Sample { schedule: "0600-2100 EXC TUE" }, fixed_days)
 }
 
 test "EXC applies to every group, and to the sun's times" {
-  expect_sound(Sample { schedule: "FRI-SAT 1500-1800, SAT-SUN 0800-1200 EXC AUG 14" }, [
+  expect_passes(Sample { schedule: "FRI-SAT 1500-1800, SAT-SUN 0800-1200 EXC AUG 14" }, [
     ("08131500", "08131800"),
     ("08150800", "08151200"),
   ])
-  expect_sound(Sample { schedule: "SR-SS EXC SUN" }, three_days[..2])
+  expect_passes(Sample { schedule: "SR-SS EXC SUN" }, three_days[..2])
 }
 
 test "dates that are left out needn't be valid, and the others must" {
-  expect_sound(Sample { schedule: "AUG 13-16 0600-2100 EXC AUG 13 16" }, fixed_days[1..])
-  expect_sound(Sample { schedule: "AUG 13-15 SR-SS EXC FRI" }, three_days[1..])
+  expect_passes(Sample { schedule: "AUG 13-16 0600-2100 EXC AUG 13 16" }, fixed_days[1..])
+  expect_passes(Sample { schedule: "AUG 13-15 SR-SS EXC FRI" }, three_days[1..])
 
   sample = Sample { schedule: "AUG 13-16 0600-2100 EXC AUG 13" }
-  expect_only("B) and C) don't cover 2027-08-13 to 2027-08-16 0600-2100 in D)", sample)
+  expect reason(sample) == "B) and C) don't cover 2027-08-13 to 2027-08-16 0600-2100 in D)"
   expect_periods(sample, fixed_days[1..])
 }
 
@@ -735,20 +663,14 @@ test "hours with nothing left have one finding, no draft and no periods" {
     ("SUN 0600-2100 EXC SUN", "SUN"),
     ("AUG 14 0600-2100 EXC SAT", "2027-08-14"),
   )
-  expect_only("B) and C) don't cover {days} 0600-2100 in D)", Sample { schedule })
+  expect reason(Sample { schedule }) == "B) and C) don't cover {days} 0600-2100 in D)"
   expect_periods(Sample { schedule }, [])
 }
 
 test "each day in a list has to have something left" {
   sample = Sample { schedule: "AUG 14 15 0600-2100 EXC 14" }
-  expect_only("B) and C) don't cover 2027-08-14 0600-2100 in D)", sample)
+  expect reason(sample) == "B) and C) don't cover 2027-08-14 0600-2100 in D)"
   expect_periods(sample, fixed_days[2..])
-}
-
-fn expect_unreadable(sample: Sample) {
-  expect check(sample.parsed(), none) is [:unreadable_schedule(_)]
-  expect redraft(sample) fails :unreadable_schedule(_)
-  expect active_periods(sample.request()) fails :unreadable_schedule(_)
 }
 
 test "dates that are left out need their month if the validity has two" {
@@ -758,8 +680,8 @@ test "dates that are left out need their month if the validity has two" {
     schedule: "0600-2100 EXC AUG 31-SEP 01",
   }
 
-  expect_sound(sample, [("08300600", "08302100"), ("09020600", "09022100")])
-  expect_unreadable(Sample { ..sample, schedule: "0600-2100 EXC 31" })
+  expect_passes(sample, [("08300600", "08302100"), ("09020600", "09022100")])
+  expect refusal(Sample { ..sample, schedule: "0600-2100 EXC 31" }) is :unreadable_schedule(_)
 }
 
 test "any other use of EXC is unreadable" {
@@ -774,28 +696,18 @@ test "any other use of EXC is unreadable" {
     "0600-2100 EXC SAT EXC SUN",
     "DAILY EXC SAT 0600-2100",
   )
-  expect_unreadable(Sample { schedule })
+  expect refusal(Sample { schedule }) is :unreadable_schedule(_)
 }
 
 test "a night is left out with the day on which it begins" {
-  expect_sound(Sample { schedule: "2200-0200 EXC SAT" }, [("08132200", "08140200")])
-  expect_sound(Sample { schedule: "H24 EXC SAT" }, [
+  expect_passes(Sample { schedule: "2200-0200 EXC SAT" }, [("08132200", "08140200")])
+  expect_passes(Sample { schedule: "H24 EXC SAT" }, [
     ("08131400", "08140000"),
     ("08150000", "08152100"),
   ])
 
-  early = Sample {
-    start: "2708130100",
-    end: "2708152100",
-    schedule: "HN EXC {each("THU SAT", "12 14")}",
-  }
-
-  expect_sound(early, [("08131930:20", "08140540:31"), ("08151927:39", "08152100")])
-}
-
-fn expect_no_boundary(sample: Sample) {
-  expect check(sample.parsed(), none) is [:unreadable_boundary(_)]
-  expect redraft(sample) fails :unreadable_boundary(_)
+  early = Sample { start: "2708130100", schedule: "HN EXC {each("THU SAT", "12 14")}" }
+  expect_passes(early, [("08131930:20", "08140540:31"), ("08151927:39", "08152100")])
 }
 
 const fire = "FIRE AT 401500N 0073500W,"
@@ -807,17 +719,17 @@ test "a circle around a named place isn't drafted around the fire" {
     "3NM RADIUS CIRCLE CENTRED ON GUARDA",
     "RADIUS 3NM AROUND THE CENTRE OF GUARDA",
   )
-  expect_no_boundary(Sample { area: "{fire} {circle}" })
+  expect refusal(Sample { area: "{fire} {circle}" }) is :unreadable_boundary(_)
 }
 
 test "a circle around the fire may say so" {
   more = each("", " (MANTEIGAS)", " AROUND THE FIRE", " FROM THIS POINT")
-  expect_clean("000/050/4015N00735W003", Sample { area: "{fire} RADIUS 3NM{more}" })
+  expect_passes(Sample { area: "{fire} RADIUS 3NM{more}" })
 }
 
 test "a notice that's cut short in G) isn't given a lower ceiling" {
   sample = Sample { band: "000/150", upper: "FL150" }
-  expect_clean("000/150/4015N00735W003", sample)
+  expect_passes(sample)
 
   text = sample.text()
   whole = text.trim()
@@ -833,33 +745,21 @@ test "words that add to a circle aren't hidden by its center or by a height" {
     "FROM THIS POINT EXTENDING TO GUARDA",
     "AROUND THE FIRE UP TO FL050 AND ALONG THE RIVER TO GUARDA",
   )
-  expect_no_boundary(Sample { area: "{fire} RADIUS 3NM {after_center}" })
+  expect refusal(Sample { area: "{fire} RADIUS 3NM {after_center}" }) is :unreadable_boundary(_)
 
   after_height = each("UP TO FL050 AND ALONG THE RIVER TO GUARDA", "SFC-FL050, EXTENDING TO GUARDA")
-  expect_no_boundary(Sample { more: " {after_height}" })
+  expect refusal(Sample { more: " {after_height}" }) is :unreadable_boundary(_)
 }
 
 test "a height and a remark may follow a circle" {
-  expect_clean("000/050/4015N00735W003", Sample {
-    area: "{fire} RADIUS 3NM AROUND THE FIRE AND UP TO FL050",
-  })
+  expect_passes(Sample { area: "{fire} RADIUS 3NM AROUND THE FIRE AND UP TO FL050" })
 
   more = each(
     "FROM SFC TO FL050",
     "UP TO FL050 DUE TO FIRE FIGHTING",
     "SFC-FL050. PILOTS ARE REQ TO AVOID THE AREA AND TO CTC LISBOA ACC",
   )
-  expect_clean("000/050/4015N00735W003", Sample { more: " {more}" })
-}
-
-// It has no findings, and is active from 0600 to 2100 on just these dates, as in "0225 0301".
-fn expect_dates(sample: Sample, dates: Str) {
-  expect_clean("000/050/4015N00735W003", sample)
-  request = sample.request()
-  year = hours.time_text(request.validity.start)[..2]
-  periods = active_periods(request)
-  expect periods.map(period => "{hours.time_text(period.start)}-{hours.time_text(period.end)}")
-    == dates.words().map(date => "{year}{date}0600-{year}{date}2100")
+  expect_passes(Sample { more: " {more}" })
 }
 
 fn around_march(year: Int, schedule: Str) -> Sample {
@@ -868,31 +768,23 @@ fn around_march(year: Int, schedule: Str) -> Sample {
 
 test "a FEB 29 that doesn't exist is unreadable, and doesn't take out March" {
   schedule = each("0600-2100 EXC FEB 27-29", "0600-2100 EXC FEB 29", "FEB 25-29 0600-2100")
-  expect_unreadable(around_march(each(26, 27), schedule))
-  expect_unreadable(around_march(29, "0600-2100 EXC FEB 29-MAR 02"))
+  expect refusal(around_march(each(26, 27), schedule)) is :unreadable_schedule(_)
+  expect refusal(around_march(29, "0600-2100 EXC FEB 29-MAR 02")) is :unreadable_schedule(_)
 }
 
 test "the end of February may be left out, if it has those days" {
   dates = "0225 0226 0301 0302 0303 0304 0305 0306 0307 0308 0309 0310"
-  expect_dates(around_march(27, "0600-2100 EXC FEB 27-28"), dates)
-  expect_dates(around_march(28, "0600-2100 EXC FEB 27-29"), dates)
-  expect_dates(
-    Sample { start: "2712300000", end: "2712312359", schedule: "0600-2100 EXC FEB 29" },
-    "1230 1231",
-  )
+  expect_passes(around_march(27, "0600-2100 EXC FEB 27-28"), daytime(dates))
+  expect_passes(around_march(28, "0600-2100 EXC FEB 27-29"), daytime(dates))
+
+  december = Sample { start: "2712300000", end: "2712312359", schedule: "0600-2100 EXC FEB 29" }
+  expect_passes(december, daytime("1230 1231"))
 }
 
 test "the ends of a range aren't put in different Februaries" {
-  expect_unreadable(Sample {
-    start: "2708200000",
-    end: "2708212359",
-    schedule: "0600-2100 EXC FEB 27-29",
-  })
-
-  expect_dates(
-    Sample { start: "2708200000", end: "2708212359", schedule: "0600-2100 EXC FEB 29" },
-    "0820 0821",
-  )
+  sample = Sample { start: "2708200000", end: "2708212359", schedule: "0600-2100 EXC FEB 27-29" }
+  expect refusal(sample) is :unreadable_schedule(_)
+  expect_passes(Sample { ..sample, schedule: "0600-2100 EXC FEB 29" }, daytime("0820 0821"))
 }
 
 fn late_august(schedule: Str) -> Sample {
@@ -909,25 +801,29 @@ test "a year isn't read as a date, even once a month has been named" {
     "AUG 13-31 0600-2100 EXC 14AUG27",
     "AUG 13 0600-2100, 14 AUG 27 0600-2100",
   )
-  expect_unreadable(late_august(schedule))
+  expect refusal(late_august(schedule)) is :unreadable_schedule(_)
 }
 
 test "dates after EXC don't borrow a month if the validity has two" {
-  expect_unreadable(around_august("JUL 28-AUG 03 0600-2100 EXC {each("30", "02")}"))
+  expect refusal(around_august("JUL 28-AUG 03 0600-2100 EXC {each("30", "02")}"))
+    is :unreadable_schedule(_)
 }
 
 test "a date may leave out a month that isn't in doubt" {
   but_14 = "0813 " + List.filled_by(17, i => "08{15 + i}").join(" ")
-  expect_dates(late_august("AUG 13-31 0600-2100 EXC 14"), but_14)
-  expect_dates(
+  expect_passes(late_august("AUG 13-31 0600-2100 EXC 14"), daytime(but_14))
+  expect_passes(
     late_august("0600-2100 EXC AUG 14{each(" ", ", AUG ")}27"),
-    but_14.replace("0827", ""),
+    daytime(but_14.replace("0827", "")),
   )
-  expect_sound(late_august("AUG 13 0600-2100, 14 0800-1200"), [
+  expect_passes(late_august("AUG 13 0600-2100, 14 0800-1200"), [
     ("08130600", "08132100"),
     ("08140800", "08141200"),
   ])
 
-  expect_dates(around_august("JUL 28-AUG 03 0600-2100 EXC JUL 30 31 AUG 02"), "0728 0729 0801 0803")
-  expect_dates(around_august("JUL 28 30 AUG 02 0600-2100"), "0728 0730 0802")
+  expect_passes(
+    around_august("JUL 28-AUG 03 0600-2100 EXC JUL 30 31 AUG 02"),
+    daytime("0728 0729 0801 0803"),
+  )
+  expect_passes(around_august("JUL 28 30 AUG 02 0600-2100"), daytime("0728 0730 0802"))
 }
