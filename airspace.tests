@@ -4,7 +4,7 @@ import ./src/answers {
 import ./src/earth { Position }
 import ./src/heights { Height, Measure, Unit }
 import ./src/hours { Validity }
-import ./src/samples { Sample, full, in_the_serra }
+import ./src/samples { Sample, full, in_the_serra, minute_of, mountain }
 import ./src/sky
 
 test "a parsed notice gives its area and its periods" {
@@ -14,8 +14,6 @@ test "a parsed notice gives its area and its periods" {
   expect active_periods(request).map(period => period.end - period.start)
     == [60, 900, 240, 900, 240, 900, 60]
 }
-
-const mountain = Ground { lowest: 600, highest: 1993, unit: :metres }
 
 test "a sound notice has no findings" {
   expect findings(full) == []
@@ -622,7 +620,7 @@ test "no corner loses a valid second of its own days or nights" (
 test "the whole region loses no second at a solstice, with the largest shifts" {
   :polygon(corners) =
     read_area("2500N03500W - 4500N03500W - 4500N00000W - 2500N00000W") else panic("it has corners")
-  start = hours.read_time(each("2706240000", "2712210000")) else panic("not a time")
+  start = minute_of(each("2706240000", "2712210000"))
   expect_no_loss(corners, start, each(-99, 99), each(-99, 99))
 }
 

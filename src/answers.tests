@@ -2,9 +2,8 @@
 
 import ../airspace
 import ./heights { Ground }
-import ./hours
 import ./problem { Problem }
-import ./samples { Sample }
+import ./samples { Sample, minute_of }
 
 pub fn findings(sample: Sample, ground: Ground? = none) -> List<Text> {
   airspace.check(sample.parsed(), ground).map(airspace.explain)
@@ -63,7 +62,7 @@ pub fn expect_periods(sample: Sample, expected: [Span]) {
 
 fn expect_time(minute: Int, text: Str, outward: Int) {
   (whole, seconds) = text.cut(':')
-  gap = minute - (hours.read_time(whole) else panic("not a time"))
+  gap = minute - minute_of(whole)
   if seconds?.to_int() is some(more) {
     expect 0 <= (gap * 60 - more) * outward <= 180
   } else {

@@ -1,12 +1,10 @@
-fn at(north: Int, east: Int) -> Position {
-  Position { latitude: north * degree, longitude: east * degree }
-}
+import ./samples { in_degrees }
 
 test "published distances are rounded up to the metre" {
-  expect distance(at(0, 0), at(0, 1)) == 111_320        // 111,319.491
-  expect distance(at(0, 0), at(1, 0)) == 110_575        // 110,574.389
-  expect distance(at(0, 0), at(90, 0)) == 10_001_966    // 10,001,965.729
-  expect distance(at(-90, 0), at(90, 0)) == 20_003_932  // 20,003,931.459
+  expect distance(in_degrees(0, 0), in_degrees(0, 1)) == 111_320        // 111,319.491
+  expect distance(in_degrees(0, 0), in_degrees(1, 0)) == 110_575        // 110,574.389
+  expect distance(in_degrees(0, 0), in_degrees(90, 0)) == 10_001_966    // 10,001,965.729
+  expect distance(in_degrees(-90, 0), in_degrees(90, 0)) == 20_003_932  // 20,003,931.459
 
   flinders_peak = Position { latitude: -136_623_720, longitude: 519_929_524 }
   buninyong = Position { latitude: -135_550_156, longitude: 518_135_384 }
@@ -14,11 +12,11 @@ test "published distances are rounded up to the metre" {
 }
 
 test "the date line, the poles and opposite places" {
-  expect distance(at(0, 180), at(0, -179)) == 111_320
-  expect distance(at(40, -8), at(40, -8)) == 0
-  expect distance(at(90, 0), at(90, 77)) == 1
-  expect distance(at(0, 0), at(0, 180)) == pole_to_pole
-  expect distance(at(40, -8), at(-40, 172)) == pole_to_pole
+  expect distance(in_degrees(0, 180), in_degrees(0, -179)) == 111_320
+  expect distance(in_degrees(40, -8), in_degrees(40, -8)) == 0
+  expect distance(in_degrees(90, 0), in_degrees(90, 77)) == 1
+  expect distance(in_degrees(0, 0), in_degrees(0, 180)) == pole_to_pole
+  expect distance(in_degrees(40, -8), in_degrees(-40, 172)) == pole_to_pole
 }
 
 // A plain model that shares nothing with Vincenty's formula: the straight line through the earth.
@@ -41,7 +39,7 @@ test "no distance is shorter than the straight line" (from: Position, to: Positi
 }
 
 test "across Portugal, a distance is the arc over its chord" {
-  from = at(each(33, 37, 39, 42), each(-28, -17, -8))
+  from = in_degrees(each(33, 37, 39, 42), each(-28, -17, -8))
   to = Position {
     latitude: from.latitude + each(-6..=6) * 577_777,
     longitude: from.longitude + each(-6..=6) * 611_111,

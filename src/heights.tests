@@ -1,6 +1,6 @@
-fn height(text: Str) -> Height { read_height(text) else panic("not a height: {text}") }
+import ./samples { mountain }
 
-const estrela = Ground { lowest: 600, highest: 1993, unit: :metres }
+fn height(text: Str) -> Height { read_height(text) else panic("not a height: {text}") }
 
 fn band(lower: Str, upper: Str, ground: Ground? = none) -> (Int, Int)? {
   found = try band_for(height(lower), height(upper), ground)
@@ -42,8 +42,8 @@ test "the band is rounded outward" {
 }
 
 test "a floor stands on the lowest ground, and a ceiling on the highest" {
-  expect band("500FT AGL", "3000FT AGL", estrela) == (24, 96)
-  expect band("SFC", "3000FT AGL", estrela) == (0, 96)
+  expect band("500FT AGL", "3000FT AGL", mountain) == (24, 96)
+  expect band("SFC", "3000FT AGL", mountain) == (0, 96)
   expect band("10FT AGL", "500FT AGL", Ground { lowest: -50, highest: 0, unit: :feet }) == (0, 5)
 }
 
@@ -51,8 +51,8 @@ test "a band that's too narrow is reported" {
   expect problems((10, 50), "1000FT AMSL", "5000FT AMSL") == []
   expect problems((11, 49), "1000FT AMSL", "FL050") == [:floor_not_covered, :ceiling_not_covered]
   expect problems((0, 998), "SFC", "UNL") == [:ceiling_not_covered]
-  expect problems((0, 30), "SFC", "3000FT AGL", estrela) == [:ceiling_not_covered]
-  expect problems((20, 96), "SFC", "3000FT AGL", estrela) == [:floor_not_covered]
+  expect problems((0, 30), "SFC", "3000FT AGL", mountain) == [:ceiling_not_covered]
+  expect problems((20, 96), "SFC", "3000FT AGL", mountain) == [:floor_not_covered]
 }
 
 test "the ground is asked for, and never guessed" {
@@ -68,8 +68,8 @@ test "limits that meet or cross are reported" {
   expect problems((0, 999), "FL050", "5000FT AMSL") == [:limits_cross]
   expect problems((0, 999), "400M AGL", "1000FT AGL") == [:limits_cross]
   expect problems((0, 999), "UNL", "UNL") == [:limits_cross]
-  expect problems((0, 50), "SFC", "5000FT AMSL", estrela) == [:limits_cross]
-  expect problems((0, 999), "4000FT AMSL", "1000FT AGL", estrela) == [:limits_cross]
+  expect problems((0, 50), "SFC", "5000FT AMSL", mountain) == [:limits_cross]
+  expect problems((0, 999), "4000FT AMSL", "1000FT AGL", mountain) == [:limits_cross]
 }
 
 test "a calculated band passes the check, and a narrower one doesn't" (

@@ -1,8 +1,8 @@
-fn at(text: Str) -> Minute { read_time(text) else panic("not a time: {text}") }
+import ./samples { minute_of, valid }
 
-fn valid(start: Str, end: Str) -> Validity { Validity { start: at(start), end: at(end) } }
-
-fn period(start: Str, end: Str) -> Period { Period { start: at(start), end: at(end) } }
+fn period(start: Str, end: Str) -> Period {
+  Period { start: minute_of(start), end: minute_of(end) }
+}
 
 fn night(days: Days) -> Slot { Slot { days, start: :clock(22 * 60), end: :clock(2 * 60) } }
 

@@ -1,37 +1,49 @@
-fn at(north: Int, east: Int) -> Position {
-  Position { latitude: north * degree, longitude: east * degree }
-}
+import ./samples { in_degrees }
 
 fn has_outline(center: Position, radius_metres: Metres) -> Bool {
   of(:disc(Disc { center, radius_metres })) is not none
 }
 
 test "corners may be on the region's limits, and not past them" {
-  corners: List<Position> = [at(25, -35), at(45, -35), at(45, 0), at(25, 0)]
+  corners: List<Position> = [
+    in_degrees(25, -35),
+    in_degrees(45, -35),
+    in_degrees(45, 0),
+    in_degrees(25, 0),
+  ]
   expect of(:polygon(corners)) is not none
 
   outside = each(
-    Position { ..at(25, -8), latitude: 25 * degree - 1 },
-    Position { ..at(45, -8), latitude: 45 * degree + 1 },
-    Position { ..at(40, -35), longitude: -35 * degree - 1 },
-    Position { ..at(40, 0), longitude: 1 },
+    Position { ..in_degrees(25, -8), latitude: 25 * degree - 1 },
+    Position { ..in_degrees(45, -8), latitude: 45 * degree + 1 },
+    Position { ..in_degrees(40, -35), longitude: -35 * degree - 1 },
+    Position { ..in_degrees(40, 0), longitude: 1 },
   )
 
   expect of(:polygon(corners + [outside])) is none
 }
 
 test "a circle outside the region has no outline" {
-  expect not has_outline(each(at(60, -8), at(-40, -8), at(40, 8), at(40, 172), at(90, -8)), 5556)
+  expect not has_outline(
+    each(
+      in_degrees(60, -8),
+      in_degrees(-40, -8),
+      in_degrees(40, 8),
+      in_degrees(40, 172),
+      in_degrees(90, -8),
+    ),
+    5556,
+  )
 }
 
 test "a circle may grow until its rim reaches a limit" {
-  center = at(each(26, 35, 44), each(-34, -27, -17, -8, -1))
+  center = in_degrees(each(26, 35, 44), each(-34, -27, -17, -8, -1))
 
   // This walks all around the region, a minute of arc at a time.
   var room: Int = earth.pole_to_pole
   for step in 0..=35 * 60 {
     (latitude, longitude) = (25 * degree + min(step, 20 * 60) * arc_minute, -step * arc_minute)
-    for limit in [at(25, -35), at(45, 0)] {
+    for limit in [in_degrees(25, -35), in_degrees(45, 0)] {
       room = min(room, distance(center, Position { ..limit, latitude }))
       room = min(room, distance(center, Position { ..limit, longitude }))
     }
@@ -44,6 +56,6 @@ test "a circle may grow until its rim reaches a limit" {
 test "of corners at much the same latitude, only the outermost are kept" {
   corners =
     List.filled_by(1000, i => Position { latitude: 40 * degree + i, longitude: -(i * 7 % 1000) })
-  expect of(:polygon(corners + [at(41, -1)]))
-    == Outline { east: [corners[0], at(41, -1)], west: [corners[857], at(41, -1)] }
+  expect of(:polygon(corners + [in_degrees(41, -1)]))
+    == Outline { east: [corners[0], in_degrees(41, -1)], west: [corners[857], in_degrees(41, -1)] }
 }

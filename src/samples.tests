@@ -1,6 +1,9 @@
 // The samples that tests share. A test builds a notice by naming the parts in which it differs, as
 // in `Sample { schedule: "H24" }` or `Sample { ..full, upper: "FL150" }`.
 
+import ./earth { Position, degree }
+import ./heights { Ground }
+import ./hours { Minute, Validity }
 import ./notice { Request }
 
 // A notice as it's written. By default it's a circle with no schedule and no contradiction, and
@@ -50,4 +53,18 @@ pub const full = Sample {
 
 pub fn in_the_serra(boundary: Str) -> Text {
   "FIRE FIGHTING IN SERRA DA ESTRELA WI AREA\n{boundary}."
+}
+
+// The ground of the Serra da Estrela.
+pub const mountain = Ground { lowest: 600, highest: 1993, unit: :metres }
+
+pub fn in_degrees(north: Int, east: Int) -> Position {
+  Position { latitude: north * degree, longitude: east * degree }
+}
+
+// Takes a time as B) and C) write it.
+pub fn minute_of(text: Str) -> Minute { hours.read_time(text) else panic("not a time: {text}") }
+
+pub fn valid(start: Str, end: Str) -> Validity {
+  Validity { start: minute_of(start), end: minute_of(end) }
 }

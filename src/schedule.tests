@@ -1,13 +1,6 @@
-import ./earth { Position, degree }
 import ./hours { MinuteOfDay }
 import ./outline { Outline }
-
-fn valid(start: Str, end: Str) -> Validity {
-  Validity {
-    start: hours.read_time(start) else panic("not a time"),
-    end: hours.read_time(end) else panic("not a time"),
-  }
-}
+import ./samples { in_degrees, valid }
 
 const august = valid("2708100000", "2709010000")
 const new_year = valid("2712200000", "2801100000")
@@ -16,7 +9,7 @@ fn shown(text: Str, validity: Validity = august) -> List<Text> {
   read(text, validity).slots.map(slot => "{slot}")
 }
 
-const coimbra = Position { latitude: 40 * degree, longitude: -8 * degree }
+const coimbra = in_degrees(40, -8)
 
 fn periods_of(text: Str, validity: Validity = august) -> List<hours.Period> {
   timetable = read(text, validity)

@@ -9,14 +9,16 @@ type West = Int where 0 <= it <= 35 * 60
 // A date in D) may lie in the year before 2000, or after 2099.
 type Day = Int where 10_592 <= it <= 47_847
 
-fn at(north: Int, west: Int) -> Position {
+// Takes minutes of arc.
+fn north_west(north: Int, west: Int) -> Position {
   Position { latitude: north * arc_minute, longitude: -west * arc_minute }
 }
 
 fn seconds(clock: Int) -> Int { clock / 10_000 * 3600 + clock / 100 % 100 * 60 + clock % 100 }
 
 test "the slow model agrees with the owner's times" {
-  (northeast, northwest, southwest) = (at(2510, 405), at(2510, 530), at(2220, 540))
+  (northeast, northwest, southwest) =
+    (north_west(2510, 405), north_west(2510, 530), north_west(2220, 540))
   (august_14, december_21) = (21_044, 21_173)
   (found, clock) = each(
     (sky.rise_and_set(northeast, august_14).0, 53_350),
@@ -40,7 +42,7 @@ fn expect_just_outside(area: Area, places: [Position], day: Day) {
 }
 
 test "the region's own corners have the right times on every day of a year" {
-  place = at(each(25, 45) * 60, each(0, 35) * 60)
+  place = north_west(each(25, 45) * 60, each(0, 35) * 60)
   first = each(10_592, 21_000, 47_482)
   for day in first..=first + 365 { expect_just_outside(:polygon([place]), [place], day) }
 }
@@ -75,14 +77,18 @@ fn all_over(triangle: [Position]) -> List<Position> {
 }
 
 test "a triangle's times hold along its sides and inside it" (picks: [(North, West); 3], day: Day) {
-  corners = picks.map(((north, west)) => at(north, west))
+  corners = picks.map(((north, west)) => north_west(north, west))
   expect_just_outside(:polygon(corners), all_over(corners), day)
 }
 
 // On some days the sun rises last, or sets first, in the middle of such a side.
 test "the times hold along the longest sides that can lie on the edge of the night" {
   lean = each(-8, 0, 8) * 60
-  corners: List<Position> = [at(1500, 1000 + lean), at(2700, 1000 - lean), at(2700, 1001 - lean)]
+  corners: List<Position> = [
+    north_west(1500, 1000 + lean),
+    north_west(2700, 1000 - lean),
+    north_west(2700, 1001 - lean),
+  ]
   for day in 21_000..21_365 by 3 {
     expect_just_outside(:polygon(corners), all_over(corners), day)
   }
@@ -125,7 +131,7 @@ test "a circle's times hold all around its rim" (
   radius: Radius,
   day: Day,
 ) {
-  var disc = Disc { center: at(north, west), radius_metres: radius }
+  var disc = Disc { center: north_west(north, west), radius_metres: radius }
   while outline.of(:disc(disc)) is none {
     disc.radius_metres = disc.radius_metres * 9 / 10
     if disc.radius_metres == 0 { return }
@@ -135,6 +141,6 @@ test "a circle's times hold all around its rim" (
 }
 
 test "the largest circle has the right times all year" {
-  disc = Disc { center: at(35 * 60, 17 * 60), radius_metres: 1_108_000 }
+  disc = Disc { center: north_west(35 * 60, 17 * 60), radius_metres: 1_108_000 }
   for day in 21_000..21_365 by 10 { expect_just_outside(:disc(disc), rim_of(disc), day) }
 }
