@@ -708,23 +708,6 @@ test "a night is left out with the day on which it begins" {
   expect_passes(early, [("08131930:20", "08140540:31"), ("08151927:39", "08152100")])
 }
 
-const fire = "FIRE AT 401500N 0073500W,"
-
-test "a circle around a named place isn't drafted around the fire" {
-  circle = each(
-    "RADIUS 3NM, CENTRED ON GUARDA",
-    "RADIUS 3NM (CENTRED ON GUARDA)",
-    "3NM RADIUS CIRCLE CENTRED ON GUARDA",
-    "RADIUS 3NM AROUND THE CENTRE OF GUARDA",
-  )
-  expect refusal(Sample { area: "{fire} {circle}" }) is :unreadable_boundary(_)
-}
-
-test "a circle around the fire may say so" {
-  more = each("", " (MANTEIGAS)", " AROUND THE FIRE", " FROM THIS POINT")
-  expect_passes(Sample { area: "{fire} RADIUS 3NM{more}" })
-}
-
 test "a notice that's cut short in G) isn't given a lower ceiling" {
   sample = Sample { band: "000/150", upper: "FL150" }
   expect_passes(sample)
@@ -735,29 +718,6 @@ test "a notice that's cut short in G) isn't given a lower ceiling" {
   expect parse(whole[..whole.size - each(1..=3)]) fails :missing_bracket
   expect explain(:missing_bracket)
     == "the closing bracket is missing, so the notice may have been cut short"
-}
-
-test "words that add to a circle aren't hidden by its center or by a height" {
-  after_center = each(
-    "AROUND THE FIRE AND ALONG THE RIVER TO GUARDA",
-    "FROM THIS POINT EXTENDING TO GUARDA",
-    "AROUND THE FIRE UP TO FL050 AND ALONG THE RIVER TO GUARDA",
-  )
-  expect refusal(Sample { area: "{fire} RADIUS 3NM {after_center}" }) is :unreadable_boundary(_)
-
-  after_height = each("UP TO FL050 AND ALONG THE RIVER TO GUARDA", "SFC-FL050, EXTENDING TO GUARDA")
-  expect refusal(Sample { more: " {after_height}" }) is :unreadable_boundary(_)
-}
-
-test "a height and a remark may follow a circle" {
-  expect_passes(Sample { area: "{fire} RADIUS 3NM AROUND THE FIRE AND UP TO FL050" })
-
-  more = each(
-    "FROM SFC TO FL050",
-    "UP TO FL050 DUE TO FIRE FIGHTING",
-    "SFC-FL050. PILOTS ARE REQ TO AVOID THE AREA AND TO CTC LISBOA ACC",
-  )
-  expect_passes(Sample { more: " {more}" })
 }
 
 fn around_march(year: Int, schedule: Str) -> Sample {

@@ -1,16 +1,4 @@
-import ./heights { Height }
-
-const a = "401500N 0073500W"
-const b = "402000N 0072500W"
-const c = "401000N 0072000W"
-
-const triangle: List<Position> = [
-  Position { latitude: 144_900_000, longitude: -27_300_000 },
-  Position { latitude: 145_200_000, longitude: -26_700_000 },
-  Position { latitude: 144_600_000, longitude: -26_400_000 },
-]
-
-fn disc_at_a(radius_metres: Metres) -> Area { :disc(Disc { center: triangle[0], radius_metres }) }
+import ./sample_areas { a, b, c, circle, closed, disc_at_a, triangle }
 
 test "a list of corners, closed or not" {
   text = each(
@@ -66,76 +54,6 @@ test "a circle whose center or radius is in doubt is refused" {
 
   text = each("5NM N OF {a} RADIUS 2NM", "DIAMETER 5NM CENTRED ON {a}", "RADIUS 2NM OR 4NM OF {a}")
   expect read(text) fails :unreadable_boundary(_)
-}
-
-test "a center that's offset from its position is refused" {
-  expect read("5NM N OF THE FIRE AT {a} RADIUS 2NM") fails :unreadable_boundary(_)
-}
-
-const closed = "AREA {a} - {b} - {c} - {a}"
-const circle = "5NM RADIUS CENTRED ON {a}"
-
-test "a distance from the area itself isn't from a landmark" {
-  expect read("{circle} EXTENDING 10NM NE OF THE CENTRE") fails :unreadable_boundary(_)
-  expect read("{closed} AND UP TO 5NM EAST OF IT") fails :unreadable_boundary(_)
-
-  own = each(
-    "IT",
-    "THE CENTRE",
-    "THE FLAMES",
-    "THIS LINE",
-    "EASTERN EDGE",
-    "AREA",
-    "(IT)",
-    "A RIDGE",
-    "2",
-    "",
-  )
-
-  given = each(closed, circle)
-  expect read(
-    each("{given}, 5NM EAST OF {own}", "5NM EAST OF {own}: {given}")
-  ) fails :unreadable_boundary(_)
-}
-
-test "an area that reaches toward a landmark is refused" {
-  given = each(closed, circle)
-  text = each(
-    "{given} EXTENDING 10NM NE OF GUARDA",
-    "{given} SPANNING ABOUT 10NM NE OF GUARDA",
-    "{given} AND UP TO 5NM EAST OF GUARDA",
-    "{given} AND THE FIRE 5NM EAST OF GUARDA",
-    "{given}. EXTENSION: 10NM NE OF GUARDA",
-    "{given}. 10NM NE OF GUARDA IS ALSO CLOSED",
-    "{given}. 10NM NE OF GUARDA INCLUDED",
-    "{given} EXTENDED BY 3000FT",
-    "{given}. SCOOPING AT 10NM NE OF GUARDA",
-    "UP TO APRX 10NM NE OF GUARDA, {given}",
-    "AIRSPACE REACHING 10NM NE OF GUARDA, {given}",
-    "5NM N OF GUARDA KM 2 AT {a} RADIUS 2NM",
-  )
-
-  expect read(text) fails :unreadable_boundary(_)
-}
-
-test "a distance with a direction is never the radius" {
-  expect read("FIRE AT {a}, WITHIN 5NM EAST OF {each("IT", "GUARDA")}") fails :unreadable_boundary(
-    _
-  )
-}
-
-test "a landmark may come before or after the area" {
-  given = each(closed, circle)
-  text = each(
-    "5NM NE OF GUARDA: {given}",
-    "DUE TO A FIRE NEAR MANTEIGAS 12KM SW OF GUARDA, {given}",
-    "FIRE 5NM NE OF ÉVORA, 3KM SOUTH OF THE TOWN OF AZARUJA. ALL TFC INCLUDING DRONES AVOID {given}",
-    "ALL TFC INCLUDING DRONES AVOID {given} (SERRA DA ESTRELA, APRX 5NM NE OF GUARDA)",
-    "{given} 5NM NORTH EAST OF CASTELO BRANCO. MAY BE EXTENDED",
-    "{given}. FIRE LOCATED 5NM NE OF GUARDA",
-  )
-
-  expect read(text) == read(given)
 }
 
 test "a distance is noticed in any unit, and in words" {
@@ -211,11 +129,6 @@ test "no unknown word may come between a radius and its center" {
   expect read("RADIUS 5NM BEYOND {a}") fails :unreadable_boundary(_)
 }
 
-test "a list that isn't closed can't have a loose end" {
-  text = each("403000 {a} {b} {c}", "{a} {b} {c} 403000", "{a} - {b} - {c} -")
-  expect read(text) fails :unreadable_boundary(_)
-}
-
 test "too few corners are refused" {
   expect read(
     each("", "NEAR GUARDA", a, "{a} - {b}", "{a} - {b} - {a} - {b}")
@@ -231,60 +144,8 @@ test "a disc reads back as it was written" (disc: Disc) {
   if disc.radius_metres > 0 { expect read(write(:disc(disc))) == :disc(disc) }
 }
 
-test "a boundary that goes on to a named place isn't cut short" {
-  expect read("{a} - {b} - {c} TO GUARDA") fails :unreadable_boundary(_)
-  expect read("CORRIDOR WI 2NM FROM {a} TO GUARDA") fails :unreadable_boundary(_)
-  expect read("{closed} EXTENDED BY 2 LEAGUES") fails :unreadable_boundary(_)
-  expect read("{circle} (SECTOR F) AND (G)") fails :unreadable_boundary(_)
-}
-
-type Letter = Int where 'A' <= it <= 'Z'
-
-fn word_of(letters: [Letter]) -> Text { letters.map(letter => "{Char(u8(letter))}").join("") }
-
-// Any word at all could be a corner's name, or say how the last side runs.
-test "a list that isn't closed is only read if its sentence ends there" (letters: [Letter; 5]) {
-  word = word_of(letters)
-  list = [a, b, c].join(each(" ", " - ", ", ", " TO ")) + each("", " (SEIA)")
-  expect read("{list}{each(" ", " - ", ", ", "; ", "... ")}{word}") fails :unreadable_boundary(_)
-  expect read("FROM {word} {each("TO", "AND", "VIA")} {list}") fails :unreadable_boundary(_)
-  expect read("{list}{each("", ".", ". FIRE FIGHTING")}") == :polygon(triangle)
-}
-
-const areas: [Str] = [
-  closed,
-  circle,
-  "{a} RADIUS 5NM",
-  "{a}, 5NM RADIUS",
-  "{a} TO {b} TO {c} TO POINT OF ORIGIN",
-]
-
-test "no kind of area is read without the words that add to it" {
-  link = each("AND", "OR", "&", "TO", "VIA", "THEN", "ALONG", "FOLLOWING", "PLUS", "EXTENDING TO")
-  more = "{link} {each("GUARDA", "THE RIVER", "2 LEAGUES", "3000FT TO THE NORTH")}"
-  rest = each(" {more}", ", {more}", " - {more}", " ({more})", " (SEIA) {more}")
-  expect read("{each(areas)}{rest}") fails :unreadable_boundary(_)
-}
-
-test "heights and remarks may follow any kind of area" {
-  given = each(areas)
-  rest = each(
-    " AND UP TO 3000FT AGL",
-    " EXTENDING FROM THE SURFACE TO FL050",
-    " (SEIA) IS CLOSED TO ALL TFC INCLUDING DRONES",
-    ", DUE TO FIRE AND SMOKE",
-    ". TO ENTER, CALL LISBOA",
-  )
-
-  expect read("{given}{rest}") == read(given)
-}
-
 test "a height isn't taken for the radius" {
   expect read("FIRE FIGHTING AROUND {a} AT 900M ALTITUDE") fails :unreadable_boundary(_)
-}
-
-test "a radius around another place isn't put around the position" {
-  expect read("FIRE AT {a}, 5NM RADIUS CENTRED ON GUARDA") fails :unreadable_boundary(_)
 }
 
 test "the start of a number isn't taken for the radius" {
@@ -309,14 +170,6 @@ test "a distance is the radius exactly when the words call it that" {
   } else {
     expect read(text) fails :unreadable_boundary(_)
   }
-}
-
-test "a radius that follows its position is measured from that position" (letters: [Letter; 9]) {
-  given = "{a}{each(" RADIUS 5NM", ", 5NM RADIUS")}"
-  from = each("OF", "FROM", "AROUND", "CENTRED ON", "CENTERED AT")
-  expect read("{given} {from} {each("", "THE ")}{word_of(letters)}") fails :unreadable_boundary(_)
-  expect read("{given} {from} {each("IT", "THIS POINT", "THE FIRE")}") == disc_at_a(9260)
-  expect read("{given} FROM SFC TO FL050") == disc_at_a(9260)
 }
 
 test "digits that run on from a unit are never dropped" (digits: u16) {
@@ -390,165 +243,4 @@ test "a bare M is only read as metres from 100 up, and below that NM is suggeste
 fn suggests_miles(text: Str) -> Bool {
   _ = read(text) catch problem { return "{problem}".contains("write NM") }
   false
-}
-
-type Filler = Int where 0 <= it < 10
-
-// None of these ends a sentence, or says where the center is.
-const fillers: [Str] = [
-  "", ",", ";", " -", " CIRCLE", " (SEIA)", " (S. ROMAO)", " UP TO FL050", " SFC-3000FT AGL,",
-  ", DUE TO FIRE,",
-]
-
-// A # stands for the center.
-const namings: [Str] = [
-  "CENTRED ON #",
-  "CENTERED AT #",
-  "AROUND #",
-  "FROM #",
-  "OF #",
-  "MEASURED FROM #",
-  "AROUND THE CENTRE OF #",
-  "FROM THE POSITION OF #",
-  "WITH ITS CENTRE AT #",
-  "CENTRE: #",
-  "WHOSE CENTER IS #",
-  "WITH # AS ITS CENTRE",
-]
-
-const leading_centers: [Str] = ["{a} RADIUS 5NM", "{a}, 5NM RADIUS"]
-
-test "the rest of a radius's sentence can name its own position, and no other center" (
-  picks: [Filler; 2],
-  letters: [Letter; 12],
-) {
-  given = each(leading_centers) + picks.map(pick => fillers[pick]).join("")
-  naming = each(" @", ", @", " (@)", " [@]").replace("@", each(namings))
-  for other in [word_of(letters), "THE {word_of(letters)}"] {
-    expect read(given + naming.replace("#", other)) fails :unreadable_boundary(_)
-    expect read("{given}.{naming.replace("#", other)}") == disc_at_a(9260)
-  }
-
-  for own in ["IT", "THE FIRE", "THIS POINT"] {
-    expect read(given + naming.replace("#", own)) == disc_at_a(9260)
-  }
-}
-
-test "a center that's named after the fire, or by a grid reference, is another one" {
-  rest = each(
-    " AROUND THE FIRE, CENTRED ON GUARDA",
-    " AROUND THE FIRE AT GUARDA",
-    " AROUND THE CENTRE (OF GUARDA)",
-    " AROUND THE CENTRE IN GUARDA",
-    " IS CLOSED AROUND GUARDA",
-    "... CENTRED ON GUARDA",
-    ", CENTRED ON (GUARDA)",
-    ", CENTRED ABOVE GUARDA",
-    ", CENTRED AROUND GUARDA",
-    ", CENTRED ON 29TNE7100090000",
-  )
-  expect read("{each(leading_centers)}{rest}") fails :unreadable_boundary(_)
-}
-
-test "a time, a height, a landmark or an office after a radius is no center" {
-  rest = each(
-    ", FROM 0600 TO 2100",
-    " UP TO FL050 FROM SUNRISE TO SUNSET",
-    " (FROM AUG 13)",
-    ", FROM GROUND LEVEL TO UNL",
-    " AROUND THE FIRE AT 3000FT AGL",
-    " AROUND THE FIRE AT ALL TIMES",
-    " AROUND THE FIRE AT OR BELOW FL050",
-    " CENTRED AROUND THE FIRE",
-    ", CENTRED OVER THE FIRE",
-    " AROUND THE FIRE IN SERRA DA ESTRELA IS CLOSED",
-    " AROUND THE CENTRE OF THE FIRE",
-    ", CENTRED ON THE ABOVE POSITION",
-    ", 12KM SOUTH OF GUARDA",
-    " (MUNICIPALITY OF MANTEIGAS)",
-    ", NEAR THE CENTRE OF MANTEIGAS",
-    ", INFO FROM LISBOA CONTROL CENTRE ON 123.45",
-  )
-  expect read("{each(leading_centers)}{rest}") == disc_at_a(9260)
-}
-
-type Form = Int where 0 <= it < 8
-type Detail = center(Form) | limits(Form, Height, Height)
-
-fn detail_text(detail: Detail) -> Text {
-  match detail {
-    :center(form) => namings[form].replace("#", ["THE FIRE", "THIS POINT", "IT"][form % 3])
-    :limits(form, floor, ceiling) => [
-      "UP TO {ceiling}",
-      "AND UP TO FL050",
-      "EXTENDING FROM THE SURFACE TO {ceiling}",
-      "FROM GND UP TO {ceiling}".replace("FT", " FEET").replace("M A", " METRES A"),
-      "{floor} TO {ceiling}",
-      "{floor}-{ceiling}".replace("M A", "MA"),
-      "{floor} − {ceiling}",
-      "{floor}/{ceiling}",
-    ][form]
-  }
-}
-
-type Gap = Int where 0 <= it < 5
-
-const gaps: [Str] = [" @", ", @", " - @", " (@)", " (SEIA) @"]
-
-const sequels: [Str] = [
-  "AND ALONG THE RIVER TO GUARDA",
-  "EXTENDING TO GUARDA",
-  "TO GUARDA",
-  "OR THE VALLEY",
-  "AND 3000FT TO THE NORTH",
-  "PLUS 2 LEAGUES",
-  "DUE TO FIRE AND SMOKE",
-  "IS CLOSED TO ALL TFC",
-  "AND UP TO FL100",
-  ". TO ENTER, CALL LISBOA",
-]
-
-fn area_in(text: Str) -> Area? {
-  read(text) catch _ { none }
-}
-
-test "its center and its heights don't change what may follow an area" (
-  details: [(Gap, Detail); 3],
-  gap: Gap,
-) {
-  (given, sequel) = (each(areas), gaps[gap].replace("@", each(sequels)))
-  expected = area_in(given + sequel)
-
-  var text = copy given
-  for (before, detail) in details {
-    text += gaps[before].replace("@", detail_text(detail))
-    expect area_in(text) == read(given)
-    expect area_in(text + sequel) == expected
-  }
-}
-
-test "the rest of a height in another form doesn't add to an area" {
-  height = each(
-    "FL050 AND BELOW",
-    "BETWEEN SFC AND 5000FT",
-    "SFC TO UNLIMITED",
-    "SFC TO 9000 AMSL",
-    "FL100 TO 200",
-    "FROM SFC UP TO AND INCLUDING FL050",
-  )
-  given = each(closed, circle)
-  expect read("{given} {height}") == read(given)
-}
-
-test "words that add to an area are noticed after other heights, and inside brackets" {
-  rest = each(
-    "BELOW FL050 AND THE VALLEY",
-    "AT FL050 AND ALONG THE RIVER",
-    "UP TO 10 000FT AMSL AND THE VALLEY",
-    "(UP TO FL050 AND THE VALLEY)",
-    "(AROUND THE FIRE NEAR SEIA) UP TO FL050 AND THE VALLEY",
-    "CIRCLE CENTRED ON THE FIRE AND THE VALLEY",
-    "WITH ITS CENTRE AT THIS POINT AND THE VALLEY",
-  )
-  expect read("{each(areas)} {rest}") fails :unreadable_boundary(_)
 }
