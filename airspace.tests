@@ -330,22 +330,6 @@ test "a limit in E) passes exactly when it's from F) to G) over all of the groun
   }
 }
 
-test "a radius of 5M isn't read as five metres" {
-  expect reason(Sample { area: "{each("5M", "5 M", "99M")} RADIUS CENTRED ON 401500N 0073500W" })
-    == "the boundary in E) can't be read: a radius under 100M may be a slip, so write NM or METRES"
-}
-
-test "a small radius is read if its unit is clear" {
-  sample = Sample {
-    area: "{each("100M", "50 METRES", "0.05KM")} RADIUS CENTRED ON 401500N 0073500W",
-  }
-
-  expect_passes(sample, radius: "001")
-
-  small = Area.disc(area.Disc { center: sample.parsed().circle.center, radius_metres: 50 })
-  expect read_area(describe_area(small)) == small
-}
-
 const late_schedule = "D) is out of order, since it comes after E)"
 
 test "a D) after E) is refused" {

@@ -19,12 +19,12 @@ test "a mistyped position isn't read, but is noticed" {
   expect position(other) is none and seems_like_one(other)
 }
 
-test "so is another notation" {
+test "a position in another notation isn't read, but is noticed" {
   text = each("40.25N 7.5W", "4015.5N 00735.5W", "N401500 W0073500", "40º15' 7º35'", "40 15 00N")
   expect position(text) is none and seems_like_one(text)
 }
 
-test "so is one with spaces around its letters, or with no letters" {
+test "a position with spaces around its letters, or with no letters, is noticed" {
   text = each(
     "40 15 00 N 007 35 00 W",
     "40:15 N, 7:35 W",
@@ -40,7 +40,7 @@ test "so is one with spaces around its letters, or with no letters" {
   expect position(text) is none and seems_like_one(text)
 }
 
-test "so is half of one, or one in minutes with a digit too few or too many" {
+test "half of a position is noticed, and so is one with a digit too few or too many" {
   text = each("W00735", "4015 N", "0073500 W", "415N00735W", "4015N000735W")
   expect position(text) is none and seems_like_one(text)
 }
