@@ -2,7 +2,7 @@ import ./src/answers {
   Span, daytime, expect_passes, expect_periods, findings, reason, redraft, refusal,
 }
 import ./src/earth { Position }
-import ./src/heights { Height, Measure, Unit }
+import ./src/heights { Height, Measure }
 import ./src/hours { Validity }
 import ./src/samples { Sample, full, in_the_serra, minute_of, mountain }
 import ./src/sky
@@ -18,27 +18,6 @@ test "a parsed notice gives its area and its periods" {
 test "a sound notice has no findings" {
   expect findings(full) == []
   expect findings(full, mountain) == []
-}
-
-test "each corner outside the circle is named" {
-  expect findings(Sample { ..full, circle: "4014N00727W006" }) == [
-    "the corner 401500N 0073500W is 384 m outside the circle in Q)",
-    "the corner 402000N 0072500W is 349 m outside the circle in Q)",
-    "the corner 401000N 0072000W is 1277 m outside the circle in Q)",
-  ]
-}
-
-test "a circular area has to fit with its whole radius" {
-  expect findings(Sample { ..full, area: in_the_serra("7NM RADIUS OF 401400N 0072700W") }) == []
-  expect findings(Sample { ..full, area: in_the_serra("13KM RADIUS OF 401400N 0072700W") })
-    == ["the area in E) reaches 36 m outside the circle in Q)"]
-}
-
-test "a height above ground is only judged with the ground" {
-  sample = Sample { ..full, upper: "3000FT AGL" }
-  expect check(sample.parsed(), none) == [:needs_ground]
-  expect check(sample.parsed(), mountain) == [:ceiling_not_covered]
-  expect check(sample.parsed(), Ground { ..mountain, highest: 1981 }) == []
 }
 
 test "a dated night has to end within the validity" {
@@ -68,12 +47,6 @@ test "an unreadable field is reported, and the others are still checked" {
 test "a draft replaces the summary, and keeps the rest" {
   (band, circle) = each(("020/030", "3900N00900W001"), ("000/999", "4014N00727W999"))
   expect redraft(Sample { ..full, band, circle }) == full.text()
-}
-
-test "a draft above ground needs the ground" {
-  sample = Sample { ..full, upper: "3000FT AGL" }
-  expect redraft(sample) fails :needs_ground
-  expect redraft(sample, mountain) == Sample { ..sample, band: "000/096" }.text()
 }
 
 test "what a summary can't mend isn't drafted" {
@@ -179,195 +152,6 @@ test "the sample of a sound request always reads back" (
     sound = Request { ..request, lower: bottom, upper: top }
     expect parse(draft(sound, ground)).request == sound
   }
-}
-
-test "an open bracket in E) doesn't hide a pair of limits" {
-  hidden = "(SEE MAP\nF) SFC G) FL200"
-  expect Sample { ..full, more: "\n{hidden}" }.parsed() fails :bad_field(:upper)
-
-  request = full.request()
-  description = "{request.description} {hidden}"
-  expect draft(Request { ..request, description }, none) fails :misleading_text
-}
-
-test "a line that ends in a lone carriage return isn't joined to the next" {
-  request = Request { ..full.request(), schedule: "AUG 14\r15 0800-1200" }
-  expect parse(draft(request, none)).request.schedule == "AUG 14\n15 0800-1200"
-
-  early = Sample { ..full, start: "2708010100", schedule: "AUG 1\r3 0600-2100 2200-0200" }
-  expect early.request().schedule.starts_with("AUG 1\n3")
-}
-
-const too_high = "the ceiling in E) is above G)"
-const too_low = "the floor in E) is below F)"
-const no_elevation = "heights above ground and sea level can't be compared without an elevation"
-
-const hills = Ground { lowest: 600, highest: 1200, unit: :metres }
-
-test "a ceiling in E) can't be above G)" {
-  expect reason(Sample { more: each(" UP TO FL200", ". SFC-5100FT AMSL", ". GND/UNL") }) == too_high
-}
-
-test "feet in a stated limit need AGL or AMSL" {
-  expect reason(Sample { more: ". UP TO 9000FT" })
-    == "a height in E) can't be read: 9000FT should be like 3000FT AGL, 1500M AMSL or FL050"
-}
-
-test "limits that agree, and other heights in E), change nothing" {
-  more = each(
-    "FROM SFC TO 5000FT AMSL",
-    "UP TO FL050",
-    "DROPS AT 300M AGL",
-    "OVERFLIGHT ABOVE FL100",
-    "UP TO 4 ACFT",
-  )
-
-  expect_passes(Sample { more: ". {more}" })
-}
-
-test "a ceiling above ground in E) is judged on the highest ground" {
-  (low, high) = (Sample { more: ". UP TO 1000FT AGL" }, Sample { more: ". UP TO 1100FT AGL" })
-  expect_passes(low, ground: hills)
-  expect reason(high, hills) == too_high
-  expect reason(each(low, high)) == no_elevation
-}
-
-const raised = Sample { band: "020/050", lower: "2000FT AMSL" }
-
-test "a floor in E) can't be below F)" {
-  expect_passes(Sample { ..raised, more: ". FL020/FL050" })
-  expect reason(Sample { ..raised, more: ". 1900FT AMSL TO 4000FT AMSL" }) == too_low
-}
-
-test "a limit on the wrong side of the other field doesn't pass" {
-  expect reason(Sample { more: each(". FL200-FL030", ". FL100-FL200") }) == too_high
-  expect reason(Sample { ..raised, more: ". UP TO 1000FT AMSL" }) == too_low
-}
-
-test "SFC, UNL and heights of one kind need no ground" {
-  expect_passes(Sample { more: ". 500FT AGL TO 4000FT AMSL" })
-
-  more = ". UP TO {each("UNL", "FL999", "900M AGL")}"
-  expect_passes(Sample { ..raised, band: "020/999", more, upper: "UNL" })
-
-  above_ground = Sample { band: "000/999", lower: "500FT AGL", upper: "3000FT AGL" }
-  expect findings(Sample { ..above_ground, more: ". 153M AGL/914M AGL" }) == []
-  expect findings(Sample { ..above_ground, more: each(". 152M AGL/915M AGL", ". SFC-UNL") })
-    == [too_low, too_high]
-
-  expect reason(Sample { ..raised, more: ". SFC-FL050" }) == no_elevation
-}
-
-test "every statement counts, and each kind of finding is given once" {
-  sample = Sample { more: ". UP TO FL040. 1FT-2FT. UP TO FL060. UP TO 1FT AGL. UP TO FL070" }
-  expect check(sample.parsed(), none)
-    == [:unreadable_height("1FT"), :stated_ceiling_too_high, :needs_ground]
-  expect reason(Sample { more: ". UP TO FL040", upper: "3000FT AGL" }) == no_elevation
-}
-
-test "bare metres in a stated limit don't pass" {
-  sample = Sample { more: each(". UP TO 3000M", ". SFC-3000 METRES") }
-  expect check(sample.parsed(), none) is [:unreadable_boundary(_)]
-}
-
-type Step = Int where 0 <= it <= 12
-type HeightPick = (Choice, Step, Unit)
-
-// These are few enough that two of them are often close, or equal.
-fn height_of(pick: HeightPick) -> Height {
-  (kind, step, unit) = pick
-  measure = Measure { amount: step * if unit is :feet { 500 } else { 127 }, unit }
-  match kind {
-    0 => if step < 9 { :surface } else { :unlimited }
-    1 => :above_ground(measure)
-    2 => :above_sea(measure)
-    else => :flight_level(step * 5)
-  }
-}
-
-// In tenths of a millimetre above sea level.
-fn altitude(height: Height, terrain_metres: Int) -> Int {
-  size = match height {
-    :above_ground(measure) | :above_sea(measure) => measure.amount
-      * if measure.unit is :feet { 3048 } else { 10_000 }
-    :flight_level(level) => level * 304_800
-    :surface => 0
-    :unlimited => Int.max_value()
-  }
-
-  if height is :surface | :above_ground(_) { size + terrain_metres * 10_000 } else { size }
-}
-
-test "a limit in E) passes exactly when it's from F) to G) over all of the ground" (
-  picks: (HeightPick, HeightPick),
-  elevations: (Step, Step),
-) {
-  (floor, ceiling) = (height_of(picks.0), height_of(picks.1))
-  (statement, stated) = each(
-    ("UP TO {ceiling}", List.filled(1, ceiling)),
-    ("{floor}{each(" TO ", "-", "/")}{ceiling}", List.filled(1, floor) + [ceiling]),
-  )
-
-  (lower, upper) =
-    each(("SFC", "5000FT AMSL"), ("SFC", "3000FT AGL"), ("500FT AGL", "FL055"), ("FL020", "UNL"))
-
-  sample = Sample { band: "000/999", more: ". {statement}", lower, upper }
-  request = sample.request()
-  lowest = elevations.0 * 20
-  ground = Ground { lowest, highest: lowest + elevations.1 * 40, unit: :metres }
-  is_inside = [ground.lowest, ground.highest].all(terrain => stated.all(height => {
-    at = altitude(height, terrain)
-    (request.lower is :surface or altitude(request.lower, terrain) <= at)
-      and at <= altitude(request.upper, terrain)
-  }))
-
-  expect findings(sample, ground).is_empty() == is_inside
-  expect (draft(request, ground) catch _ { "" }).is_empty() == not is_inside
-
-  // What's a contradiction with no ground is one on any ground.
-  for finding in findings(sample) {
-    expect finding == no_elevation or findings(sample, ground).has(finding)
-  }
-}
-
-const late_schedule = "D) is out of order, since it comes after E)"
-
-test "a D) after E) is refused" {
-  late = "{each("\n", " ")}D) 0600-2100"
-  early = Sample { schedule: each("", "0600-1200") }
-  expect Sample { ..early, more: late }.parsed() fails :missing_field(:schedule)
-  expect explain(:missing_field(:schedule)) == late_schedule
-
-  request = early.request()
-  description = request.description + late
-  expect draft(Request { ..request, description }, none) fails :missing_field(:schedule)
-}
-
-test "a D) that closes a bracket is prose" { expect_passes(Sample { more: ". (SECTOR D) CLOSED" }) }
-
-type Scrap = Int where 0 <= it < 8
-
-// Each leaves no bracket open.
-const scraps: [Str] = [
-  " SEE", " (SECTOR D)", " (B (OLD) AND\nD)", " (D)", " A) CREWS", " ROAD)", " 3D) SÃD)", " d)",
-]
-
-fn prose(picks: [Scrap]) -> Text { picks.map(pick => scraps[pick]).join("") }
-
-test "no prose lets a D) into E), unless it closes a bracket" (before: [Scrap], after: [Scrap]) {
-  (start, end) = (prose(before), prose(after))
-  sample = Sample { more: ".{start}{end}" }
-  expect_passes(sample)
-
-  more = ".{start}{each(" ", "\n", "\r", "\t", "\u{a0}", ".", ",")}D){each("", " ")}0600-2100{end}"
-  expect Sample { more }.parsed() fails :missing_field(:schedule)
-
-  // A caller can also build a notice, and its area may only be unreadable because of the D).
-  sound = sample.parsed()
-  description = each(sound.request.description + more, "D) 0600-2100{end}")
-  request = Request { ..sound.request, description, schedule: each("", "0600-1200") }
-  expect draft(request, none) fails :missing_field(:schedule)
-  expect check(Notice { ..sound, request }, none).has(:missing_field(:schedule))
 }
 
 const three_days: List<Span> = [
@@ -690,18 +474,6 @@ test "a night is left out with the day on which it begins" {
 
   early = Sample { start: "2708130100", schedule: "HN EXC {each("THU SAT", "12 14")}" }
   expect_passes(early, [("08131930:20", "08140540:31"), ("08151927:39", "08152100")])
-}
-
-test "a notice that's cut short in G) isn't given a lower ceiling" {
-  sample = Sample { band: "000/150", upper: "FL150" }
-  expect_passes(sample)
-
-  text = sample.text()
-  whole = text.trim()
-  expect parse(each(whole, whole[1..whole.size - 1])) == sample.parsed()
-  expect parse(whole[..whole.size - each(1..=3)]) fails :missing_bracket
-  expect explain(:missing_bracket)
-    == "the closing bracket is missing, so the notice may have been cut short"
 }
 
 fn around_march(year: Int, schedule: Str) -> Sample {

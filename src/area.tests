@@ -1,4 +1,20 @@
+import ./answers { findings }
 import ./earth { arc_second }
+import ./samples { Sample, full, in_the_serra }
+
+test "each corner outside the circle is named" {
+  expect findings(Sample { ..full, circle: "4014N00727W006" }) == [
+    "the corner 401500N 0073500W is 384 m outside the circle in Q)",
+    "the corner 402000N 0072500W is 349 m outside the circle in Q)",
+    "the corner 401000N 0072000W is 1277 m outside the circle in Q)",
+  ]
+}
+
+test "a circular area has to fit with its whole radius" {
+  expect findings(Sample { ..full, area: in_the_serra("7NM RADIUS OF 401400N 0072700W") }) == []
+  expect findings(Sample { ..full, area: in_the_serra("13KM RADIUS OF 401400N 0072700W") })
+    == ["the area in E) reaches 36 m outside the circle in Q)"]
+}
 
 // A place this many arc seconds from 40N 008W.
 fn near_coimbra(north: Int, east: Int) -> Position {

@@ -1,4 +1,6 @@
-import ./samples { mountain }
+import ../airspace
+import ./answers { redraft }
+import ./samples { Sample, full, mountain }
 
 fn height(text: Str) -> Height { read_height(text) else panic("not a height: {text}") }
 
@@ -62,6 +64,19 @@ test "the ground is asked for, and never guessed" {
   expect problems((0, 999), "9000FT AGL", "1000FT AMSL") == [:needs_ground]
   expect problems((0, 999), "SFC", "3000FT AGL") == []
   expect problems((0, 50), "SFC", "5000FT AMSL") == []
+}
+
+test "a height above ground is only judged with the ground" {
+  sample = Sample { ..full, upper: "3000FT AGL" }
+  expect airspace.check(sample.parsed(), none) == [:needs_ground]
+  expect airspace.check(sample.parsed(), mountain) == [:ceiling_not_covered]
+  expect airspace.check(sample.parsed(), Ground { ..mountain, highest: 1981 }) == []
+}
+
+test "a draft above ground needs the ground" {
+  sample = Sample { ..full, upper: "3000FT AGL" }
+  expect redraft(sample) fails :needs_ground
+  expect redraft(sample, mountain) == Sample { ..sample, band: "000/096" }.text()
 }
 
 test "limits that meet or cross are reported" {

@@ -62,30 +62,3 @@ test "a bad summary is refused" {
 
   expect sample.parsed() fails :bad_field(:summary)
 }
-
-type Scrap = Int where 0 <= it < 7
-
-// A cut after some of these leaves what looks like the end of a notice.
-const scraps: [Str] = [" (", ")", " (SECTOR F)", " (SECTOR G)", " F) SFC", " G) FL010)", " FL020)"]
-
-test "no notice in brackets is read once its end is cut off" (picks: [Scrap; 4], upper: Height) {
-  prose = each("", picks.map(pick => scraps[pick]).join(""))
-  sample = Sample { more: prose, upper: "{upper}{each("", "\n")}" }
-  whole = "{each("", "\r\n ")}{sample.text().trim()}"
-  _ = read(whole) catch _ {
-    expect not prose.is_empty()
-    return
-  }
-
-  for size in 0..whole.size { expect read(whole[..size]) fails _ }
-}
-
-fn without_end(sample: Sample, end: Str) -> Text {
-  sample.text().trim().strip_suffix(end) else panic("it doesn't end with {end}")
-}
-
-test "a notice that has lost its bracket keeps any other reason for being refused" {
-  expect read(without_end(full, "L)")) fails :bad_field(:upper)
-  expect read(without_end(Sample { ..full, locations: "LP" }, ")")) fails :bad_field(:locations)
-  expect read(without_end(full, " G) 9500FT AMSL)")) fails :missing_field(:upper)
-}

@@ -1,4 +1,9 @@
-import ./heights { Height }
+import ../airspace
+import ./answers { expect_passes, findings, reason }
+import ./heights { Measure, Unit }
+import ./samples { Sample }
+
+// Finding a statement
 
 fn found(text: Str) -> List<Text> { limits(text).map(limit => "{limit.side.name} {limit.words}") }
 
@@ -61,4 +66,139 @@ test "other heights are prose" {
   )
 
   expect found(text) == []
+}
+
+test "feet in a stated limit need AGL or AMSL" {
+  expect reason(Sample { more: ". UP TO 9000FT" })
+    == "a height in E) can't be read: 9000FT should be like 3000FT AGL, 1500M AMSL or FL050"
+}
+
+test "bare metres in a stated limit don't pass" {
+  sample = Sample { more: each(". UP TO 3000M", ". SFC-3000 METRES") }
+  expect airspace.check(sample.parsed(), none) is [:unreadable_boundary(_)]
+}
+
+// Comparing it with F) and G)
+
+const too_high = "the ceiling in E) is above G)"
+const too_low = "the floor in E) is below F)"
+const no_elevation = "heights above ground and sea level can't be compared without an elevation"
+
+const hills = Ground { lowest: 600, highest: 1200, unit: :metres }
+
+test "a ceiling in E) can't be above G)" {
+  expect reason(Sample { more: each(" UP TO FL200", ". SFC-5100FT AMSL", ". GND/UNL") }) == too_high
+}
+
+test "limits that agree, and other heights in E), change nothing" {
+  more = each(
+    "FROM SFC TO 5000FT AMSL",
+    "UP TO FL050",
+    "DROPS AT 300M AGL",
+    "OVERFLIGHT ABOVE FL100",
+    "UP TO 4 ACFT",
+  )
+
+  expect_passes(Sample { more: ". {more}" })
+}
+
+test "a ceiling above ground in E) is judged on the highest ground" {
+  (low, high) = (Sample { more: ". UP TO 1000FT AGL" }, Sample { more: ". UP TO 1100FT AGL" })
+  expect_passes(low, ground: hills)
+  expect reason(high, hills) == too_high
+  expect reason(each(low, high)) == no_elevation
+}
+
+const raised = Sample { band: "020/050", lower: "2000FT AMSL" }
+
+test "a floor in E) can't be below F)" {
+  expect_passes(Sample { ..raised, more: ". FL020/FL050" })
+  expect reason(Sample { ..raised, more: ". 1900FT AMSL TO 4000FT AMSL" }) == too_low
+}
+
+test "a limit on the wrong side of the other field doesn't pass" {
+  expect reason(Sample { more: each(". FL200-FL030", ". FL100-FL200") }) == too_high
+  expect reason(Sample { ..raised, more: ". UP TO 1000FT AMSL" }) == too_low
+}
+
+test "SFC, UNL and heights of one kind need no ground" {
+  expect_passes(Sample { more: ". 500FT AGL TO 4000FT AMSL" })
+
+  more = ". UP TO {each("UNL", "FL999", "900M AGL")}"
+  expect_passes(Sample { ..raised, band: "020/999", more, upper: "UNL" })
+
+  above_ground = Sample { band: "000/999", lower: "500FT AGL", upper: "3000FT AGL" }
+  expect findings(Sample { ..above_ground, more: ". 153M AGL/914M AGL" }) == []
+  expect findings(Sample { ..above_ground, more: each(". 152M AGL/915M AGL", ". SFC-UNL") })
+    == [too_low, too_high]
+
+  expect reason(Sample { ..raised, more: ". SFC-FL050" }) == no_elevation
+}
+
+test "every statement counts, and each kind of finding is given once" {
+  sample = Sample { more: ". UP TO FL040. 1FT-2FT. UP TO FL060. UP TO 1FT AGL. UP TO FL070" }
+  expect airspace.check(sample.parsed(), none)
+    == [:unreadable_height("1FT"), :stated_ceiling_too_high, :needs_ground]
+  expect reason(Sample { more: ". UP TO FL040", upper: "3000FT AGL" }) == no_elevation
+}
+
+type Step = Int where 0 <= it <= 12
+type Kind = Int where 0 <= it <= 3
+type HeightPick = (Kind, Step, Unit)
+
+// These are few enough that two of them are often close, or equal.
+fn height_of(pick: HeightPick) -> Height {
+  (kind, step, unit) = pick
+  measure = Measure { amount: step * if unit is :feet { 500 } else { 127 }, unit }
+  match kind {
+    0 => if step < 9 { :surface } else { :unlimited }
+    1 => :above_ground(measure)
+    2 => :above_sea(measure)
+    else => :flight_level(step * 5)
+  }
+}
+
+// In tenths of a millimetre above sea level.
+fn altitude(height: Height, terrain_metres: Int) -> Int {
+  size = match height {
+    :above_ground(measure) | :above_sea(measure) => measure.amount
+      * if measure.unit is :feet { 3048 } else { 10_000 }
+    :flight_level(level) => level * 304_800
+    :surface => 0
+    :unlimited => Int.max_value()
+  }
+
+  if height is :surface | :above_ground(_) { size + terrain_metres * 10_000 } else { size }
+}
+
+test "a limit in E) passes exactly when it's from F) to G) over all of the ground" (
+  picks: (HeightPick, HeightPick),
+  elevations: (Step, Step),
+) {
+  (floor, ceiling) = (height_of(picks.0), height_of(picks.1))
+  (statement, stated) = each(
+    ("UP TO {ceiling}", List.filled(1, ceiling)),
+    ("{floor}{each(" TO ", "-", "/")}{ceiling}", List.filled(1, floor) + [ceiling]),
+  )
+
+  (lower, upper) =
+    each(("SFC", "5000FT AMSL"), ("SFC", "3000FT AGL"), ("500FT AGL", "FL055"), ("FL020", "UNL"))
+
+  sample = Sample { band: "000/999", more: ". {statement}", lower, upper }
+  request = sample.request()
+  lowest = elevations.0 * 20
+  ground = Ground { lowest, highest: lowest + elevations.1 * 40, unit: :metres }
+  is_inside = [ground.lowest, ground.highest].all(terrain => stated.all(height => {
+    at = altitude(height, terrain)
+    (request.lower is :surface or altitude(request.lower, terrain) <= at)
+      and at <= altitude(request.upper, terrain)
+  }))
+
+  expect findings(sample, ground).is_empty() == is_inside
+  expect (airspace.draft(request, ground) catch _ { "" }).is_empty() == not is_inside
+
+  // What's a contradiction with no ground is one on any ground.
+  for finding in findings(sample) {
+    expect finding == no_elevation or findings(sample, ground).has(finding)
+  }
 }
