@@ -439,17 +439,6 @@ test "each day in a list has to have something left" {
   expect_periods(sample, fixed_days[2..])
 }
 
-test "dates that are left out need their month if the validity has two" {
-  sample = Sample {
-    start: "2708300000",
-    end: "2709022359",
-    schedule: "0600-2100 EXC AUG 31-SEP 01",
-  }
-
-  expect_passes(sample, [("08300600", "08302100"), ("09020600", "09022100")])
-  expect refusal(Sample { ..sample, schedule: "0600-2100 EXC 31" }) is :unreadable_schedule(_)
-}
-
 test "any other use of EXC is unreadable" {
   schedule = each(
     "EXC SUN",
@@ -474,70 +463,4 @@ test "a night is left out with the day on which it begins" {
 
   early = Sample { start: "2708130100", schedule: "HN EXC {each("THU SAT", "12 14")}" }
   expect_passes(early, [("08131930:20", "08140540:31"), ("08151927:39", "08152100")])
-}
-
-fn around_march(year: Int, schedule: Str) -> Sample {
-  Sample { start: "{year}02250000", end: "{year}03102359", schedule }
-}
-
-test "a FEB 29 that doesn't exist is unreadable, and doesn't take out March" {
-  schedule = each("0600-2100 EXC FEB 27-29", "0600-2100 EXC FEB 29", "FEB 25-29 0600-2100")
-  expect refusal(around_march(each(26, 27), schedule)) is :unreadable_schedule(_)
-  expect refusal(around_march(29, "0600-2100 EXC FEB 29-MAR 02")) is :unreadable_schedule(_)
-}
-
-test "the end of February may be left out, if it has those days" {
-  dates = "0225 0226 0301 0302 0303 0304 0305 0306 0307 0308 0309 0310"
-  expect_passes(around_march(27, "0600-2100 EXC FEB 27-28"), daytime(dates))
-  expect_passes(around_march(28, "0600-2100 EXC FEB 27-29"), daytime(dates))
-
-  december = Sample { start: "2712300000", end: "2712312359", schedule: "0600-2100 EXC FEB 29" }
-  expect_passes(december, daytime("1230 1231"))
-}
-
-test "the ends of a range aren't put in different Februaries" {
-  sample = Sample { start: "2708200000", end: "2708212359", schedule: "0600-2100 EXC FEB 27-29" }
-  expect refusal(sample) is :unreadable_schedule(_)
-  expect_passes(Sample { ..sample, schedule: "0600-2100 EXC FEB 29" }, daytime("0820 0821"))
-}
-
-fn late_august(schedule: Str) -> Sample {
-  Sample { start: "2708130000", end: "2708312359", schedule }
-}
-
-fn around_august(schedule: Str) -> Sample {
-  Sample { start: "2707280000", end: "2708032359", schedule }
-}
-
-test "a year isn't read as a date, even once a month has been named" {
-  schedule = each(
-    "AUG 13-31 0600-2100 EXC 14 AUG 27",
-    "AUG 13-31 0600-2100 EXC 14AUG27",
-    "AUG 13 0600-2100, 14 AUG 27 0600-2100",
-  )
-  expect refusal(late_august(schedule)) is :unreadable_schedule(_)
-}
-
-test "dates after EXC don't borrow a month if the validity has two" {
-  expect refusal(around_august("JUL 28-AUG 03 0600-2100 EXC {each("30", "02")}"))
-    is :unreadable_schedule(_)
-}
-
-test "a date may leave out a month that isn't in doubt" {
-  but_14 = "0813 " + List.filled_by(17, i => "08{15 + i}").join(" ")
-  expect_passes(late_august("AUG 13-31 0600-2100 EXC 14"), daytime(but_14))
-  expect_passes(
-    late_august("0600-2100 EXC AUG 14{each(" ", ", AUG ")}27"),
-    daytime(but_14.replace("0827", "")),
-  )
-  expect_passes(late_august("AUG 13 0600-2100, 14 0800-1200"), [
-    ("08130600", "08132100"),
-    ("08140800", "08141200"),
-  ])
-
-  expect_passes(
-    around_august("JUL 28-AUG 03 0600-2100 EXC JUL 30 31 AUG 02"),
-    daytime("0728 0729 0801 0803"),
-  )
-  expect_passes(around_august("JUL 28 30 AUG 02 0600-2100"), daytime("0728 0730 0802"))
 }

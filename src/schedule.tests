@@ -1,22 +1,6 @@
 import ./hours { MinuteOfDay }
-import ./outline { Outline }
-import ./samples { in_degrees, valid }
-
-const august = valid("2708100000", "2709010000")
-const new_year = valid("2712200000", "2801100000")
-
-fn shown(text: Str, validity: Validity = august) -> List<Text> {
-  read(text, validity).slots.map(slot => "{slot}")
-}
-
-const coimbra = in_degrees(40, -8)
-
-fn periods_of(text: Str, validity: Validity = august) -> List<hours.Period> {
-  timetable = read(text, validity)
-  (first, last) = hours.days_needed(timetable.slots, validity)
-  almanac = Almanac.of(Outline { east: [coimbra], west: [coimbra] }, first, last)
-  hours.active_periods(timetable, validity, almanac)
-}
+import ./sample_hours { DayOfAugust, august, new_year, periods_of, shown }
+import ./samples { valid }
 
 test "daily hours" {
   expect shown(each("0600-2100", "DAILY 0600-2100", "daily 0600 – 2100 UTC."))
@@ -49,16 +33,6 @@ test "dates" {
     == ["2027-08-10 to 2027-08-12 0800-1200", "2027-08-15 0800-1200"]
   expect shown("DEC 30-JAN 02 2200-0200, 05 0800-1200", new_year)
     == ["2027-12-30 to 2028-01-02 2200-0200", "2028-01-05 0800-1200"]
-}
-
-test "a date outside the validity takes the nearest year" {
-  expect shown("DEC 01 FEB 29 0800-1200", new_year)
-    == ["2027-12-01 0800-1200", "2028-02-29 0800-1200"]
-}
-
-test "a date that could be either of two is refused" {
-  expect read("05 0800-1200", new_year) fails :unreadable_schedule(_)
-  expect read("AUG 12 0800-1200", valid("2708100000", "2808200000")) fails :unreadable_schedule(_)
 }
 
 test "a year or a time of day isn't taken for a date" {
@@ -97,7 +71,6 @@ test "any hours are read as they were written" (start: MinuteOfDay, end: MinuteO
 }
 
 type Half = Int where 0 <= it < 48
-type DayOfAugust = Int where 1 <= it <= 31
 type Range = every_day | weekdays(Weekday, Weekday) | dates(DayOfAugust, DayOfAugust)
 
 fn range_text(range: Range) -> Text {
@@ -169,23 +142,6 @@ test "only a list's punctuation leaves out the days between two others" (picks: 
   expect timetable == read("{first}{if is_list { " " } else { "-" }}{last} H24", august)
 }
 
-test "a validity that ends at midnight doesn't hold the day that then begins" {
-  expect shown("JAN 01-DEC 31 0800-1200", valid("2701010000", "2801010000"))
-    == ["2027-01-01 to 2027-12-31 0800-1200"]
-}
-
-type FirstDay = Int where 11_000 <= it <= 47_000
-type DayCount = Int where 1 <= it <= 365
-
-// The claims would let any date be refused.
-test "each day of a validity of up to a year is read as itself" (first: FirstDay, days: DayCount) {
-  count = each(days, 365)
-  validity = Validity { start: first * 1440, end: (first + count) * 1440 - each(0, 1) }
-  day = first + each(0, count / 2, count - 1)
-  date = Date.from_day_number(day)
-  expect nearest_date(date.month, date.day, validity) == day
-}
-
 test "sunrise and sunset may be at either end, with any days" {
   expect shown(each("SR-SS", "daily sr – ss UTC.", "HJ")) == ["DAILY SR-SS"]
   expect shown("SAT 0700-SS HN, MON-FRI SS-0200")
@@ -246,11 +202,6 @@ test "the days after EXC are written as elsewhere" {
   dates = each("DEC 30-JAN 02 05", "DEC 01 FEB 29")
   expect read("H24 EXC {dates}", new_year).left_out
     == read("{dates} H24", new_year).slots.map(slot => slot.days)
-}
-
-test "a month before EXC only applies after it if the validity has no other" {
-  expect read("AUG 13-20 H24 EXC 14", august) == read("AUG 13-20 H24 EXC AUG 14", august)
-  expect read("DEC 30-JAN 04 H24 EXC 02", new_year) fails :unreadable_schedule(_)
 }
 
 test "a shift's minutes aren't mixed up with a date that's left out" {
@@ -327,116 +278,4 @@ test "any EXC gives the periods and the findings of a calendar" (
   }
 
   expect hours.check(timetable, validity, Almanac {}) == expected
-}
-
-// Returns its month and its day of the month.
-fn name_of(day: DayNumber) -> (Int, Int) {
-  date = Date.from_day_number(day)
-  (date.month, date.day)
-}
-
-type LeapDay = Int where 0 <= it < 366
-
-// 1 January 2028 is day 21,184.
-fn leap_name(day: LeapDay) -> (Int, Int) { name_of(21_184 + day) }
-
-fn date_text(name: (Int, Int)) -> Text { "{month_names[name.0 - 1]} {name.1}" }
-
-// It knows nothing of years. A range is the days that come between its ends on a wall calendar.
-fn expect_only_named(first: (Int, Int), last: (Int, Int), start: DayNumber, days: Int) {
-  validity = Validity { start: start * 1440, end: (start + days) * 1440 }
-  range = "{date_text(first)}-{date_text(last)}"
-  (left_out, active) = (
-    periods_of("H24 EXC {range}", validity),
-    periods_of("{range} H24", validity),
-  ) catch :unreadable_schedule(_) {
-    return
-  }
-
-  for day in start..start + days {
-    name = name_of(day)
-    is_named = if first <= last { first <= name <= last } else { not (last < name < first) }
-    if not is_named {
-      expect left_out.any(period => period.start <= day * 1440 < period.end)
-      expect not active.any(period => period.start <= day * 1440 < period.end)
-    }
-  }
-}
-
-// The longest of these validities still ends by 2099.
-type LongStart = Int where 11_000 <= it <= 46_700
-type LongCount = Int where 1 <= it <= 730
-
-test "a range of dates never takes in a day that it doesn't name" (
-  ends: (LeapDay, LeapDay),
-  start: LongStart,
-  days: LongCount,
-) {
-  expect_only_named(leap_name(ends.0), leap_name(ends.1), start, each(days, 1 + days % 30))
-}
-
-// Day 20,819 is 1 January 2027.
-test "nor does one that ends or begins on FEB 29, at any time in three years" {
-  (first, last) = each(((2, 27), (2, 29)), ((1, 10), (2, 29)), ((2, 29), (3, 2)))
-  days = each(3, 14, 200, 340, 365)
-  for start in 20_819..20_819 + 3 * 365 by 3 { expect_only_named(first, last, start, days) }
-}
-
-test "FEB 29 is read exactly when it's valid, or the nearest February has one" {
-  days = each(1, 2, 14, 340, 366)
-  for start in 20_819..20_819 + 3 * 365 {
-    end = start + days - 1
-
-    // The years of the days in February that are found first, going outward from the validity.
-    var years = List.filled_by(days, i => start + i).filter_map(february_year), reach = 0
-    while years.is_empty() {
-      reach += 1
-      years = [start - reach, end + reach].filter_map(february_year)
-    }
-
-    is_valid = start <= 21_184 + 59 <= end
-    found = nearest_date(2, 29, Validity { start: start * 1440, end: (end + 1) * 1440 }) catch _ {
-      none
-    }
-
-    expect found
-      == if is_valid or years.all(year => year == 2028) { some(21_184 + 59) } else { none }
-  }
-}
-
-fn february_year(day: Int) -> Int? {
-  date = Date.from_day_number(day)
-  if date.month == 2 { date.year } else { none }
-}
-
-type Lead = Int where 0 <= it < 6
-
-const date_leads: [Str] = [" ", ", ", "-", " JUL ", " AUG ", "-AUG "]
-
-fn left_out_by(text: Str, validity: Validity) -> List<Days>? {
-  read(text, validity).left_out catch :unreadable_schedule(_) { none }
-}
-
-fn days_at_noon(text: Str, validity: Validity) -> List<Days>? {
-  timetable = read("{text} 1200-1300", validity) catch :unreadable_schedule(_) { return none }
-  timetable.slots.filter(slot => slot.start == :clock(720)).map(slot => slot.days)
-}
-
-test "dates mean what they would alone, unless they're bare days that carry on a month" (
-  first: DayOfAugust,
-  more: [(Lead, DayOfAugust); 2],
-) {
-  rest = more[..each(0..=2)].map(((lead, day)) => "{date_leads[lead]}{day}").join("")
-  list = "{each("", "JUL ", "AUG ")}{first}{rest}"
-  (validity, before) = each(
-    (august, "AUG 13-31"),
-    (valid("2707280000", "2708032359"), "JUL 28"),
-    (valid("2707280000", "2708032359"), "JUL 28-AUG 03"),
-  )
-
-  expect left_out_by("{before} H24 EXC {list}", validity) == left_out_by("H24 EXC {list}", validity)
-
-  has_month = list.contains("JUL") or list.contains("AUG")
-  alone = if has_month { list } else { "{if before == "JUL 28" { "JUL" } else { "AUG" }} {list}" }
-  expect days_at_noon("{before} H24, {list}", validity) == days_at_noon(alone, validity)
 }
