@@ -4,6 +4,7 @@ import ./src/answers {
 import ./src/earth { Position }
 import ./src/heights { Height, Measure }
 import ./src/hours { Validity }
+import ./src/sample_hours { fixed_days, three_days }
 import ./src/samples { Sample, full, in_the_serra, minute_of, mountain }
 import ./src/sky
 
@@ -152,244 +153,6 @@ test "the sample of a sound request always reads back" (
     sound = Request { ..request, lower: bottom, upper: top }
     expect parse(draft(sound, ground)).request == sound
   }
-}
-
-const three_days: List<Span> = [
-  ("08131400", "08131930:54"),
-  ("08140539:57", "08141929:34"),
-  ("08150540:55", "08151928:12"),
-]
-
-test "each day has its own daylight, and a draft keeps its words" {
-  sample = Sample {
-    schedule: each("SR-SS", "DAILY SR-SS", "HJ", "AUG 13 1400-SS, AUG 14-15 SR-SS"),
-  }
-
-  expect_passes(sample, three_days)
-}
-
-test "hours from sunrise may end after midnight" {
-  expect_periods(Sample { schedule: "SAT SR-0100" }, [("08140539:57", "08150100")])
-  expect_periods(Sample { schedule: "SAT SR-{each("2359", "2400", "0000")}" }, [
-    ("08140539:57", "08150000"),
-  ])
-}
-
-test "the night before B) runs until sunrise" {
-  sample = Sample { start: "2708130100", schedule: each("SS-SR", "HN") }
-  expect findings(sample) == []
-  expect_periods(sample, [
-    ("08130100", "08130539:33"),
-    ("08131930:20", "08140540:31"),
-    ("08141929:00", "08150541:28"),
-    ("08151927:39", "08152100"),
-  ])
-}
-
-test "days and nights leave no gap" {
-  sample = Sample { start: "2708130100", schedule: "SR-SS SS-SR" }
-  expect_periods(sample, [("08130100", "08152100")])
-}
-
-test "a dated sunrise before B) is reported with its time" {
-  sample = Sample { schedule: "AUG 13-15 SR-SS" }
-  expect reason(sample)
-    == "B) and C) don't cover 2027-08-13 to 2027-08-15 SR-SS in D), which starts at 2027-08-13 0538"
-
-  expect findings(Sample { ..sample, start: each("2708130530", "2708130538") }) == []
-}
-
-test "a dated sunrise after C) is reported with its time" {
-  expect reason(Sample { schedule: "AUG 15 SS-SR" })
-    == "B) and C) don't cover 2027-08-15 SS-SR in D), which ends at 2027-08-16 0543"
-}
-
-test "the sun is worked out for dates far outside the validity, and outside the century" {
-  (start, end) =
-    each(("2708131400", "2708152100"), ("0001010000", "0001020000"), ("9912300000", "9912312359"))
-  sample = Sample { start, end, schedule: "DEC 21 JAN 10 HN" }
-  expect check(sample.parsed(), none) is [:sun_hours_outside(_, _, _), :sun_hours_outside(_, _, _)]
-}
-
-test "an empty validity has no daylight" {
-  sample = Sample { end: each("2708131400", "2601010000"), schedule: "SR-SS 2000-SS" }
-  expect reason(sample) == "C) isn't after B)"
-  expect_periods(sample, [])
-}
-
-test "hours until sunset are sound while the sun sets after their start" {
-  expect findings(Sample { schedule: "1900-SS" }) == []
-  expect_periods(Sample { schedule: "1900-SS" }, [
-    ("08131900", "08131930:54"),
-    ("08141900", "08141929:34"),
-    ("08151900", "08151928:12"),
-  ])
-}
-
-test "a slip has no draft and no periods" {
-  (schedule, end, date) =
-    each(("1900-SS", "2709302100", "09-04"), ("2000-SS", "2708152100", "08-12"))
-  sample = Sample { end, schedule }
-  expect reason(sample)
-    == "DAILY {schedule} in D) is a slip: on 2027-{date} it would last over 20 hours"
-  expect active_periods(sample.request()) fails :hours_too_long(_, _)
-}
-
-fn in_june(schedule: Str) -> Sample { Sample { start: "2706131400", end: "2706142100", schedule } }
-
-test "a long day is no slip, unless it runs past midnight" {
-  (until_sunset, until_midnight) =
-    (in_june("JUN 13 1400-2359, JUN 14 0000-SS"), in_june("SR MINUS99-2359"))
-  expect_passes(each(until_sunset, until_midnight))
-  expect_periods(until_sunset, [("06131400", "06142001:33")])
-  expect_periods(until_midnight, [("06131400", "06140000"), ("06140320:48", "06142100")])
-  expect reason(in_june("2100-SS"))
-    == "DAILY 2100-SS in D) is a slip: on 2027-06-12 it would last over 20 hours"
-}
-
-const mainland = "415000N 0064500W - 415000N 0085000W - 370000N 0090000W"
-
-test "the sun's times are for all of the area in E), and not for Q)" {
-  (description, start, end) = each(
-    ("60NM RADIUS CENTRED ON 401500N 0073500W", "08140534:39", "08141934:51"),
-    ("3NM RADIUS CENTRED ON 392700N 0311200W", "08140715:59", "08142102:28"),
-    (mainland, "08140533:50", "08141937:18"),
-  )
-
-  expect_periods(Sample { schedule: "SAT SR-SS", area: description }, [(start, end)])
-}
-
-test "in winter another corner sees the sun first" {
-  sample = Sample { start: "2712210000", end: "2712212359", schedule: "SR-SS", area: mainland }
-  expect_periods(sample, [("12210745:20", "12211722:36")])
-}
-
-const no_sun = "the hours in D) can't be worked out from the sun, since"
-
-const fixed_days: List<Span> = [
-  ("08131400", "08132100"),
-  ("08140600", "08142100"),
-  ("08150600", "08152100"),
-]
-
-test "only the sun's times need an area that can be read" {
-  sample = Sample {
-    schedule: each("SR-SS", "HN", "0600-1200, MON 1400-SS"),
-    area: "FIRE NEAR GUARDA",
-  }
-
-  no_area = "the boundary in E) can't be read: it has no coordinates"
-  expect findings(sample) == [no_area, "{no_sun} {no_area}"]
-  expect redraft(sample) fails :unreadable_boundary(_)
-  expect active_periods(sample.request()) fails :no_sun_times(_)
-  expect_periods(Sample { schedule: "0600-2100", area: "FIRE NEAR GUARDA" }, fixed_days)
-}
-
-test "only the sun's times need an area in the region" {
-  sample = Sample {
-    circle: "6000N00735W005",
-    schedule: "SR-SS",
-    area: "3NM RADIUS CENTRED ON 600000N 0073500W",
-  }
-
-  expect reason(sample) == "{no_sun} the area in E) reaches outside 25°N to 45°N or 35°W to 0°"
-  expect active_periods(sample.request()) fails :no_sun_times(_)
-
-  fixed = Sample { ..sample, schedule: "0600-2100" }
-  expect findings(fixed) == []
-  expect_periods(fixed, fixed_days)
-}
-
-test "a sunrise or a sunset may be moved by some minutes" {
-  sample = Sample { schedule: "SAT SR MINUS30-SS PLUS 30, SUN 0700-SS MINUS5" }
-  expect_passes(sample, [("08140509:57", "08141959:34"), ("08150700", "08151923:12")])
-}
-
-test "other forms of sunrise and sunset are unreadable" {
-  sample = Sample {
-    schedule: each(
-      "SR",
-      "SR-SR",
-      "SR-SS PLUS100",
-      "SR MINUS0-SS",
-      "SR-SS+30",
-      "SR MINUS-SS",
-      "0600 PLUS30-SS",
-      "SR-SS EXC SR",
-    ),
-  }
-
-  expect refusal(sample) is :unreadable_schedule(_)
-}
-
-type North = Int where 25 * earth.degree <= it <= 45 * earth.degree
-type West = Int where 0 <= it <= 35 * earth.degree
-
-fn shifted(event: Str, shift: Int) -> Text {
-  if shift == 0 {
-    event
-  } else {
-    "{event} {if shift < 0 { "MINUS" } else { "PLUS" }}{shift.abs()}"
-  }
-}
-
-fn expect_no_loss(
-  corners: [Position],
-  start: Start,
-  rise_shift: hours.Shift,
-  set_shift: hours.Shift,
-) {
-  (rise, set, is_night) = (shifted("SR", rise_shift), shifted("SS", set_shift), each(false, true))
-  end = start + 3 * 1440
-  request = Request {
-    ..full.request(),
-    validity: Validity { start, end },
-    schedule: if is_night { "{set}-{rise}" } else { "{rise}-{set}" },
-    description: describe_area(:polygon(corners)),
-  }
-
-  // Each corner's hours, and the longest that a day's hours last across the area, in seconds.
-  var local = List<(Int, Int)>(), longest = 0
-  for day in start / 1440 - 1..=end / 1440 {
-    morning = if is_night { day + 1 } else { day }
-    var first = Int.max_value(), last = 0
-    for corner in corners {
-      risen = morning * 86_400 + sky.rise_and_set(corner, morning).0 + rise_shift * 60
-      sunk = day * 86_400 + sky.rise_and_set(corner, day).1 + set_shift * 60
-      (from, to) = if is_night { (sunk, risen) } else { (risen, sunk) }
-      local.push((max(from, start * 60), min(to, end * 60)))
-      first = min(first, from)
-      last = max(last, to)
-    }
-
-    longest = max(longest, last - first)
-  }
-
-  periods = active_periods(request) catch :hours_too_long(_, _) {
-    expect is_night and longest > 20 * 3600 - 2 * 180
-    return
-  }
-
-  for (from, to) in local {
-    expect to <= from or periods.any(period => period.start * 60 <= from and to <= period.end * 60)
-  }
-}
-
-test "no corner loses a valid second of its own days or nights" (
-  picks: [(North, West); 3],
-  start: Start,
-  rise_shift: hours.Shift,
-  set_shift: hours.Shift,
-) {
-  corners = picks.map(((latitude, west)) => Position { latitude, longitude: -west })
-  if Set.of(corners).size == 3 { expect_no_loss(corners, start, rise_shift, set_shift) }
-}
-
-test "the whole region loses no second at a solstice, with the largest shifts" {
-  :polygon(corners) =
-    read_area("2500N03500W - 4500N03500W - 4500N00000W - 2500N00000W") else panic("it has corners")
-  start = minute_of(each("2706240000", "2712210000"))
-  expect_no_loss(corners, start, each(-99, 99), each(-99, 99))
 }
 
 test "EXC leaves out a weekday or a date, and a draft keeps its words" {

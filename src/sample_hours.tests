@@ -1,8 +1,9 @@
-// The validities and the helpers that the tests of D) share.
+// The validities, the hours and the helpers that the tests of D) share.
 
-import ./hours { Validity }
+import ./answers { Span }
+import ./hours { Days, Period, Slot, Time, Timetable, Validity }
 import ./outline { Outline }
-import ./samples { in_degrees, valid }
+import ./samples { in_degrees, minute_of, valid }
 import ./schedule
 import ./sun { Almanac }
 
@@ -15,7 +16,7 @@ pub fn shown(text: Str, validity: Validity = august) -> List<Text> {
 
 const coimbra = in_degrees(40, -8)
 
-pub fn periods_of(text: Str, validity: Validity = august) -> List<hours.Period> {
+pub fn periods_of(text: Str, validity: Validity = august) -> List<Period> {
   timetable = schedule.read(text, validity)
   (first, last) = hours.days_needed(timetable.slots, validity)
   almanac = Almanac.of(Outline { east: [coimbra], west: [coimbra] }, first, last)
@@ -23,3 +24,57 @@ pub fn periods_of(text: Str, validity: Validity = august) -> List<hours.Period> 
 }
 
 pub type DayOfAugust = Int where 1 <= it <= 31
+
+// 13 August 2027 is a Friday.
+pub const friday = 21_043
+
+pub fn period(start: Str, end: Str) -> Period {
+  Period { start: minute_of(start), end: minute_of(end) }
+}
+
+pub fn night(days: Days) -> Slot { Slot { days, start: :clock(22 * 60), end: :clock(2 * 60) } }
+
+pub fn daily(start: Time, end: Time) -> Slot { Slot { days: :daily, start, end } }
+
+pub fn timetable(slots: [Slot]) -> Timetable { Timetable { slots } }
+
+pub const no_sun = Almanac {}
+
+pub const sunrise = Time.solar(:sunrise, 0)
+pub const sunset = Time.solar(:sunset, 0)
+
+// On Friday the sun rises from 0600 to 0602, and sets from 1900 to 1902. Each day it rises ten
+// minutes later, and sets ten minutes earlier.
+pub const autumn = Almanac {
+  first_day: friday - 5,
+  days: List.filled_by(14, i => sun.Times {
+    sunrise: sun.Spread { earliest: 310 + 10 * i, latest: 312 + 10 * i },
+    sunset: sun.Spread { earliest: 1190 - 10 * i, latest: 1192 - 10 * i },
+  }),
+}
+
+// The two weeks of `autumn` repeat, so that there are times for any validity.
+pub fn autumn_findings(slot: Slot, start: Str, end: Str, left_out: [Days] = []) -> List<Text> {
+  validity = valid(start, end)
+  (first_day, last_day) = hours.days_needed([slot], validity)
+  days = List.filled_by(last_day - first_day + 1, i => {
+    autumn.days[(first_day + i - autumn.first_day).floor_mod(14)]
+  })
+
+  hours.check(Timetable { slots: [slot], left_out }, validity, Almanac { first_day, days })
+    .map(problem => "{problem}")
+}
+
+// The periods of SR-SS in the default sample.
+pub const three_days: List<Span> = [
+  ("08131400", "08131930:54"),
+  ("08140539:57", "08141929:34"),
+  ("08150540:55", "08151928:12"),
+]
+
+// The periods of 0600-2100 in the default sample.
+pub const fixed_days: List<Span> = [
+  ("08131400", "08132100"),
+  ("08140600", "08142100"),
+  ("08150600", "08152100"),
+]

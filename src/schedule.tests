@@ -142,59 +142,6 @@ test "only a list's punctuation leaves out the days between two others" (picks: 
   expect timetable == read("{first}{if is_list { " " } else { "-" }}{last} H24", august)
 }
 
-test "sunrise and sunset may be at either end, with any days" {
-  expect shown(each("SR-SS", "daily sr – ss UTC.", "HJ")) == ["DAILY SR-SS"]
-  expect shown("SAT 0700-SS HN, MON-FRI SS-0200")
-    == ["SAT 0700-SS", "SAT SS-SR", "MON to FRI SS-0200"]
-  expect shown("AUG 14 SR-1200 1400-SS") == ["2027-08-14 SR-1200", "2027-08-14 1400-SS"]
-}
-
-test "no other form of sunrise or sunset is read" {
-  text = each(
-    "SR",
-    "SR-",
-    "SR SS",
-    "SR/SS",
-    "SS-SS",
-    "HJ-1200",
-    "1200-HN",
-    "H J",
-    "2400-SR",
-    "SUN-SS",
-    "SR-SS-SR",
-  )
-  expect read(text, august) fails :unreadable_schedule(_)
-}
-
-test "any shift from 1 to 99 minutes is read, at either end" {
-  (minutes, space) = (each(1..=99), each("", " "))
-  digits = minutes.zero_pad(each(1, 2))
-  expect read("SS PLUS{space}{digits}-SR MINUS{space}{digits}", august).slots
-    == [Slot { days: :daily, start: :solar(:sunset, minutes), end: :solar(:sunrise, -minutes) }]
-}
-
-test "a shift's minutes aren't mixed up with the next date" {
-  expect shown("AUG 13 SR-SS PLUS 14{each(" ", ",", ", ")}15 HJ")
-    == ["2027-08-13 SR-SS PLUS14", "2027-08-15 SR-SS"]
-}
-
-test "a shift that may mean something else is refused" {
-  text = each(
-    "SR-SS UTC PLUS 1",
-    "AUG 13 SR-SS, PLUS 14 SR-SS",
-    "SR-SS PLUS, 14 HJ",
-    "SR-SS PLUS 0030",
-    "SR-SS PLUS1.5",
-    "SR-SS PLUS 1 H",
-    "SR-SS PLUS5 PLUS5",
-    "SR MINUS PLUS5-SS",
-    "SRMINUS5-SS",
-    "SR MINUS30-SR PLUS30",
-    "HJ PLUS30",
-  )
-  expect read(text, august) fails :unreadable_schedule(_)
-}
-
 test "the days after EXC are written as elsewhere" {
   expect read(each("H24 EXC MON, FRI-SUN", "H24; exc Mon Fri – Sun UTC."), august).left_out
     == [Days.weekdays(0, 0), Days.weekdays(4, 6)]
