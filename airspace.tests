@@ -1,12 +1,11 @@
-import ./src/answers {
-  Span, daytime, expect_passes, expect_periods, findings, reason, redraft, refusal,
-}
+// A check and a draft as a whole. Each rule's own tests are in src/, in a file named for its
+// subject.
+
+import ./src/answers { findings, redraft }
 import ./src/earth { Position }
 import ./src/heights { Height, Measure }
 import ./src/hours { Validity }
-import ./src/sample_hours { fixed_days, three_days }
-import ./src/samples { Sample, full, in_the_serra, minute_of, mountain }
-import ./src/sky
+import ./src/samples { Sample, full, in_the_serra, mountain }
 
 test "a parsed notice gives its area and its periods" {
   request = full.request()
@@ -16,14 +15,11 @@ test "a parsed notice gives its area and its periods" {
     == [60, 900, 240, 900, 240, 900, 60]
 }
 
+// Checking
+
 test "a sound notice has no findings" {
   expect findings(full) == []
   expect findings(full, mountain) == []
-}
-
-test "a dated night has to end within the validity" {
-  expect findings(Sample { ..full, schedule: "AUG 14 15 2200-0200" })
-    == ["B) and C) don't cover 2027-08-15 2200-0200 in D)"]
 }
 
 fn with_second_corner(corner: Str) -> Sample {
@@ -45,9 +41,17 @@ test "an unreadable field is reported, and the others are still checked" {
   ]
 }
 
+// Drafting
+
 test "a draft replaces the summary, and keeps the rest" {
   (band, circle) = each(("020/030", "3900N00900W001"), ("000/999", "4014N00727W999"))
   expect redraft(Sample { ..full, band, circle }) == full.text()
+}
+
+test "a draft tidies the spacing of its request" {
+  request = full.request()
+  description = " {request.description.replace("\n", "\r\n")}\n"
+  expect draft(Request { ..request, description }, none) == full.text()
 }
 
 test "what a summary can't mend isn't drafted" {
@@ -61,23 +65,6 @@ test "what a summary can't mend isn't drafted" {
 
   expect redraft(with_second_corner("402000 0072500W")) fails :unreadable_boundary(_)
   expect redraft(with_second_corner("402000S 0072500W")) fails :area_too_large
-}
-
-test "text can't pass for another field" {
-  request = full.request()
-  description = "{request.description}\nF) SFC G) 100FT AMSL"
-  expect draft(Request { ..request, description }, none) fails :misleading_text
-  expect draft(Request { ..request, locations: "LPPC B) 2701010000" }, none) fails :misleading_text
-  expect draft(Request { ..request, locations: " " }, none) fails :missing_field(:locations)
-
-  coding = notice.Coding { ..request.coding, scope: "W/000/010" }
-  expect draft(Request { ..request, coding }, none) fails :bad_field(:summary)
-}
-
-test "a draft tidies the spacing of its request" {
-  request = full.request()
-  description = " {request.description.replace("\n", "\r\n")}\n"
-  expect draft(Request { ..request, description }, none) == full.text()
 }
 
 type Nudge = Int where 0 <= it <= 3_600_000
@@ -101,6 +88,19 @@ test "any fire on the mainland can be drafted" (
   expect corners.all(corner => {
     earth.distance(drafted.circle.center, corner) <= drafted.circle.radius_miles * 1852
   })
+}
+
+// A draft's text has to read back
+
+test "text can't pass for another field" {
+  request = full.request()
+  description = "{request.description}\nF) SFC G) 100FT AMSL"
+  expect draft(Request { ..request, description }, none) fails :misleading_text
+  expect draft(Request { ..request, locations: "LPPC B) 2701010000" }, none) fails :misleading_text
+  expect draft(Request { ..request, locations: " " }, none) fails :missing_field(:locations)
+
+  coding = notice.Coding { ..request.coding, scope: "W/000/010" }
+  expect draft(Request { ..request, coding }, none) fails :bad_field(:summary)
 }
 
 test "text that would read back as something else isn't drafted" {
@@ -153,77 +153,4 @@ test "the sample of a sound request always reads back" (
     sound = Request { ..request, lower: bottom, upper: top }
     expect parse(draft(sound, ground)).request == sound
   }
-}
-
-test "EXC leaves out a weekday or a date, and a draft keeps its words" {
-  sample = Sample {
-    schedule: each("0600-2100 EXC SAT", "DAILY 0600-2100, EXC AUG 14", "0600-2100 EXC 14"),
-  }
-
-  expect_passes(sample, [("08131400", "08132100"), ("08150600", "08152100")])
-}
-
-test "EXC takes lists and ranges, and days that have no hours" {
-  days = each("SAT SUN", "SAT-MON", "AUG 14-15 20")
-  expect_passes(Sample { schedule: "0600-2100 EXC {days}" }, [("08131400", "08132100")])
-  expect_passes(Sample { schedule: "0600-2100 EXC TUE" }, fixed_days)
-}
-
-test "EXC applies to every group, and to the sun's times" {
-  expect_passes(Sample { schedule: "FRI-SAT 1500-1800, SAT-SUN 0800-1200 EXC AUG 14" }, [
-    ("08131500", "08131800"),
-    ("08150800", "08151200"),
-  ])
-  expect_passes(Sample { schedule: "SR-SS EXC SUN" }, three_days[..2])
-}
-
-test "dates that are left out needn't be valid, and the others must" {
-  expect_passes(Sample { schedule: "AUG 13-16 0600-2100 EXC AUG 13 16" }, fixed_days[1..])
-  expect_passes(Sample { schedule: "AUG 13-15 SR-SS EXC FRI" }, three_days[1..])
-
-  sample = Sample { schedule: "AUG 13-16 0600-2100 EXC AUG 13" }
-  expect reason(sample) == "B) and C) don't cover 2027-08-13 to 2027-08-16 0600-2100 in D)"
-  expect_periods(sample, fixed_days[1..])
-}
-
-test "hours with nothing left have one finding, no draft and no periods" {
-  (schedule, days) = each(
-    ("0600-2100 EXC FRI-SUN", "DAILY"),
-    ("SUN 0600-2100 EXC SUN", "SUN"),
-    ("AUG 14 0600-2100 EXC SAT", "2027-08-14"),
-  )
-  expect reason(Sample { schedule }) == "B) and C) don't cover {days} 0600-2100 in D)"
-  expect_periods(Sample { schedule }, [])
-}
-
-test "each day in a list has to have something left" {
-  sample = Sample { schedule: "AUG 14 15 0600-2100 EXC 14" }
-  expect reason(sample) == "B) and C) don't cover 2027-08-14 0600-2100 in D)"
-  expect_periods(sample, fixed_days[2..])
-}
-
-test "any other use of EXC is unreadable" {
-  schedule = each(
-    "EXC SUN",
-    "0600-2100 EXC",
-    "0600-2100 EXC HOL",
-    "0600-2100 EXC DAILY",
-    "0600-2100 EXC 1200-1300",
-    "0600-2100 EXC SAT 1200-1300",
-    "0600-2100 EXC SAT AUG 15",
-    "0600-2100 EXC SAT EXC SUN",
-    "DAILY EXC SAT 0600-2100",
-  )
-  expect refusal(Sample { schedule }) is :unreadable_schedule(_)
-}
-
-test "a night is left out with the day on which it begins" {
-  expect_passes(Sample { schedule: "2200-0200 EXC SAT" }, [("08132200", "08140200")])
-  expect_passes(Sample { schedule: "H24 EXC SAT" }, [
-    ("08131400", "08140000"),
-    ("08150000", "08152100"),
-  ])
-
-  early = Sample { start: "2708130100", schedule: "HN EXC {each("THU SAT", "12 14")}" }
-  expect_passes(early, [("08131930:20", "08140540:31"), ("08151927:39", "08152100")])
 }

@@ -1,7 +1,6 @@
-import ./sample_hours {
-  autumn_findings, daily, friday, night, no_sun, period, sunrise, sunset, autumn, timetable,
-}
-import ./samples { minute_of, valid }
+import ./answers { findings }
+import ./sample_hours { friday, night, no_sun, period, timetable }
+import ./samples { Sample, full, valid }
 
 test "times are read strictly" {
   expect read_time("2708130630") == friday * 1440 + 390
@@ -72,6 +71,11 @@ test "hours outside the validity are reported" {
     == [:empty_validity]
 }
 
+test "a dated night has to end within the validity" {
+  expect findings(Sample { ..full, schedule: "AUG 14 15 2200-0200" })
+    == ["B) and C) don't cover 2027-08-15 2200-0200 in D)"]
+}
+
 type Length = Int where 1 <= it <= 1440
 type Offset = Int where 0 <= it <= 14_400
 
@@ -108,41 +112,4 @@ test "periods match a walk through the calendar, a minute at a time" (
     expect periods.any(each => each.start <= base + minute < each.end)
       == (is_valid and is_on[7 * 1440 + minute])
   }
-}
-
-fn on(day: DayNumber) -> Days { :dates(day, day) }
-
-test "a day that's left out loses its own night, and the night before stays whole" {
-  nights = Timetable {
-    slots: [night(:daily)],
-    left_out: [each(on(friday + 1), Days.weekdays(5, 5))],
-  }
-
-  expect active_periods(nights, valid("2708131200", "2708161200"), no_sun)
-    == [period("2708132200", "2708140200"), period("2708152200", "2708160200")]
-  expect active_periods(nights, valid("2708150100", "2708152300"), no_sun)
-    == [period("2708152200", "2708152300")]
-}
-
-test "only the dates that are kept have to be valid" {
-  nights = Slot { days: :dates(friday - 2, friday + 3), start: sunset, end: sunrise }
-  lead = "B) and C) don't cover 2027-08-11 to 2027-08-16 SS-SR in D), which"
-  ends = [Days.weekdays(6, 0), Days.weekdays(2, 3)]
-  expect autumn_findings(nights, "2708131900", "2708150622", ends) == []
-  expect autumn_findings(nights, "2708131901", "2708150621", ends)
-    == ["{lead} starts at 2027-08-13 1900 and ends at 2027-08-15 0622"]
-}
-
-test "hours that have nothing left are reported as never happening" {
-  days = each(Days.daily, Days.weekdays(4, 6), Days.dates(friday, friday + 1))
-  slot = each(night(days), Slot { days, start: sunrise, end: sunset })
-  expect autumn_findings(slot, "2708130300", "2708152359", [:weekdays(4, 6)])
-    == ["B) and C) don't cover {slot} in D)"]
-}
-
-test "a day that's left out is no slip" {
-  evening = daily(:clock(18 * 60 + 52), sunset)
-  expect autumn_findings(evening, "2708130000", "2708152359", [:weekdays(5, 6)]) == []
-  expect autumn_findings(evening, "2708130000", "2708152359", [on(friday + 1)])
-    == ["DAILY 1852-SS in D) is a slip: on 2027-08-15 it would last over 20 hours"]
 }

@@ -1,7 +1,7 @@
 // The validities, the hours and the helpers that the tests of D) share.
 
 import ./answers { Span }
-import ./hours { Days, Period, Slot, Time, Timetable, Validity }
+import ./hours { Days, Period, Slot, Time, Timetable, Validity, Weekday }
 import ./outline { Outline }
 import ./samples { in_degrees, minute_of, valid }
 import ./schedule
@@ -22,8 +22,6 @@ pub fn periods_of(text: Str, validity: Validity = august) -> List<Period> {
   almanac = Almanac.of(Outline { east: [coimbra], west: [coimbra] }, first, last)
   hours.active_periods(timetable, validity, almanac)
 }
-
-pub type DayOfAugust = Int where 1 <= it <= 31
 
 // 13 August 2027 is a Friday.
 pub const friday = 21_043
@@ -78,3 +76,33 @@ pub const fixed_days: List<Span> = [
   ("08140600", "08142100"),
   ("08150600", "08152100"),
 ]
+
+// A slow model of the days and the half hours of a schedule in August 2027.
+pub type Half = Int where 0 <= it < 48
+pub type DayOfAugust = Int where 1 <= it <= 31
+pub type Range = every_day | weekdays(Weekday, Weekday) | dates(DayOfAugust, DayOfAugust)
+
+pub fn range_text(range: Range) -> Text {
+  names = ["Mon", "Tue", "Wed", "Thu", "Fri", "Sat", "Sun"]
+  match range {
+    :every_day => "DAILY"
+    :weekdays(first, last) => "{names[first]}-{names[last]}"
+    :dates(one, other) => "AUG {min(one, other).zero_pad(2)}-{max(one, other)}"
+  }
+}
+
+pub fn group_text(range: Range, from: Half, to: Half) -> Text {
+  clocks = [from, to].map(half => (half / 2 * 100 + half % 2 * 30).zero_pad(4)).join("-")
+  "{range_text(range)} {clocks}"
+}
+
+// Day 0 is Saturday 31 July.
+pub fn has_day(range: Range, day: Int) -> Bool {
+  weekday = (day + 5) % 7
+  match range {
+    :every_day => true
+    :weekdays(first, last) if first <= last => first <= weekday <= last
+    :weekdays(first, last) => not (last < weekday < first)
+    :dates(one, other) => min(one, other) <= day <= max(one, other)
+  }
+}
