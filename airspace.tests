@@ -1,5 +1,4 @@
-// A check and a draft as a whole. Each rule's own tests are in src/, in a file named for its
-// subject.
+// A check and a draft as a whole. The tests of each rule are in src/, by subject.
 
 import ./src/answers { findings, redraft }
 import ./src/earth { Position }
@@ -39,6 +38,24 @@ test "an unreadable field is reported, and the others are still checked" {
     "the upper limit in Q) is below the one in G)",
     "the schedule in D) can't be read: expected hours such as 0800-1800, and found DAWN",
   ]
+}
+
+test "findings come in order, and a draft gives the first that a new summary can't mend" {
+  sample = Sample {
+    schedule: "AUG 20 0600-2100",
+    area: "6NM RADIUS CENTRED ON 401500N 0073500W. UP TO FL200",
+    upper: "FL100",
+  }
+
+  expect findings(sample) == [
+    "the area in E) reaches 1852 m outside the circle in Q)",
+    "the upper limit in Q) is below the one in G)",
+    "the ceiling in E) is above G)",
+    "B) and C) don't cover 2027-08-20 0600-2100 in D)",
+  ]
+
+  expect redraft(sample) fails :stated_ceiling_too_high
+  expect active_periods(sample.request()) == []
 }
 
 // Drafting

@@ -13,15 +13,15 @@ pub fn redraft(sample: Sample, ground: Ground? = none) -> Text {
   airspace.draft(sample.request(), ground)
 }
 
-// It has no findings, its draft changes nothing but the radius, and it has any periods given.
+// It has no findings, its draft changes nothing but the circle, and it has any periods given.
 pub fn expect_passes(
   sample: Sample,
   periods: [Span]? = none,
   ground: Ground? = none,
-  radius: Str = "003",
+  circle: Str = "4015N00735W003",
 ) {
   expect findings(sample, ground) == []
-  expect redraft(sample, ground) == Sample { ..sample, circle: "4015N00735W{radius}" }.text()
+  expect redraft(sample, ground) == Sample { ..sample, circle }.text()
   if periods is some(expected) { expect_periods(sample, expected) }
 }
 
@@ -72,3 +72,7 @@ fn expect_time(minute: Int, text: Str, outward: Int) {
 
 // The periods from 0600 to 2100 on some dates, as in "0225 0301".
 pub fn daytime(dates: Str) -> List<Span> { dates.words().map(date => ("{date}0600", "{date}2100")) }
+
+// A reason follows one of these.
+pub const no_boundary = "the boundary in E) can't be read:"
+pub const no_schedule = "the schedule in D) can't be read:"

@@ -1,4 +1,4 @@
-import ./answers { findings }
+import ./answers { findings, redraft }
 import ./earth { arc_second }
 import ./samples { Sample, full, in_the_serra }
 
@@ -14,6 +14,11 @@ test "a circular area has to fit with its whole radius" {
   expect findings(Sample { ..full, area: in_the_serra("7NM RADIUS OF 401400N 0072700W") }) == []
   expect findings(Sample { ..full, area: in_the_serra("13KM RADIUS OF 401400N 0072700W") })
     == ["the area in E) reaches 36 m outside the circle in Q)"]
+}
+
+test "a corner that's typed with E for W is drafted, with a very large circle" {
+  sample = Sample { area: "401500N 0073500W - 401600N 0073400W - 401400N 0073300E" }
+  expect redraft(sample) == Sample { ..sample, circle: "4029N00001W348" }.text()
 }
 
 // A place this many arc seconds from 40N 008W.

@@ -1,4 +1,6 @@
-import ./sample_areas { a, b, c, closed, disc_at_a, triangle }
+import ./answers { expect_passes, no_boundary, reason }
+import ./sample_areas { a, b, c, closed, disc_at_a, near_corners, triangle }
+import ./samples { Sample }
 
 // Lists of corners
 
@@ -14,7 +16,15 @@ test "a list of corners, closed or not" {
   expect read(text) == :polygon(triangle)
 }
 
+test "corners may be joined by semicolons, and not by slashes" {
+  expect_passes(Sample { area: near_corners.join("; ") }, circle: "4015N00734W002")
+  expect reason(Sample { area: near_corners.join(" / ") })
+    == "{no_boundary} its positions aren't one unbroken list of corners"
+}
+
 test "too few corners are refused" {
+  expect reason(Sample { area: near_corners[..2].join(" - ") })
+    == "{no_boundary} it has fewer than three corners"
   expect read(
     each("", "NEAR GUARDA", a, "{a} - {b}", "{a} - {b} - {a} - {b}")
   ) fails :unreadable_boundary(_)

@@ -1,8 +1,10 @@
-import ./answers { expect_passes, refusal }
+import ./answers { expect_passes, no_boundary, reason, refusal }
 import ./area { Area }
 import ./boundary { read }
 import ./heights { Height }
-import ./sample_areas { Letter, a, b, c, circle, closed, fire, namings, triangle, word_of }
+import ./sample_areas {
+  Letter, a, b, c, circle, closed, fire, namings, near_corners, triangle, word_of,
+}
 import ./samples { Sample }
 
 // The ends of a list of corners
@@ -19,6 +21,13 @@ test "a list that isn't closed is only read if its sentence ends there" (letters
   expect read("{list}{each(" ", " - ", ", ", "; ", "... ")}{word}") fails :unreadable_boundary(_)
   expect read("FROM {word} {each("TO", "AND", "VIA")} {list}") fails :unreadable_boundary(_)
   expect read("{list}{each("", ".", ". FIRE FIGHTING")}") == :polygon(triangle)
+}
+
+test "a full stop in brackets doesn't matter to a list, and a run of dots doesn't end it" {
+  area = near_corners.join(" - ")
+  expect_passes(Sample { area, more: " (S. ROMAO)" }, circle: "4015N00734W002")
+  expect reason(Sample { area, more: " ..." })
+    == "{no_boundary} it may go on past its corners, so end it with the first one"
 }
 
 // The words after any area
@@ -162,4 +171,16 @@ test "a height and a remark may follow a circle" {
     "SFC-FL050. PILOTS ARE REQ TO AVOID THE AREA AND TO CTC LISBOA ACC",
   )
   expect_passes(Sample { more: " {more}" })
+}
+
+const may_add = "{no_boundary} the next words may add to it. If not, put a full stop before them"
+
+test "words that add to an area are noticed after a height that isn't read" {
+  expect reason(Sample { more: " SFC TO UNLIMITED AND THE VALLEY" }) == may_add
+}
+
+test "AND UP TO UNL is refused after an area, though it's harmless" {
+  topless = Sample { band: "000/999", more: " AND UP TO UNL", upper: "UNL" }
+  expect reason(topless) == may_add
+  expect_passes(Sample { ..topless, more: ". AND UP TO UNL" })
 }

@@ -1,4 +1,4 @@
-import ./answers { daytime, expect_passes, refusal }
+import ./answers { daytime, expect_passes, no_schedule, reason, refusal }
 import ./hours { Days, Validity }
 import ./sample_hours { DayOfAugust, august, new_year }
 import ./samples { Sample, valid }
@@ -33,6 +33,23 @@ test "a date may leave out a month that isn't in doubt" {
 
 test "a date with no month is refused if the validity has two" {
   expect schedule.read("05 0800-1200", new_year) fails :unreadable_schedule(_)
+}
+
+test "a month carries on into the next group" {
+  expect_passes(around_august("JUL 28 0600-2100, 30 0800-1200, AUG 02 0600-2100"), [
+    ("07280600", "07282100"),
+    ("07300800", "07301200"),
+    ("08020600", "08022100"),
+  ])
+}
+
+test "each way of lacking a month has its own reason" {
+  expect reason(around_august("0600-2100 EXC 30"))
+    == "{no_schedule} expected a month before the date, and found 30"
+  expect reason(around_august("JUL 28-AUG 03 0600-2100 EXC 30"))
+    == "{no_schedule} dates after EXC need a month, since the validity has more than one"
+  expect reason(around_august("JUL 28-AUG 03 0600-2100 EXC 30 AUG 02"))
+    == "{no_schedule} a list of dates that names a month has to begin with one"
 }
 
 test "a year isn't read as a date, even once a month has been named" {

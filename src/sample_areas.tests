@@ -21,6 +21,9 @@ pub fn disc_at_a(radius_metres: Metres) -> Area {
 pub const closed = "AREA {a} - {b} - {c} - {a}"
 pub const circle = "5NM RADIUS CENTRED ON {a}"
 
+// These are inside the default sample's circle.
+pub const near_corners: [Str] = [a, "401600N 0073400W", "401400N 0073300W"]
+
 // A radius may follow this.
 pub const fire = "FIRE AT {a},"
 

@@ -102,6 +102,14 @@ test "limits that agree, and other heights in E), change nothing" {
   expect_passes(Sample { more: ". {more}" })
 }
 
+test "METROS and UNL are compared with G), and SURFACE and UNLIMITED aren't" {
+  expect_passes(Sample {
+    more: each(". UP TO 1524 METROS AMSL", ". SURFACE TO FL200", ". SFC TO UNLIMITED"),
+  })
+
+  expect reason(Sample { more: each(". UP TO 1525 METROS AMSL", ". SFC TO UNL") }) == too_high
+}
+
 test "a ceiling above ground in E) is judged on the highest ground" {
   (low, high) = (Sample { more: ". UP TO 1000FT AGL" }, Sample { more: ". UP TO 1100FT AGL" })
   expect_passes(low, ground: hills)

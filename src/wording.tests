@@ -155,7 +155,7 @@ test "a radius of 5M isn't read as five metres" {
 
 test "a small radius is read if its unit is clear" {
   sample = Sample { area: "{each("100M", "50 METRES", "0.05KM")} RADIUS CENTRED ON {a}" }
-  expect_passes(sample, radius: "001")
+  expect_passes(sample, circle: "4015N00735W001")
 
   small = Area.disc(Disc { center: sample.parsed().circle.center, radius_metres: 50 })
   expect airspace.read_area(airspace.describe_area(small)) == small

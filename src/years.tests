@@ -1,8 +1,9 @@
 import time { Date, DayNumber }
-import ./answers { daytime, expect_passes, refusal }
+import ../airspace
+import ./answers { daytime, expect_passes, no_schedule, reason, refusal }
 import ./hours { Validity }
 import ./sample_hours { new_year, periods_of, shown }
-import ./samples { Sample, valid }
+import ./samples { Sample, minute_of, valid }
 import ./schedule { month_names }
 
 // The year of one date
@@ -17,6 +18,14 @@ test "a date that comes twice in the validity is refused" {
     "AUG 12 0800-1200",
     valid("2708100000", "2808200000"),
   ) fails :unreadable_schedule(_)
+}
+
+fn all_of_2027(schedule: Str) -> Sample {
+  Sample { start: "2701010000", end: "2712312359", schedule }
+}
+
+test "a date that no year has is refused" {
+  expect reason(all_of_2027("0600-2100 EXC APR 31")) == "{no_schedule} there's no APR 31"
 }
 
 test "a validity that ends at midnight doesn't hold the day that then begins" {
@@ -88,6 +97,17 @@ fn february_year(day: Int) -> Int? {
 }
 
 // The years of a range
+
+test "a range can't run through New Year in a notice for all of one year, but two may" {
+  expect reason(all_of_2027("0600-2100 EXC DEC 24-JAN 02"))
+    == "{no_schedule} a range of dates runs backward"
+
+  in_two = all_of_2027("0600-2100 EXC DEC 24-31 JAN 01-02")
+  expect_passes(in_two)
+  periods = airspace.active_periods(in_two.request())
+  expect periods.size == 355
+  expect (periods[0].start, periods[354].end) == (minute_of("2701030600"), minute_of("2712232100"))
+}
 
 test "the ends of a range aren't put in different Februaries" {
   sample = Sample { start: "2708200000", end: "2708212359", schedule: "0600-2100 EXC FEB 27-29" }
