@@ -6,6 +6,8 @@ import ./earth { Position }
 import ./fields { Field }
 import ./hours { Slot }
 
+// A C++ caller gets each case's position in this list as its number, and may have stored it. So a
+// new case goes at the end, whatever its subject. hosts/cpp/tests.cpp has the numbers.
 pub type Problem =
   | missing_field(Field)
   | bad_field(Field)

@@ -23,6 +23,29 @@ static std::optional<Error> thrown(Action action) {
   return {};
 }
 
+// A caller may have stored these numbers, so each kind of problem keeps its own.
+static_assert(airspace_Problem_missing_field == 0);
+static_assert(airspace_Problem_bad_field == 1);
+static_assert(airspace_Problem_unreadable_boundary == 2);
+static_assert(airspace_Problem_corner_outside == 3);
+static_assert(airspace_Problem_disc_outside == 4);
+static_assert(airspace_Problem_floor_not_covered == 5);
+static_assert(airspace_Problem_ceiling_not_covered == 6);
+static_assert(airspace_Problem_limits_cross == 7);
+static_assert(airspace_Problem_needs_ground == 8);
+static_assert(airspace_Problem_empty_validity == 9);
+static_assert(airspace_Problem_hours_not_covered == 10);
+static_assert(airspace_Problem_unreadable_schedule == 11);
+static_assert(airspace_Problem_area_too_large == 12);
+static_assert(airspace_Problem_misleading_text == 13);
+static_assert(airspace_Problem_stated_ceiling_too_high == 14);
+static_assert(airspace_Problem_stated_floor_too_low == 15);
+static_assert(airspace_Problem_unreadable_height == 16);
+static_assert(airspace_Problem_sun_hours_outside == 17);
+static_assert(airspace_Problem_hours_too_long == 18);
+static_assert(airspace_Problem_no_sun_times == 19);
+static_assert(airspace_Problem_missing_bracket == 20);
+
 static const Time friday = sys_days(2027y / August / 13);
 static const Ground mountain{.lowest = 600, .highest = 1993, .unit = airspace_Unit_metres};
 
