@@ -15,7 +15,8 @@ pub table Field | label: Str    | form: Str {
   upper         | "G)"          | "a height such as 3000FT AGL, 1500M AMSL, FL050 or UNL"
 }
 
-pub type Fields { texts: Map<Field, Text> }
+// A notice is unclosed if it begins with a bracket, and doesn't end by closing it.
+pub type Fields { texts: Map<Field, Text>, pub readonly is_unclosed: Bool }
 
 // Returns "" for a heading or a schedule that was left out. No other field is empty.
 pub fn Fields.get(self, field: Field) -> Str {
@@ -23,7 +24,8 @@ pub fn Fields.get(self, field: Field) -> Str {
 }
 
 pub fn split(notice: Str) -> Fields fails Problem {
-  var rest = without_brackets(notice.trim()), current = Field.heading
+  (inside, is_unclosed) = inside_brackets(notice.trim())
+  var rest = inside, current = Field.heading
   var texts = Map<Field, Text>()
   for field in Field.all[1..] {
     if field == :schedule and not has_schedule(rest) { continue }
@@ -37,7 +39,7 @@ pub fn split(notice: Str) -> Fields fails Problem {
     if text.is_empty() and field is not :heading | :schedule { fail :missing_field(field) }
   }
 
-  found = Fields { texts }
+  found = Fields { texts, is_unclosed }
   if has_late_schedule(found.get(:description)) { fail :missing_field(:schedule) }
   found
 }
@@ -67,15 +69,11 @@ pub fn tidy(text: Str) -> Text {
   text.trim().split('\n').map(line => line.trim_chars("\r").replace("\r", "\n")).join("\n")
 }
 
-// A transmitted notice is in one pair of brackets.
-fn without_brackets(notice: Str) -> Str {
-  inside = notice.strip_prefix("(") else return notice
-  inside.trim_suffix(")")
-}
-
-pub fn is_unclosed(notice: Str) -> Bool {
-  text = notice.trim()
-  text.starts_with("(") and not text.ends_with(")")
+// A transmitted notice is in one pair of brackets. Returns what's inside them, and whether only the
+// first is there.
+fn inside_brackets(notice: Str) -> (Str, Bool) {
+  rest = notice.strip_prefix("(") else return (notice, false)
+  if rest.strip_suffix(")") is some(inside) { (inside, false) } else { (rest, true) }
 }
 
 // A D) after E) isn't the schedule, though it may close a bracket there.

@@ -57,7 +57,7 @@ pub fn read(text: Str) -> Notice fails Problem {
   }
 
   // Only the bracket shows that "G) FL15" was FL150. It's last, since a faulty field says more.
-  if fields.is_unclosed(text) { fail :missing_bracket }
+  if found.is_unclosed { fail :missing_bracket }
   Notice { request, band, circle }
 }
 
