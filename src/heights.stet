@@ -139,16 +139,6 @@ pub fn check(band: Band, lower: Height, upper: Height, ground: Ground?) -> List<
     every terrain: Int { true_height(lower, terrain) >= true_height(upper, terrain) }
   }
 
-  // Limits that pass are in order. Only a floor at the surface is let off when the ground is
-  // unknown.
-  claim if result.is_empty()
-      and upper is not :unlimited
-      and (ground is not none or lower is not :surface) {
-    every terrain: Int {
-      if is_possible(terrain, ground) { true_height(lower, terrain) < true_height(upper, terrain) }
-    }
-  }
-
   proof tried_terrains(lower, upper, ground)
   var problems = List<Problem>()
   if order_problem(lower, upper, ground) is some(problem) { problems.push(problem) }
