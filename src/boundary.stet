@@ -10,8 +10,9 @@ import ./coordinates
 import ./earth { Metres, Position, metres_per_mile }
 import ./landmark
 import ./problem { Problem }
+import ./prose { Piece, has_any, radius_words, skip_words, word_at }
 import ./tokens { Token }
-import ./wording { Piece, has_any, least_bare_metres, radius_words, skip_words, word_at }
+import ./wording { least_bare_metres }
 
 // The words that may come between a center and its radius.
 const circle_words: [Str] = [

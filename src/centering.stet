@@ -2,8 +2,9 @@
 // in "AROUND THE FIRE", or another place, as in "CENTRED ON GUARDA".
 
 import ./hours { weekday_names }
+import ./prose { Piece, skip_words, word_at }
 import ./schedule { month_names }
-import ./wording { Piece, begins_height, ends_height, skip_words, word_at }
+import ./wording { begins_height, ends_height }
 
 const naming_words: [Str] = ["AROUND", "CENTER", "CENTERED", "CENTRE", "CENTRED", "FROM", "OF"]
 const center_links: [Str] = ["AROUND", "AT", "CENTERED", "CENTRED", "FROM", "OF", "ON", "THE"]

@@ -2,8 +2,9 @@
 // a corner that's given as a name. What was read runs from the piece `first` to the piece `last`.
 
 import ./centering
+import ./prose { Piece, has_any, skip_words, widening_words, word_at }
 import ./stated
-import ./wording { Piece, begins_height, ends_height, has_any, skip_words, widening_words, word_at }
+import ./wording { begins_height, ends_height }
 
 pub const joiners: [Str] = ["-", ",", ";", "TO"]
 

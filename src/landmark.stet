@@ -2,9 +2,7 @@
 // area larger. There's no list of places to go by, so a phrase that's in doubt isn't a landmark.
 
 import unicode
-import ./wording {
-  Piece, compass_words, has_any, radius_words, skip_words, widening_words, word_at,
-}
+import ./prose { Piece, compass_words, has_any, radius_words, skip_words, widening_words, word_at }
 
 // These make a distance a limit of the area, or another part of it.
 const limit_words: [Str] = ["AND", "AS", "BY", "FROM", "OR", "TO", "UNTIL", "WI", "WITHIN", "&"]

@@ -3,29 +3,11 @@
 import ./coordinates
 import ./earth { Metres, Position, metres_per_mile }
 import ./problem { Problem }
+import ./prose { Length, Piece, compass_words, skip_words, widening_words, word_at }
 import ./tokens { Token, is_number_at, text_at }
-
-pub type Piece = place(Position) | length(Length) | number | word(Text)
-
-// A length has no size if its unit is in doubt, as miles are, or if it's like 5M, a slip for 5NM.
-pub type Length = metres(Metres) | other_unit | maybe_miles
 
 // A smaller number with a bare M is more likely to be nautical miles than metres.
 pub const least_bare_metres = 100
-
-pub const radius_words: [Str] = ["RADIUS", "RDO", "WI", "WITHIN", "AROUND"]
-
-pub const compass_words: [Str] = [
-  "N", "NNE", "NE", "ENE", "E", "ESE", "SE", "SSE", "S", "SSW", "SW", "WSW", "W", "WNW", "NW",
-  "NNW", "NORTH", "NORTHEAST", "EAST", "SOUTHEAST", "SOUTH", "SOUTHWEST", "WEST", "NORTHWEST",
-]
-
-pub const widening_words: [Str] = [
-  "+", "ADDED", "ADDITION", "ADDITIONAL", "ALSO", "BEYOND", "BUFFER", "COVERING", "COVERS",
-  "ENLARGED", "EXPANDED", "EXPANDING", "EXTEND", "EXTENDED", "EXTENDING", "EXTENDS", "EXTENSION",
-  "FURTHER", "INCL", "INCLUDED", "INCLUDES", "INCLUDING", "MARGIN", "PLUS", "REACHES", "REACHING",
-  "STRETCHES", "STRETCHING", "WIDENED",
-]
 
 // These are known to be units of distance, but aren't read, so they can't give a radius.
 const other_units: [Str] = [
@@ -190,18 +172,4 @@ pub fn ends_height(pieces: [Piece], at: Int) -> Bool {
   word is "SFC" | "SURFACE" | "GND" | "UNL" | "UNLIMITED" | "FT" | "FEET"
     or ["AGL", "ASFC", "MSL"].any(reference => word.ends_with(reference))
     or (pieces.get(at) is some(:number) and word_at(pieces, at - 1) == "FL")
-}
-
-pub fn word_at(pieces: [Piece], at: Int) -> Str {
-  if pieces.get(at) is some(:word(word)) { word } else { "" }
-}
-
-pub fn has_any(pieces: [Piece], words: [Str]) -> Bool {
-  pieces.any(piece => piece is :word(word) and words.has(word))
-}
-
-pub fn skip_words(pieces: [Piece], from: Int, words: [Str], step: Int = 1) -> Int {
-  var at = from
-  while words.has(word_at(pieces, at)) { at += step }
-  at
 }
