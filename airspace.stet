@@ -5,6 +5,7 @@ import ./src/area { Area, Circle }
 import ./src/boundary
 import ./src/earth { Position }
 import ./src/fields
+import ./src/height_words
 import ./src/heights { Band, Ground }
 import ./src/hours { Minute, Period, Slot }
 import ./src/meaning
@@ -154,7 +155,7 @@ spec fn holds_positions(circle: Circle, description: Str) -> Bool {
 spec fn holds_ceilings(notice: Notice, ground: Ground?) -> Bool {
   every limit in stated.limits(notice.request.description) {
     if limit.side is :ceiling {
-      heights.read_height(limit.words) is some(ceiling)
+      height_words.read_height(limit.words) is some(ceiling)
         and heights.covers_everywhere(notice.band, notice.request.lower, ceiling, ground)
     }
   }

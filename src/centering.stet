@@ -1,10 +1,10 @@
 // Notices where the words after a radius give it a center. That may be the position before it, as
 // in "AROUND THE FIRE", or another place, as in "CENTRED ON GUARDA".
 
+import ./height_words { begins_height, ends_height }
 import ./hours { weekday_names }
 import ./prose { Piece, skip_words, word_at }
 import ./schedule { month_names }
-import ./wording { begins_height, ends_height }
 
 const naming_words: [Str] = ["AROUND", "CENTER", "CENTERED", "CENTRE", "CENTRED", "FROM", "OF"]
 const center_links: [Str] = ["AROUND", "AT", "CENTERED", "CENTRED", "FROM", "OF", "ON", "THE"]

@@ -2,21 +2,14 @@
 // a corner that's given as a name. What was read runs from the piece `first` to the piece `last`.
 
 import ./centering
+import ./height_words
 import ./prose { Piece, has_any, skip_words, widening_words, word_at }
-import ./stated
-import ./wording { begins_height, ends_height }
 
 pub const joiners: [Str] = ["-", ",", ";", "TO"]
 
 const pauses: [Str] = ["-", ",", ";", ":", ")"]
 const links: [Str] = ["&", "AND", "OR", "TO", "VIA"]
 const path_words: [Str] = ["ALONG", "ARC", "BORDER", "CLOCKWISE", "COASTLINE", "THEN", "THENCE"]
-
-// These and numbers may come before the last piece of a height, or of a range of heights.
-const height_words: [Str] = [
-  "'", "’", "ABOVE", "ALT", "ALTITUDE", "AT", "BELOW", "BETWEEN", "FL", "FROM", "GROUND", "LEVEL",
-  "M", "METERS", "METRES", "METROS", "THE", "UP",
-]
 
 // Whether the next words add to an area, as "AND THE VALLEY" or "(SEIA) EXTENDING TO GUARDA" do.
 // Its center and its heights may come first, as in "AROUND THE FIRE UP TO FL050 AND THE VALLEY".
@@ -26,7 +19,7 @@ pub fn adds_more(pieces: [Piece], last: Size) -> Bool {
     for at in next_phrases(pieces, end) {
       if is_addition(pieces, at) { return true }
       start = skip_words(pieces, at, ["("])
-      next = centering.past_own(pieces, start) else past_heights(pieces, start) else continue
+      next = centering.past_own(pieces, start) else past_limits(pieces, start) else continue
       if seen.add(next) { ends.push(next) }
     }
   }
@@ -57,35 +50,20 @@ pub fn has_loose_end(pieces: [Piece], first: Size, last: Size) -> Bool {
 }
 
 fn is_addition(pieces: [Piece], at: Int) -> Bool {
-  is_link(word_at(pieces, at)) and not begins_height(pieces, at + 1)
+  is_link(word_at(pieces, at)) and not height_words.begins_height(pieces, at + 1)
 }
 
 fn is_link(word: Str) -> Bool {
   links.has(word) or path_words.has(word) or widening_words.has(word) or word == "FOLLOWING"
 }
 
-// Skips words such as "AND UP TO 3000FT AGL" or "SFC-FL050", if they begin here.
-fn past_heights(pieces: [Piece], from: Int) -> Int? {
-  var at = if is_link(word_at(pieces, from)) { from + 1 } else { from }
-  var last: Int? = none
-  while is_in_height(pieces, at) {
-    if ends_height(pieces, at) { last = at }
-    at += 1
-  }
+// Skips the area's heights, and a word that links them to it, as in "AND UP TO 3000FT AGL".
+fn past_limits(pieces: [Piece], from: Int) -> Int? {
+  start = if is_link(word_at(pieces, from)) { from + 1 } else { from }
+  end = try height_words.past_heights(pieces, start)
 
-  end = (try last) + 1
-  has_ceiling = has_any(pieces[from..end], stated.joiners) or has_any(pieces[from..end], ["BELOW"])
-
-  // A height by itself may go on, as in "FL050 AND BELOW" or "SFC TO 9000".
-  if has_ceiling { end } else { skip_words(pieces, end, links) }
-}
-
-fn is_in_height(pieces: [Piece], at: Int) -> Bool {
-  word = word_at(pieces, at)
-  pieces.get(at) is some(:number)
-    or height_words.has(word)
-    or stated.joiners.has(word)
-    or ends_height(pieces, at)
+  // The link in "FL050 AND BELOW" or "SFC TO 9000" is a part of the heights.
+  if height_words.has_ceiling(pieces[from..end]) { end } else { skip_words(pieces, end, links) }
 }
 
 // Skips "TO POINT OF ORIGIN", if it begins here.

@@ -252,25 +252,3 @@ pub Height is Shown {
     }
   }
 }
-
-// Reads F) or G). A bare "5000FT" is refused, since it could be above the ground or the sea.
-pub fn read_height(field: Str) -> Height? {
-  text = field.upper_ascii().words().list().join(" ")
-  if text is "SFC" | "GND" { return :surface }
-  if text is "UNL" { return :unlimited }
-  if text.strip_prefix("FL") is some(level) {
-    return :flight_level(try Level.of(try level.trim().parse_digits(10)))
-  }
-
-  if (text.strip_suffix("AGL") else text.strip_suffix("ASFC")) is some(measure) {
-    return :above_ground(try read_measure(measure.trim()))
-  }
-
-  measure = try (text.strip_suffix("AMSL") else text.strip_suffix("MSL"))
-  :above_sea(try read_measure(measure.trim()))
-}
-
-fn read_measure(text: Str) -> Measure? {
-  unit = try Unit.all.first_where(unit => text.ends_with(unit.symbol))
-  Measure { amount: try Amount.of(try text.trim_suffix(unit.symbol).trim().parse_digits(10)), unit }
-}

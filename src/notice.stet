@@ -3,7 +3,8 @@
 import ./area { Circle, Miles }
 import ./coordinates
 import ./fields
-import ./heights { Band, Height, Level, read_height }
+import ./height_words { read_height }
+import ./heights { Band, Height, Level }
 import ./hours { Validity, read_time, time_text }
 import ./problem { Problem }
 import ./tokens

@@ -2,8 +2,9 @@
 
 import ./coordinates
 import ./earth { Metres, Position, metres_per_mile }
+import ./height_words { unit_named, unit_with_reference }
 import ./problem { Problem }
-import ./prose { Length, Piece, compass_words, skip_words, widening_words, word_at }
+import ./prose { Length, Piece, compass_words, widening_words }
 import ./tokens { Token, is_number_at, text_at }
 
 // A smaller number with a bare M is more likely to be nautical miles than metres.
@@ -73,7 +74,7 @@ pub fn split(all: [Token]) -> List<Piece> fails Problem {
 // Reads the distance that begins with this number, if any. Also returns where the next token is.
 fn length_at(all: [Token], at: Size) -> (Length, Size)? fails Problem {
   unit = text_at(all, at + 1)
-  if is_height_unit(all, at + 1) or is_dotted_unit(all, at + 1) { return none }
+  if unit_with_reference(all, at + 1) is not none or is_dotted_unit(all, at + 1) { return none }
   if metres_in(unit) is some(metres) {
     may_be_miles =
       unit == "M" and all[at].text.to_float() is some(number) and number < F64(least_bare_metres)
@@ -86,7 +87,7 @@ fn length_at(all: [Token], at: Size) -> (Length, Size)? fails Problem {
     return (:metres(length), at + if has_miles { 3 } else { 2 })
   }
 
-  if other_units.has(unit) or (unit is "FT" | "FEET" and is_sideways(all, at)) {
+  if other_units.has(unit) or (unit_named(unit) is some(:feet) and is_sideways(all, at)) {
     return (:other_unit, at + 2)
   }
 
@@ -106,12 +107,6 @@ fn metres_in(unit: Str) -> Int? {
     "M" | "METRES" | "METERS" => 1
     else => none
   }
-}
-
-// "300M AGL" is a height.
-pub fn is_height_unit(all: [Token], at: Int) -> Bool {
-  text_at(all, at) is "M" | "METRES" | "METERS" | "METROS" | "FT" | "FEET"
-    and text_at(all, at + 1) is "AGL" | "ASFC" | "AMSL" | "MSL"
 }
 
 // Nautical miles may be written as N.M., or in Portuguese as M.N.
@@ -134,7 +129,7 @@ fn implies_length(all: [Token], at: Size) -> Bool {
   is_unit = (metres_in(word) is not none and word != "M") or other_units.has(word)
   word is "BUFFER" | "MARGIN"
     or is_dotted_unit(all, at)
-    or (is_unit and not is_height_unit(all, at))
+    or (is_unit and unit_with_reference(all, at) is none)
 }
 
 // Rounds up to the metre. Refuses what would be misread, such as "1 500M", "1.500M" or "1/2NM".
@@ -156,20 +151,4 @@ fn read_length(all: [Token], at: Size, unit: Int) -> Metres? {
   }
 
   Metres.of((try (try coordinates.thousandths(number.text)).checked_mul(unit)).ceil_div(1000))
-}
-
-// "FROM THE SURFACE" and "UP TO 3000FT AGL" leave the boundary as it is.
-pub fn begins_height(pieces: [Piece], from: Int) -> Bool {
-  at = skip_words(pieces, from, ["BELOW", "FROM", "THE", "TO", "UP"])
-  word_at(pieces, at) is "SFC" | "SURFACE" | "GND" | "FL"
-    or (pieces.get(at) is some(:number)
-      and word_at(pieces, at + 2) is "AGL" | "ASFC" | "AMSL" | "MSL")
-}
-
-// Whether this is the last piece of a height, as in "SFC", "FL050", "3000FT" or "900MAMSL".
-pub fn ends_height(pieces: [Piece], at: Int) -> Bool {
-  word = word_at(pieces, at)
-  word is "SFC" | "SURFACE" | "GND" | "UNL" | "UNLIMITED" | "FT" | "FEET"
-    or ["AGL", "ASFC", "MSL"].any(reference => word.ends_with(reference))
-    or (pieces.get(at) is some(:number) and word_at(pieces, at - 1) == "FL")
 }
