@@ -5,6 +5,7 @@ import ./height_words { begins_height, ends_height }
 import ./hours { weekday_names }
 import ./prose { Piece, skip_words, word_at }
 import ./schedule { month_names }
+import ./sentence
 
 const naming_words: [Str] = ["AROUND", "CENTER", "CENTERED", "CENTRE", "CENTRED", "FROM", "OF"]
 const center_links: [Str] = ["AROUND", "AT", "CENTERED", "CENTRED", "FROM", "OF", "ON", "THE"]
@@ -33,18 +34,9 @@ const placeless_words: [Str] = [
 
 // Whether the rest of a radius's sentence names a center other than the position before it.
 pub fn names_another(pieces: [Piece], length: Size) -> Bool {
-  if runs_into_a_name(pieces, length) { return true }
-
-  var open_brackets = 0
-  for at in length + 1..pieces.size {
-    if open_brackets == 0 and is_full_stop(pieces, at) { break }
-    if word_at(pieces, at) is "(" | "[" { open_brackets += 1 }
-    if word_at(pieces, at) is ")" | "]" and open_brackets > 0 { open_brackets -= 1 }
-    if begins_naming(pieces, at) and leads_elsewhere(pieces, at) { return true }
-    if follows_a_name(pieces, at) { return true }
-  }
-
-  false
+  runs_into_a_name(pieces, length) or sentence.rest_has(pieces, length + 1, at => {
+    (begins_naming(pieces, at) and leads_elsewhere(pieces, at)) or follows_a_name(pieces, at)
+  })
 }
 
 // Skips words that name the area's own position as its center, if they begin here. Their AROUND may
@@ -71,10 +63,6 @@ fn runs_into_a_name(pieces: [Piece], length: Size) -> Bool {
     and word_at(pieces, name) != "."
     and not same_center_words.has(word_at(pieces, name))
     and not begins_height(pieces, next)
-}
-
-fn is_full_stop(pieces: [Piece], at: Int) -> Bool {
-  word_at(pieces, at) == "." and word_at(pieces, at - 1) != "." and word_at(pieces, at + 1) != "."
 }
 
 // Some words only name a center where they begin a phrase, and not in "INFO FROM LISBOA CENTRE".

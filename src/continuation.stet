@@ -3,7 +3,8 @@
 
 import ./centering
 import ./height_words
-import ./prose { Piece, has_any, skip_words, widening_words, word_at }
+import ./prose { Piece, has_any, past_aside, skip_words, widening_words, word_at }
+import ./sentence
 
 pub const joiners: [Str] = ["-", ",", ";", "TO"]
 
@@ -38,9 +39,7 @@ fn next_phrases(pieces: [Piece], from: Int) -> List<Int> {
 // sentence has to end there, unless it's closed in words.
 pub fn has_loose_end(pieces: [Piece], first: Size, last: Size) -> Bool {
   is_closed_in_words = past_origin(pieces, last + 1) > last + 1
-  after = skip_words(pieces, past_aside(pieces, last + 1), [")"])
-  has_full_stop = word_at(pieces, after) == "." and word_at(pieces, after + 1) != "."
-  is_ended = is_closed_in_words or after == pieces.size or has_full_stop
+  is_ended = is_closed_in_words or sentence.ends_at(pieces, last + 1)
 
   is_led_in = links.has(word_at(pieces, first - 1))
     or (first > 0 and pieces[first..last].has(pieces[first - 1]))
@@ -71,11 +70,4 @@ fn past_origin(pieces: [Piece], at: Int) -> Int {
   point = skip_words(pieces, skip_words(pieces, at, joiners), ["THE"])
   is_origin = [0, 1, 2].map(i => word_at(pieces, point + i)) == ["POINT", "OF", "ORIGIN"]
   if is_origin { point + 3 } else { at }
-}
-
-// Skips some words in brackets, if they begin here.
-fn past_aside(pieces: [Piece], at: Int) -> Int {
-  if word_at(pieces, at) != "(" { return at }
-  close = pieces[at..].find(:word(")")) else return pieces.size
-  at + close + 1
 }

@@ -3,6 +3,7 @@
 
 import unicode
 import ./prose { Piece, compass_words, has_any, radius_words, skip_words, widening_words, word_at }
+import ./sentence
 
 // These make a distance a limit of the area, or another part of it.
 const limit_words: [Str] = ["AND", "AS", "BY", "FROM", "OR", "TO", "UNTIL", "WI", "WITHIN", "&"]
@@ -29,8 +30,7 @@ pub fn has_direction(pieces: [Piece], length: Size) -> Bool {
 
 // Whether a distance with a direction leaves the area as it is.
 pub fn only_locates(pieces: [Piece], length: Size, is_after_area: Bool) -> Bool {
-  start = (pieces[..length].find_last_where(ends_sentence) else -1) + 1
-  end = length + 1 + (pieces[length + 1..].find_where(ends_sentence) else pieces.size - length - 1)
+  (start, end) = sentence.clause_around(pieces, length)
   name = skip_words(pieces, length + 1, compass_words) + 1
   lead = word_at(pieces, skip_words(pieces, length - 1, rough_words, step: -1))
 
@@ -44,8 +44,6 @@ pub fn only_locates(pieces: [Piece], length: Size, is_after_area: Bool) -> Bool 
 
   is_well_led and not has_any(pieces[start..end], widening_words) and is_name(pieces, name)
 }
-
-fn ends_sentence(piece: Piece) -> Bool { piece is :place(_) | :length(_) | :word(".") }
 
 fn is_name(pieces: [Piece], at: Int) -> Bool {
   (first, second) = (word_at(pieces, at), word_at(pieces, at + 1))

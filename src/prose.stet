@@ -37,3 +37,10 @@ pub fn skip_words(pieces: [Piece], from: Int, words: [Str], step: Int = 1) -> In
   while words.has(word_at(pieces, at)) { at += step }
   at
 }
+
+// Skips some words in brackets, if they begin here.
+pub fn past_aside(pieces: [Piece], at: Int) -> Int {
+  if word_at(pieces, at) != "(" { return at }
+  close = pieces[at..].find(:word(")")) else return pieces.size
+  at + close + 1
+}
