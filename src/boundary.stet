@@ -5,7 +5,7 @@
 
 import ./area { Area, Disc }
 import ./centering
-import ./continuation { joiners }
+import ./continuation { corner_joiners }
 import ./coordinates
 import ./earth { Metres, Position, metres_per_mile }
 import ./landmark
@@ -149,7 +149,7 @@ fn read_corners(pieces: [Piece], first: Size, last: Size) -> List<Position> fail
 
     match pieces[at] {
       :place(corner) => corners.push(corner)
-      :word(word) if joiners.has(word) => {}
+      :word(word) if corner_joiners.has(word) => {}
       else => fail :unreadable_boundary("its positions aren't one unbroken list of corners")
     }
   }

@@ -6,7 +6,8 @@ import ./height_words
 import ./prose { Piece, has_any, past_aside, skip_words, widening_words, word_at }
 import ./sentence
 
-pub const joiners: [Str] = ["-", ",", ";", "TO"]
+// All that may come between two corners. Unlike two heights, they can't be joined by a slash.
+pub const corner_joiners: [Str] = ["-", ",", ";", "TO"]
 
 const pauses: [Str] = ["-", ",", ";", ":", ")"]
 const links: [Str] = ["&", "AND", "OR", "TO", "VIA"]
@@ -43,7 +44,7 @@ pub fn has_loose_end(pieces: [Piece], first: Size, last: Size) -> Bool {
 
   is_led_in = links.has(word_at(pieces, first - 1))
     or (first > 0 and pieces[first..last].has(pieces[first - 1]))
-    or pieces.get(skip_words(pieces, first - 1, joiners, step: -1)) is some(:number)
+    or pieces.get(skip_words(pieces, first - 1, corner_joiners, step: -1)) is some(:number)
 
   is_led_in or not is_ended or has_any(pieces, path_words)
 }
@@ -67,7 +68,7 @@ fn past_limits(pieces: [Piece], from: Int) -> Int? {
 
 // Skips "TO POINT OF ORIGIN", if it begins here.
 fn past_origin(pieces: [Piece], at: Int) -> Int {
-  point = skip_words(pieces, skip_words(pieces, at, joiners), ["THE"])
+  point = skip_words(pieces, skip_words(pieces, at, corner_joiners), ["THE"])
   is_origin = [0, 1, 2].map(i => word_at(pieces, point + i)) == ["POINT", "OF", "ORIGIN"]
   if is_origin { point + 3 } else { at }
 }

@@ -13,8 +13,9 @@ const rough_words: [Str] = ["ABOUT", "APPROX", "APPROXIMATELY", "APRX", "SOME"]
 // All that may come just before a landmark's distance, once the area has been given.
 const locating_words: [Str] = ["(", ",", ".", ":", ";", "-", "FIRE", "LOCATED", "SITUATED"]
 
-// These point at the area or at a part of it, and so don't name a place.
-const own_words: [Str] = [
+// These point at the area or at a part of it, and so don't name a place. They're refused here,
+// so the list is wider than the words that centering.stet accepts for a center, and has ZONE.
+const area_words: [Str] = [
   "ABOVE", "AIRSPACE", "ALL", "ANY", "BOUNDARY", "CENTER", "CENTERED", "CENTRE", "CENTRED",
   "CIRCLE", "COORD", "CORNER", "CORNERS", "EACH", "EDGE", "EVERY", "FIRE", "FLW", "FOLLOWING",
   "HERE", "IT", "ITS", "LIMIT", "LIMITS", "LINE", "PERIMETER", "POINT", "POINTS", "POLYGON",
@@ -50,7 +51,7 @@ fn is_name(pieces: [Piece], at: Int) -> Bool {
   is_town = first == "THE" and second is "CITY" | "TOWN" | "VILLAGE"
   is_word = first.char_list().first() is some(char) and unicode.is_letter(char)
   if not is_word or first is "A" | "AN" or ends_phrase(pieces[at]) { return false }
-  if not is_town and (own_words.has(first) or own_words.has(second)) { return false }
+  if not is_town and (area_words.has(first) or area_words.has(second)) { return false }
 
   // A phrase that runs on into a position, as in "5NM NE OF GUARDA AT", may move the area.
   pieces[at..].first_where(ends_phrase) is not some(:place(_))
