@@ -3,11 +3,12 @@
 import time { DayNumber }
 import ./src/area { Area, Circle }
 import ./src/boundary
+import ./src/calendar { Minute }
 import ./src/earth { Position }
 import ./src/fields
 import ./src/height_words
 import ./src/heights { Band, Ground }
-import ./src/hours { Minute, Period, Slot }
+import ./src/hours { Period, Slot }
 import ./src/meaning
 import ./src/notice { Notice, Request }
 import ./src/outline { Outline }

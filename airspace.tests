@@ -3,8 +3,8 @@
 import ./src/answers { findings, redraft }
 import ./src/earth { Position }
 import ./src/heights { Height, Measure }
-import ./src/hours { Validity }
 import ./src/samples { Sample, full, in_the_serra, mountain }
+import ./src/validity { Validity }
 
 test "a parsed notice gives its area and its periods" {
   request = full.request()

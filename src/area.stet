@@ -1,6 +1,6 @@
 // The area that a notice describes, and the circle that its summary draws around it.
 
-import ./earth { Position, Metres, arc_minute, degree, distance, metres_per_mile }
+import ./earth { Metres, Position, arc_minute, degree, distance, metres_per_mile }
 import ./problem { Problem }
 
 pub data Disc { center: Position, radius_metres: Metres }

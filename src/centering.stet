@@ -3,10 +3,9 @@
 //
 // Such a naming is a lead (CENTRED), any small words (ON THE), and then a name (FIRE).
 
+import ./calendar { month_names, weekday_names }
 import ./height_words { begins_height, ends_height }
-import ./hours { weekday_names }
 import ./prose { Piece, skip_words, word_at }
-import ./schedule { month_names }
 import ./sentence
 
 // A noun or a preposition only leads where it begins a phrase, so "INFO FROM LISBOA CENTRE" names

@@ -1,26 +1,18 @@
 // When a notice is active: the hours of its schedule that fall within its validity. All is in UTC.
 
 import time { Date, DayNumber }
+import ./calendar {
+  Minute, MinuteOfDay, Weekday, clock_text, minutes_per_day, through_midnight, weekday_names,
+}
 import ./problem { Problem }
 import ./sun { Almanac, Event }
-
-pub const minutes_per_day = 1440
+import ./validity { Validity }
 
 // Hours that follow the sun and run past midnight are a slip if they last longer.
 pub const max_sun_hours = 20
 
-// Minutes since the start of 1970. A notice's two-digit years run from 2000 to 2099.
-pub type Minute = Int where 15_778_080 <= it < 68_374_080
-
-// B) and C), as they're written. An estimated end is marked EST.
-pub data Validity { start: Minute, end: Minute, is_estimated: Bool = false }
-
 // In minutes since the start of 1970. It includes its start, and not its end.
 pub data Period { start: Int, end: Int }
-
-// Monday is 0.
-pub type Weekday = Int where 0 <= it <= 6
-pub const weekday_names: [Str; 7] = ["MON", "TUE", "WED", "THU", "FRI", "SAT", "SUN"]
 
 // A range includes both ends, and one of weekdays may run through Sunday. Dates are days since
 // 1970.
@@ -28,8 +20,6 @@ pub type Days =
   | daily
   | weekdays(first: Weekday, last: Weekday)
   | dates(first: DayNumber, last: DayNumber)
-
-pub type MinuteOfDay = Int where 0 <= it < minutes_per_day
 
 // Minutes after a sunrise or a sunset.
 pub type Shift = Int where -99 <= it <= 99
@@ -73,20 +63,6 @@ pub Time is Shown {
 
 fn range_text(first: Str, last: Str) -> Text {
   if first == last { first } else { "{first} to {last}" }
-}
-
-pub fn clock_text(minute: Int) -> Text {
-  (minute / 60 % 24).zero_pad(2) + (minute % 60).zero_pad(2)
-}
-
-// Returns a minute since the start of 1970 in a form such as "2027-08-13 0538".
-pub fn moment_text(minute: Int) -> Text {
-  "{Date.from_day_number(minute / minutes_per_day)} {clock_text(minute)}"
-}
-
-// Notices write the end of a day as 2359, so an end at that time includes the day's last minute.
-pub fn through_midnight(end: Int) -> Int {
-  if end % minutes_per_day == minutes_per_day - 1 { end + 1 } else { end }
 }
 
 pub spec fn is_valid_at(validity: Validity, minute: Int) -> Bool {
@@ -266,10 +242,6 @@ fn Period.valid_part(self, validity: Validity) -> Period? {
   (start, end) = (max(@start, validity.start), min(@end, through_midnight(validity.end)))
   if start < end { Period { start, end } } else { none }
 }
-
-// Valid hours begin on these days or between them. The night before B) may still be running.
-fn Validity.first_day(self) -> DayNumber { @start / minutes_per_day - 1 }
-fn Validity.last_day(self) -> DayNumber { @end / minutes_per_day }
 
 // Returns the first and the last day that an almanac needs. A date may be outside the validity.
 pub fn days_needed(slots: [Slot], validity: Validity) -> (DayNumber, DayNumber) {
@@ -547,31 +519,4 @@ fn happens(slot: Slot, left_out: [Days], validity: Validity, almanac: Almanac) -
   }
 
   false
-}
-
-// Reads YYMMDDHHMM.
-pub fn read_time(text: Str) -> Minute? {
-  if text.size != 10 { return none }
-  digits = Int(try u32.of(try text.first_bytes(6).parse_digits(10)))
-  date = try Date.of(2000 + digits / 10_000, digits / 100 % 100, digits % 100)
-  Minute.of(date.day_number() * minutes_per_day + try read_clock(text.last_bytes(4)))
-}
-
-// Reads HHMM as minutes since midnight, up to 2400.
-pub fn read_clock(text: Str) -> Int? {
-  claim if result is some(minute) {
-    0 <= minute <= 1440 and minute / 60 * 100 + minute % 60 == value_of_digits(text, 10)
-  }
-
-  if text.size != 4 { return none }
-  digits = Int(try u16.of(try text.parse_digits(10)))
-  if digits <= 2400 and digits % 100 < 60 { digits / 100 * 60 + digits % 100 } else { none }
-}
-
-pub fn date_of(minute: Minute) -> Date { Date.from_day_number(minute / minutes_per_day) }
-
-pub fn time_text(minute: Minute) -> Text {
-  date = date_of(minute)
-  [date.year % 100, date.month, date.day].map(part => part.zero_pad(2)).join("")
-    + clock_text(minute)
 }

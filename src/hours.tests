@@ -2,18 +2,6 @@ import ./answers { findings }
 import ./sample_hours { friday, night, no_sun, period, timetable }
 import ./samples { Sample, full, valid }
 
-test "times are read strictly" {
-  expect read_time("2708130630") == friday * 1440 + 390
-  expect read_time("2712312400") == read_time("2801010000")
-  expect read_time(each("2702290000", "2713010000", "2708132401", "2708131260", "270813063"))
-    is none
-  expect read_time(each("9912312400", "+708130630", "27081300630", "27081306é")) is none
-}
-
-test "a time reads back as it was written" (minute: Minute) {
-  expect read_time(time_text(minute)) == minute
-}
-
 test "a night that began before the validity keeps its valid part" {
   expect active_periods(timetable([night(:daily)]), valid("2708130100", "2708142300"), no_sun) == [
     period("2708130100", "2708130200"),

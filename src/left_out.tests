@@ -2,7 +2,8 @@
 
 import time { DayNumber }
 import ./answers { expect_passes, expect_periods, reason, refusal }
-import ./hours { Days, Slot, Timetable, Validity, Weekday }
+import ./calendar { Weekday }
+import ./hours { Days, Slot, Timetable }
 import ./problem { Problem }
 import ./sample_hours {
   DayOfAugust, Half, Range, august, autumn_findings, daily, fixed_days, friday, group_text, has_day,
@@ -11,6 +12,7 @@ import ./sample_hours {
 import ./samples { Sample, valid }
 import ./schedule
 import ./sun { Almanac }
+import ./validity { Validity }
 
 // How they're written
 

@@ -6,10 +6,11 @@
 // was accepted.
 
 import time { DayNumber }
-import ./hours { Minute, Validity }
+import ./calendar { Minute }
 import ./schedule
 import ./sun { Almanac }
 import ./tokens { Token }
+import ./validity { Validity }
 
 // Whether the text of D) includes a minute, be it valid or not.
 pub spec fn includes(text: Str, validity: Validity, almanac: Almanac, minute: Minute) -> Bool {
@@ -291,7 +292,7 @@ pub spec fn date_at(words: [Token], at: Int, validity: Validity) -> DayNumber? {
 }
 
 // The month that was last named, or else the validity's only one.
-pub spec fn month_before(words: [Token], at: Int, validity: Validity) -> schedule.Month? {
+pub spec fn month_before(words: [Token], at: Int, validity: Validity) -> calendar.Month? {
   decreases at
 
   if at <= 0 { return schedule.implied_month(words, validity) }
@@ -340,7 +341,7 @@ pub spec fn weekday_at(words: [Token], at: Int) -> Int? {
   }
 }
 
-pub spec fn month_at(words: [Token], at: Int) -> schedule.Month? {
+pub spec fn month_at(words: [Token], at: Int) -> calendar.Month? {
   if not (0 <= at < words.size) { return none }
   match words[at].text {
     "JAN" => 1

@@ -1,8 +1,9 @@
 import ./answers { daytime, expect_passes, no_schedule, reason, refusal }
-import ./hours { Days, Validity }
+import ./hours { Days }
 import ./sample_hours { DayOfAugust, august, new_year }
 import ./samples { Sample, valid }
 import ./schedule
+import ./validity { Validity }
 
 fn late_august(schedule: Str) -> Sample {
   Sample { start: "2708130000", end: "2708312359", schedule }

@@ -5,9 +5,9 @@ import ./coordinates
 import ./fields
 import ./height_words { read_height }
 import ./heights { Band, Height, Level }
-import ./hours { Validity, read_time, time_text }
 import ./problem { Problem }
 import ./tokens
+import ./validity { Validity, read_stamp, stamp_text }
 
 // Numbers such as D1234/27. A draft may have no number yet, and a new notice replaces none.
 pub data Heading { number: Text = "", replaces: Text = "" }
@@ -41,8 +41,8 @@ pub fn read(text: Str) -> Notice fails Problem {
 
   end = found.get(:end)
   validity = Validity {
-    start: read_time(found.get(:start)) else fail :bad_field(:start),
-    end: read_time(end.trim_suffix("EST").trim()) else fail :bad_field(:end),
+    start: read_stamp(found.get(:start)) else fail :bad_field(:start),
+    end: read_stamp(end.trim_suffix("EST").trim()) else fail :bad_field(:end),
     is_estimated: end.ends_with("EST"),
   }
 
@@ -159,8 +159,8 @@ fn write(notice: Notice) -> Text {
   estimate = if validity.is_estimated { " EST" } else { "" }
 
   var text = "({heading_text(request.heading)}\nQ) {summary_text(notice)}\n"
-  text.add("A) {request.locations} B) {time_text(validity.start)} ")
-  text.add("C) {time_text(validity.end)}{estimate}\n")
+  text.add("A) {request.locations} B) {stamp_text(validity.start)} ")
+  text.add("C) {stamp_text(validity.end)}{estimate}\n")
   if not request.schedule.is_empty() { text.add("D) {request.schedule}\n") }
   text.add("E) {request.description}\nF) {request.lower} G) {request.upper})\n")
   text

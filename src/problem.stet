@@ -1,6 +1,7 @@
 // Everything that can be wrong with a notice, in words for its coordinator.
 
 import time { Date, DayNumber }
+import ./calendar
 import ./coordinates
 import ./earth { Position }
 import ./fields { Field }
@@ -75,8 +76,8 @@ pub Problem is Shown {
       :hours_not_covered(slot) => "B) and C) don't cover {slot} in D)"
       :sun_hours_outside(slot, early_start, late_end) => {
         var parts = List<Text>()
-        if early_start is some(start) { parts.push("starts at {hours.moment_text(start)}") }
-        if late_end is some(end) { parts.push("ends at {hours.moment_text(end)}") }
+        if early_start is some(start) { parts.push("starts at {calendar.moment_text(start)}") }
+        if late_end is some(end) { parts.push("ends at {calendar.moment_text(end)}") }
         "B) and C) don't cover {slot} in D), which {parts.join(" and ")}"
       }
       :hours_too_long(slot, day) => "{slot} in D) is a slip: on {Date.from_day_number(day)} "

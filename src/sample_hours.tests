@@ -1,11 +1,13 @@
 // The validities, the hours and the helpers that the tests of D) share.
 
 import ./answers { Span }
-import ./hours { Days, Period, Slot, Time, Timetable, Validity, Weekday }
+import ./calendar { Weekday }
+import ./hours { Days, Period, Slot, Time, Timetable }
 import ./outline { Outline }
 import ./samples { in_degrees, minute_of, valid }
 import ./schedule
 import ./sun { Almanac }
+import ./validity { Validity }
 
 pub const august = valid("2708100000", "2709010000")
 pub const new_year = valid("2712200000", "2801100000")

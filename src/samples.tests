@@ -1,10 +1,11 @@
 // The samples that tests share. A test builds a notice by naming the parts in which it differs, as
 // in `Sample { schedule: "H24" }` or `Sample { ..full, upper: "FL150" }`.
 
+import ./calendar { Minute }
 import ./earth { Position, degree }
 import ./heights { Ground }
-import ./hours { Minute, Validity }
 import ./notice { Request }
+import ./validity { Validity, read_stamp }
 
 // A notice as it's written. By default it's a circle with no schedule and no contradiction, and
 // is valid from Friday to Sunday.
@@ -63,7 +64,7 @@ pub fn in_degrees(north: Int, east: Int) -> Position {
 }
 
 // Takes a time as B) and C) write it.
-pub fn minute_of(text: Str) -> Minute { hours.read_time(text) else panic("not a time: {text}") }
+pub fn minute_of(text: Str) -> Minute { read_stamp(text) else panic("not a time: {text}") }
 
 pub fn valid(start: Str, end: Str) -> Validity {
   Validity { start: minute_of(start), end: minute_of(end) }

@@ -1,21 +1,15 @@
 // Reads the schedule in D), such as "MON-FRI 0800-1200 1400-1800, AUG 14-20 SR MINUS30-SS EXC WED".
 
 import time { Date, DayNumber }
-import ./hours {
-  Days, Minute, Shift, Slot, Time, Timetable, Validity, Weekday, minutes_per_day, weekday_names,
-}
+import ./calendar { Minute, Month, Weekday, minutes_per_day, month_names, weekday_names }
+import ./hours { Days, Shift, Slot, Time, Timetable }
 import ./meaning
 import ./problem { Problem }
 import ./sun { Almanac }
 import ./tokens { Token, is_number_at, text_at }
-
-pub const month_names: [Str; 12] = [
-  "JAN", "FEB", "MAR", "APR", "MAY", "JUN", "JUL", "AUG", "SEP", "OCT", "NOV", "DEC",
-]
+import ./validity { Validity }
 
 const midnight = Time.clock(0)
-
-pub type Month = Int where 1 <= it <= 12
 
 // A month applies to all the dates that follow it, until another is named.
 type Reader { tokens: List<Token>, validity: Validity, at: Size = 0, month: Month? }
@@ -105,13 +99,8 @@ fn only_month(validity: Validity) -> Month? {
     }
   }
 
-  (first, last) = valid_dates(validity)
+  (first, last) = validity.dates()
   if first.year_month() == last.year_month() { first.month } else { none }
-}
-
-// Returns the first and the last date with a valid minute. An end at midnight adds no date.
-fn valid_dates(validity: Validity) -> (Date, Date) {
-  (hours.date_of(validity.start), hours.date_of(max(validity.start, validity.end - 1)))
 }
 
 fn Reader.next(self) -> Str { text_at(@tokens, @at) }
@@ -357,7 +346,7 @@ pub fn nearest_date(month: Month, day: Int, validity: Validity) -> DayNumber fai
     }
   }
 
-  (first, last) = valid_dates(validity)
+  (first, last) = validity.dates()
   var dates = List<Date>()
   for year in first.year - 1..max(first.year, last.year) + 2 {
     invariant every date: Date {
@@ -420,7 +409,7 @@ fn Reader.read_hours(edit self) -> (Time, Time) fails Problem {
 
   if @accept("HJ") { return (:solar(:sunrise, 0), :solar(:sunset, 0)) }
   if @accept("HN") { return (:solar(:sunset, 0), :solar(:sunrise, 0)) }
-  if hours.read_clock(@next()) == minutes_per_day {
+  if calendar.read_clock(@next()) == minutes_per_day {
     fail :unreadable_schedule("hours can't begin at 2400")
   }
 
@@ -437,7 +426,7 @@ fn Reader.read_hours(edit self) -> (Time, Time) fails Problem {
 fn Reader.read_time(edit self) -> Time fails Problem {
   if @accept("SR") { return :solar(:sunrise, @read_shift()) }
   if @accept("SS") { return :solar(:sunset, @read_shift()) }
-  minute = hours.read_clock(@next()) else fail @expected("a time of day")
+  minute = calendar.read_clock(@next()) else fail @expected("a time of day")
   @at += 1
   :clock(minute % minutes_per_day)  // An end of 2400 is the next day's 0000.
 }

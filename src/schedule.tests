@@ -1,4 +1,5 @@
-import ./hours { MinuteOfDay }
+import ./calendar { MinuteOfDay }
+import ./hours
 import ./sample_hours { Half, Range, august, group_text, has_day, new_year, periods_of, shown }
 import ./samples { valid }
 
@@ -66,7 +67,7 @@ test "what isn't understood in full is refused" {
 }
 
 test "any hours are read as they were written" (start: MinuteOfDay, end: MinuteOfDay) {
-  text = "DAILY {hours.clock_text(start)}-{hours.clock_text(end)}"
+  text = "DAILY {calendar.clock_text(start)}-{calendar.clock_text(end)}"
   expect shown(text) == [text.replace("-2359", "-0000")]
 }
 

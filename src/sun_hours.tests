@@ -3,7 +3,7 @@
 import ../airspace
 import ./answers { expect_passes, expect_periods, findings, reason, redraft, refusal }
 import ./earth { Position }
-import ./hours { Days, Slot, Time, Validity }
+import ./hours { Days, Slot, Time }
 import ./notice { Request }
 import ./sample_hours {
   august, autumn, autumn_findings, daily, fixed_days, friday, period, shown, sunrise, sunset,
@@ -12,6 +12,7 @@ import ./sample_hours {
 import ./samples { Sample, full, minute_of, valid }
 import ./schedule
 import ./sky
+import ./validity { Validity }
 
 // How they're written
 

@@ -1,10 +1,11 @@
 import time { Date, DayNumber }
 import ../airspace
 import ./answers { daytime, expect_passes, no_schedule, reason, refusal }
-import ./hours { Validity }
+import ./calendar { month_names }
 import ./sample_hours { new_year, periods_of, shown }
 import ./samples { Sample, minute_of, valid }
-import ./schedule { month_names }
+import ./schedule
+import ./validity { Validity }
 
 // The year of one date
 
