@@ -8,7 +8,7 @@ import ./src/earth { Position }
 import ./src/fields
 import ./src/height_words
 import ./src/heights { Band, Ground }
-import ./src/hours { Period, Slot }
+import ./src/hours { Period }
 import ./src/meaning
 import ./src/notice { Notice, Request }
 import ./src/outline { Outline }
@@ -16,6 +16,8 @@ import ./src/problem { Problem }
 import ./src/schedule
 import ./src/stated
 import ./src/sun { Almanac }
+import ./src/timetable { Slot }
+import ./src/timing
 import ./src/tokens
 import ./src/wording
 
@@ -118,7 +120,7 @@ spec fn has_summary(request: Request, ground: Ground?) -> Bool {
 spec fn is_consistent(request: Request, ground: Ground?) -> Bool {
   timetable = schedule.read(request.schedule, request.validity) catch _ { return false }
   almanac = almanac_for(timetable.slots, request) catch _ { return false }
-  hours.are_covered(timetable, request.validity, almanac)
+  timing.are_covered(timetable, request.validity, almanac)
     and heights.are_in_order(request.lower, request.upper, ground)
     and stated.are_inside(request.description, request.lower, request.upper, ground)
     and not fields.has_late_schedule(request.description)
@@ -127,7 +129,7 @@ spec fn is_consistent(request: Request, ground: Ground?) -> Bool {
 spec fn is_active(request: Request, minute: Minute) -> Bool {
   timetable = schedule.read(request.schedule, request.validity) catch _ { return false }
   almanac = almanac_for(timetable.slots, request) catch _ { return false }
-  hours.is_valid_at(request.validity, minute)
+  timing.is_valid_at(request.validity, minute)
     and meaning.includes(request.schedule, request.validity, almanac, minute)
 }
 
@@ -136,7 +138,7 @@ spec fn has_periods(request: Request) -> Bool {
   timetable = schedule.read(request.schedule, request.validity) catch _ { return false }
   almanac = almanac_for(timetable.slots, request) catch _ { return false }
   every slot in timetable.slots {
-    not hours.is_slip(slot, timetable.left_out, request.validity, almanac)
+    not timing.is_slip(slot, timetable.left_out, request.validity, almanac)
   }
 }
 
@@ -195,10 +197,10 @@ fn check_hours(request: Request) -> List<Problem> {
 }
 
 fn almanac_for(slots: [Slot], request: Request) -> Almanac fails Problem {
-  claim succeeds == (not hours.need_the_sun(slots) or outline_of(request.description) succeeds)
+  claim succeeds == (not timing.need_the_sun(slots) or outline_of(request.description) succeeds)
 
   // Each valid day has its own times for the area in E), and so do the days on either side.
-  claim if succeeds and hours.need_the_sun(slots) {
+  claim if succeeds and timing.need_the_sun(slots) {
     every day: DayNumber {
       if request.validity.start / 1440 - 1 <= day <= request.validity.end / 1440 + 1 {
         sun.entry(result, day) == sun.times_on(day, outline_of(request.description))
@@ -256,12 +258,12 @@ export fn active_periods(request: Request) -> List<Period> fails Problem {
   }
 
   claim if succeeds {
-    meaning.is_understood(request.schedule) and hours.are_apart(result)
+    meaning.is_understood(request.schedule) and timing.are_apart(result)
   }
 
   claim if succeeds {
     every minute: Int {
-      hours.holds(result, minute)
+      timing.holds(result, minute)
         == (Minute.of(minute) is some(known) and is_active(request, known))
     }
   }

@@ -3,7 +3,7 @@
 import time { DayNumber }
 import ./answers { expect_passes, expect_periods, reason, refusal }
 import ./calendar { Weekday }
-import ./hours { Days, Slot, Timetable }
+import ./hours
 import ./problem { Problem }
 import ./sample_hours {
   DayOfAugust, Half, Range, august, autumn_findings, daily, fixed_days, friday, group_text, has_day,
@@ -12,6 +12,7 @@ import ./sample_hours {
 import ./samples { Sample, valid }
 import ./schedule
 import ./sun { Almanac }
+import ./timetable { Days, Slot, Timetable }
 import ./validity { Validity }
 
 // How they're written

@@ -1,8 +1,8 @@
 import ./answers { daytime, expect_passes, no_schedule, reason, refusal }
-import ./hours { Days }
 import ./sample_hours { DayOfAugust, august, new_year }
 import ./samples { Sample, valid }
 import ./schedule
+import ./timetable { Days }
 import ./validity { Validity }
 
 fn late_august(schedule: Str) -> Sample {

@@ -5,7 +5,8 @@ import ./calendar
 import ./coordinates
 import ./earth { Position }
 import ./fields { Field }
-import ./hours { Slot }
+import ./hours
+import ./timetable { Slot }
 
 // A C++ caller gets each case's position in this list as its number, and may have stored it. So a
 // new case goes at the end, whatever its subject. hosts/cpp/tests.cpp has the numbers.

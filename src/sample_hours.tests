@@ -2,11 +2,12 @@
 
 import ./answers { Span }
 import ./calendar { Weekday }
-import ./hours { Days, Period, Slot, Time, Timetable }
+import ./hours { Period }
 import ./outline { Outline }
 import ./samples { in_degrees, minute_of, valid }
 import ./schedule
 import ./sun { Almanac }
+import ./timetable { Days, Slot, Time, Timetable }
 import ./validity { Validity }
 
 pub const august = valid("2708100000", "2709010000")
@@ -36,7 +37,7 @@ pub fn night(days: Days) -> Slot { Slot { days, start: :clock(22 * 60), end: :cl
 
 pub fn daily(start: Time, end: Time) -> Slot { Slot { days: :daily, start, end } }
 
-pub fn timetable(slots: [Slot]) -> Timetable { Timetable { slots } }
+pub fn timetable_of(slots: [Slot]) -> Timetable { Timetable { slots } }
 
 pub const no_sun = Almanac {}
 

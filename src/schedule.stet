@@ -2,10 +2,11 @@
 
 import time { Date, DayNumber }
 import ./calendar { Minute, Month, Weekday, minutes_per_day, month_names, weekday_names }
-import ./hours { Days, Shift, Slot, Time, Timetable }
 import ./meaning
 import ./problem { Problem }
 import ./sun { Almanac }
+import ./timetable { Days, Shift, Slot, Time, Timetable }
+import ./timing
 import ./tokens { Token, is_number_at, text_at }
 import ./validity { Validity }
 
@@ -19,12 +20,12 @@ type Reader { tokens: List<Token>, validity: Validity, at: Size = 0, month: Mont
 pub fn read(text: Str, validity: Validity) -> Timetable fails Problem {
   claim if succeeds { not result.slots.is_empty() and meaning.is_understood(text) }
   claim if succeeds {
-    hours.need_the_sun(result.slots) == meaning.names_the_sun(text)
+    timing.need_the_sun(result.slots) == meaning.names_the_sun(text)
   }
 
   claim if succeeds {
     every almanac: Almanac, minute: Minute {
-      hours.is_in(result, almanac, minute) == meaning.includes(text, validity, almanac, minute)
+      timing.is_in(result, almanac, minute) == meaning.includes(text, validity, almanac, minute)
     }
   }
 
@@ -36,11 +37,11 @@ pub fn read(text: Str, validity: Validity) -> Timetable fails Problem {
   var reader = Reader { tokens: words, validity, month: implied_month(words, validity) }
   var slots = List<Slot>()
   loop {
-    invariant hours.need_the_sun(slots) == reader.has_read_sun()
+    invariant timing.need_the_sun(slots) == reader.has_read_sun()
     invariant meaning.groups_end(reader.tokens, 0) == meaning.groups_end(reader.tokens, reader.at)
     invariant every almanac: Almanac, day: DayNumber, minute: Minute {
       meaning.groups_hold(reader.tokens, 0, validity, almanac, day, minute)
-        == (hours.any_runs_from(slots, almanac, day, minute)
+        == (timing.any_runs_from(slots, almanac, day, minute)
           or meaning.groups_hold(reader.tokens, reader.at, validity, almanac, day, minute))
     }
 
@@ -56,7 +57,7 @@ pub fn read(text: Str, validity: Validity) -> Timetable fails Problem {
 
   prove every almanac: Almanac, day: DayNumber, minute: Minute {
     meaning.day_holds(reader.tokens, validity, almanac, day, minute)
-      == (hours.any_runs_from(slots, almanac, day, minute) and not hours.names(left_out, day))
+      == (timing.any_runs_from(slots, almanac, day, minute) and not timing.names(left_out, day))
   }
 
   Timetable { slots, left_out }
@@ -130,12 +131,12 @@ fn Reader.read_group(edit self) -> List<Slot> fails Problem {
   claim if succeeds { @is_in_step() and not result.is_empty() }
   claim if succeeds { old @at < @at and @at == meaning.group_end(@tokens, old @at) }
   claim if succeeds {
-    @has_read_sun() == ((old self).has_read_sun() or hours.need_the_sun(result))
+    @has_read_sun() == ((old self).has_read_sun() or timing.need_the_sun(result))
   }
 
   claim if succeeds {
     every almanac: Almanac, day: DayNumber, minute: Minute {
-      hours.any_runs_from(result, almanac, day, minute)
+      timing.any_runs_from(result, almanac, day, minute)
         == meaning.group_holds(@tokens, old @at, @validity, almanac, day, minute)
     }
   }
@@ -144,12 +145,12 @@ fn Reader.read_group(edit self) -> List<Slot> fails Problem {
   spec first = @at
   var slots = List<Slot>()
   while @is_at_hours() {
-    invariant @has_read_sun() == ((old self).has_read_sun() or hours.need_the_sun(slots))
+    invariant @has_read_sun() == ((old self).has_read_sun() or timing.need_the_sun(slots))
     invariant meaning.hours_end(@tokens, first) == meaning.hours_end(@tokens, @at)
     invariant every almanac: Almanac, day: DayNumber, minute: Minute {
-      is_named = hours.names(all_days, day)
+      is_named = timing.names(all_days, day)
       (is_named and meaning.hours_hold(@tokens, first, almanac, day, minute))
-        == (hours.any_runs_from(slots, almanac, day, minute)
+        == (timing.any_runs_from(slots, almanac, day, minute)
           or (is_named and meaning.hours_hold(@tokens, @at, almanac, day, minute)))
     }
 
@@ -164,8 +165,8 @@ fn on_each(all_days: [Days], start: Time, end: Time) -> List<Slot> {
   claim result.size == all_days.size
   claim every slot in result { slot.start == start and slot.end == end }
   claim every almanac: Almanac, day: DayNumber, minute: Minute {
-    hours.any_runs_from(result, almanac, day, minute)
-      == (hours.names(all_days, day) and hours.spans(start, end, almanac, day, minute))
+    timing.any_runs_from(result, almanac, day, minute)
+      == (timing.names(all_days, day) and timing.spans(start, end, almanac, day, minute))
   }
 
   all_days.map(days => Slot { days, start, end })
@@ -178,7 +179,7 @@ fn Reader.read_days(edit self) -> List<Days> fails Problem {
   claim if succeeds { @has_read_sun() == (old self).has_read_sun() }
   claim if succeeds {
     every day: DayNumber {
-      hours.names(result, day) == meaning.days_name(@tokens, old @at, @validity, day)
+      timing.names(result, day) == meaning.days_name(@tokens, old @at, @validity, day)
     }
   }
 
@@ -202,7 +203,7 @@ fn Reader.read_left_out(edit self) -> List<Days> fails Problem {
   claim if succeeds and old @at < @tokens.size { meaning.ends_with_days(@tokens, old @at + 1) }
   claim if succeeds {
     every day: DayNumber {
-      hours.names(result, day) == meaning.is_left_out(@tokens, @validity, day)
+      timing.names(result, day) == meaning.is_left_out(@tokens, @validity, day)
     }
   }
 
@@ -252,7 +253,7 @@ spec fn Reader.has_read_ranges(self, days: [Days], from: Int) -> Bool {
     and meaning.ranges_end(@tokens, from) == meaning.ranges_end(@tokens, @at)
     and every day: DayNumber {
       meaning.ranges_name(@tokens, from, @validity, day)
-        == (hours.names(days, day) or meaning.ranges_name(@tokens, @at, @validity, day))
+        == (timing.names(days, day) or meaning.ranges_name(@tokens, @at, @validity, day))
     }
 }
 
@@ -290,7 +291,7 @@ spec fn Reader.has_read(self, days: Days, from: Int) -> Bool {
     and meaning.are_of_one_kind(@tokens, from, @at)
     and @at == meaning.range_end(@tokens, from)
     and every day: DayNumber {
-      hours.is_named(days, day) == meaning.range_names(@tokens, from, @validity, day)
+      timing.is_named(days, day) == meaning.range_names(@tokens, from, @validity, day)
     }
 }
 
@@ -397,7 +398,7 @@ fn Reader.read_hours(edit self) -> (Time, Time) fails Problem {
   // The hours hold each minute that a wall clock would put in them, on either side of midnight.
   claim if succeeds {
     every almanac: Almanac, day: DayNumber, minute: Minute {
-      hours.spans(result.0, result.1, almanac, day, minute)
+      timing.spans(result.0, result.1, almanac, day, minute)
         == meaning.span_holds(@tokens, old @at, almanac, day, minute)
     }
   }
