@@ -8,7 +8,7 @@ import ./src/earth { Position }
 import ./src/fields
 import ./src/height_words
 import ./src/heights { Band, Ground }
-import ./src/hours { Period }
+import ./src/hours { Hours, Period }
 import ./src/meaning
 import ./src/notice { Notice, Request }
 import ./src/outline { Outline }
@@ -118,28 +118,30 @@ spec fn has_summary(request: Request, ground: Ground?) -> Bool {
 // F) is below G), they cover the limits in E), the validity covers the hours in D), and E) has no
 // D) of its own. No summary can mend these.
 spec fn is_consistent(request: Request, ground: Ground?) -> Bool {
-  timetable = schedule.read(request.schedule, request.validity) catch _ { return false }
-  almanac = almanac_for(timetable.slots, request) catch _ { return false }
-  timing.are_covered(timetable, request.validity, almanac)
+  meant = hours_meant(request) else return false
+  timing.have_no_fault(meant)
     and heights.are_in_order(request.lower, request.upper, ground)
     and stated.are_inside(request.description, request.lower, request.upper, ground)
     and not fields.has_late_schedule(request.description)
 }
 
+// The claims put these parts together for themselves, so that they'd show a slip in `hours_of`.
+spec fn hours_meant(request: Request) -> Hours? {
+  timetable = schedule.read(request.schedule, request.validity) catch _ { return none }
+  almanac = almanac_for(timetable.slots, request) catch _ { return none }
+  Hours { timetable, validity: request.validity, almanac }
+}
+
 spec fn is_active(request: Request, minute: Minute) -> Bool {
-  timetable = schedule.read(request.schedule, request.validity) catch _ { return false }
-  almanac = almanac_for(timetable.slots, request) catch _ { return false }
+  meant = hours_meant(request) else return false
   timing.is_valid_at(request.validity, minute)
-    and meaning.includes(request.schedule, request.validity, almanac, minute)
+    and meaning.includes(request.schedule, request.validity, meant.almanac, minute)
 }
 
 // D) can be read, any sunrise or sunset in it can be worked out, and it has no slip.
 spec fn has_periods(request: Request) -> Bool {
-  timetable = schedule.read(request.schedule, request.validity) catch _ { return false }
-  almanac = almanac_for(timetable.slots, request) catch _ { return false }
-  every slot in timetable.slots {
-    not timing.is_slip(slot, timetable.left_out, request.validity, almanac)
-  }
+  meant = hours_meant(request) else return false
+  every slot in meant.timetable.slots { not timing.is_slip(meant, slot) }
 }
 
 // A sunrise or a sunset in D) has an area to be worked out for.
@@ -191,9 +193,14 @@ fn check_heights(request: Request, band: Band, ground: Ground?) -> List<Problem>
 }
 
 fn check_hours(request: Request) -> List<Problem> {
-  timetable = schedule.read(request.schedule, request.validity) catch problem { return [problem] }
-  almanac = almanac_for(timetable.slots, request) catch problem { return [problem] }
-  hours.check(timetable, request.validity, almanac)
+  found = hours_of(request) catch problem { return [problem] }
+  hours.check(found)
+}
+
+fn hours_of(request: Request) -> Hours fails Problem {
+  timetable = schedule.read(request.schedule, request.validity)
+  almanac = almanac_for(timetable.slots, request)
+  Hours { timetable, validity: request.validity, almanac }
 }
 
 fn almanac_for(slots: [Slot], request: Request) -> Almanac fails Problem {
@@ -268,15 +275,12 @@ export fn active_periods(request: Request) -> List<Period> fails Problem {
     }
   }
 
-  timetable = schedule.read(request.schedule, request.validity)
-  almanac = almanac_for(timetable.slots, request)
-  for slot in timetable.slots {
-    if hours.find_slip(slot, timetable.left_out, request.validity, almanac) is some(problem) {
-      fail problem
-    }
+  found = hours_of(request)
+  for slot in found.timetable.slots {
+    if hours.find_slip(found, slot) is some(problem) { fail problem }
   }
 
-  hours.active_periods(timetable, request.validity, almanac)
+  hours.active_periods(found)
 }
 
 // Returns a problem in words.

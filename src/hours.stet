@@ -6,7 +6,7 @@ import ./problem { Problem }
 import ./sun { Almanac }
 import ./timetable { Days, Slot, Timetable }
 import ./timing {
-  any_runs_from, are_apart, are_covered, began_before, earliest_at, end_at, fits, holds,
+  any_runs_from, are_apart, began_before, earliest_at, end_at, fits, have_no_fault, holds,
   is_ever_active, is_in, is_scheduled, is_slip, is_valid_at, names, runs_from,
 }
 import ./validity { Validity }
@@ -17,27 +17,25 @@ pub const max_sun_hours = 20
 // In minutes since the start of 1970. It includes its start, and not its end.
 pub data Period { start: Int, end: Int }
 
-fn is_among(all_days: [Days], day: DayNumber) -> Bool {
-  claim result == names(all_days, day)
-
-  all_days.any(days => days.includes(day))
-}
+// A timetable, with all that's needed to put it on the calendar.
+pub data Hours { timetable: Timetable, validity: Validity, almanac: Almanac }
 
 // Returns the hours that would begin on a day, be they valid or not.
-fn period_on(slot: Slot, day: DayNumber, almanac: Almanac) -> Period {
-  claim result.start == day * 1440 + earliest_at(slot.start, almanac, day)
-  claim result.end == day * 1440 + end_at(slot.start, slot.end, almanac, day)
+fn Hours.period_on(self, slot: Slot, day: DayNumber) -> Period {
+  claim result.start == day * 1440 + earliest_at(slot.start, @almanac, day)
+  claim result.end == day * 1440 + end_at(slot.start, slot.end, @almanac, day)
 
-  start = slot.start.earliest(day, almanac)
-  var end: Int = slot.end.latest(day, almanac)
-  if end <= start { end = minutes_per_day + slot.end.latest(day + 1, almanac) }
+  start = slot.start.earliest(day, @almanac)
+  var end: Int = slot.end.latest(day, @almanac)
+  if end <= start { end = minutes_per_day + slot.end.latest(day + 1, @almanac) }
 
   midnight = day * minutes_per_day
   Period { start: midnight + start, end: midnight + through_midnight(end) }
 }
 
-fn Period.valid_part(self, validity: Validity) -> Period? {
-  (start, end) = (max(@start, validity.start), min(@end, through_midnight(validity.end)))
+fn Hours.valid_part(self, period: Period) -> Period? {
+  start = max(period.start, @validity.start)
+  end = min(period.end, through_midnight(@validity.end))
   if start < end { Period { start, end } } else { none }
 }
 
@@ -57,59 +55,58 @@ pub fn days_needed(slots: [Slot], validity: Validity) -> (DayNumber, DayNumber) 
 }
 
 // Returns the active periods in order, joined wherever they touch or overlap.
-pub fn active_periods(timetable: Timetable, validity: Validity, almanac: Almanac) -> List<Period> {
+pub fn active_periods(hours: Hours) -> List<Period> {
   claim every minute: Int {
-    holds(result, minute) == (is_valid_at(validity, minute) and is_in(timetable, almanac, minute))
+    holds(result, minute) == (is_valid_at(hours.validity, minute) and is_in(hours, minute))
   }
 
   claim are_apart(result)
 
   // A day that's kept loses no valid minute of its hours, even if the next day is left out.
   claim every day: DayNumber, minute: Minute {
-    if any_runs_from(timetable.slots, almanac, day, minute) and not names(timetable.left_out, day) {
-      holds(result, minute) == is_valid_at(validity, minute)
+    if any_runs_from(hours.timetable.slots, hours.almanac, day, minute)
+        and not names(hours.timetable.left_out, day) {
+      holds(result, minute) == is_valid_at(hours.validity, minute)
     }
   }
 
   // Other traffic is only kept out of a day that's left out by the night before.
   claim every minute: Minute {
-    if holds(result, minute) and names(timetable.left_out, minute / 1440) {
-      any_runs_from(timetable.slots, almanac, minute / 1440 - 1, minute)
+    if holds(result, minute) and names(hours.timetable.left_out, minute / 1440) {
+      any_runs_from(hours.timetable.slots, hours.almanac, minute / 1440 - 1, minute)
     }
   }
 
-  (slots, left_out) = (timetable.slots, timetable.left_out)
+  slots = hours.timetable.slots
   has_moving_start = slots.any(slot => slot.start is :solar(_, _))
-  var in_order = slots.sorted_by(slot => slot.start.earliest(validity.first_day(), almanac))
+  first_day = hours.validity.first_day()
+  var in_order = slots.sorted_by(slot => slot.start.earliest(first_day, hours.almanac))
   var periods = List<Period>()
-  for day in validity.first_day()..validity.last_day() + 1 {
+  for day in first_day..hours.validity.last_day() + 1 {
     invariant every minute: Int {
       holds(periods, minute)
-        == (is_valid_at(validity, minute)
-          and any slot in slots { began_before(slot, left_out, almanac, day, minute) })
+        == (is_valid_at(hours.validity, minute)
+          and any slot in slots { began_before(hours, slot, day, minute) })
     }
 
     invariant is_permutation(in_order, slots)
 
-    if is_among(left_out, day) { continue }
+    if hours.timetable.leaves_out(day) { continue }
     if has_moving_start {
-      in_order = slots.sorted_by(slot => slot.start.earliest(day, almanac))
+      in_order = slots.sorted_by(slot => slot.start.earliest(day, hours.almanac))
     }
 
-    add_day(edit periods, in_order, day, validity, almanac)
+    add_day(edit periods, hours, in_order, day)
   }
 
   periods
 }
 
 // Adds what's valid of the slots that begin on one day.
-fn add_day(
-  edit periods: List<Period>,
-  slots: [Slot],
-  day: DayNumber,
-  validity: Validity,
-  almanac: Almanac,
-) {
+fn add_day(edit periods: List<Period>, hours: Hours, slots: [Slot], day: DayNumber) {
+  spec validity = hours.validity
+  spec almanac = hours.almanac
+
   proved require every i in 1..slots.size {
     earliest_at(slots[i - 1].start, almanac, day) <= earliest_at(slots[i].start, almanac, day)
   }
@@ -143,7 +140,7 @@ fn add_day(
     }
 
     if not slot.days.includes(day) { continue }
-    if period_on(slot, day, almanac).valid_part(validity) is some(next) { join(edit periods, next) }
+    if hours.valid_part(hours.period_on(slot, day)) is some(next) { join(edit periods, next) }
   }
 }
 
@@ -165,17 +162,17 @@ fn join(edit periods: List<Period>, next: Period) {
 }
 
 // Once the sun sets before 1900, "1900-SS" would run until the next day's sunset.
-pub fn find_slip(slot: Slot, left_out: [Days], validity: Validity, almanac: Almanac) -> Problem? {
-  claim (result is not none) == is_slip(slot, left_out, validity, almanac)
+pub fn find_slip(hours: Hours, slot: Slot) -> Problem? {
+  claim (result is not none) == is_slip(hours, slot)
 
   if not slot.follows_sun() { return none }
-  for day in validity.first_day()..validity.last_day() + 1 {
+  for day in hours.validity.first_day()..hours.validity.last_day() + 1 {
     if not slot.days.includes(day) { continue }
-    period = period_on(slot, day, almanac)
+    period = hours.period_on(slot, day)
     if period.end - period.start > max_sun_hours * 60
         and period.end > (day + 1) * minutes_per_day
-        and period.valid_part(validity) is not none
-        and not is_among(left_out, day) {
+        and hours.valid_part(period) is not none
+        and not hours.timetable.leaves_out(day) {
       return :hours_too_long(slot, day)
     }
   }
@@ -183,27 +180,27 @@ pub fn find_slip(slot: Slot, left_out: [Days], validity: Validity, almanac: Alma
   none
 }
 
-pub fn check(timetable: Timetable, validity: Validity, almanac: Almanac) -> List<Problem> {
-  claim result.is_empty() == are_covered(timetable, validity, almanac)
+pub fn check(hours: Hours) -> List<Problem> {
+  claim result.is_empty() == have_no_fault(hours)
 
   // A notice that passes is active at some time.
-  claim if result.is_empty() and not timetable.slots.is_empty() {
-    is_ever_active(timetable.slots[0], timetable.left_out, validity, almanac)
+  claim if result.is_empty() and not hours.timetable.slots.is_empty() {
+    is_ever_active(hours, hours.timetable.slots[0])
   }
 
-  if through_midnight(validity.end) <= validity.start { return [:empty_validity] }
-  timetable.slots.filter_map(slot => check_slot(slot, timetable.left_out, validity, almanac))
+  if through_midnight(hours.validity.end) <= hours.validity.start { return [:empty_validity] }
+  hours.timetable.slots.filter_map(slot => check_slot(hours, slot))
 }
 
-fn check_slot(slot: Slot, left_out: [Days], validity: Validity, almanac: Almanac) -> Problem? {
-  if find_slip(slot, left_out, validity, almanac) is some(problem) { return problem }
-  if is_covered(slot, left_out, validity, almanac) { return none }
+fn check_slot(hours: Hours, slot: Slot) -> Problem? {
+  if find_slip(hours, slot) is some(problem) { return problem }
+  if suits_validity(hours, slot) { return none }
 
   // D) doesn't show the times that B) or C) would have to be moved to.
-  if slot.follows_sun() and kept_dates(slot.days, left_out) is some((first, last)) {
-    (start, end) = (period_on(slot, first, almanac).start, period_on(slot, last, almanac).end)
-    early_start: Int? = if start < validity.start { start } else { none }
-    late_end: Int? = if end > through_midnight(validity.end) { end } else { none }
+  if slot.follows_sun() and kept_dates(hours.timetable, slot.days) is some((first, last)) {
+    (start, end) = (hours.period_on(slot, first).start, hours.period_on(slot, last).end)
+    early_start: Int? = if start < hours.validity.start { start } else { none }
+    late_end: Int? = if end > through_midnight(hours.validity.end) { end } else { none }
     return :sun_hours_outside(slot, early_start, late_end)
   }
 
@@ -212,64 +209,55 @@ fn check_slot(slot: Slot, left_out: [Days], validity: Validity, almanac: Almanac
 
 // Hours on a named date have to be valid in full, unless it's left out. Hours that recur are meant
 // to be cut off by the validity. Both have to happen at some time.
-fn is_covered(slot: Slot, left_out: [Days], validity: Validity, almanac: Almanac) -> Bool {
-  claim result == fits(slot, left_out, validity, almanac)
-  claim if result { is_ever_active(slot, left_out, validity, almanac) }
+fn suits_validity(hours: Hours, slot: Slot) -> Bool {
+  claim result == fits(hours, slot)
+  claim if result { is_ever_active(hours, slot) }
 
-  if slot.days is not :dates(_, _) { return happens(slot, left_out, validity, almanac) }
-  (first, last) = kept_dates(slot.days, left_out) else return false
+  if slot.days is not :dates(_, _) { return happens(hours, slot) }
+  (first, last) = kept_dates(hours.timetable, slot.days) else return false
+  (start, end) = (hours.period_on(slot, first).start, hours.period_on(slot, last).end)
 
-  prove is_scheduled(
-    slot,
-    left_out,
-    almanac,
-    first * 1440 + earliest_at(slot.start, almanac, first),
-  )
-    and (last < 0
-      or is_scheduled(
-        slot,
-        left_out,
-        almanac,
-        last * 1440 + end_at(slot.start, slot.end, almanac, last) - 1,
-      ))
+  // If either end is outside the validity, its own minute shows that the slot doesn't fit.
+  // `is_scheduled` may misplace a last minute before 1970, since / rounds toward 0. But then the
+  // first minute is before B), which is enough.
+  prove is_scheduled(hours, slot, start) and (last < 0 or is_scheduled(hours, slot, end - 1))
 
-  validity.start <= period_on(slot, first, almanac).start
-    and period_on(slot, last, almanac).end <= through_midnight(validity.end)
+  hours.validity.start <= start and end <= through_midnight(hours.validity.end)
 }
 
 // Returns the first and the last date of a range that aren't left out. Days that recur have none.
-fn kept_dates(days: Days, left_out: [Days]) -> (DayNumber, DayNumber)? {
+fn kept_dates(timetable: Timetable, days: Days) -> (DayNumber, DayNumber)? {
   claim if result is some((first, last)) {
     days is :dates(from, to)
       and from <= first <= last <= to
-      and not names(left_out, first)
-      and not names(left_out, last)
+      and not names(timetable.left_out, first)
+      and not names(timetable.left_out, last)
   }
 
   claim if days is :dates(from, to) {
     every day in from..to + 1 {
-      names(left_out, day) or (result is some((first, last)) and first <= day <= last)
+      names(timetable.left_out, day) or (result is some((first, last)) and first <= day <= last)
     }
   }
 
   :dates(from, to) = days else return none
   var first = from, last = to
-  while first <= last and is_among(left_out, first) { first += 1 }
-  while first < last and is_among(left_out, last) { last -= 1 }
+  while first <= last and timetable.leaves_out(first) { first += 1 }
+  while first < last and timetable.leaves_out(last) { last -= 1 }
   if first <= last { (first, last) } else { none }
 }
 
-fn happens(slot: Slot, left_out: [Days], validity: Validity, almanac: Almanac) -> Bool {
-  claim result == is_ever_active(slot, left_out, validity, almanac)
+fn happens(hours: Hours, slot: Slot) -> Bool {
+  claim result == is_ever_active(hours, slot)
 
-  for day in validity.first_day()..validity.last_day() + 1 {
+  for day in hours.validity.first_day()..hours.validity.last_day() + 1 {
     invariant every minute: Int {
-      not (is_valid_at(validity, minute) and began_before(slot, left_out, almanac, day, minute))
+      not (is_valid_at(hours.validity, minute) and began_before(hours, slot, day, minute))
     }
 
-    if not slot.days.includes(day) or is_among(left_out, day) { continue }
-    if period_on(slot, day, almanac).valid_part(validity) is some(part) {
-      prove is_scheduled(slot, left_out, almanac, part.start) and is_valid_at(validity, part.start)
+    if not slot.days.includes(day) or hours.timetable.leaves_out(day) { continue }
+    if hours.valid_part(hours.period_on(slot, day)) is some(part) {
+      prove is_scheduled(hours, slot, part.start) and is_valid_at(hours.validity, part.start)
       return true
     }
   }

@@ -3,7 +3,7 @@
 import time { DayNumber }
 import ./answers { expect_passes, expect_periods, reason, refusal }
 import ./calendar { Weekday }
-import ./hours
+import ./hours { Hours }
 import ./problem { Problem }
 import ./sample_hours {
   DayOfAugust, Half, Range, august, autumn_findings, daily, fixed_days, friday, group_text, has_day,
@@ -11,7 +11,6 @@ import ./sample_hours {
 }
 import ./samples { Sample, valid }
 import ./schedule
-import ./sun { Almanac }
 import ./timetable { Days, Slot, Timetable }
 import ./validity { Validity }
 
@@ -113,9 +112,15 @@ test "a day that's left out loses its own night, and the night before stays whol
     left_out: [each(on(friday + 1), Days.weekdays(5, 5))],
   }
 
-  expect hours.active_periods(nights, valid("2708131200", "2708161200"), no_sun)
+  weekend = Hours {
+    timetable: nights,
+    validity: valid("2708131200", "2708161200"),
+    almanac: no_sun,
+  }
+
+  expect hours.active_periods(weekend)
     == [period("2708132200", "2708140200"), period("2708152200", "2708160200")]
-  expect hours.active_periods(nights, valid("2708150100", "2708152300"), no_sun)
+  expect hours.active_periods(Hours { ..weekend, validity: valid("2708150100", "2708152300") })
     == [period("2708152200", "2708152300")]
 }
 
@@ -213,5 +218,5 @@ test "any EXC gives the periods and the findings of a calendar" (
     if is_faulty[at] { expected.push(:hours_not_covered(slot)) }
   }
 
-  expect hours.check(timetable, validity, Almanac {}) == expected
+  expect hours.check(Hours { timetable, validity, almanac: no_sun }) == expected
 }

@@ -2,7 +2,7 @@
 
 import ./answers { Span }
 import ./calendar { Weekday }
-import ./hours { Period }
+import ./hours { Hours, Period }
 import ./outline { Outline }
 import ./samples { in_degrees, minute_of, valid }
 import ./schedule
@@ -23,7 +23,7 @@ pub fn periods_of(text: Str, validity: Validity = august) -> List<Period> {
   timetable = schedule.read(text, validity)
   (first, last) = hours.days_needed(timetable.slots, validity)
   almanac = Almanac.of(Outline { east: [coimbra], west: [coimbra] }, first, last)
-  hours.active_periods(timetable, validity, almanac)
+  hours.active_periods(Hours { timetable, validity, almanac })
 }
 
 // 13 August 2027 is a Friday.
@@ -37,9 +37,11 @@ pub fn night(days: Days) -> Slot { Slot { days, start: :clock(22 * 60), end: :cl
 
 pub fn daily(start: Time, end: Time) -> Slot { Slot { days: :daily, start, end } }
 
-pub fn timetable_of(slots: [Slot]) -> Timetable { Timetable { slots } }
-
 pub const no_sun = Almanac {}
+
+pub fn hours_with(slots: [Slot], validity: Validity, almanac: Almanac = no_sun) -> Hours {
+  Hours { timetable: Timetable { slots }, validity, almanac }
+}
 
 pub const sunrise = Time.solar(:sunrise, 0)
 pub const sunset = Time.solar(:sunset, 0)
@@ -62,7 +64,8 @@ pub fn autumn_findings(slot: Slot, start: Str, end: Str, left_out: [Days] = []) 
     autumn.days[(first_day + i - autumn.first_day).floor_mod(14)]
   })
 
-  hours.check(Timetable { slots: [slot], left_out }, validity, Almanac { first_day, days })
+  timetable = Timetable { slots: [slot], left_out }
+  hours.check(Hours { timetable, validity, almanac: Almanac { first_day, days } })
     .map(problem => "{problem}")
 }
 

@@ -2,6 +2,7 @@
 
 import time { Date, DayNumber }
 import ./calendar { Minute, Month, Weekday, minutes_per_day, month_names, weekday_names }
+import ./hours { Hours }
 import ./meaning
 import ./problem { Problem }
 import ./sun { Almanac }
@@ -25,7 +26,8 @@ pub fn read(text: Str, validity: Validity) -> Timetable fails Problem {
 
   claim if succeeds {
     every almanac: Almanac, minute: Minute {
-      timing.is_in(result, almanac, minute) == meaning.includes(text, validity, almanac, minute)
+      timing.is_in(Hours { timetable: result, validity, almanac }, minute)
+        == meaning.includes(text, validity, almanac, minute)
     }
   }
 

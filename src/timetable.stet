@@ -35,6 +35,12 @@ pub fn Days.includes(self, day: Int) -> Bool {
   }
 }
 
+pub fn Timetable.leaves_out(self, day: DayNumber) -> Bool {
+  claim result == timing.names(@left_out, day)
+
+  @left_out.any(days => days.includes(day))
+}
+
 pub fn Time.earliest(self, day: DayNumber, almanac: Almanac) -> MinuteOfDay {
   claim result == timing.earliest_at(self, almanac, day)
 

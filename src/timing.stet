@@ -2,9 +2,9 @@
 // slip in the code isn't repeated here. meaning.stet does the same for the words of D).
 
 import time { DayNumber }
-import ./hours { Period }
+import ./hours { Hours, Period }
 import ./sun { Almanac }
-import ./timetable { Days, Slot, Time, Timetable }
+import ./timetable { Days, Slot, Time }
 import ./validity { Validity }
 
 pub spec fn is_valid_at(validity: Validity, minute: Int) -> Bool {
@@ -95,33 +95,26 @@ pub spec fn any_runs_from(slots: [Slot], almanac: Almanac, day: Int, minute: Int
   any slot in slots { runs_from(slot, almanac, day, minute) }
 }
 
-spec fn is_kept(slot: Slot, left_out: [Days], almanac: Almanac, day: Int, minute: Int) -> Bool {
-  runs_from(slot, almanac, day, minute) and not names(left_out, day)
+spec fn is_kept(hours: Hours, slot: Slot, day: Int, minute: Int) -> Bool {
+  runs_from(slot, hours.almanac, day, minute) and not names(hours.timetable.left_out, day)
 }
 
 // A minute is in a slot that began on its own day, or on the day before.
-pub spec fn is_scheduled(slot: Slot, left_out: [Days], almanac: Almanac, minute: Int) -> Bool {
-  is_kept(slot, left_out, almanac, minute / 1440, minute)
-    or is_kept(slot, left_out, almanac, minute / 1440 - 1, minute)
+pub spec fn is_scheduled(hours: Hours, slot: Slot, minute: Int) -> Bool {
+  is_kept(hours, slot, minute / 1440, minute) or is_kept(hours, slot, minute / 1440 - 1, minute)
 }
 
-pub spec fn is_in(timetable: Timetable, almanac: Almanac, minute: Int) -> Bool {
-  any slot in timetable.slots { is_scheduled(slot, timetable.left_out, almanac, minute) }
+pub spec fn is_in(hours: Hours, minute: Int) -> Bool {
+  any slot in hours.timetable.slots { is_scheduled(hours, slot, minute) }
 }
 
 pub spec fn need_the_sun(slots: [Slot]) -> Bool {
   any slot in slots { slot.follows_sun() }
 }
 
-pub spec fn began_before(
-  slot: Slot,
-  left_out: [Days],
-  almanac: Almanac,
-  day: Int,
-  minute: Int,
-) -> Bool {
-  (minute / 1440 < day and is_kept(slot, left_out, almanac, minute / 1440, minute))
-    or (minute / 1440 <= day and is_kept(slot, left_out, almanac, minute / 1440 - 1, minute))
+pub spec fn began_before(hours: Hours, slot: Slot, day: Int, minute: Int) -> Bool {
+  (minute / 1440 < day and is_kept(hours, slot, minute / 1440, minute))
+    or (minute / 1440 <= day and is_kept(hours, slot, minute / 1440 - 1, minute))
 }
 
 pub spec fn holds(periods: [Period], minute: Int) -> Bool {
@@ -134,48 +127,36 @@ pub spec fn are_apart(periods: [Period]) -> Bool {
 }
 
 // Hours that follow the sun, run past midnight, last over 20 hours and reach into the validity.
-pub spec fn is_slip(slot: Slot, left_out: [Days], validity: Validity, almanac: Almanac) -> Bool {
-  slot.follows_sun() and any day: DayNumber { is_too_long(slot, left_out, validity, almanac, day) }
+pub spec fn is_slip(hours: Hours, slot: Slot) -> Bool {
+  slot.follows_sun() and any day: DayNumber { is_too_long(hours, slot, day) }
 }
 
-spec fn is_too_long(
-  slot: Slot,
-  left_out: [Days],
-  validity: Validity,
-  almanac: Almanac,
-  day: Int,
-) -> Bool {
-  (start, end) = (earliest_at(slot.start, almanac, day), end_at(slot.start, slot.end, almanac, day))
-  first_valid = max(day * 1440 + start, validity.start)
+spec fn is_too_long(hours: Hours, slot: Slot, day: Int) -> Bool {
+  start = earliest_at(slot.start, hours.almanac, day)
+  end = end_at(slot.start, slot.end, hours.almanac, day)
+  first_valid = max(day * 1440 + start, hours.validity.start)
   end > 1440
     and end - start > 1200
-    and is_kept(slot, left_out, almanac, day, first_valid)
-    and is_valid_at(validity, first_valid)
+    and is_kept(hours, slot, day, first_valid)
+    and is_valid_at(hours.validity, first_valid)
 }
 
 // The validity isn't empty, each slot happens, all that's kept of named dates is valid, and no
 // hours are a slip.
-pub spec fn are_covered(timetable: Timetable, validity: Validity, almanac: Almanac) -> Bool {
-  is_valid_at(validity, validity.start) and every slot in timetable.slots {
-    fits(slot, timetable.left_out, validity, almanac)
-      and not is_slip(slot, timetable.left_out, validity, almanac)
-  }
+pub spec fn have_no_fault(hours: Hours) -> Bool {
+  is_valid_at(hours.validity, hours.validity.start)
+    and every slot in hours.timetable.slots { fits(hours, slot) and not is_slip(hours, slot) }
 }
 
-pub spec fn fits(slot: Slot, left_out: [Days], validity: Validity, almanac: Almanac) -> Bool {
-  is_ever_active(slot, left_out, validity, almanac)
+pub spec fn fits(hours: Hours, slot: Slot) -> Bool {
+  is_ever_active(hours, slot)
     and (slot.days is not :dates(_, _) or every minute: Int {
-      if is_scheduled(slot, left_out, almanac, minute) { is_valid_at(validity, minute) }
+      if is_scheduled(hours, slot, minute) { is_valid_at(hours.validity, minute) }
     })
 }
 
-pub spec fn is_ever_active(
-  slot: Slot,
-  left_out: [Days],
-  validity: Validity,
-  almanac: Almanac,
-) -> Bool {
+pub spec fn is_ever_active(hours: Hours, slot: Slot) -> Bool {
   any minute: Int {
-    is_scheduled(slot, left_out, almanac, minute) and is_valid_at(validity, minute)
+    is_scheduled(hours, slot, minute) and is_valid_at(hours.validity, minute)
   }
 }
