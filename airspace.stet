@@ -1,14 +1,16 @@
 // Reads, checks and drafts the temporary airspace notices that keep traffic away from a fire.
 
 import time { DayNumber }
+import ./src/activity
 import ./src/area { Area, Circle }
 import ./src/boundary
 import ./src/calendar { Minute }
+import ./src/coverage
 import ./src/earth { Position }
 import ./src/fields
 import ./src/height_words
 import ./src/heights { Band, Ground }
-import ./src/hours { Hours, Period }
+import ./src/hours { Hours, Period, days_needed }
 import ./src/meaning
 import ./src/notice { Notice, Request }
 import ./src/outline { Outline }
@@ -118,8 +120,8 @@ spec fn has_summary(request: Request, ground: Ground?) -> Bool {
 // F) is below G), they cover the limits in E), the validity covers the hours in D), and E) has no
 // D) of its own. No summary can mend these.
 spec fn is_consistent(request: Request, ground: Ground?) -> Bool {
-  meant = hours_meant(request) else return false
-  timing.have_no_fault(meant)
+  hours = hours_meant(request) else return false
+  timing.have_no_fault(hours)
     and heights.are_in_order(request.lower, request.upper, ground)
     and stated.are_inside(request.description, request.lower, request.upper, ground)
     and not fields.has_late_schedule(request.description)
@@ -133,15 +135,15 @@ spec fn hours_meant(request: Request) -> Hours? {
 }
 
 spec fn is_active(request: Request, minute: Minute) -> Bool {
-  meant = hours_meant(request) else return false
+  hours = hours_meant(request) else return false
   timing.is_valid_at(request.validity, minute)
-    and meaning.includes(request.schedule, request.validity, meant.almanac, minute)
+    and meaning.includes(request.schedule, request.validity, hours.almanac, minute)
 }
 
 // D) can be read, any sunrise or sunset in it can be worked out, and it has no slip.
 spec fn has_periods(request: Request) -> Bool {
-  meant = hours_meant(request) else return false
-  every slot in meant.timetable.slots { not timing.is_slip(meant, slot) }
+  hours = hours_meant(request) else return false
+  every slot in hours.timetable.slots { not timing.is_slip(hours, slot) }
 }
 
 // A sunrise or a sunset in D) has an area to be worked out for.
@@ -193,8 +195,8 @@ fn check_heights(request: Request, band: Band, ground: Ground?) -> List<Problem>
 }
 
 fn check_hours(request: Request) -> List<Problem> {
-  found = hours_of(request) catch problem { return [problem] }
-  hours.check(found)
+  hours = hours_of(request) catch problem { return [problem] }
+  coverage.check(hours)
 }
 
 fn hours_of(request: Request) -> Hours fails Problem {
@@ -216,7 +218,7 @@ fn almanac_for(slots: [Slot], request: Request) -> Almanac fails Problem {
   }
 
   if not slots.any(slot => slot.follows_sun()) { return Almanac {} }
-  (first, last) = hours.days_needed(slots, request.validity)
+  (first, last) = days_needed(slots, request.validity)
   Almanac.of(outline_of(request.description), first, last)
 }
 
@@ -275,12 +277,9 @@ export fn active_periods(request: Request) -> List<Period> fails Problem {
     }
   }
 
-  found = hours_of(request)
-  for slot in found.timetable.slots {
-    if hours.find_slip(found, slot) is some(problem) { fail problem }
-  }
-
-  hours.active_periods(found)
+  hours = hours_of(request)
+  if coverage.first_slip(hours) is some(problem) { fail problem }
+  activity.periods_in(hours)
 }
 
 // Returns a problem in words.

@@ -1,8 +1,10 @@
 // The days that EXC leaves out. months.tests and years.tests have the rules for its dates.
 
 import time { DayNumber }
+import ./activity
 import ./answers { expect_passes, expect_periods, reason, refusal }
 import ./calendar { Weekday }
+import ./coverage
 import ./hours { Hours }
 import ./problem { Problem }
 import ./sample_hours {
@@ -118,9 +120,9 @@ test "a day that's left out loses its own night, and the night before stays whol
     almanac: no_sun,
   }
 
-  expect hours.active_periods(weekend)
+  expect activity.periods_in(weekend)
     == [period("2708132200", "2708140200"), period("2708152200", "2708160200")]
-  expect hours.active_periods(Hours { ..weekend, validity: valid("2708150100", "2708152300") })
+  expect activity.periods_in(Hours { ..weekend, validity: valid("2708150100", "2708152300") })
     == [period("2708152200", "2708152300")]
 }
 
@@ -218,5 +220,5 @@ test "any EXC gives the periods and the findings of a calendar" (
     if is_faulty[at] { expected.push(:hours_not_covered(slot)) }
   }
 
-  expect hours.check(Hours { timetable, validity, almanac: no_sun }) == expected
+  expect coverage.check(Hours { timetable, validity, almanac: no_sun }) == expected
 }

@@ -3,9 +3,9 @@
 import time { Date, DayNumber }
 import ./calendar
 import ./coordinates
+import ./coverage
 import ./earth { Position }
 import ./fields { Field }
-import ./hours
 import ./timetable { Slot }
 
 // A C++ caller gets each case's position in this list as its number, and may have stored it. So a
@@ -82,7 +82,7 @@ pub Problem is Shown {
         "B) and C) don't cover {slot} in D), which {parts.join(" and ")}"
       }
       :hours_too_long(slot, day) => "{slot} in D) is a slip: on {Date.from_day_number(day)} "
-        + "it would last over {hours.max_sun_hours} hours"
+        + "it would last over {coverage.max_sun_hours} hours"
       :no_sun_times(reason) => "the hours in D) can't be worked out from the sun, since {reason}"
       :unreadable_schedule(reason) => "the schedule in D) can't be read: {reason}"
       :misleading_text => "some text would be misread, such as a field's label inside another field"

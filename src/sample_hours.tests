@@ -1,7 +1,9 @@
 // The validities, the hours and the helpers that the tests of D) share.
 
+import ./activity
 import ./answers { Span }
 import ./calendar { Weekday }
+import ./coverage
 import ./hours { Hours, Period }
 import ./outline { Outline }
 import ./samples { in_degrees, minute_of, valid }
@@ -23,7 +25,7 @@ pub fn periods_of(text: Str, validity: Validity = august) -> List<Period> {
   timetable = schedule.read(text, validity)
   (first, last) = hours.days_needed(timetable.slots, validity)
   almanac = Almanac.of(Outline { east: [coimbra], west: [coimbra] }, first, last)
-  hours.active_periods(Hours { timetable, validity, almanac })
+  activity.periods_in(Hours { timetable, validity, almanac })
 }
 
 // 13 August 2027 is a Friday.
@@ -65,7 +67,7 @@ pub fn autumn_findings(slot: Slot, start: Str, end: Str, left_out: [Days] = []) 
   })
 
   timetable = Timetable { slots: [slot], left_out }
-  hours.check(Hours { timetable, validity, almanac: Almanac { first_day, days } })
+  coverage.check(Hours { timetable, validity, almanac: Almanac { first_day, days } })
     .map(problem => "{problem}")
 }
 

@@ -1,9 +1,10 @@
 // Hours that are set by sunrise and sunset. sun.tests has the times themselves.
 
 import ../airspace
+import ./activity
 import ./answers { expect_passes, expect_periods, findings, reason, redraft, refusal }
+import ./coverage
 import ./earth { Position }
-import ./hours
 import ./notice { Request }
 import ./sample_hours {
   august, autumn, autumn_findings, daily, fixed_days, friday, hours_with, period, shown, sunrise,
@@ -126,7 +127,7 @@ test "a sunrise or a sunset may be moved by some minutes" {
 }
 
 test "a night runs from the earliest sunset to the next day's latest sunrise" {
-  expect hours.active_periods(
+  expect activity.periods_in(
     hours_with([daily(sunset, sunrise)], valid("2708130100", "2708142300"), autumn)
   )
     == [
@@ -138,7 +139,7 @@ test "a night runs from the earliest sunset to the next day's latest sunrise" {
 
 test "hours are joined on a day when the sun has changed their order" {
   slots = [daily(sunrise, :clock(720)), daily(:clock(365), :clock(375))]
-  expect hours.active_periods(hours_with(slots, valid("2708130000", "2708152359"), autumn)) == [
+  expect activity.periods_in(hours_with(slots, valid("2708130000", "2708152359"), autumn)) == [
     period("2708130600", "2708131200"),
     period("2708140605", "2708141200"),
     period("2708150605", "2708150615"),
@@ -355,11 +356,11 @@ test "a slip only counts if it reaches into the validity" {
 test "hours that follow the sun may last 20 hours, and clock times longer" {
   (days, week) = (Days.dates(friday, friday), valid("2708100000", "2708170000"))
   (start, end, earlier) = each((612, sunrise, 611), (1431, Time.solar(:sunset, 59), 1430))
-  expect hours.check(hours_with([Slot { days, start: :clock(start), end }], week, autumn)) == []
+  expect coverage.check(hours_with([Slot { days, start: :clock(start), end }], week, autumn)) == []
 
   longer = Slot { days, start: :clock(earlier), end }
-  expect hours.check(hours_with([longer], week, autumn)) == [:hours_too_long(longer, friday)]
-  expect hours.check(hours_with([daily(:clock(600), :clock(600))], week, autumn)) == []
+  expect coverage.check(hours_with([longer], week, autumn)) == [:hours_too_long(longer, friday)]
+  expect coverage.check(hours_with([daily(:clock(600), :clock(600))], week, autumn)) == []
 }
 
 test "hours that end by midnight are never a slip" {
@@ -367,8 +368,8 @@ test "hours that end by midnight are never a slip" {
   early = Time.solar(:sunrise, -99)
   (start, end) =
     each((Time.clock(0), Time.solar(:sunset, 59)), (early, Time.clock(each(1438, 1439, 0))))
-  expect hours.check(hours_with([Slot { days, start, end }], week, autumn)) == []
+  expect coverage.check(hours_with([Slot { days, start, end }], week, autumn)) == []
 
   longer = Slot { days, start: early, end: :clock(1) }
-  expect hours.check(hours_with([longer], week, autumn)) == [:hours_too_long(longer, friday - 5)]
+  expect coverage.check(hours_with([longer], week, autumn)) == [:hours_too_long(longer, friday - 5)]
 }

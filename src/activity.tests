@@ -1,10 +1,10 @@
-import ./answers { findings }
 import ./calendar { MinuteOfDay, Weekday, clock_text }
 import ./sample_hours { friday, hours_with, night, period }
-import ./samples { Sample, full, valid }
+import ./samples { valid }
+import ./validity
 
 test "a night that began before the validity keeps its valid part" {
-  expect active_periods(hours_with([night(:daily)], valid("2708130100", "2708142300"))) == [
+  expect periods_in(hours_with([night(:daily)], valid("2708130100", "2708142300"))) == [
     period("2708130100", "2708130200"),
     period("2708132200", "2708140200"),
     period("2708142200", "2708142300"),
@@ -12,14 +12,14 @@ test "a night that began before the validity keeps its valid part" {
 }
 
 test "a night belongs to the day on which it begins" {
-  expect active_periods(hours_with([night(:weekdays(4, 4))], valid("2708130000", "2708160000")))
+  expect periods_in(hours_with([night(:weekdays(4, 4))], valid("2708130000", "2708160000")))
     == [period("2708132200", "2708140200")]
-  expect active_periods(hours_with([night(:weekdays(4, 4))], valid("2712310000", "2801020000")))
+  expect periods_in(hours_with([night(:weekdays(4, 4))], valid("2712310000", "2801020000")))
     == [period("2712312200", "2801010200")]
 }
 
 test "a validity that ends at 2359 includes that minute" {
-  expect active_periods(hours_with([night(:daily)], valid("2708131200", "2708132359")))
+  expect periods_in(hours_with([night(:daily)], valid("2708131200", "2708132359")))
     == [period("2708132200", "2708140000")]
 }
 
@@ -29,34 +29,12 @@ test "slots in any order are joined where they touch" {
     Slot { days: :daily, start: :clock(120), end: :clock(180) },
     night(:dates(friday, friday)),
   ]
-  expect active_periods(hours_with(slots, valid("2708131200", "2708141200")))
+  expect periods_in(hours_with(slots, valid("2708131200", "2708141200")))
     == [period("2708132200", "2708140300")]
 }
 
 test "the longest validity has every one of its nights" {
-  expect active_periods(hours_with([night(:daily)], valid("0001010000", "9912312359"))).size
-    == 36_526
-}
-
-test "hours outside the validity are reported" {
-  dated = night(:dates(friday, friday + 1))
-  expect check(hours_with([dated], valid("2708132200", "2708150200"))) == []
-  expect check(hours_with([dated], valid("2708132201", "2708150200")))
-    == [:hours_not_covered(dated)]
-  expect check(hours_with([dated], valid("2708132200", "2708142359")))
-    == [:hours_not_covered(dated)]
-  expect "{dated}" == "2027-08-13 to 2027-08-14 2200-0200"
-
-  monday = night(:weekdays(0, 0))
-  expect check(hours_with([night(:daily), monday], valid("2708132300", "2708150000")))
-    == [:hours_not_covered(monday)]
-  expect check(hours_with([dated], valid("2708132200", each("2708132200", "2708122200"))))
-    == [:empty_validity]
-}
-
-test "a dated night has to end within the validity" {
-  expect findings(Sample { ..full, schedule: "AUG 14 15 2200-0200" })
-    == ["B) and C) don't cover 2027-08-15 2200-0200 in D)"]
+  expect periods_in(hours_with([night(:daily)], valid("0001010000", "9912312359"))).size == 36_526
 }
 
 type Length = Int where 1 <= it <= 1440
@@ -87,7 +65,7 @@ test "periods match a walk through the calendar, a minute at a time" (
     }
   }
 
-  periods = active_periods(hours_with(slots, Validity { start: base + from, end: base + to }))
+  periods = periods_in(hours_with(slots, validity.Validity { start: base + from, end: base + to }))
   for minute in -1440..16_000 {
     is_valid =
       from <= minute and (minute < to or (minute == to and clock_text(base + to) == "2359"))
