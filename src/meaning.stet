@@ -7,6 +7,7 @@
 
 import time { DayNumber }
 import ./calendar { Minute }
+import ./months
 import ./schedule
 import ./sun { Almanac }
 import ./tokens { Token }
@@ -295,7 +296,7 @@ pub spec fn date_at(words: [Token], at: Int, validity: Validity) -> DayNumber? {
 pub spec fn month_before(words: [Token], at: Int, validity: Validity) -> calendar.Month? {
   decreases at
 
-  if at <= 0 { return schedule.implied_month(words, validity) }
+  if at <= 0 { return months.implied(words, validity) }
   month_at(words, at - 1) else month_before(words, at - 1, validity)
 }
 

@@ -4,6 +4,7 @@ import time { Date, DayNumber }
 import ./calendar { Minute, Month, Weekday, minutes_per_day, month_names, weekday_names }
 import ./hours { Hours }
 import ./meaning
+import ./months
 import ./problem { Problem }
 import ./sun { Almanac }
 import ./timetable { Days, Shift, Slot, Time, Timetable }
@@ -13,7 +14,7 @@ import ./validity { Validity }
 
 const midnight = Time.clock(0)
 
-// A month applies to all the dates that follow it, until another is named.
+// The month is the one in force. months.stet says when a date may rely on it.
 type Reader { tokens: List<Token>, validity: Validity, at: Size = 0, month: Month? }
 
 // A schedule is a series of groups, each with some days and then some hours, and may end with EXC
@@ -36,7 +37,7 @@ pub fn read(text: Str, validity: Validity) -> Timetable fails Problem {
   }
 
   words = words_of(text)
-  var reader = Reader { tokens: words, validity, month: implied_month(words, validity) }
+  var reader = Reader { tokens: words, validity, month: months.implied(words, validity) }
   var slots = List<Slot>()
   loop {
     invariant timing.need_the_sun(slots) == reader.has_read_sun()
@@ -83,27 +84,6 @@ pub fn words_of(text: Str) -> List<Token> {
   }
 
   words
-}
-
-// "10 AUG 27" may be one date with its year, so if any date has a month, the first needs one.
-pub fn implied_month(words: [Token], validity: Validity) -> Month? {
-  if names_a_month(words) { none } else { only_month(validity) }
-}
-
-fn names_a_month(words: [Token]) -> Bool { words.any(word => month_names.has(word.text)) }
-
-// Dates may leave out their month if the validity lies within one.
-fn only_month(validity: Validity) -> Month? {
-  claim if result is some(month) {
-    every date: Date {
-      if validity.start / 1440 <= date.day_number() <= (validity.end - 1) / 1440 {
-        date.month == month
-      }
-    }
-  }
-
-  (first, last) = validity.dates()
-  if first.year_month() == last.year_month() { first.month } else { none }
 }
 
 fn Reader.next(self) -> Str { text_at(@tokens, @at) }
@@ -210,16 +190,11 @@ fn Reader.read_left_out(edit self) -> List<Days> fails Problem {
   }
 
   if not @accept("EXC") { return [] }
-  has_no_month = @is_at_day()
+  start = @at
   days = @read_ranges()
   if days.is_empty() { fail @expected("weekdays or dates after EXC") }
   if @at < @tokens.size { fail @expected("the end after the days that EXC leaves out") }
-
-  // In "JUL 28-AUG 03 H24 EXC 30", the month that was last named isn't the one that's meant.
-  if has_no_month and only_month(@validity) is none {
-    fail :unreadable_schedule("dates after EXC need a month, since the validity has more than one")
-  }
-
+  months.check_left_out(@tokens[start..], @validity)
   days
 }
 
@@ -232,7 +207,7 @@ fn Reader.read_ranges(edit self) -> List<Days> fails Problem {
 
   claim if succeeds { @has_read_ranges(result, old @at) }
 
-  (start, are_weekdays, has_no_month) = (@at, @is_at_weekday(), @is_at_day())
+  (start, are_weekdays) = (@at, @is_at_weekday())
   var days = List<Days>()
   while if are_weekdays { @is_at_weekday() } else { @is_at_date() } {
     invariant @is_in_step() and @has_read_ranges(days, old @at)
@@ -240,11 +215,7 @@ fn Reader.read_ranges(edit self) -> List<Days> fails Problem {
     days.push(if are_weekdays { @read_weekdays() } else { @read_dates() })
   }
 
-  // "14 AUG 27" may be one date with its year.
-  if has_no_month and names_a_month(@tokens[start..@at]) {
-    fail :unreadable_schedule("a list of dates that names a month has to begin with one")
-  }
-
+  months.check_list(@tokens[start..@at])
   days
 }
 
@@ -308,7 +279,9 @@ fn Reader.read_weekday(edit self) -> Weekday fails Problem {
   weekday
 }
 
-fn Reader.is_at_date(self) -> Bool { month_names.has(@next()) or @is_at_day() }
+fn Reader.is_at_date(self) -> Bool { @is_at_day() or @is_at_month() }
+
+fn Reader.is_at_month(self) -> Bool { month_names.has(@next()) }
 
 fn Reader.is_at_day(self) -> Bool { is_number_at(@tokens, @at) and @next().size <= 2 }
 
@@ -320,12 +293,9 @@ fn Reader.read_date(edit self) -> DayNumber fails Problem {
     meaning.begins_day(@tokens, old @at) and meaning.weekday_at(@tokens, old @at) is none
   }
 
-  if month_names.find(@next()) is some(index) {
-    @month = index + 1
-    @at += 1
-  }
-
-  month = @month else fail @expected("a month before the date")
+  month = months.of_date(@next(), @month)
+  @month = month
+  if @is_at_month() { @at += 1 }
   if not @is_at_day() { fail @expected("a day of the month") }
   day = @next().parse_digits(10) else fail @expected("a day of the month")
   @at += 1
