@@ -12,6 +12,7 @@ import ./schedule
 import ./sun { Almanac }
 import ./tokens { Token }
 import ./validity { Validity }
+import ./years
 
 // Whether the text of D) includes a minute, be it valid or not.
 pub spec fn includes(text: Str, validity: Validity, almanac: Almanac, minute: Minute) -> Bool {
@@ -289,7 +290,7 @@ pub spec fn date_at(words: [Token], at: Int, validity: Validity) -> DayNumber? {
   month = try month_before(words, number, validity)
   day = number_at(words, number)
   if not (1 <= day <= 31) { return none }
-  schedule.nearest_date(month, day, validity) catch _ { none }
+  years.nearest_date(month, day, validity) catch _ { none }
 }
 
 // The month that was last named, or else the validity's only one.

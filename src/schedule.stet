@@ -1,6 +1,6 @@
 // Reads the schedule in D), such as "MON-FRI 0800-1200 1400-1800, AUG 14-20 SR MINUS30-SS EXC WED".
 
-import time { Date, DayNumber }
+import time { DayNumber }
 import ./calendar { Minute, Month, Weekday, minutes_per_day, month_names, weekday_names }
 import ./hours { Hours }
 import ./meaning
@@ -11,6 +11,7 @@ import ./timetable { Days, Shift, Slot, Time, Timetable }
 import ./timing
 import ./tokens { Token, is_number_at, text_at }
 import ./validity { Validity }
+import ./years
 
 const midnight = Time.clock(0)
 
@@ -245,15 +246,7 @@ fn Reader.read_dates(edit self) -> Days fails Problem {
   claim if succeeds { @has_read(result, old @at) }
 
   first = @read_date()
-  last = if @accept("-") { @read_date() } else { first }
-  if last < first { fail :unreadable_schedule("a range of dates runs backward") }
-
-  // Half a year from February, "FEB 27-29" may have its ends in different years.
-  if last - first > 365 {
-    fail :unreadable_schedule("a range of dates would last over a year")
-  }
-
-  :dates(first, last)
+  years.range(first, if @accept("-") { @read_date() } else { first })
 }
 
 spec fn Reader.has_read(self, days: Days, from: Int) -> Bool {
@@ -299,60 +292,7 @@ fn Reader.read_date(edit self) -> DayNumber fails Problem {
   if not @is_at_day() { fail @expected("a day of the month") }
   day = @next().parse_digits(10) else fail @expected("a day of the month")
   @at += 1
-  nearest_date(month, day, @validity)
-}
-
-// Dates have no year, so each takes the one that puts it in the validity, or else nearest to it.
-pub fn nearest_date(month: Month, day: Int, validity: Validity) -> DayNumber fails Problem {
-  claim if succeeds {
-    Date.from_day_number(result).month == month and Date.from_day_number(result).day == day
-  }
-
-  // A date that's in the validity is never put in another year.
-  claim if succeeds {
-    every date: Date {
-      if date.month == month
-          and date.day == day
-          and validity.start / 1440 <= date.day_number() <= (validity.end - 1) / 1440 {
-        result == date.day_number()
-      }
-    }
-  }
-
-  (first, last) = validity.dates()
-  var dates = List<Date>()
-  for year in first.year - 1..max(first.year, last.year) + 2 {
-    invariant every date: Date {
-      dates.has(date)
-        == (date.month == month and date.day == day and first.year - 1 <= date.year < year)
-    }
-
-    if Date.of(year, month, day) is some(date) { dates.push(date) }
-  }
-
-  name = "{month_names[month - 1]} {day}"
-  if dates.count(date => first <= date <= last) > 1 {
-    fail :unreadable_schedule("{name} comes more than once in the validity")
-  }
-
-  nearest = dates.min_by(date => max(time.days_between(date, first), time.days_between(last, date)))
-  found = nearest else fail :unreadable_schedule("there's no {name}")
-  if month == 2 and day == 29 and not (first <= found <= last) {
-    // It was more likely meant for a February that's as near, though that one is too short.
-    gap = days_to_february(found.year, first, last)
-    if [found.year - 1, found.year + 1].any(year => days_to_february(year, first, last) <= gap) {
-      fail :unreadable_schedule("there's no {name}")
-    }
-  }
-
-  found.day_number()
-}
-
-// Returns 0 if that year's February has any of the dates from `first` to `last`.
-fn days_to_february(year: Int, first: Date, last: Date) -> Int {
-  start = Date.of(year, 2, 1) else panic("it's within a few years of the validity")
-  end = start.year_month().last_day()
-  max(0, max(time.days_between(end, first), time.days_between(last, start)))
+  years.nearest_date(month, day, @validity)
 }
 
 fn Reader.is_at_hours(self) -> Bool {

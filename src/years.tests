@@ -43,7 +43,7 @@ test "each day of a validity of up to a year is read as itself" (first: FirstDay
   validity = Validity { start: first * 1440, end: (first + count) * 1440 - each(0, 1) }
   day = first + each(0, count / 2, count - 1)
   date = Date.from_day_number(day)
-  expect schedule.nearest_date(date.month, date.day, validity) == day
+  expect nearest_date(date.month, date.day, validity) == day
 }
 
 // FEB 29
@@ -80,10 +80,7 @@ test "FEB 29 is read exactly when it's valid, or the nearest February has one" {
     }
 
     is_valid = start <= 21_184 + 59 <= end
-    found = schedule.nearest_date(2, 29, Validity {
-      start: start * 1440,
-      end: (end + 1) * 1440,
-    }) catch _ {
+    found = nearest_date(2, 29, Validity { start: start * 1440, end: (end + 1) * 1440 }) catch _ {
       none
     }
 
@@ -116,8 +113,7 @@ test "the ends of a range aren't put in different Februaries" {
   expect_passes(Sample { ..sample, schedule: "0600-2100 EXC FEB 29" }, daytime("0820 0821"))
 }
 
-// Returns its month and its day of the month.
-fn name_of(day: DayNumber) -> (Int, Int) {
+fn month_and_day(day: DayNumber) -> (Int, Int) {
   date = Date.from_day_number(day)
   (date.month, date.day)
 }
@@ -125,7 +121,7 @@ fn name_of(day: DayNumber) -> (Int, Int) {
 type LeapDay = Int where 0 <= it < 366
 
 // 1 January 2028 is day 21,184.
-fn leap_name(day: LeapDay) -> (Int, Int) { name_of(21_184 + day) }
+fn leap_name(day: LeapDay) -> (Int, Int) { month_and_day(21_184 + day) }
 
 fn date_text(name: (Int, Int)) -> Text { "{month_names[name.0 - 1]} {name.1}" }
 
@@ -141,7 +137,7 @@ fn expect_only_named(first: (Int, Int), last: (Int, Int), start: DayNumber, days
   }
 
   for day in start..start + days {
-    name = name_of(day)
+    name = month_and_day(day)
     is_named = if first <= last { first <= name <= last } else { not (last < name < first) }
     if not is_named {
       expect left_out.any(period => period.start <= day * 1440 < period.end)
