@@ -8,15 +8,16 @@ trap 'rm -rf "$work"' EXIT
 stet build --lib c airspace.stet -o "$work"
 (cd "$work" && cc -O2 -c airspace_rt.c airspace_try.c)
 
+# Takes the name of a program, and the folder that has its source.
 compile() {
-  c++ -std=c++20 -O1 -Wall -Wextra -Werror -I"$work" "hosts/cpp/$1.cpp" \
+  c++ -std=c++20 -O1 -Wall -Wextra -Werror -I"$work" -Ihosts/cpp "$2/$1.cpp" \
     "$work/airspace_rt.o" "$work/airspace_try.o" "$work/libairspace.a" -pthread -o "$work/$1"
 }
 
-compile tests
+compile tests hosts/cpp
 "$work/tests"
 
-compile planner
+compile planner hosts/cpp
 
 # Runs the planner, and compares its exit code and all that it prints with what's expected.
 expect() {
@@ -52,3 +53,19 @@ echo "no contradictions" | expect 0 check "$work/new.txt" 120 902
 
 echo "can't open nowhere.txt" | expect 2 check nowhere.txt
 echo "1km isn't a whole number of metres" | expect 2 check examples/estrela.txt 0 1km
+
+# Prints the lines of README.md that follow this one, up to the end of their block.
+shown_after() {
+  awk -v first="$1" 'is_on && /^```/ { exit } is_on { print } $0 == first { is_on = 1 }' README.md
+}
+
+shown_after '```text' | diff -u - examples/estrela.txt
+shown_after '$ dist/planner check examples/estrela.txt 600 1993' |
+  expect 1 check examples/estrela.txt 600 1993
+shown_after '$ dist/planner redraft examples/estrela.txt 600 1993' |
+  expect 0 redraft examples/estrela.txt 600 1993
+
+shown_after '```cpp' >"$work/example.cpp"
+compile example "$work"
+"$work/example" >"$work/printed"
+shown_after '$ dist/example' | diff -u - "$work/printed"
