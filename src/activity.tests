@@ -1,7 +1,7 @@
 import ./calendar { MinuteOfDay, Weekday, clock_text }
 import ./sample_hours { friday, hours_with, night, period }
 import ./samples { valid }
-import ./validity
+import ./validity { Validity }
 
 test "a night that began before the validity keeps its valid part" {
   expect periods_in(hours_with([night(:daily)], valid("2708130100", "2708142300"))) == [
@@ -65,7 +65,7 @@ test "periods match a walk through the calendar, a minute at a time" (
     }
   }
 
-  periods = periods_in(hours_with(slots, validity.Validity { start: base + from, end: base + to }))
+  periods = periods_in(hours_with(slots, Validity { start: base + from, end: base + to }))
   for minute in -1440..16_000 {
     is_valid =
       from <= minute and (minute < to or (minute == to and clock_text(base + to) == "2359"))

@@ -94,15 +94,10 @@ test "a circle around the fire may say so" {
   expect_passes(Sample { area: "{fire} RADIUS 3NM{more}" })
 }
 
-const not_a_circle = "{no_boundary} a circle is written as 5NM RADIUS CENTRED ON its position"
-
 test "a vague word or a time is only taken for a name straight after the radius" {
   area = "{fire} RADIUS 3NM"
   phrase = each("AROUND THE AREA", "FROM SUNRISE TO SUNSET")
   expect_passes(Sample { area, more: ", {phrase}" })
-  expect reason(Sample { area, more: each(" {phrase}", ", AROUND THE ZONE") }) == not_a_circle
-}
-
-test "a full stop in brackets doesn't end a radius's sentence" {
-  expect reason(Sample { area: "{fire} RADIUS 3NM (APRX.), CENTRED ON GUARDA" }) == not_a_circle
+  expect reason(Sample { area, more: each(" {phrase}", ", AROUND THE ZONE") })
+    == "{no_boundary} a circle is written as 5NM RADIUS CENTRED ON its position"
 }

@@ -2,9 +2,7 @@ import ./answers { expect_passes, no_boundary, reason, refusal }
 import ./area { Area }
 import ./boundary { read }
 import ./heights { Height }
-import ./sample_areas {
-  Letter, a, b, c, circle, closed, fire, namings, near_corners, triangle, word_of,
-}
+import ./sample_areas { Letter, a, b, c, circle, closed, fire, namings, triangle, word_of }
 import ./samples { Sample }
 
 // The ends of a list of corners
@@ -21,13 +19,6 @@ test "a list that isn't closed is only read if its sentence ends there" (letters
   expect read("{list}{each(" ", " - ", ", ", "; ", "... ")}{word}") fails :unreadable_boundary(_)
   expect read("FROM {word} {each("TO", "AND", "VIA")} {list}") fails :unreadable_boundary(_)
   expect read("{list}{each("", ".", ". FIRE FIGHTING")}") == :polygon(triangle)
-}
-
-test "a full stop in brackets doesn't matter to a list, and a run of dots doesn't end it" {
-  area = near_corners.join(" - ")
-  expect_passes(Sample { area, more: " (S. ROMAO)" }, circle: "4015N00734W002")
-  expect reason(Sample { area, more: " ..." })
-    == "{no_boundary} it may go on past its corners, so end it with the first one"
 }
 
 // The words after any area

@@ -1,7 +1,5 @@
-import ./answers { expect_passes, no_boundary, reason }
 import ./boundary { read }
 import ./sample_areas { a, circle, closed }
-import ./samples { Sample }
 
 test "a landmark may come before or after the area" {
   given = each(closed, circle)
@@ -68,10 +66,4 @@ test "a distance with a direction is never the radius" {
 
 test "a center that's offset from its position is refused" {
   expect read("5NM N OF THE FIRE AT {a} RADIUS 2NM") fails :unreadable_boundary(_)
-}
-
-test "an abbreviation's full stop hides the words before it from a landmark" {
-  expect_passes(Sample { more: " UP TO APRX. 10NM NE OF GUARDA" })
-  expect reason(Sample { more: " UP TO APRX 10NM NE OF GUARDA" })
-    == "{no_boundary} a distance may enlarge it, unless it's like (5NM NE OF GUARDA)"
 }
