@@ -35,7 +35,7 @@ These are the ones that neither SPEC.md nor README.md gives.
 - A summary's radius of 999 means 999 NM, and a larger area isn't drafted.
 
 **Heights**
-- A flight level has no margin for the day's pressure.
+- A flight level is taken as that many hundred feet above sea level, with no margin for the day's pressure.
 - F) has to be below G) over all of the ground, so a ceiling below the highest ground is a contradiction. With no ground given, a floor of SFC isn't compared with a ceiling above sea level, and nothing is reported.
 - E) states a ceiling by UP TO and a height, and a floor and a ceiling by two heights joined by TO, a dash or a slash. They're written as in F) and G), though FEET and METRES may be spelled out. Every statement counts, and the band still comes from F) and G).
 - An F) of SFC covers any stated floor, and a G) of UNL any stated ceiling, with no need for the ground.
@@ -55,7 +55,7 @@ These are the ones that neither SPEC.md nor README.md gives.
 - A list of dates that names a month has to begin with one. A list ends at its hours, and EXC begins a new one.
 - A date takes the year that puts it in the validity, or else nearest to it. It's refused if it comes twice.
 - If two Februaries are as near, or the validity reaches into both, FEB 29 is only read if it's in the validity itself.
-- Each end of a range takes its own year. So "EXC JAN 01-JUN 30" runs backward in an August notice, and "FEB 27-29" would last over a year in late August 2027. Both are refused.
+- Each end of a range takes its own year. The range is refused if it would then run backward, as "JAN 01-JUN 30" would in an August notice, or last over a year, as "FEB 27-29" would in late August 2027.
 
 **Sunrise and sunset**
 - MINUS or PLUS is a word of its own, and its minutes have one or two digits. So "SR MINUS05" is read, and "SRMINUS5" and "SR MINUS005" aren't. Only spaces may come on either side of it, so "SS UTC PLUS 1" and "SS, PLUS 14" are refused. HJ and HN take no minutes.
