@@ -135,7 +135,7 @@ const schedules: [Str] = ["", "H24", "MON-FRI 0800-1200\nSAT 2200-0200", "daily 
 const remarks: [Str] = ["", " (SERTÃ)", ". (SECTOR F) AND (G)", ".\nA) CREWS C) DRONES (SEE MAP"]
 
 // The proof that a sound request is drafted stops at its text, which has to read back.
-test "the sample of a sound request always reads back" (
+test "the text of a sound request always reads back" (
   serials: (Serial?, Serial?),
   start: Start,
   length: Length,
